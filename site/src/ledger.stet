@@ -1,0 +1,148 @@
+// The record of every conversation in a rumour. Nothing else can light a window, and a ledger
+// can't hold a conversation that breaks the rules, however the gossips behave.
+import ./network { Home, Network }
+import ./story { Detail, Slip, Story }
+
+// Milliseconds since the secret was given.
+pub type Time = Int where it >= 0
+
+// The colour of a version's lamplight, in degrees round the colour wheel.
+pub type Hue = Int where 0 <= it < 360
+
+// The truth is the colour of an ordinary lamp.
+pub const true_hue: Hue = 40
+
+// How long the neighbour takes to notice the secret.
+const glimpse_time = 1500
+
+// `source` is the position in the ledger of the telling at which the teller heard the story.
+// `story` and `hue` are what the listener took away, and their window lights up when it `ends`.
+pub data Telling {
+  source: Size,
+  teller: Home,
+  listener: Home,
+  story: Story,
+  hue: Hue,
+  begins: Time,
+  ends: Time,
+}
+
+pub data Mishearing { detail: Detail, slip: Slip }
+
+pub type Ledger {
+  pub readonly network: Network,
+  pub readonly subject: Home,
+  pub readonly secret: Story,
+  pub readonly tellings: List<Telling>,
+}
+  // The first entry is no conversation, but a neighbour seeing the truth for themselves.
+  claim @tellings.size > 0
+    and @tellings[0].story == @secret
+    and @network.are_tied(@subject, @tellings[0].listener)
+  // Each of the others passes on an earlier one.
+  claim every k in 1..@tellings.size {
+    @tellings[k].source < k and passes_on(@tellings[@tellings[k].source], @tellings[k], @network)
+  }
+  // The subject never hears a single true detail.
+  claim every telling in @tellings {
+    if telling.listener == @subject {
+      every detail: Detail { telling.story.word(detail) != @secret.word(detail) }
+    }
+  }
+  claim every telling in @tellings { telling.listener < @network.ties.size }
+
+// Whoever heard the earlier telling gives the later one, afterward, to somebody that they know. At
+// most one detail changes, and the colour changes just when one does.
+pub spec fn passes_on(earlier: Telling, later: Telling, network: Network) -> Bool {
+  later.teller == earlier.listener
+    and network.are_tied(later.teller, later.listener)
+    and earlier.ends <= later.begins <= later.ends
+    and later.story.shared_with(earlier.story) >= 4
+    and (later.hue == earlier.hue) == (later.story == earlier.story)
+}
+
+pub fn Ledger.new(take network: Network, subject: Home, secret: Story, witness: Home) -> Ledger {
+  require network.are_tied(subject, witness)
+
+  glimpse = Telling {
+    source: 0,
+    teller: subject,
+    listener: witness,
+    story: secret,
+    hue: true_hue,
+    begins: 0,
+    ends: glimpse_time,
+  }
+
+  Ledger { network, subject, secret, tellings: [glimpse] }
+}
+
+// Nobody will repeat a story to its subject's face while any of it is true.
+pub fn Ledger.may_hear(self, listener: Home, story: Story) -> Bool {
+  listener != @subject or story.shared_with(@secret) == 0
+}
+
+// Has the listener of the telling at `source` pass it on, and returns the new telling's position.
+pub fn Ledger.retell(
+  edit self,
+  source: Size,
+  listener: Home,
+  not_before: Time,
+  duration: u16,
+  mishearing: Mishearing? = none,
+) -> Size {
+  require source < @tellings.size
+  require @network.are_tied(@tellings[source].listener, listener)
+  require @may_hear(listener, @tellings[source].story)
+
+  heard = @tellings[source]
+  begins = max(heard.ends, not_before)
+  var telling = Telling {
+    ..heard,
+    source,
+    teller: heard.listener,
+    listener,
+    begins,
+    ends: after(begins, duration),
+  }
+
+  if mishearing is some(wrong) {
+    telling.story = heard.story.misheard(wrong.detail, wrong.slip, @secret)
+    telling.hue = shifted(heard.hue, wrong.slip)
+  }
+
+  @tellings.push(telling)
+  @tellings.size - 1
+}
+
+// The clock would take 290 million years to run out.
+pub fn after(time: Time, duration: u16) -> Time {
+  time.checked_add(duration) else panic("the clock has run out")
+}
+
+// A worse mishearing makes a larger change of colour.
+fn shifted(hue: Hue, slip: Slip) -> Hue {
+  (hue + slip * 11 + (if slip > 0 { 15 } else { -15 })).floor_mod(360)
+}
+
+// The retellings that led to the one at `last`, from the neighbour's first glimpse on.
+pub fn Ledger.chain_to(self, last: Size) -> List<Telling> {
+  require last < @tellings.size
+  claim result.first() == @tellings[0] and result.last() == @tellings[last]
+  claim every k in 1..result.size { passes_on(result[k - 1], result[k], @network) }
+  claim terminates
+  claim never panics
+
+  var chain: List<Telling> = [@tellings[last]], at = last
+  while at > 0 {
+    invariant at < @tellings.size
+      and chain.first() == @tellings[at]
+      and chain.last() == @tellings[last]
+    invariant every k in 1..chain.size { passes_on(chain[k - 1], chain[k], @network) }
+
+    at = @tellings[at].source
+    chain.insert(0, @tellings[at])
+  }
+
+  chain
+}
