@@ -1,0 +1,89 @@
+// A city is a cliff of blocks, with the balconies, pipes, walkways and strings that join its homes.
+import random { Rng }
+import ./architecture { Address, Plan, columns }
+import ./means { walkway_stride }
+import ./network { Home, Network }
+
+const telephone_count = 70
+
+// `grid` says whose window is in each cell, row by row.
+pub type City {
+  pub readonly seed: u32,
+  pub readonly plan: Plan,
+  pub readonly network: Network,
+  grid: List<Home?>,
+}
+
+pub fn City.new(seed: u32) -> City {
+  var rng = random.new(seed)
+  plan = Plan(edit rng)
+  var grid: List<Home?> = List.filled(columns * height_of(plan), none)
+  for home, address in plan.addresses { grid[Int(address.row) * columns + address.column] = home }
+
+  var city = City { seed, plan, network: Network(), grid }
+  for home in 1..architecture.home_count { city.move_in(home) }
+  for _ in 0..telephone_count { city.string_telephone(edit rng) }
+  city
+}
+
+fn height_of(plan: Plan) -> Int { plan.skyline.max() else panic("a city has columns") }
+
+// The number of rows, from the quay to the highest roof.
+pub fn City.height(self) -> Int { @grid.size / columns }
+
+pub fn City.address(self, home: Home) -> Address { @plan.addresses[home] }
+
+pub fn City.floor_of(self, home: Home) -> Size {
+  address = @address(home)
+  Int(address.row) - @plan.blocks[address.block].base
+}
+
+pub fn City.home_at(self, column: Int, row: Int) -> Home? {
+  if 0 <= column < columns and 0 <= row < @height() { @grid[row * columns + column] } else { none }
+}
+
+// Ties a home to those that were built before it. One that has nobody on its left always has a
+// pipe.
+fn City.move_in(edit self, home: Home) {
+  address = @address(home)
+  (column, row, block) = (Int(address.column), Int(address.row), @plan.blocks[address.block])
+  (next_door, downstairs) = (@home_at(column - 1, row), @first_below(column, row))
+
+  // On the waterfront, and just above its alleys, the nearest neighbour may be in the last block.
+  known = next_door
+    else downstairs
+    else @first_below(column - 1, row)
+    else @home_at(column - 2, row)
+    else panic("an alley is one column wide")
+  _ = @network.add_home(known)
+
+  pipe_spacing = 3 + Int(block.style) % 2
+  if (column - block.left) % pipe_spacing == 0 and downstairs is some(other) {
+    @network.tie(home, other)
+  }
+
+  has_walkway = (block.top - row) % 5 == 3
+  if has_walkway
+      and (column - block.left) % walkway_stride == 0
+      and @home_at(column - walkway_stride, row) is some(other)
+      and other < home {
+    @network.tie(home, other)
+  }
+}
+
+fn City.first_below(self, column: Int, row: Int) -> Home? {
+  for lower in reverse 0..row {
+    if @home_at(column, lower) is some(home) { return home }
+  }
+
+  none
+}
+
+// Joins two homes that are a few blocks apart, which lets a rumour leap ahead of itself.
+fn City.string_telephone(edit self, edit rng: Rng) {
+  home = rng.below(architecture.home_count)
+  from = @address(home)
+  other =
+    @home_at(Int(from.column) + 14 + rng.below(20), Int(from.row) - 14 + rng.below(29)) else return
+  @network.tie(home, other)
+}
