@@ -62,7 +62,7 @@ pub spec fn passes_on(earlier: Telling, later: Telling, network: Network) -> Boo
 }
 
 pub fn Ledger.new(take network: Network, subject: Home, secret: Story, witness: Home) -> Ledger {
-  require network.are_tied(subject, witness)
+  proved require network.are_tied(subject, witness)
 
   glimpse = Telling {
     source: 0,
@@ -92,8 +92,8 @@ pub fn Ledger.retell(
   mishearing: Mishearing? = none,
 ) -> Size {
   require source < @tellings.size
-  require @network.are_tied(@tellings[source].listener, listener)
-  require @may_hear(listener, @tellings[source].story)
+  proved require @network.are_tied(@tellings[source].listener, listener)
+  proved require @may_hear(listener, @tellings[source].story)
 
   heard = @tellings[source]
   begins = max(heard.ends, not_before)
@@ -145,4 +145,13 @@ pub fn Ledger.chain_to(self, last: Size) -> List<Telling> {
   }
 
   chain
+}
+
+// Says that this is the same rumour as the earlier one, with at most some more tellings.
+pub spec fn Ledger.continues(self, earlier: Ledger) -> Bool {
+  identical(@network, earlier.network)
+    and @subject == earlier.subject
+    and @secret == earlier.secret
+    and @tellings.size >= earlier.tellings.size
+    and every k in 0..earlier.tellings.size { @tellings[k] == earlier.tellings[k] }
 }

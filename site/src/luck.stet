@@ -1,0 +1,54 @@
+// Everything about a rumour that's left to chance: who's told next, how long that takes, and what's
+// misheard. The numbers here set the look of the city, and no rule depends on them.
+import random { Rng }
+import ./architecture { Address }
+import ./ledger { Mishearing }
+import ./means { Means }
+import ./network { Home }
+import ./story { Detail, Slip, Story }
+
+const slips: [Slip; _] = [-3, -2, -1, -1, 1, 1, 2, 3]
+
+pub type Luck { pub readonly addresses: [Address], rng: Rng }
+
+pub fn Luck.new(addresses: [Address], seed: Int) -> Luck {
+  Luck { addresses, rng: random.new(seed) }
+}
+
+pub fn Luck.pick(edit self, choices: [Size]) -> Size {
+  require choices.size > 0
+  claim choices.has(result)
+
+  choices[@rng.below(choices.size)]
+}
+
+// The less truth that's left in a story, the faster it's told, which lets a new version overtake
+// its parent. News lingers at the edge of a block, so that each tends to take one colour.
+pub fn Luck.duration(edit self, teller: Home, listener: Home, true_details: Int) -> u16 {
+  require teller < @addresses.size and listener < @addresses.size and 0 <= true_details <= 5
+
+  (here, there) = (@addresses[teller], @addresses[listener])
+  shyness = if here.block == there.block { 0 } else { @rng.below(4000) }
+  u16(Int(Means.between(here, there).duration) + shyness + @rng.below(300 + true_details * 150))
+}
+
+// Neighbours seldom get it wrong, but strangers from another block often do.
+pub fn Luck.mishearing(
+  edit self,
+  teller: Home,
+  listener: Home,
+  story: Story,
+  secret: Story,
+) -> Mishearing? {
+  require teller < @addresses.size and listener < @addresses.size
+
+  odds = if @addresses[teller].block == @addresses[listener].block { 700 } else { 4 }
+  if @rng.below(odds) > 0 { return none }
+
+  // A second try makes the dull, true details the likelier ones to go.
+  var detail = @any_detail()
+  if story.word(detail) != secret.word(detail) { detail = @any_detail() }
+  Mishearing { detail, slip: slips[@rng.below(slips.size)] }
+}
+
+fn Luck.any_detail(edit self) -> Detail { Detail.all[@rng.below(Detail.all.size)] }
