@@ -19,6 +19,11 @@ pub data Block { left: Int, width: Int, base: Int, top: Int, roof: Roof, style: 
 // Where a home's window is. `block` is a position in the list of blocks.
 pub data Address { column: u16, row: u16, block: u16 }
 
+pub fn Address.squared_distance_to(self, other: Address) -> Int {
+  (across, up) = (Int(@column) - other.column, Int(@row) - other.row)
+  across * across + up * up
+}
+
 // Blocks are listed from front to back, and each one's homes from left to right and then upward.
 // `skyline` has the lowest row of each column that nothing hides.
 pub type Plan {

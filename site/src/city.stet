@@ -23,6 +23,10 @@ pub fn City.new(seed: u32) -> City {
   var city = City { seed, plan, network: Network(), grid }
   for home in 1..architecture.home_count { city.move_in(home) }
   for _ in 0..telephone_count { city.string_telephone(edit rng) }
+  for home in 0..architecture.home_count {
+    if city.network.ties[home].size == 1 { city.befriend(home) }
+  }
+
   city
 }
 
@@ -42,8 +46,8 @@ pub fn City.home_at(self, column: Int, row: Int) -> Home? {
   if 0 <= column < columns and 0 <= row < @height() { @grid[row * columns + column] } else { none }
 }
 
-// Ties a home to those that were built before it. One that has nobody on its left always has a
-// pipe.
+// Ties a home to those that were built before it. Pipes run up both ends of every floor, so that
+// news can always get round the subject.
 fn City.move_in(edit self, home: Home) {
   address = @address(home)
   (column, row, block) = (Int(address.column), Int(address.row), @plan.blocks[address.block])
@@ -58,8 +62,10 @@ fn City.move_in(edit self, home: Home) {
   _ = @network.add_home(known)
 
   pipe_spacing = 3 + Int(block.style) % 2
-  if (column - block.left) % pipe_spacing == 0 and downstairs is some(other) {
-    @network.tie(home, other)
+  if downstairs is some(other) {
+    has_pipe =
+      (column - block.left) % pipe_spacing == 0 or @ends_a_floor(home) or @ends_a_floor(other)
+    if has_pipe { @network.tie(home, other) }
   }
 
   has_walkway = (block.top - row) % 5 == 3
@@ -69,6 +75,23 @@ fn City.move_in(edit self, home: Home) {
       and other < home {
     @network.tie(home, other)
   }
+}
+
+fn City.ends_a_floor(self, home: Home) -> Bool {
+  (column, row) = (Int(@address(home).column), @address(home).row)
+  @home_at(column - 1, row) is none or @home_at(column + 1, row) is none
+}
+
+// A subject who knew only one person would have nobody to pass the story on to, so they meet
+// someone from the next block.
+fn City.befriend(edit self, loner: Home) {
+  (here, friend) = (@address(loner), @network.ties[loner][0])
+  strangers = List
+    .filled_by(architecture.home_count, home => home)
+    .filter(home => home != friend and @address(home).block != here.block)
+  nearest = strangers.min_by(home => @address(home).squared_distance_to(here))
+    else panic("a city has many blocks")
+  @network.tie(loner, nearest)
 }
 
 fn City.first_below(self, column: Int, row: Int) -> Home? {

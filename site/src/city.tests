@@ -36,3 +36,36 @@ test "nobody lives in the sea or the sky" {
     expect city.home_at(column, row) is none
   }
 }
+
+// The homes whose silence would cut others off, by Hopcroft and Tarjan's depth-first search.
+fn bottlenecks(ties: [List<Home>]) -> List<Home> {
+  var depth = List.filled(ties.size, -1)
+  var highest = List.filled(ties.size, 0)
+  var tried = List.filled(ties.size, 0)
+  var path: List<Home> = [0], found = List<Home>()
+  depth[0] = 0
+  while path.last() is some(home) {
+    if ties[home].get(tried[home]) is some(other) {
+      tried[home] += 1
+      if depth[other] < 0 {
+        (depth[other], highest[other]) = (path.size, path.size)
+        path.push(other)
+      }
+
+      highest[home] = min(highest[home], depth[other])
+      continue
+    }
+
+    _ = path.pop()
+    parent = path.last() else break
+    highest[parent] = min(highest[parent], highest[home])
+    if highest[home] >= depth[parent] and home != ties[0][0] { found.push(parent) }
+  }
+
+  found
+}
+
+test "news can get round any one home" {
+  expect bottlenecks([[1], [0, 2, 3], [1, 3], [1, 2]]) == [1]
+  expect bottlenecks(City(u32(each(0..30))).network.ties) == []
+}

@@ -82,6 +82,17 @@ pub fn Ledger.may_hear(self, listener: Home, story: Story) -> Bool {
   listener != @subject or story.shared_with(@secret) == 0
 }
 
+pub fn Ledger.is_unrecognisable(self, source: Size) -> Bool {
+  source < @tellings.size and @tellings[source].story.shared_with(@secret) == 0
+}
+
+// When the last conversation ends.
+pub fn Ledger.last_word(self) -> Time {
+  var latest: Time = 0
+  for telling in @tellings { latest = max(latest, telling.ends) }
+  latest
+}
+
 // Has the listener of the telling at `source` pass it on, and returns the new telling's position.
 pub fn Ledger.retell(
   edit self,

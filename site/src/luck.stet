@@ -32,6 +32,13 @@ pub fn Luck.duration(edit self, teller: Home, listener: Home, true_details: Int)
   u16(Int(Means.between(here, there).duration) + shyness + @rng.below(300 + true_details * 150))
 }
 
+// Nobody is shy during the race.
+pub fn Luck.hurried_duration(edit self, teller: Home, listener: Home) -> u16 {
+  require teller < @addresses.size and listener < @addresses.size
+
+  u16(Int(Means.between(@addresses[teller], @addresses[listener]).duration) + @rng.below(300))
+}
+
 // Neighbours seldom get it wrong, but strangers from another block often do.
 pub fn Luck.mishearing(
   edit self,

@@ -1,0 +1,103 @@
+// A whole rumour, from the first glimpse until its subject has passed it on. It's all worked out at
+// once, and the page then plays it back.
+import ./gossip
+import ./ledger { Ledger, Mishearing, Time, after }
+import ./luck { Luck }
+import ./network { Home, Network }
+import ./race
+import ./story { Detail, Story }
+
+const most_runners = 7
+
+// How many homes hear the subject's own telling before everybody goes to bed.
+const encore_size = 120
+
+// `arrival` is the position of the telling at which the subject hears the story.
+pub type Rumour {
+  pub readonly ledger: Ledger,
+  pub readonly race_begins: Time,
+  pub readonly arrival: Size,
+}
+  claim @arrival < @ledger.tellings.size and @ledger.tellings[@arrival].listener == @ledger.subject
+
+pub fn Rumour.about(subject: Home, secret: Story, network: Network, edit luck: Luck) -> Rumour? {
+  require subject < network.home_count() == luck.addresses.size
+
+  // A rumour only needs a neighbour who knows somebody else, and then it always comes back.
+  claim (result is none) == (every neighbour in network.ties[subject] {
+    every other in network.ties[neighbour] { other == subject }
+  })
+
+  claim if result is some(rumour) {
+    rumour.ledger.subject == subject
+      and rumour.ledger.secret == secret
+      and rumour.ledger.network == network
+  }
+
+  claim terminates
+  claim never panics except [after]
+
+  witness = try network.ties[subject].first_where(
+    neighbour => network.ties[neighbour].any(other => other != subject)
+  )
+  confidant = try network.ties[witness].first_where(other => other != subject)
+
+  var ledger = Ledger(network, subject, secret, witness)
+  gossip.spread(edit ledger, 0, network.home_count(), edit luck)
+
+  var starters = choose_starters(ledger, edit luck)
+  if starters.is_empty() { starters = [talk_over(edit ledger, confidant)] }
+
+  race_begins = ledger.last_word()
+  arrival = race.run(edit ledger, starters, race_begins, edit luck)
+  gossip.spread(edit ledger, arrival, encore_size, edit luck)
+  Rumour { ledger, race_begins, arrival }
+}
+
+// Picks a few tellings that have no truth left in them, each of a different version.
+fn choose_starters(ledger: Ledger, edit luck: Luck) -> List<Size> {
+  claim every source in result { ledger.is_unrecognisable(source) }
+  claim luck.addresses.size == old luck.addresses.size
+
+  var candidates = List<Size>(), starters = List<Size>()
+  for source in 0..ledger.tellings.size {
+    invariant every candidate in candidates { ledger.is_unrecognisable(candidate) }
+
+    if ledger.is_unrecognisable(source) { candidates.push(source) }
+  }
+
+  if candidates.is_empty() { return [] }
+  for _ in 0..3 * most_runners {
+    invariant every starter in starters { ledger.is_unrecognisable(starter) }
+    invariant luck.addresses.size == old luck.addresses.size
+
+    // The later ones are farther away, which makes for a longer race.
+    source = luck.pick(candidates[candidates.size / 2..])
+    is_new = starters.all(other => ledger.tellings[other].story != ledger.tellings[source].story)
+    if is_new and starters.size < most_runners { starters.push(source) }
+  }
+
+  starters
+}
+
+// If the whole town hasn't worn the truth away, the witness and a friend go over it together until
+// they have.
+fn talk_over(edit ledger: Ledger, confidant: Home) -> Size {
+  proved require confidant != ledger.subject
+    and ledger.network.are_tied(ledger.tellings[0].listener, confidant)
+  claim ledger.continues(old ledger) and ledger.is_unrecognisable(result)
+
+  var source: Size = 0, listener = confidant
+  loop {
+    invariant ledger.continues(old ledger) and source < ledger.tellings.size
+    invariant listener != ledger.subject and ledger.tellings[source].listener != ledger.subject
+    invariant ledger.network.are_tied(ledger.tellings[source].listener, listener)
+    decreases ledger.tellings[source].story.shared_with(ledger.secret)
+
+    heard = ledger.tellings[source]
+    detail = Detail.all.first_where(it => heard.story.word(it) == ledger.secret.word(it))
+      else return source
+    source = ledger.retell(source, listener, 0, 2000, mishearing: Mishearing { detail, slip: 3 })
+    listener = heard.listener
+  }
+}

@@ -1,0 +1,52 @@
+import ./architecture { Address }
+import ./city { City }
+
+fn rumour_in(city: City, subject: Home, secret: Story) -> Rumour {
+  var luck = Luck(city.plan.addresses, subject)
+  Rumour.about(subject, secret, city.network, edit luck) else panic("no rumour began")
+}
+
+// The rumour about the first of a few homes in a row.
+fn rumour_in_terrace(length: u16) -> Rumour? {
+  var network = Network()
+  for home in 1..length { _ = network.add_home(home - 1) }
+  addresses = List.filled_by(length, k => Address { column: u16(k), row: 0, block: 0 })
+  var luck = Luck(addresses, 1)
+  Rumour.about(0, Story {}, network, edit luck)
+}
+
+test "the subject is the last of forty thousand to hear, hears nothing true, and passes it on" {
+  (subject, secret) = (each(0, 777, 20_000, 39_999), Story { who: 5, deed: 23, thing: 11 })
+  rumour = rumour_in(City(each(1, 2, 3)), subject, secret)
+  tellings = rumour.ledger.tellings
+  arrival = tellings[rumour.arrival]
+
+  expect tellings.filter(telling => telling.listener == subject) == [arrival]
+  expect Detail.all.all(detail => arrival.story.word(detail) != secret.word(detail))
+  expect Set.of(
+    tellings.filter(telling => telling.ends < arrival.ends).map(telling => telling.listener)
+  ).size == 39_999
+  expect tellings.any(telling => telling.source == rumour.arrival)
+}
+
+test "a rumour has many versions, and its winning chain is long" {
+  rumour = rumour_in(City(1), each(5000, 20_000), Story {})
+  expect Set.of(rumour.ledger.tellings.map(telling => telling.story)).size > 100
+  expect rumour.ledger.chain_to(rumour.arrival).size > 100
+}
+
+test "any window of a city can be the subject" {
+  ties = City(u32(each(0..12))).network.ties
+  for subject, neighbours in ties {
+    expect neighbours.any(neighbour => ties[neighbour].any(other => other != subject))
+  }
+}
+
+test "in a town of three, two neighbours wear the truth away between them" {
+  rumour = rumour_in_terrace(3) else panic("no rumour began")
+  chain = rumour.ledger.chain_to(rumour.arrival)
+  expect chain.map(telling => telling.listener) == [1, 2, 1, 2, 1, 2, 1, 0]
+  expect chain.last()?.story == Story { who: 3, place: 3, deed: 3, amount: 3, thing: 3 }
+}
+
+test "in a town of two there's nobody to gossip with" { expect rumour_in_terrace(2) is none }
