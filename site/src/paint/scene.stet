@@ -1,13 +1,18 @@
-// Draws a frame, from the sky forward.
+// Draws a frame: first all that's above the water, then its glow, and then both with their
+// reflection.
 import browser
 import gpu
-import graphics { Frame, RenderPass }
-import shading { Quad, Rgb, black, exp, transparent }
+import graphics { Frame, RenderPass, Sampler, Texture }
+import shading { Quad, Rgb, Vec2, black, direction, exp, sqrt, transparent, vec2 }
 import ../city { City }
 import ./batch { draw_all }
-import ./dusk { Dusk }
+import ./dusk { Dusk, sea_level }
 import ./facades { Facade }
+import ./harbour
 import ./windows { Pane }
+
+const blurrable = Sampler { repeats: false, most_mipmaps: 5 }
+const glow_samples = 24
 
 // All that's kept on the GPU.
 pub type Scene { bedrock: gpu.Buffer<Quad>, facades: gpu.Buffer<Facade>, panes: gpu.Buffer<Pane> }
@@ -22,24 +27,65 @@ pub fn Scene.new(city: City) -> Scene {
 
 pub fn Scene.draw(self, canvas: HTMLCanvasElement, dusk: Dusk) {
   var frame = Frame.new(canvas)
-  city = frame.render_to_texture(
+  land = frame.render_to_texture(
     frame.width,
     frame.height,
     transparent,
-    (edit pass) => @draw_city(edit pass, dusk),
+    sampler: blurrable,
+    (edit pass) => @draw_land(edit pass, dusk),
   )
-  frame.render_to_screen(
-    black,
-    (edit pass) => pass.fill(pixel => developed(pixel.sample(city, pixel.uv).rgb())),
+  glow = frame.render_to_texture(
+    frame.width / 6 + 1,
+    frame.height / 6 + 1,
+    transparent,
+    (edit pass) => pass.fill(pixel => glow_at(pixel.uv, land)),
   )
+  frame.render_to_screen(black, (edit pass) => {
+    pass.camera = dusk.view
+    pass.fill(pixel => {
+      at = pixel.position_2d()
+      light = if at.y > sea_level {
+        harbour.water_color(at, land, dusk)
+      } else {
+        land.sample(pixel.uv).rgb()
+      }
+
+      developed(light + glow.sample(pixel.uv).rgb() * (0.03 + dusk.night * 0.2))
+    })
+
+    draw_all(
+      edit pass,
+      gpu.Buffer.of(harbour.drifters(dusk.time)),
+      drifter => drifter.quad(),
+      (at, drifter) => drifter.color_at(at, dusk),
+    )
+  })
 }
 
-fn Scene.draw_city(self, edit pass: RenderPass, dusk: Dusk) {
+fn Scene.draw_land(self, edit pass: RenderPass, dusk: Dusk) {
   pass.camera = dusk.view
   pass.fill(pixel => dusk.sky(pixel.position_2d()))
   draw_all(edit pass, @bedrock, quad => quad, (at, _) => (dusk.light(at) * 0.05).opaque())
   draw_all(edit pass, @facades, facade => facade.quad(), (at, facade) => facade.color_at(at, dusk))
+  draw_all(
+    edit pass,
+    gpu.Buffer.of([harbour.quay]),
+    quad => quad,
+    (at, _) => harbour.quay_color(at, dusk),
+  )
   draw_all(edit pass, @panes, pane => pane.quad(dusk), (at, pane) => pane.color_at(at, dusk))
+}
+
+// Averages the light round a point, on a spiral that turns by the golden angle.
+fn glow_at(uv: Vec2, land: Texture) -> Rgb {
+  reach = vec2(F32(land.height) / F32(land.width), 1) * 0.055
+  var sum = black
+  for k in 0..glow_samples {
+    offset = direction(F32(k) * 2.4) * ((F32(k) + 0.5) / F32(glow_samples))
+    sum += land.sample(uv + offset * reach, mip_level: 4.3).rgb()
+  }
+
+  sum / F32(glow_samples)
 }
 
 // Lets bright light level off gently, as it does on film.
