@@ -1,0 +1,95 @@
+// A rumour, indexed so that the page can ask how things stand at any moment.
+import ./architecture
+import ./city { City }
+import ./ledger { Telling, Time }
+import ./luck { Luck }
+import ./network { Home }
+import ./rumour { Rumour }
+import ./story { Story }
+
+pub type Act = glimpse | spreading | race | doorstep | scandal | reveal
+
+const glimpse_length = 7000
+const doorstep_length = 9000
+const scandal_length = 12_000
+
+// How long the winning chain takes to light up, once the camera has pulled back.
+const pull_back_length = 2500
+const tracing_length = 14_000
+
+// `heard` lists the positions of each home's tellings, in the order that they end. The two lists of
+// times are sorted too.
+pub type Timeline {
+  pub readonly rumour: Rumour,
+  pub readonly heard: List<List<Size>>,
+  pub readonly winning_chain: List<Telling>,
+  pub readonly ends: Time,
+  lighting_times: List<Time>,
+  version_times: List<Time>,
+}
+
+// The same `attempt` always gives the same rumour.
+pub fn Timeline.new(city: City, subject: Home, secret: Story, attempt: Int) -> Timeline {
+  var luck = Luck(city.plan.addresses, attempt * architecture.home_count + subject)
+  rumour = Rumour.about(subject, secret, city.network, edit luck)
+    else panic("everybody in a city knows two people")
+
+  tellings = rumour.ledger.tellings
+  var heard = List.filled(city.network.home_count(), List<Size>()), first_heard = Map<Story, Time>()
+  for position, telling in tellings {
+    heard[telling.listener].push(position)
+    if position == 0 or telling.story != tellings[telling.source].story {
+      first_heard[telling.story] =
+        min(first_heard.get(telling.story) else telling.ends, telling.ends)
+    }
+  }
+
+  for edit positions in heard {
+    if positions.size > 1 { positions.sort_by(position => tellings[position].ends) }
+  }
+
+  traced = tellings[rumour.arrival].ends + scandal_length + pull_back_length + tracing_length
+  Timeline {
+    winning_chain: rumour.ledger.chain_to(rumour.arrival),
+    ends: max(rumour.ledger.last_word() + 3000, traced),
+    lighting_times: heard.filter_map(positions => tellings[try positions.first()].ends).sorted(),
+    version_times: first_heard.values().sorted(),
+    heard,
+    rumour,
+  }
+}
+
+pub fn Timeline.tellings(self) -> [Telling] { @rumour.ledger.tellings }
+pub fn Timeline.subject(self) -> Home { @rumour.ledger.subject }
+pub fn Timeline.secret(self) -> Story { @rumour.ledger.secret }
+
+// The telling at which the subject hears the story.
+pub fn Timeline.arrival(self) -> Telling { @tellings()[@rumour.arrival] }
+
+pub fn Timeline.act_at(self, now: Time) -> Act {
+  arrives = @arrival().ends
+  if now >= arrives + scandal_length { return :reveal }
+  if now >= arrives { return :scandal }
+  if now >= arrives - doorstep_length { return :doorstep }
+  if now >= @rumour.race_begins { return :race }
+  if now >= glimpse_length { :spreading } else { :glimpse }
+}
+
+// The position of the last telling that a home has heard, or none while its window is dark.
+pub fn Timeline.latest_heard(self, home: Home, now: Time) -> Size? {
+  @heard[home].last_where(position => @tellings()[position].ends <= now)
+}
+
+pub fn Timeline.lit_count(self, now: Time) -> Size {
+  @lighting_times.partition_point(time => time <= now)
+}
+
+pub fn Timeline.version_count(self, now: Time) -> Size {
+  @version_times.partition_point(time => time <= now)
+}
+
+// How many tellings of the winning chain have been traced across the city.
+pub fn Timeline.traced_count(self, now: Time) -> Size {
+  elapsed = now - (@arrival().ends + scandal_length + pull_back_length)
+  @winning_chain.size * elapsed.clamp(0, tracing_length) / tracing_length
+}

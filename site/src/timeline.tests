@@ -1,0 +1,39 @@
+fn sample() -> Timeline { Timeline(City(1), 20_000, Story {}, 0) }
+
+test "the counts agree with a plain search of the ledger" {
+  timeline = sample()
+  for now in [0, 1499, 1500, 60_000, 300_000, timeline.arrival().ends - 1, timeline.ends] {
+    past = timeline.tellings().filter(telling => telling.ends <= now)
+    expect timeline.lit_count(now) == Set.of(past.map(telling => telling.listener)).size
+    expect timeline.version_count(now) == Set.of(past.map(telling => telling.story)).size
+  }
+}
+
+test "the subject's window is the last to light" {
+  timeline = sample()
+  arrives = timeline.arrival().ends
+  expect timeline.latest_heard(20_000, arrives - 1) is none
+    and timeline.lit_count(arrives - 1) == 39_999
+  expect timeline.latest_heard(20_000, arrives) == timeline.rumour.arrival
+    and timeline.lit_count(arrives) == 40_000
+}
+
+test "a home that's told again has the newer version" {
+  timeline = sample()
+  arrival = timeline.arrival()
+  expect timeline.latest_heard(arrival.teller, arrival.begins) == arrival.source
+  expect timeline.latest_heard(arrival.teller, timeline.rumour.race_begins) is some(first)
+    and first < 100
+}
+
+test "the acts come in order, and end with the whole chain traced" {
+  timeline = sample()
+  var acts: List<Act> = []
+  for now in 0..=timeline.ends by 1000 {
+    if acts.last() != timeline.act_at(now) { acts.push(timeline.act_at(now)) }
+  }
+
+  expect acts == Act.all
+  expect timeline.traced_count(timeline.arrival().ends) == 0
+  expect timeline.traced_count(timeline.ends) == timeline.winning_chain.size
+}
