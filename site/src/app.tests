@@ -1,5 +1,8 @@
+import shading { vec2 }
 import test_tabs { css, open_tab, wait }
-import ./looking { brightness, color_at, look, open_city, whole_city }
+import ./looking {
+  baker, brightness, color_at, hue_error, look, open_city, start_rumour, whole_city, window_of,
+}
 
 with test_tabs
 
@@ -22,4 +25,24 @@ test "a browser with no GPU is told so" {
   tab = open_tab("/")
   wait(1s)
   expect tab.is_visible("This page needs WebGPU.")
+}
+
+test "a window is dark until it has heard, and is then the colour of its version" {
+  set_time_limit(2m)
+  (tab, camera) = (open_city(), whole_city())
+  tellings = start_rumour(tab).rumour.ledger.tellings
+  wait(30s)
+  look(tab)
+
+  for position in 500..39_999 by 1000 {
+    telling = tellings[position]
+    color = color_at(tab, camera, window_of(telling.listener))
+    if telling.ends < 280_000 {
+      expect brightness(color) > 110 and hue_error(color, telling.hue) < 20
+    }
+
+    if telling.ends > 310_000 { expect brightness(color) < 90 }
+  }
+
+  expect brightness(color_at(tab, camera, window_of(baker))) < 100
 }

@@ -131,9 +131,20 @@ pub fn after(time: Time, duration: u16) -> Time {
   time.checked_add(duration) else panic("the clock has run out")
 }
 
-// A worse mishearing makes a larger change of colour.
+// A worse mishearing makes a larger change of colour. Most lead away from the truth's, so that the
+// family tree fans out over the whole wheel. They all step over lime, which makes a sickly lamp.
 fn shifted(hue: Hue, slip: Slip) -> Hue {
-  (hue + slip * 11 + (if slip > 0 { 15 } else { -15 })).floor_mod(360)
+  outward = if true_hue < hue < 260 { 1 } else { -1 }
+  direction = if hue == true_hue {
+    slip.clamp(-1, 1)
+  } else if slip == -1 {
+    -outward
+  } else {
+    outward
+  }
+
+  moved = hue + direction * (16 + slip.abs() * 8)
+  (if 54 < moved < 138 { moved + direction * 84 } else { moved }).floor_mod(360)
 }
 
 // The retellings that led to the one at `last`, from the neighbour's first glimpse on.

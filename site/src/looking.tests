@@ -1,8 +1,11 @@
 // Helpers for tests that look at the picture.
 import shading { Vec2, vec2 }
 import test_tabs { BrowserTab, TestColor, css, open_blank_tab, wait }
-import ./camera { Camera }
+import ./camera { Camera, window_center }
 import ./city { City }
+import ./network { Home }
+import ./story { Story }
+import ./timeline { Timeline }
 
 pub const screen = vec2(872, 560)
 
@@ -29,8 +32,36 @@ pub fn whole_city() -> Camera { Camera.whole_city(City(1).height(), screen) }
 
 // The colour of a point of the city, when it's seen through this camera.
 pub fn color_at(tab: BrowserTab, camera: Camera, at: Vec2) -> TestColor {
-  pixel = (at - camera.center) * camera.zoom + screen / 2
+  pixel = camera.to_screen(at, screen)
   tab.color_at(css("canvas"), F64(pixel.x), F64(pixel.y))
 }
 
 pub fn brightness(color: TestColor) -> Int { max(color.r, max(color.g, color.b)) }
+
+// How many degrees round the colour wheel a colour is from a hue.
+pub fn hue_error(color: TestColor, hue: Int) -> Int {
+  (r, g, b) = (F64(color.r), F64(color.g), F64(color.b))
+  seen = ((1.732 * (g - b)).atan2(2.0 * r - g - b) * 57.3).to_int_clamped(-180, 180)
+  ((seen - hue + 180).floor_mod(360) - 180).abs()
+}
+
+pub fn window_of(home: Home) -> Vec2 { window_center(City(1).address(home)) }
+
+pub fn point_at(tab: BrowserTab, camera: Camera, at: Vec2) {
+  pixel = camera.to_screen(at, screen)
+  tab.point_at(css("canvas"), F64(pixel.x), F64(pixel.y))
+}
+
+pub fn click_at(tab: BrowserTab, camera: Camera, at: Vec2) {
+  point_at(tab, camera, at)
+  tab.pointer_down()
+  tab.pointer_up()
+}
+
+pub const baker: Home = 20_000
+
+// Gives the baker his secret, and returns the rumour that the page should then play.
+pub fn start_rumour(tab: BrowserTab) -> Timeline {
+  click_at(tab, whole_city(), window_of(baker))
+  Timeline(City(1), baker, Story {}, 0)
+}

@@ -29,7 +29,7 @@ pub fn Luck.duration(edit self, teller: Home, listener: Home, true_details: Int)
 
   (here, there) = (@addresses[teller], @addresses[listener])
   shyness = if here.block == there.block { 0 } else { @rng.below(4000) }
-  u16(Int(Means.between(here, there).duration) + shyness + @rng.below(300 + true_details * 150))
+  u16(Int(Means.between(here, there).duration) + shyness + @rng.below(200 + true_details * 300))
 }
 
 // Nobody is shy during the race.
@@ -39,7 +39,15 @@ pub fn Luck.hurried_duration(edit self, teller: Home, listener: Home) -> u16 {
   u16(Int(Means.between(@addresses[teller], @addresses[listener]).duration) + @rng.below(300))
 }
 
-// Neighbours seldom get it wrong, but strangers from another block often do.
+// Neighbours seldom get it wrong, but strangers from another block often do. The plain truth is the
+// hardest thing to remember.
+table odds_against_mishearing(are_strangers: Bool, is_true: Bool) -> Int {
+  true  | true  => 2
+  true  | false => 4
+  false | true  => 50
+  false | false => 600
+}
+
 pub fn Luck.mishearing(
   edit self,
   teller: Home,
@@ -49,8 +57,9 @@ pub fn Luck.mishearing(
 ) -> Mishearing? {
   require teller < @addresses.size and listener < @addresses.size
 
-  odds = if @addresses[teller].block == @addresses[listener].block { 700 } else { 4 }
-  if @rng.below(odds) > 0 { return none }
+  are_strangers = @addresses[teller].block != @addresses[listener].block
+
+  if @rng.below(odds_against_mishearing(are_strangers, story == secret)) > 0 { return none }
 
   // A second try makes the dull, true details the likelier ones to go.
   var detail = @any_detail()

@@ -12,9 +12,22 @@ pub const ink = rgb(0.006, 0.005, 0.014)
 const sun = vec2(-8, -6)
 const moon = vec2(352, -182)
 
-// What every shader needs to know. `pixel` is the size of one of the canvas's pixels in the city,
-// `time` is in seconds, and `night` rises from 0 to 1 as the last of the daylight goes.
-pub data Dusk { view: Camera2d, pixel: F32, time: F32, night: F32 }
+// A time that the rumour never reaches.
+pub const forever: F32 = 1e9
+
+// What every shader needs to know.
+pub data Dusk {
+  view: Camera2d,
+  zoom: F32,   // The width of a window, in the page's pixels.
+  pixel: F32,  // The width of one of the canvas's pixels, in windows.
+  time: F32,   // Seconds on a clock that never stops, for clouds and boats.
+  now: F32,    // Seconds on the rumour's clock.
+  pace: F32,   // How many times faster the rumour's clock runs.
+  night: F32,  // This rises from 0 to 1 as the last of the daylight goes.
+  hush: F32,   // This rises from 0 to 1 to dim the city, so that a few retellings stand out.
+}
+
+pub fn seconds(milliseconds: Int) -> F32 { F32(milliseconds) / 1000 }
 
 // The light on a wall. The summit still has the sun, and the streets below are already blue.
 pub fn Dusk.light(self, at: Vec2) -> Rgb {

@@ -5,10 +5,12 @@ import gpu
 import graphics { Frame, RenderPass, Sampler, Texture }
 import shading { Quad, Rgb, Vec2, black, direction, exp, sqrt, transparent, vec2 }
 import ../city { City }
+import ../timeline { Timeline }
 import ./batch { draw_all }
 import ./dusk { Dusk, sea_level }
 import ./facades { Facade }
 import ./harbour
+import ./rings { Ring }
 import ./windows { Pane }
 
 const blurrable = Sampler { repeats: false, most_mipmaps: 5 }
@@ -17,22 +19,36 @@ const glow_samples = 24
 // All that's kept on the GPU.
 pub type Scene { bedrock: gpu.Buffer<Quad>, facades: gpu.Buffer<Facade>, panes: gpu.Buffer<Pane> }
 
-pub fn Scene.new(city: City) -> Scene {
+pub fn Scene.new(city: City, timeline: Frozen<Timeline>?) -> Scene {
+  panes = if timeline is some(playing) {
+    windows.lit_by(playing.value, city)
+  } else {
+    windows.dark(city)
+  }
+
   Scene {
     bedrock: gpu.Buffer.of(facades.bedrock(city.plan)),
     facades: gpu.Buffer.of(facades.of(city.plan)),
-    panes: gpu.Buffer.of(windows.of(city)),
+    panes: gpu.Buffer.of(panes),
   }
 }
 
-pub fn Scene.draw(self, canvas: HTMLCanvasElement, dusk: Dusk) {
+pub fn Scene.draw(self, canvas: HTMLCanvasElement, dusk: Dusk, rings: [Ring]) {
   var frame = Frame.new(canvas)
   land = frame.render_to_texture(
     frame.width,
     frame.height,
     transparent,
     sampler: blurrable,
-    (edit pass) => @draw_land(edit pass, dusk),
+    (edit pass) => {
+      @draw_land(edit pass, dusk)
+      draw_all(
+        edit pass,
+        gpu.Buffer.of(rings),
+        ring => ring.quad(dusk),
+        (at, ring) => ring.color_at(at, dusk),
+      )
+    },
   )
   glow = frame.render_to_texture(
     frame.width / 6 + 1,
@@ -50,7 +66,7 @@ pub fn Scene.draw(self, canvas: HTMLCanvasElement, dusk: Dusk) {
         land.sample(pixel.uv).rgb()
       }
 
-      developed(light + glow.sample(pixel.uv).rgb() * (0.03 + dusk.night * 0.2))
+      developed(light + glow.sample(pixel.uv).rgb() * (0.03 + dusk.night * 0.06))
     })
 
     draw_all(

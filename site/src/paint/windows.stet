@@ -1,32 +1,114 @@
-// The forty thousand windows.
-import shading { Quad, Rgb, Rgba, Vec2, abs, random, rgb, transparent, vec2 }
+// The forty thousand windows, and the lamps that the rumour lights in them.
+import shading {
+  Quad, Rgb, Rgba, Vec2, abs, black, exp, fract, modulo, random, rgb, saturate, sin, smoothstep,
+  transparent, vec2, white,
+}
 import ../camera { window_center }
 import ../city { City }
-import ./dusk { Dusk, ink }
-import ./shapes { box, inside, over, stripe, stripes }
+import ../network { Home }
+import ../timeline { Timeline }
+import ./dusk { Dusk, forever, ink, seconds }
+import ./shapes { box, over, stripe }
 
-// `arch` is how round its top is, and `quirk` is a random number that tells it from its neighbours.
-pub data Pane { center: Vec2, arch: F32, quirk: F32 }
-
-pub fn of(city: City) -> List<Pane> {
-  List.filled_by(city.plan.addresses.size, home => {
-    address = city.address(home)
-    style = city.plan.blocks[address.block].style
-    Pane { center: window_center(address), arch: F32(style / 32 % 3) / 2, quirk: random(home) }
-  })
+// A window has a pane for each telling that it hears, which is shown from `from` to `until`. Its
+// first pane is dark before `lit_at`. `arch` is how round its top is, and `quirk` is a random
+// number that tells it from its neighbours.
+pub data Pane {
+  center: Vec2,
+  arch: F32,
+  quirk: F32,
+  wattage: F32,
+  hue: F32 = 0,
+  from: F32 = 0,
+  lit_at: F32 = forever,
+  until: F32 = forever,
 }
 
-pub fn Pane.quad(self, dusk: Dusk) -> Quad { Quad.square(@center, 0.5 + dusk.pixel / 2) }
+pub fn dark(city: City) -> List<Pane> {
+  List.filled_by(city.plan.addresses.size, home => dark_pane(city, home))
+}
+
+pub fn lit_by(timeline: Timeline, city: City) -> List<Pane> {
+  var panes = dark(city)
+  for home, positions in timeline.heard {
+    var latest = home
+    for count, position in positions {
+      telling = timeline.tellings()[position]
+      if count > 0 {
+        panes[latest].until = seconds(telling.ends)
+        latest = panes.size
+        panes.push(Pane { ..dark_pane(city, home), from: seconds(telling.ends) })
+      }
+
+      panes[latest].hue = F32(telling.hue)
+      panes[latest].lit_at = seconds(telling.ends)
+    }
+  }
+
+  panes
+}
+
+fn dark_pane(city: City, home: Home) -> Pane {
+  address = city.address(home)
+  (block, quirk) = (city.plan.blocks[address.block], random(home))
+
+  // Lamps are dimmer toward the foot of a block, so that the city keeps its depth when it's all
+  // lit.
+  wattage =
+    (0.7 + quirk * quirk) * (0.4 + 0.8 * F32(city.floor_of(home) + 1) / F32(block.top - block.base))
+  Pane { center: window_center(address), arch: F32(block.style / 32 % 3) / 2, quirk, wattage }
+}
+
+// The light of a lamp, whose hue is in degrees as in CSS.
+pub fn lamplight(hue: F32) -> Rgb {
+  vivid = rgb(0, 4, 2).map(offset => saturate(abs(modulo(hue / 60 + offset, 6) - 3) - 1))
+
+  // Blue looks far darker than green, so they're evened out.
+  (vivid * 0.84 + 0.16).map(level => level * level) * rgb(1.15, 0.75, 1.2)
+    + rgb(0, 0.04, 0) * vivid.b
+}
+
+pub fn Pane.quad(self, dusk: Dusk) -> Quad? {
+  if @from <= dusk.now < @until { Quad.square(@center, 0.6 + dusk.pixel / 2) } else { none }
+}
 
 pub fn Pane.color_at(self, at: Vec2, dusk: Dusk) -> Rgba {
   (local, light) = (at - @center, dusk.light(at))
-  glass = ink + light * rgb(0.06, 0.09, 0.14) * (0.2 + @quirk * @quirk - local.y * 0.5)
-  framed = over(transparent, light * 0.75, @opening(local, 0.035, dusk.pixel) * 0.6)
-  over(framed, glass, @opening(local, 0, dusk.pixel))
+  glass = ink + light * rgb(0.09, 0.13, 0.2) * (0.4 + @quirk * @quirk * 0.6 - local.y * 0.5)
+  lamp = @lamp(dusk)
+
+  // The lamps of a whole wall add up to an even wash, against which silhouettes can be seen.
+  wash =
+    box(local, 0.5, 0.5, 0.2 + dusk.pixel) * (0.05 + 0.16 * smoothstep(0.75, 0.3, local.length()))
+  framed = over(
+    (lamp * wash * (0.2 + smoothstep(4, 24, dusk.zoom))).with_alpha(0),
+    light * 0.6,
+    @opening(local, 0.03, dusk.pixel) * 0.8,
+  )
+  over(framed, glass + lamp * @furnishings(local, dusk.pixel), @opening(local, 0, dusk.pixel))
+}
+
+// A lamp flares as it's lit. When the city is hushed, only those that were lit again stay bright.
+fn Pane.lamp(self, dusk: Dusk) -> Rgb {
+  if dusk.now < @lit_at { return black }
+
+  flare = exp((@lit_at - dusk.now) * 1.8 / dusk.pace)
+  steady = if @from > 0 { 1 + dusk.hush * 1.6 } else { @wattage * (1 - dusk.hush * 0.78) }
+  lamplight(@hue) * (steady + flare * 2) + white * (flare * 0.5)
 }
 
 // The hole in the wall, made larger by `extra` all round.
 fn Pane.opening(self, local: Vec2, extra: F32, pixel: F32) -> F32 {
   drop = @arch * 0.16 * min(abs(local.x) / (0.3 + extra), 1).powi(3)
   box(local - vec2(0, drop / 2), 0.3 + extra, 0.38 + extra - drop / 2, pixel)
+}
+
+// How brightly a point of the room shines: there's a bulb on the ceiling, and curtains are tied
+// back at each side.
+fn Pane.furnishings(self, local: Vec2, pixel: F32) -> F32 {
+  bulb = exp((local - vec2(fract(@quirk * 7) * 0.2 - 0.1, -0.27)).length() * -9)
+  gap = 0.1 + fract(@quirk * 13) * 0.2 + smoothstep(-0.4, 0.15, local.y) * 0.12
+  curtain = (1 - stripe(local.x, gap, pixel)) * smoothstep(0.2, 0.05, pixel)
+  (0.85 + bulb * 2.5 * smoothstep(0.3, 0.05, pixel))
+    * (1 - curtain * (0.5 + sin(local.x * 90) * 0.1 * smoothstep(0.04, 0.01, pixel)))
 }

@@ -1,0 +1,35 @@
+// The page's state: the city, the rumour that's crossing it, and how far that has got.
+import ./city { City }
+import ./ledger { Time }
+import ./network { Home }
+import ./story { Story }
+import ./timeline { Act, Timeline }
+
+pub var city = Frozen.of(City(1))
+pub var subject: Home? = none
+pub var timeline: Frozen<Timeline>? = none
+pub var now: Time = 0
+
+// This changes whenever the GPU needs a new copy of the city or the rumour.
+pub var edition = 0
+
+// The same window and secret play out differently each time.
+var attempt = 0
+
+pub live act = @timeline.map(playing => playing.act_at(@now))
+pub live subject_floor = @subject.map(home => @city.floor_of(home)) else 0
+
+pub fn choose(home: Home) { @subject = home }
+
+pub fn whisper(secret: Story) {
+  home = @subject else return
+  @timeline = Frozen.of(Timeline(@city.value, home, secret, @attempt))
+  @now = 0
+  @attempt += 1
+  @edition += 1
+}
+
+pub fn advance(seconds: F32) {
+  playing = @timeline else return
+  @now = min(@now + (seconds * 1000).round().to_int_clamped(0, 1_000_000), playing.ends)
+}

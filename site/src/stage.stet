@@ -1,0 +1,100 @@
+// The canvas: it moves the rumour on, and draws the city on each frame.
+import browser
+import gpu
+import graphics
+import shading { exp, mix, smoothstep, vec2 }
+import ./camera { window_center }
+import ./paint/dusk { Dusk, seconds }
+import ./paint/rings { Ring }
+import ./paint/scene { Scene }
+import ./playback
+import ./story
+import ./viewpoint
+
+var screen: HTMLCanvasElement? = none
+pub var has_gpu: Bool? = none
+
+// A browser may take its GPU away, as after a long sleep, and then have none for a while.
+task find_gpu {
+  loop {
+    @has_gpu = await gpu.start()
+    if @has_gpu == true {
+      await gpu.lost()
+      @has_gpu = none
+    }
+
+    await sleep(2s)
+  }
+}
+
+task play {
+  run while @has_gpu == true and @screen is some(canvas)
+  restart on playback.edition
+
+  scene = Scene(playback.city.value, playback.timeline)
+  var last_frame = await Window.next_frame()
+  loop {
+    frame_time = await Window.next_frame()
+
+    // A hidden tab gets no frames, so the gap is limited.
+    step(F32(min(frame_time - last_frame, 250.0) / 1000.0), canvas)
+    last_frame = frame_time
+    scene.draw(canvas, dusk_on(canvas, frame_time), rings())
+  }
+}
+
+// These ease toward what the story calls for.
+var night: F32 = 0
+var hush: F32 = 0
+
+fn step(elapsed: F32, canvas: HTMLCanvasElement) {
+  graphics.resize_to_display(canvas)
+  viewpoint.resize(vec2(F32(max(canvas.client_width, 1)), F32(max(canvas.client_height, 1))))
+  playback.advance(elapsed * 10)
+
+  easing = 1 - exp(-elapsed * 1.5)
+  @night = mix(
+    @night,
+    smoothstep(-150, 330, seconds(playback.now)) * (if playback.act is none { 0 } else { 1 }),
+    easing,
+  )
+  @hush = mix(@hush, if playback.act is some(:race | :doorstep | :scandal) { 1 } else { 0 }, easing)
+}
+
+fn dusk_on(canvas: HTMLCanvasElement, frame_time: F64) -> Dusk {
+  view = viewpoint.camera.view(viewpoint.screen)
+  Dusk {
+    view,
+    zoom: viewpoint.camera.zoom,
+    pixel: view.size.y / F32(canvas.height),
+    time: F32(frame_time / 1000.0),
+    now: seconds(playback.now),
+    pace: 10,
+    night: @night,
+    hush: @hush,
+  }
+}
+
+fn rings() -> List<Ring> {
+  [(playback.subject, true)].filter_map(((home, is_subject)) => Ring {
+    center: window_center(playback.city.address(try home)),
+    is_subject,
+  })
+}
+
+fn tap(event: PointerEvent) {
+  home = viewpoint.home_under(vec2(F32(event.x), F32(event.y))) else return
+  if playback.timeline is none {
+    playback.choose(home)
+    playback.whisper(story.Story {})
+  }
+}
+
+pub view Stage() {
+  <canvas
+    role="img"
+    aria-label="A cliff of forty thousand windows at dusk. Each lights up as a rumour reaches it, in the colour of the version that it hears."
+    on.mount={@screen = element}
+    on.pointerup={tap(event)}
+  ></canvas>
+}
