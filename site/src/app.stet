@@ -1,9 +1,16 @@
 // The page: the city fills it, and the words lie on top.
+import ./controls { Controls }
+import ./narration { Narration }
 import ./stage { Stage }
 
 view Page() {
-  <main>
+  <main class="dark">
     <Stage/>
-    if stage.has_gpu == false { <p>"This page needs WebGPU."</p> }
+    if stage.has_gpu == false {
+      <p class="apology">"This page needs WebGPU."</p>
+    } else {
+      <Narration/>
+      <Controls/>
+    }
   </main>
 }

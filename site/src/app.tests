@@ -1,7 +1,8 @@
 import shading { vec2 }
 import test_tabs { css, open_tab, wait }
 import ./looking {
-  baker, brightness, color_at, hue_error, look, open_city, start_rumour, whole_city, window_of,
+  baker, brightness, color_at, hue_error, look, open_city, seek, start_rumour, whole_city,
+  window_of,
 }
 
 with test_tabs
@@ -31,18 +32,49 @@ test "a window is dark until it has heard, and is then the colour of its version
   set_time_limit(2m)
   (tab, camera) = (open_city(), whole_city())
   tellings = start_rumour(tab).rumour.ledger.tellings
-  wait(30s)
+  seek(tab, 250_000)
   look(tab)
 
   for position in 500..39_999 by 1000 {
     telling = tellings[position]
     color = color_at(tab, camera, window_of(telling.listener))
-    if telling.ends < 280_000 {
+    if telling.ends < 240_000 {
       expect brightness(color) > 110 and hue_error(color, telling.hue) < 20
     }
 
-    if telling.ends > 310_000 { expect brightness(color) < 90 }
+    if telling.ends > 250_000 { expect brightness(color) < 90 }
   }
 
   expect brightness(color_at(tab, camera, window_of(baker))) < 100
+}
+
+test "the page narrates the rumour, and counts those who've heard" {
+  set_time_limit(2m)
+  tab = open_city()
+  expect tab.is_visible("Choose a window, and give its tenant a small secret.")
+
+  timeline = start_rumour(tab)
+  seek(tab, 1500)
+  expect tab.is_visible("Next door has noticed.")
+  expect tab.texts(css(".tally span")) == ["1 of 40,000 homes", "1 version"]
+
+  seek(tab, timeline.rumour.race_begins)
+  expect tab.is_visible("Only one window is still dark. Somebody really ought to tell the baker.")
+  expect tab.is_visible("39,999 of 40,000 homes")
+
+  seek(tab, timeline.arrival().ends)
+  expect tab.is_visible("The baker is scandalised, and simply has to tell the neighbours.")
+  expect tab.is_visible("40,000 of 40,000 homes")
+}
+
+test "a new secret puts the lights out" {
+  set_time_limit(2m)
+  tab = open_city()
+  seek(tab, start_rumour(tab).rumour.race_begins - 1)
+  tab.click("New secret")
+  wait(8s)
+  look(tab)
+  for home in 1000..20_000 by 1000 {
+    expect brightness(color_at(tab, whole_city(), window_of(home))) < 110
+  }
 }

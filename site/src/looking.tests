@@ -60,8 +60,15 @@ pub fn click_at(tab: BrowserTab, camera: Camera, at: Vec2) {
 
 pub const baker: Home = 20_000
 
-// Gives the baker his secret, and returns the rumour that the page should then play.
+// Gives the baker his secret, pauses, and returns the rumour that the page should then play.
 pub fn start_rumour(tab: BrowserTab) -> Timeline {
   click_at(tab, whole_city(), window_of(baker))
+  tab.click("Pause")
   Timeline(City(1), baker, Story {}, 0)
+}
+
+// Drags the rumour to a moment, and lets the light and the camera settle.
+pub fn seek(tab: BrowserTab, time: Int) {
+  tab.type("Time", "{time}")
+  wait(8s)
 }

@@ -9,6 +9,7 @@ pub var city = Frozen.of(City(1))
 pub var subject: Home? = none
 pub var timeline: Frozen<Timeline>? = none
 pub var now: Time = 0
+pub var is_paused = false
 
 // This changes whenever the GPU needs a new copy of the city or the rumour.
 pub var edition = 0
@@ -24,12 +25,23 @@ pub fn choose(home: Home) { @subject = home }
 pub fn whisper(secret: Story) {
   home = @subject else return
   @timeline = Frozen.of(Timeline(@city.value, home, secret, @attempt))
-  @now = 0
+  (@now, @is_paused) = (0, false)
   @attempt += 1
   @edition += 1
 }
 
+// Puts all the lights out, ready for another secret.
+pub fn forget() {
+  (@subject, @timeline, @now) = (none, none, 0)
+  @edition += 1
+}
+
+pub fn toggle_pause() { @is_paused = not @is_paused }
+
+pub fn seek(time: Int) { @now = time.clamp(0, @timeline?.ends else 0) }
+
 pub fn advance(seconds: F32) {
-  playing = @timeline else return
-  @now = min(@now + (seconds * 1000).round().to_int_clamped(0, 1_000_000), playing.ends)
+  if not @is_paused {
+    seek(@now + (seconds * 1000).round().to_int_clamped(0, 1_000_000))
+  }
 }

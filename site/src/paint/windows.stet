@@ -64,8 +64,8 @@ pub fn lamplight(hue: F32) -> Rgb {
   vivid = rgb(0, 4, 2).map(offset => saturate(abs(modulo(hue / 60 + offset, 6) - 3) - 1))
 
   // Blue looks far darker than green, so they're evened out.
-  (vivid * 0.84 + 0.16).map(level => level * level) * rgb(1.15, 0.75, 1.2)
-    + rgb(0, 0.04, 0) * vivid.b
+  paleness = 0.17 + vivid.b * 0.08
+  (vivid * (1 - paleness) + paleness).map(level => level.pow(2.4)) * (1.3 - vivid.g * 0.5)
 }
 
 pub fn Pane.quad(self, dusk: Dusk) -> Quad? {

@@ -1,0 +1,30 @@
+// The bar along the bottom of the page.
+import icons { Icon }
+import ./playback
+
+pub view Controls() {
+  <footer class="controls">
+    if playback.timeline is some(timeline) {
+      <button
+        class="icon ghost"
+        aria-label={if playback.is_paused { "Play" } else { "Pause" }}
+        on.click={playback.toggle_pause()}
+      >
+        <Icon name={if playback.is_paused { icons.play } else { icons.pause }}/>
+      </button>
+      <input
+        type="range"
+        aria-label="Time"
+        min="0"
+        max={timeline.ends}
+        value={playback.now}
+        on.input={playback.seek(value)}
+      />
+      <p class="tally">
+        <span>"{timeline.lit_count(playback.now).with_commas()} of 40,000 homes"</span>
+        <span>{timeline.version_count(playback.now).with_noun("version", "versions")}</span>
+      </p>
+      <button on.click={playback.forget()}>"New secret"</button>
+    }
+  </footer>
+}

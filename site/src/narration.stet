@@ -1,0 +1,45 @@
+// What the page says about the rumour as it goes.
+import ./ledger { Hue }
+import ./playback
+import ./story { Detail, Story }
+import ./timeline { Act }
+import ./vocabulary { phrase }
+
+// A version of the story in its own colour, with the words that differ from `before` picked out.
+pub view Version(story: Story, before: Story, hue: Hue) {
+  <q class="version" style.color="hsl({hue} 95% 76%)">
+    "The"
+    for detail in Detail.all {
+      words = phrase(story, detail, playback.subject_floor)
+      " "
+      if story.word(detail) == before.word(detail) { {words} } else { <mark>{words}</mark> }
+    }
+    "."
+  </q>
+}
+
+fn caption(act: Act, who: Str) -> Text {
+  match act {
+    :glimpse => "Next door has noticed."
+    :spreading => "Word gets about. Nobody will say it to the {who}’s face."
+    :race => "Only one window is still dark. Somebody really ought to tell the {who}."
+    :doorstep => "Here comes someone now."
+    :scandal => "The {who} is scandalised, and simply has to tell the neighbours."
+    :reveal => "And this is how it got there."
+  }
+}
+
+pub view Narration() {
+  <header class="narration">
+    <h1 class.small={playback.subject is not none}>
+      "Have You Heard " <span>"About Upstairs"</span>
+    </h1>
+    if playback.timeline is some(timeline) and playback.act is some(act) {
+      secret = timeline.secret()
+      <p role="status">{caption(act, phrase(secret, :who, 0))}</p>
+      <Version story={secret} before={secret} hue={ledger.true_hue}/>
+    } else {
+      <p role="status">"Choose a window, and give its tenant a small secret."</p>
+    }
+  </header>
+}
