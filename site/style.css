@@ -9,6 +9,7 @@
 
 html, body { margin: 0; height: 100%; overflow: hidden; color: var(--chalk); background: #1a1433; }
 canvas { position: fixed; inset: 0; width: 100%; height: 100%; touch-action: none; cursor: crosshair; }
+p { margin: 0; }
 .apology { position: fixed; margin: 2rem; }
 
 .version { font-family: var(--font-story); quotes: none; }
@@ -32,3 +33,5 @@ canvas { position: fixed; inset: 0; width: 100%; height: 100%; touch-action: non
 }
 .controls input { width: clamp(7rem, 22vw, 20rem); }
 .tally { display: grid; width: 10rem; font-size: 0.75rem; line-height: 1.3; font-variant-numeric: tabular-nums; }
+
+.zoom-corner { position: fixed; right: 0.5rem; bottom: 0.5rem; }

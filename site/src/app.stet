@@ -1,5 +1,5 @@
 // The page: the city fills it, and the words lie on top.
-import ./controls { Controls }
+import ./controls { Controls, ZoomButtons }
 import ./narration { Narration }
 import ./stage { Stage }
 
@@ -11,6 +11,7 @@ view Page() {
     } else {
       <Narration/>
       <Controls/>
+      <ZoomButtons/>
     }
   </main>
 }

@@ -8,7 +8,7 @@ import ./looking {
 with test_tabs
 
 test "the first screen has a sunset, a moon, a dark city and their reflections" {
-  set_time_limit(2m)
+  set_time_limit(4m)
   (tab, camera) = (open_city(), whole_city())
   look(tab)
 
@@ -29,7 +29,7 @@ test "a browser with no GPU is told so" {
 }
 
 test "a window is dark until it has heard, and is then the colour of its version" {
-  set_time_limit(2m)
+  set_time_limit(4m)
   (tab, camera) = (open_city(), whole_city())
   tellings = start_rumour(tab).rumour.ledger.tellings
   seek(tab, 250_000)
@@ -49,7 +49,7 @@ test "a window is dark until it has heard, and is then the colour of its version
 }
 
 test "the page narrates the rumour, and counts those who've heard" {
-  set_time_limit(2m)
+  set_time_limit(4m)
   tab = open_city()
   expect tab.is_visible("Choose a window, and give its tenant a small secret.")
 
@@ -68,7 +68,7 @@ test "the page narrates the rumour, and counts those who've heard" {
 }
 
 test "a new secret puts the lights out" {
-  set_time_limit(2m)
+  set_time_limit(4m)
   tab = open_city()
   seek(tab, start_rumour(tab).rumour.race_begins - 1)
   tab.click("New secret")

@@ -5,6 +5,8 @@ import ./architecture { Address, columns }
 import ./city { City }
 import ./network { Home }
 
+pub const closest_zoom: F32 = 200
+
 // `zoom` is the width of one window, in the page's pixels.
 pub data Camera { center: Vec2, zoom: F32 }
 
@@ -19,6 +21,29 @@ pub fn Camera.whole_city(height: Int, screen: Vec2) -> Camera {
     center: vec2(F32(columns) / 2, 44 - size.y / 2),
     zoom: min(screen.x / size.x, screen.y / size.y),
   }
+}
+
+pub fn Camera.around(center: Vec2, radius: F32, screen: Vec2) -> Camera {
+  Camera { center, zoom: min(screen.x, screen.y) / (2 * radius) }
+}
+
+// Keeps a zoom between this camera's and the closest that's allowed.
+pub fn Camera.limit_zoom(self, zoom: F32) -> F32 { max(min(zoom, closest_zoom), @zoom) }
+
+// The nearest camera to this one that shows nothing beyond what `widest` does.
+pub fn Camera.kept_within(self, widest: Camera, screen: Vec2) -> Camera {
+  zoom = widest.limit_zoom(@zoom)
+  slack = screen * (0.5 / widest.zoom - 0.5 / zoom)
+  Camera { center: @center.max(widest.center - slack).min(widest.center + slack), zoom }
+}
+
+// Moves part of the way to a goal. The center keeps step with the view's width, so that whatever
+// is in both views stays in sight all the way.
+pub fn Camera.toward(self, goal: Camera, fraction: F32) -> Camera {
+  ratio = @zoom / goal.zoom
+  widening = ratio.pow(fraction)
+  progress = if (ratio - 1).abs() < 0.01 { fraction } else { (widening - 1) / (ratio - 1) }
+  Camera { center: @center.mix(goal.center, progress), zoom: @zoom / widening }
 }
 
 pub fn Camera.view(self, screen: Vec2) -> Camera2d {

@@ -1,6 +1,9 @@
 // The bar along the bottom of the page.
 import icons { Icon }
+import extra/zoomable/buttons
+import ./camera { closest_zoom }
 import ./playback
+import ./viewpoint
 
 pub view Controls() {
   <footer class="controls">
@@ -24,7 +27,20 @@ pub view Controls() {
         <span>"{timeline.lit_count(playback.now).with_commas()} of 40,000 homes"</span>
         <span>{timeline.version_count(playback.now).with_noun("version", "versions")}</span>
       </p>
+      if viewpoint.chosen is not none {
+        <button class="primary" on.click={viewpoint.follow_story()}>"Follow the story"</button>
+      }
       <button on.click={playback.forget()}>"New secret"</button>
     }
   </footer>
+}
+
+pub view ZoomButtons() {
+  <div class="zoom-corner">
+    <buttons.Buttons
+      can_zoom_in={viewpoint.camera.zoom < closest_zoom * 0.99}
+      can_zoom_out={viewpoint.camera.zoom > viewpoint.widest.zoom * 1.01}
+      on.zoom={viewpoint.zoom_by(value)}
+    />
+  </div>
 }

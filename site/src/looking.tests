@@ -60,10 +60,12 @@ pub fn click_at(tab: BrowserTab, camera: Camera, at: Vec2) {
 
 pub const baker: Home = 20_000
 
-// Gives the baker his secret, pauses, and returns the rumour that the page should then play.
+// Gives the baker his secret, pauses with the whole city in view, and returns the rumour that the
+// page should then play.
 pub fn start_rumour(tab: BrowserTab) -> Timeline {
   click_at(tab, whole_city(), window_of(baker))
   tab.click("Pause")
+  tab.press_in(css("canvas"), "0")
   Timeline(City(1), baker, Story {}, 0)
 }
 

@@ -3,6 +3,7 @@ import browser
 import gpu
 import graphics
 import shading { exp, mix, smoothstep, vec2 }
+import extra/gestures
 import ./camera { window_center }
 import ./paint/dusk { Dusk, seconds }
 import ./paint/rings { Ring }
@@ -50,7 +51,8 @@ var hush: F32 = 0
 fn step(elapsed: F32, canvas: HTMLCanvasElement) {
   graphics.resize_to_display(canvas)
   viewpoint.resize(vec2(F32(max(canvas.client_width, 1)), F32(max(canvas.client_height, 1))))
-  playback.advance(elapsed * 10)
+  playback.advance(elapsed * viewpoint.pace)
+  viewpoint.step(elapsed)
 
   easing = 1 - exp(-elapsed * 1.5)
   @night = mix(
@@ -69,7 +71,7 @@ fn dusk_on(canvas: HTMLCanvasElement, frame_time: F64) -> Dusk {
     pixel: view.size.y / F32(canvas.height),
     time: F32(frame_time / 1000.0),
     now: seconds(playback.now),
-    pace: 10,
+    pace: viewpoint.pace,
     night: @night,
     hush: @hush,
   }
@@ -86,15 +88,30 @@ fn tap(event: PointerEvent) {
   home = viewpoint.home_under(vec2(F32(event.x), F32(event.y))) else return
   if playback.timeline is none {
     playback.choose(home)
+    viewpoint.follow_story()
     playback.whisper(story.Story {})
   }
 }
 
+fn press(event: KeyEvent) {
+  if gestures.key(event, F64(viewpoint.screen.x), F64(viewpoint.screen.y)) is some(motion) {
+    viewpoint.glide(motion)
+  }
+}
+
 pub view Stage() {
+  var pointers = gestures.Pointers()
+
   <canvas
     role="img"
     aria-label="A cliff of forty thousand windows at dusk. Each lights up as a rumour reaches it, in the colour of the version that it hears."
     on.mount={@screen = element}
-    on.pointerup={tap(event)}
+    tabindex="0"
+    on.keydown={press(event)}
+    on.pointerdown={if event.button == 0 { @pointers.press(event) }}
+    on.pointermove={if @pointers.move(event) is some(motion) { viewpoint.drag(motion) }}
+    on.pointerup={if @pointers.lift(event) { tap(event) }}
+    on.pointercancel={@pointers.cancel(event)}
+    on.wheel.prevent={viewpoint.drag(gestures.wheel(event, always_zooms: true))}
   ></canvas>
 }

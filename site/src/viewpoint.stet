@@ -1,15 +1,60 @@
-// Where the camera is, and what the pointer does to it.
+// Where the camera is, and who's in charge of it.
 import shading { Vec2, exp, vec2 }
+import extra/gestures { Motion }
 import ./camera { Camera, nearest_home }
+import ./director
 import ./network { Home }
 import ./playback
 
 // The size of the canvas, in the page's pixels.
-pub var screen = vec2(1280, 800)
+pub var screen = vec2(F32(max(Window.size().0, 1)), F32(max(Window.size().1, 1)))
+pub var camera = Camera.whole_city(playback.city.height(), @screen)
 
-pub live camera = Camera.whole_city(playback.city.height(), @screen)
+// Where the viewer has sent the camera, or none while it follows the story.
+pub var chosen: Camera? = none
+
+pub live widest = Camera.whole_city(playback.city.height(), @screen)
+pub live pace = playback.act.map(act => director.pace(act, @camera.zoom)) else 1
 
 pub fn resize(size: Vec2) { @screen = size }
+
+pub fn step(elapsed: F32) {
+  goal = (@chosen else directed()).kept_within(@widest, @screen)
+  @camera = @camera.toward(goal, 1 - exp(elapsed * -2))
+}
+
+fn directed() -> Camera {
+  if playback.timeline is some(timeline) {
+    return director.shot(timeline.value, playback.now, playback.city.value, @screen)
+  }
+
+  if playback.subject is some(home) {
+    director.close_up(home, playback.city.value, @screen)
+  } else {
+    @widest
+  }
+}
+
+// A drag or a pinch has to stay under the fingers, so it isn't eased.
+pub fn drag(motion: Motion) {
+  @camera = moved(@camera, motion)
+  @chosen = @camera
+}
+
+pub fn glide(motion: Motion) { @chosen = moved(@chosen else @camera, motion) }
+
+pub fn zoom_by(scale: F64) {
+  glide(Motion { x: F64(@screen.x) / 2.0, y: F64(@screen.y) / 2.0, scale })
+}
+
+pub fn follow_story() { @chosen = none }
+
+fn moved(from: Camera, motion: Motion) -> Camera {
+  point = vec2(F32(motion.x), F32(motion.y))
+  held = from.to_city(point - vec2(F32(motion.dx), F32(motion.dy)), @screen)
+  zoom = @widest.limit_zoom(from.zoom * F32(motion.scale))
+  Camera { center: held - (point - @screen / 2) / zoom, zoom }.kept_within(@widest, @screen)
+}
 
 // The window that's under a point of the canvas, or failing that, within a fingertip of it.
 pub fn home_under(point: Vec2) -> Home? {

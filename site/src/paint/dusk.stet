@@ -29,6 +29,9 @@ pub data Dusk {
 
 pub fn seconds(milliseconds: Int) -> F32 { F32(milliseconds) / 1000 }
 
+// This rises from 0 to 1 as the camera comes near enough to make out people and railings.
+pub fn Dusk.closeness(self) -> F32 { smoothstep(5, 12, @zoom) }
+
 // The light on a wall. The summit still has the sun, and the streets below are already blue.
 pub fn Dusk.light(self, at: Vec2) -> Rgb {
   sunshine = smoothstep(-20, 190, -at.y + (200 - at.x) * 0.22)

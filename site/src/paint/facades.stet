@@ -51,7 +51,7 @@ pub fn of(plan: Plan) -> List<Facade> {
 // The dark rock behind the blocks, which keeps the sky from showing through an alley.
 pub fn bedrock(plan: Plan) -> List<Quad> {
   List.filled_by(plan.skyline.size - 2, left => {
-    height = F32(min(plan.skyline[left], plan.skyline[left + 2]) - architecture.roof_rows)
+    height = F32(min(plan.skyline[left], plan.skyline[left + 2])) - footing
     Quad.rectangle(vec2(F32(left) + 1.5, -height / 2), vec2(1, height), 0)
   })
 }

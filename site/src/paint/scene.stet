@@ -9,6 +9,7 @@ import ../timeline { Timeline }
 import ./batch { draw_all }
 import ./dusk { Dusk, sea_level }
 import ./facades { Facade }
+import ./fixtures { Fixture }
 import ./harbour
 import ./rings { Ring }
 import ./windows { Pane }
@@ -17,7 +18,12 @@ const blurrable = Sampler { repeats: false, most_mipmaps: 5 }
 const glow_samples = 24
 
 // All that's kept on the GPU.
-pub type Scene { bedrock: gpu.Buffer<Quad>, facades: gpu.Buffer<Facade>, panes: gpu.Buffer<Pane> }
+pub type Scene {
+  bedrock: gpu.Buffer<Quad>,
+  facades: gpu.Buffer<Facade>,
+  panes: gpu.Buffer<Pane>,
+  fixtures: gpu.Buffer<Fixture>,
+}
 
 pub fn Scene.new(city: City, timeline: Frozen<Timeline>?) -> Scene {
   panes = if timeline is some(playing) {
@@ -30,6 +36,7 @@ pub fn Scene.new(city: City, timeline: Frozen<Timeline>?) -> Scene {
     bedrock: gpu.Buffer.of(facades.bedrock(city.plan)),
     facades: gpu.Buffer.of(facades.of(city.plan)),
     panes: gpu.Buffer.of(panes),
+    fixtures: gpu.Buffer.of(fixtures.of(city)),
   }
 }
 
@@ -90,6 +97,12 @@ fn Scene.draw_land(self, edit pass: RenderPass, dusk: Dusk) {
     (at, _) => harbour.quay_color(at, dusk),
   )
   draw_all(edit pass, @panes, pane => pane.quad(dusk), (at, pane) => pane.color_at(at, dusk))
+  draw_all(
+    edit pass,
+    @fixtures,
+    fixture => fixture.quad(dusk),
+    (at, fixture) => fixture.color_at(at, dusk),
+  )
 }
 
 // Averages the light round a point, on a spiral that turns by the golden angle.

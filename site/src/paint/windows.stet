@@ -8,6 +8,7 @@ import ../city { City }
 import ../network { Home }
 import ../timeline { Timeline }
 import ./dusk { Dusk, forever, ink, seconds }
+import ./fixtures { railing }
 import ./shapes { box, over, stripe }
 
 // A window has a pane for each telling that it hears, which is shown from `from` to `until`. Its
@@ -85,7 +86,9 @@ pub fn Pane.color_at(self, at: Vec2, dusk: Dusk) -> Rgba {
     light * 0.6,
     @opening(local, 0.03, dusk.pixel) * 0.8,
   )
-  over(framed, glass + lamp * @furnishings(local, dusk.pixel), @opening(local, 0, dusk.pixel))
+  glazed =
+    over(framed, glass + lamp * @furnishings(local, dusk.pixel), @opening(local, 0, dusk.pixel))
+  over(glazed, ink, railing(local, 0.4, dusk.pixel) * dusk.closeness())
 }
 
 // A lamp flares as it's lit. When the city is hushed, only those that were lit again stay bright.
