@@ -9,7 +9,7 @@ fn is_sooner(one: Turn, other: Turn) -> Bool { one.time < other.time }
 
 // Spreads the telling at `first` until `most` more homes have heard it, or there's nobody left to
 // tell. It's never told to the subject.
-pub fn spread(edit ledger: Ledger, first: Size, most: Size, edit luck: Luck) {
+pub fn spread(edit ledger: Ledger, first: Size, begins: Time, most: Size, edit luck: Luck) {
   require first < ledger.tellings.size and luck.addresses.size == ledger.network.home_count()
   claim ledger.continues(old ledger) and luck.addresses.size == old luck.addresses.size
 
@@ -19,7 +19,7 @@ pub fn spread(edit ledger: Ledger, first: Size, most: Size, edit luck: Luck) {
     home => home == ledger.subject or home == start.teller or home == start.listener,
   )
   var turns = Heap<Turn>(), left = most
-  turns.push(Turn { time: start.ends, source: first }, is_sooner)
+  turns.push(Turn { time: begins, source: first }, is_sooner)
   while left > 0 {
     invariant ledger.continues(old ledger) and luck.addresses.size == ledger.network.home_count()
     invariant is_skipped.size == ledger.network.home_count() and is_skipped[ledger.subject]

@@ -12,6 +12,9 @@ const most_runners = 7
 // How many homes hear the subject's own telling before everybody goes to bed.
 const encore_size = 120
 
+// How long the subject is too scandalised to speak.
+const gasp_length = 2500
+
 // `arrival` is the position of the telling at which the subject hears the story.
 pub type Rumour {
   pub readonly ledger: Ledger,
@@ -43,14 +46,20 @@ pub fn Rumour.about(subject: Home, secret: Story, network: Network, edit luck: L
   confidant = try network.ties[witness].first_where(other => other != subject)
 
   var ledger = Ledger(network, subject, secret, witness)
-  gossip.spread(edit ledger, 0, network.home_count(), edit luck)
+  gossip.spread(edit ledger, 0, 0, network.home_count(), edit luck)
 
   var starters = choose_starters(ledger, edit luck)
   if starters.is_empty() { starters = [talk_over(edit ledger, confidant)] }
 
   race_begins = ledger.last_word()
   arrival = race.run(edit ledger, starters, race_begins, edit luck)
-  gossip.spread(edit ledger, arrival, encore_size, edit luck)
+  gossip.spread(
+    edit ledger,
+    arrival,
+    after(ledger.tellings[arrival].ends, gasp_length),
+    encore_size,
+    edit luck,
+  )
   Rumour { ledger, race_begins, arrival }
 }
 

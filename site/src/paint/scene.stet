@@ -11,7 +11,9 @@ import ./dusk { Dusk, sea_level }
 import ./facades { Facade }
 import ./fixtures { Fixture }
 import ./harbour
+import ./people { Part }
 import ./rings { Ring }
+import ./sparks { Spark }
 import ./windows { Pane }
 
 const blurrable = Sampler { repeats: false, most_mipmaps: 5 }
@@ -23,6 +25,8 @@ pub type Scene {
   facades: gpu.Buffer<Facade>,
   panes: gpu.Buffer<Pane>,
   fixtures: gpu.Buffer<Fixture>,
+  parts: gpu.Buffer<Part>,
+  sparks: gpu.Buffer<Spark>,
 }
 
 pub fn Scene.new(city: City, timeline: Frozen<Timeline>?) -> Scene {
@@ -37,6 +41,8 @@ pub fn Scene.new(city: City, timeline: Frozen<Timeline>?) -> Scene {
     facades: gpu.Buffer.of(facades.of(city.plan)),
     panes: gpu.Buffer.of(panes),
     fixtures: gpu.Buffer.of(fixtures.of(city)),
+    parts: gpu.Buffer.of(timeline.map(playing => people.of(playing.value, city)) else []),
+    sparks: gpu.Buffer.of(timeline.map(playing => sparks.of(playing.value, city)) else []),
   }
 }
 
@@ -103,6 +109,11 @@ fn Scene.draw_land(self, edit pass: RenderPass, dusk: Dusk) {
     fixture => fixture.quad(dusk),
     (at, fixture) => fixture.color_at(at, dusk),
   )
+  if dusk.closeness() > 0 {
+    draw_all(edit pass, @parts, part => part.quad(dusk), (at, part) => part.color_at(at, dusk))
+  }
+
+  draw_all(edit pass, @sparks, spark => spark.quad(dusk), (at, spark) => spark.color_at(at, dusk))
 }
 
 // Averages the light round a point, on a spiral that turns by the golden angle.

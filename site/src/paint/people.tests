@@ -1,0 +1,55 @@
+import test_tabs
+import ../camera { Camera }
+import ../director
+import ../looking {
+  baker, brightness, color_at, look, open_city, screen, seek, start_rumour, window_of,
+}
+import ../story { Story }
+
+test "a teller runs the length of the walkway, and comes home" {
+  fixture = Fixture { from: vec2(10, 0), to: vec2(6, 0), means: :walkway }
+  part = Part { fixture, role: :teller, quirk: 0, begins: 0, ends: 4 }
+  expect 6.3 < part.pose(2).feet.x < 6.8 and part.pose(1).facing == -1 and part.pose(3).facing == 1
+  expect abs(part.pose(4).feet.x - 10) < 0.1
+}
+
+test "once everybody has heard, each home has exactly one figure" {
+  city = City(1)
+  timeline = Timeline(city, baker, Story {}, 0)
+  now = seconds(each(timeline.rumour.race_begins, timeline.ends))
+  expect of(timeline, city).count(part => part.begins <= now < part.until) == 40_000
+}
+
+test "a close-up shows a silhouette, a spark and a pipe" with test_tabs {
+  set_time_limit(4m)
+  (tab, city) = (open_city(), City(1))
+  (timeline, close) = (start_rumour(tab), director.close_up(baker, city, screen))
+  tab.click("Follow the story")
+  arrival = timeline.arrival()
+  seek(tab, (arrival.begins + arrival.ends) / 2)
+  look(tab)
+
+  spark = Fixture.between(arrival.teller, baker, city).point_at(0.5)
+  expect brightness(color_at(tab, close, spark)) > 230
+
+  now = seconds((arrival.begins + arrival.ends) / 2)
+  idlers = of(timeline, city).filter(
+    part => part.role != :oblivious
+      and part.ends < now < part.until
+      and is_in_view(part.fixture.from, close)
+  )
+  expect idlers.size > 5
+  for part in idlers[..5] {
+    chest = part.pose(now).feet - vec2(0, 0.33)
+    expect brightness(color_at(tab, close, chest)) + 40
+      < brightness(color_at(tab, close, part.fixture.from + vec2(0.22, -0.15)))
+  }
+
+  pipe = fixtures.of(city).first_where(it => it.means == :pipe and is_in_view(it.from, close))
+    else panic("no pipe")
+  on_pipe = pipe.point_at(0) - vec2(0, 0.1)
+  expect brightness(color_at(tab, close, on_pipe)) + 10
+    < brightness(color_at(tab, close, on_pipe - vec2(0.07, 0)))
+}
+
+fn is_in_view(at: Vec2, camera: Camera) -> Bool { 0.5 < (at - camera.center).length() < 3.1 }
