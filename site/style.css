@@ -35,3 +35,15 @@ p { margin: 0; }
 .tally { display: grid; width: 10rem; font-size: 0.75rem; line-height: 1.3; font-variant-numeric: tabular-nums; }
 
 .zoom-corner { position: fixed; right: 0.5rem; bottom: 0.5rem; }
+
+.bubble {
+  display: grid; gap: 0.25rem; width: max-content; min-width: 0; max-width: 17rem; padding: 0.5rem 0.75rem;
+  border: 1px solid rgb(255 255 255 / 0.25); border-radius: 0.7rem; overflow: visible;
+  font: 1.05rem/1.25 var(--font-story); text-align: center; color: var(--chalk); background: rgb(17 12 34 / 0.94);
+  pointer-events: none;
+}
+.bubble small { font: 0.72rem/1.3 var(--font-sans); color: inherit; opacity: 0.75; }
+.bubble[data-side=top]::after {
+  content: ""; position: absolute; top: 100%; left: calc(50% - 6px);
+  border: solid transparent; border-width: 10px 6px 0; border-top-color: rgb(17 12 34 / 0.94);
+}

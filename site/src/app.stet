@@ -1,4 +1,7 @@
 // The page: the city fills it, and the words lie on top.
+import ./bubbles { Reading }
+import ./playback
+import ./viewpoint
 import ./controls { Controls, ZoomButtons }
 import ./narration { Narration }
 import ./stage { Stage }
@@ -12,6 +15,9 @@ view Page() {
       <Narration/>
       <Controls/>
       <ZoomButtons/>
+      if playback.timeline is some(timeline) {
+        if viewpoint.pointed_home is some(home) { <Reading timeline={timeline} home={home}/> }
+      }
     }
   </main>
 }

@@ -60,6 +60,8 @@ pub fn click_at(tab: BrowserTab, camera: Camera, at: Vec2) {
 
 pub const baker: Home = 20_000
 
+pub fn bakers_floor() -> Size { City(1).floor_of(baker) }
+
 // Gives the baker his secret, pauses with the whole city in view, and returns the rumour that the
 // page should then play.
 pub fn start_rumour(tab: BrowserTab) -> Timeline {

@@ -78,24 +78,32 @@ fn dusk_on(canvas: HTMLCanvasElement, frame_time: F64) -> Dusk {
 }
 
 fn rings() -> List<Ring> {
-  [(playback.subject, true)].filter_map(((home, is_subject)) => Ring {
-    center: window_center(playback.city.address(try home)),
-    is_subject,
-  })
+  [(playback.subject, true), (viewpoint.pointed_home, false)].filter_map(
+    ((home, is_subject)) => Ring {
+      center: window_center(playback.city.address(try home)),
+      is_subject,
+    }
+  )
 }
 
-fn tap(event: PointerEvent) {
-  home = viewpoint.home_under(vec2(F32(event.x), F32(event.y))) else return
+fn follow(event: PointerEvent) { viewpoint.point_at(vec2(F32(event.x), F32(event.y))) }
+
+fn tap() {
+  home = viewpoint.pointed_home else return
   if playback.timeline is none {
     playback.choose(home)
     viewpoint.follow_story()
+    viewpoint.point_at(none)
     playback.whisper(story.Story {})
   }
 }
 
+// With the keys, the middle of the canvas stands in for the pointer.
 fn press(event: KeyEvent) {
+  if event.key == "Enter" { tap() }
   if gestures.key(event, F64(viewpoint.screen.x), F64(viewpoint.screen.y)) is some(motion) {
     viewpoint.glide(motion)
+    viewpoint.point_at(viewpoint.screen / 2)
   }
 }
 
@@ -108,9 +116,16 @@ pub view Stage() {
     on.mount={@screen = element}
     tabindex="0"
     on.keydown={press(event)}
-    on.pointerdown={if event.button == 0 { @pointers.press(event) }}
-    on.pointermove={if @pointers.move(event) is some(motion) { viewpoint.drag(motion) }}
-    on.pointerup={if @pointers.lift(event) { tap(event) }}
+    on.pointerdown={
+      follow(event)
+      if event.button == 0 { @pointers.press(event) }
+    }
+    on.pointermove={
+      follow(event)
+      if @pointers.move(event) is some(motion) { viewpoint.drag(motion) }
+    }
+    on.pointerup={if @pointers.lift(event) { tap() }}
+    on.pointerleave={if not event.touch { viewpoint.point_at(none) }}
     on.pointercancel={@pointers.cancel(event)}
     on.wheel.prevent={viewpoint.drag(gestures.wheel(event, always_zooms: true))}
   ></canvas>

@@ -1,9 +1,8 @@
-// Where the camera is, and who's in charge of it.
+// Where the camera is, who's in charge of it, and what the pointer is over.
 import shading { Vec2, exp, vec2 }
 import extra/gestures { Motion }
 import ./camera { Camera, nearest_home }
 import ./director
-import ./network { Home }
 import ./playback
 
 // The size of the canvas, in the page's pixels.
@@ -15,6 +14,17 @@ pub var chosen: Camera? = none
 
 pub live widest = Camera.whole_city(playback.city.height(), @screen)
 pub live pace = playback.act.map(act => director.pace(act, @camera.zoom)) else 1
+
+var pointer: Vec2? = none
+
+// The window that's under the pointer, or failing that, within a fingertip of it.
+pub live pointed_home = if @pointer is some(point) {
+  nearest_home(playback.city.value, @camera.to_city(point, @screen), 0.71 + 6 / @camera.zoom)
+} else {
+  none
+}
+
+pub fn point_at(point: Vec2?) { @pointer = point }
 
 pub fn resize(size: Vec2) { @screen = size }
 
@@ -54,9 +64,4 @@ fn moved(from: Camera, motion: Motion) -> Camera {
   held = from.to_city(point - vec2(F32(motion.dx), F32(motion.dy)), @screen)
   zoom = @widest.limit_zoom(from.zoom * F32(motion.scale))
   Camera { center: held - (point - @screen / 2) / zoom, zoom }.kept_within(@widest, @screen)
-}
-
-// The window that's under a point of the canvas, or failing that, within a fingertip of it.
-pub fn home_under(point: Vec2) -> Home? {
-  nearest_home(playback.city.value, @camera.to_city(point, @screen), 0.71 + 6 / @camera.zoom)
 }

@@ -1,0 +1,56 @@
+// The words that float beside windows.
+import shading { Vec2, vec2 }
+import widgets/floating
+import ./camera { window_center }
+import ./means { Means }
+import ./narration { Version }
+import ./network { Home }
+import ./playback
+import ./timeline { Timeline }
+import ./viewpoint
+import ./vocabulary { phrase }
+
+// Floats just above a home's window, for as long as that's in sight.
+view Bubble(id: HtmlName, home: Home, children: view()) {
+  lintel = window_center(playback.city.address(home)) - vec2(0, 0.7)
+  point = viewpoint.camera.to_screen(lintel, viewpoint.screen)
+
+  if 0 <= point.x <= viewpoint.screen.x and 0 <= point.y <= viewpoint.screen.y {
+    <floating.Panel
+      id={id}
+      anchor={:point(F64(point.x), F64(point.y))}
+      placement={floating.Placement { side: :top, align: :center, gap: 14 }}
+      popup_class="bubble"
+    >
+      children()
+    </floating.Panel>
+  }
+}
+
+// What the window under the pointer has heard.
+pub view Reading(timeline: Frozen<Timeline>, home: Home) {
+  <Bubble id="reading" home={home}>
+    if timeline.latest_heard(home, playback.now) is some(position) {
+      telling = timeline.tellings()[position]
+      <Version story={telling.story} before={timeline.secret()} hue={telling.hue}/>
+      <small>{provenance(position, timeline.value)}</small>
+    } else if home == timeline.subject() {
+      <small>"The {phrase(timeline.secret(), :who, 0)} suspects nothing."</small>
+    } else {
+      <small>"Hasn’t heard a thing."</small>
+    }
+  </Bubble>
+}
+
+fn provenance(position: Size, timeline: Timeline) -> Text {
+  if position == 0 { return "Saw it with their own eyes." }
+
+  telling = timeline.tellings()[position]
+  how = Means.between(
+    playback.city.address(telling.teller),
+    playback.city.address(telling.listener),
+  )
+  retellings = timeline.rumour.ledger.chain_to(position).size - 1
+  truth = telling.story.shared_with(timeline.secret())
+  "Heard {how.phrase}, {retellings.with_noun("retelling", "retellings")} from the start. True details: {truth} of 5."
+}
