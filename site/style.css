@@ -47,3 +47,15 @@ p { margin: 0; }
   content: ""; position: absolute; top: 100%; left: calc(50% - 6px);
   border: solid transparent; border-width: 10px 6px 0; border-top-color: rgb(17 12 34 / 0.94);
 }
+
+.lineage {
+  display: grid; grid-template-columns: auto 1fr; gap: 0.2rem 0.6rem; align-items: baseline; margin: 0;
+  max-height: 30vh; overflow-y: auto; font-size: 0.92rem; pointer-events: auto;
+}
+.lineage dt { margin: 0; font: 0.7rem var(--font-sans); text-align: end; color: inherit; opacity: 0.7; }
+.lineage dd { margin: 0; }
+
+.pin {
+  position: fixed; translate: -50% -50%; width: 1.15rem; border: 1.5px solid #110c22; border-radius: 50%;
+  font: 700 0.65rem/1rem var(--font-sans); text-align: center; color: #110c22; pointer-events: none;
+}

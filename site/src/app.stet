@@ -1,5 +1,5 @@
 // The page: the city fills it, and the words lie on top.
-import ./bubbles { Reading }
+import ./bubbles { Pins, Reading }
 import ./playback
 import ./viewpoint
 import ./controls { Controls, ZoomButtons }
@@ -12,6 +12,7 @@ view Page() {
     if stage.has_gpu == false {
       <p class="apology">"This page needs WebGPU."</p>
     } else {
+      <Pins/>
       <Narration/>
       <Controls/>
       <ZoomButtons/>

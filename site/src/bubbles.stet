@@ -54,3 +54,22 @@ fn provenance(position: Size, timeline: Timeline) -> Text {
   truth = telling.story.shared_with(timeline.secret())
   "Heard {how.phrase}, {retellings.with_noun("retelling", "retellings")} from the start. True details: {truth} of 5."
 }
+
+// Numbers the places where the winning chain was misheard, to match the narration's list.
+pub view Pins() {
+  for k, (_, telling) in playback.turning_points key k {
+    point = viewpoint.camera.to_screen(
+      window_center(playback.city.address(telling.listener)),
+      viewpoint.screen,
+    )
+    <span
+      class="pin"
+      aria-hidden="true"
+      style.left="{point.x}px"
+      style.top="{point.y}px"
+      style.background-color="hsl({telling.hue} 95% 76%)"
+    >
+      "{k + 1}"
+    </span>
+  }
+}

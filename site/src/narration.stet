@@ -37,7 +37,19 @@ pub view Narration() {
     if playback.timeline is some(timeline) and playback.act is some(act) {
       secret = timeline.secret()
       <p role="status">{caption(act, phrase(secret, :who, 0))}</p>
-      <Version story={secret} before={secret} hue={ledger.true_hue}/>
+      <dl class="lineage" follow={playback.turning_points.size}>
+        <dt>"Truth"</dt>
+        <dd><Version story={secret} before={secret} hue={ledger.true_hue}/></dd>
+        if act == :scandal {
+          heard = timeline.arrival()
+          <dt>"Heard"</dt>
+          <dd><Version story={heard.story} before={heard.story} hue={heard.hue}/></dd>
+        }
+        for k, (before, telling) in playback.turning_points key k {
+          <dt>"{k + 1}"</dt>
+          <dd><Version story={telling.story} before={before} hue={telling.hue}/></dd>
+        }
+      </dl>
     } else {
       <p role="status">"Choose a window, and give its tenant a small secret."</p>
     }

@@ -18,6 +18,8 @@ pub var edition = 0
 var attempt = 0
 
 pub live act = @timeline.map(playing => playing.act_at(@now))
+pub live traced_count = @timeline.map(playing => playing.traced_count(@now)) else 0
+pub live turning_points = @timeline.map(playing => playing.turning_points(@traced_count)) else []
 pub live subject_floor = @subject.map(home => @city.floor_of(home)) else 0
 
 pub fn choose(home: Home) { @subject = home }

@@ -8,6 +8,7 @@ import ./camera { window_center }
 import ./paint/dusk { Dusk, seconds }
 import ./paint/rings { Ring }
 import ./paint/scene { Scene }
+import ./paint/threads { Stitch }
 import ./playback
 import ./story
 import ./viewpoint
@@ -40,7 +41,7 @@ task play {
     // A hidden tab gets no frames, so the gap is limited.
     step(F32(min(frame_time - last_frame, 250.0) / 1000.0), canvas)
     last_frame = frame_time
-    scene.draw(canvas, dusk_on(canvas, frame_time), rings())
+    scene.draw(canvas, dusk_on(canvas, frame_time), rings(), stitches())
   }
 }
 
@@ -60,7 +61,11 @@ fn step(elapsed: F32, canvas: HTMLCanvasElement) {
     smoothstep(-150, 330, seconds(playback.now)) * (if playback.act is none { 0 } else { 1 }),
     easing,
   )
-  @hush = mix(@hush, if playback.act is some(:race | :doorstep | :scandal) { 1 } else { 0 }, easing)
+  @hush = mix(
+    @hush,
+    if playback.act is some(:race | :doorstep | :scandal | :reveal) { 1 } else { 0 },
+    easing,
+  )
 }
 
 fn dusk_on(canvas: HTMLCanvasElement, frame_time: F64) -> Dusk {
@@ -84,6 +89,15 @@ fn rings() -> List<Ring> {
       is_subject,
     }
   )
+}
+
+// The winning chain, as far as it's been traced, and a finer one to the window under the pointer.
+fn stitches() -> List<Stitch> {
+  timeline = playback.timeline else return []
+  winning = threads.along(timeline.winning_chain[..playback.traced_count], 3, playback.city.value)
+  home = viewpoint.pointed_home else return winning
+  position = timeline.latest_heard(home, playback.now) else return winning
+  threads.along(timeline.rumour.ledger.chain_to(position), 1.6, playback.city.value) + winning
 }
 
 fn follow(event: PointerEvent) { viewpoint.point_at(vec2(F32(event.x), F32(event.y))) }

@@ -93,3 +93,15 @@ pub fn Timeline.traced_count(self, now: Time) -> Size {
   elapsed = now - (@arrival().ends + scandal_length + pull_back_length)
   @winning_chain.size * elapsed.clamp(0, tracing_length) / tracing_length
 }
+
+// Each mishearing among the first `count` tellings of the winning chain, with the story as it was
+// just before.
+pub fn Timeline.turning_points(self, count: Size) -> List<(Story, Telling)> {
+  var found = List<(Story, Telling)>()
+  for k in 1..count {
+    (before, telling) = (@winning_chain[k - 1].story, @winning_chain[k])
+    if telling.story != before { found.push((before, telling)) }
+  }
+
+  found
+}

@@ -14,6 +14,7 @@ import ./harbour
 import ./people { Part }
 import ./rings { Ring }
 import ./sparks { Spark }
+import ./threads { Stitch }
 import ./windows { Pane }
 
 const blurrable = Sampler { repeats: false, most_mipmaps: 5 }
@@ -46,7 +47,7 @@ pub fn Scene.new(city: City, timeline: Frozen<Timeline>?) -> Scene {
   }
 }
 
-pub fn Scene.draw(self, canvas: HTMLCanvasElement, dusk: Dusk, rings: [Ring]) {
+pub fn Scene.draw(self, canvas: HTMLCanvasElement, dusk: Dusk, rings: [Ring], stitches: [Stitch]) {
   var frame = Frame.new(canvas)
   land = frame.render_to_texture(
     frame.width,
@@ -55,12 +56,7 @@ pub fn Scene.draw(self, canvas: HTMLCanvasElement, dusk: Dusk, rings: [Ring]) {
     sampler: blurrable,
     (edit pass) => {
       @draw_land(edit pass, dusk)
-      draw_all(
-        edit pass,
-        gpu.Buffer.of(rings),
-        ring => ring.quad(dusk),
-        (at, ring) => ring.color_at(at, dusk),
-      )
+      draw_marks(edit pass, rings, stitches, dusk)
     },
   )
   glow = frame.render_to_texture(
@@ -114,6 +110,28 @@ fn Scene.draw_land(self, edit pass: RenderPass, dusk: Dusk) {
   }
 
   draw_all(edit pass, @sparks, spark => spark.quad(dusk), (at, spark) => spark.color_at(at, dusk))
+}
+
+fn draw_marks(edit pass: RenderPass, rings: [Ring], stitches: [Stitch], dusk: Dusk) {
+  thread = gpu.Buffer.of(stitches)
+  draw_all(
+    edit pass,
+    thread,
+    stitch => stitch.quad(dusk),
+    (at, stitch) => stitch.shadow_at(at, dusk),
+  )
+  draw_all(
+    edit pass,
+    thread,
+    stitch => stitch.quad(dusk),
+    (at, stitch) => stitch.color_at(at, dusk),
+  )
+  draw_all(
+    edit pass,
+    gpu.Buffer.of(rings),
+    ring => ring.quad(dusk),
+    (at, ring) => ring.color_at(at, dusk),
+  )
 }
 
 // Averages the light round a point, on a spiral that turns by the golden angle.
