@@ -37,11 +37,12 @@ p { margin: 0; }
 .zoom-corner { position: fixed; right: 0.5rem; bottom: 0.5rem; }
 
 .bubble {
-  display: grid; gap: 0.25rem; width: max-content; min-width: 0; max-width: 17rem; padding: 0.5rem 0.75rem;
+  display: grid; gap: 0.25rem; width: max-content; min-width: 0; padding: 0.5rem 0.75rem;
   border: 1px solid rgb(255 255 255 / 0.25); border-radius: 0.7rem; overflow: visible;
   font: 1.05rem/1.25 var(--font-story); text-align: center; color: var(--chalk); background: rgb(17 12 34 / 0.94);
   pointer-events: none;
 }
+.bubble > * { max-width: 16rem; }
 .bubble small { font: 0.72rem/1.3 var(--font-sans); color: inherit; opacity: 0.75; }
 .bubble[data-side=top]::after {
   content: ""; position: absolute; top: 100%; left: calc(50% - 6px);

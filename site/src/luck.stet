@@ -22,6 +22,12 @@ pub fn Luck.pick(edit self, choices: [Size]) -> Size {
   choices[@rng.below(choices.size)]
 }
 
+pub fn Luck.any_home(edit self) -> Home {
+  require @addresses.size > 0
+
+  @rng.below(@addresses.size)
+}
+
 // The less truth that's left in a story, the faster it's told, which lets a new version overtake
 // its parent. News lingers at the edge of a block, so that each tends to take one colour.
 pub fn Luck.duration(edit self, teller: Home, listener: Home, true_details: Int) -> u16 {

@@ -8,6 +8,34 @@ import ./network { Signpost, all_lead_to }
 // subject.
 data Runner { source: Size, distance: Size }
 
+const longest_detour = 50
+
+// The winner takes the time to tell it properly.
+const last_telling_length = 4500
+
+// Relays a telling toward some cousin across town, and returns the position of the last retelling.
+// Without this, a version would come home by the very road that it went out on.
+pub fn detour(edit ledger: Ledger, first: Size, begins: Time, edit luck: Luck) -> Size {
+  proved require ledger.is_unrecognisable(first)
+    and luck.addresses.size == ledger.network.home_count()
+  claim ledger.continues(old ledger) and luck.addresses.size == old luck.addresses.size
+  claim ledger.is_unrecognisable(result)
+
+  cousin = luck.any_home()
+  signposts = ledger.network.signposts_to(cousin)
+  var source = first
+  for _ in 0..longest_detour {
+    invariant ledger.continues(old ledger) and luck.addresses.size == ledger.network.home_count()
+    invariant ledger.is_unrecognisable(source)
+
+    (teller, next) = (ledger.tellings[source].listener, signpost_at(source, ledger, signposts).next)
+    if teller == cousin or next == ledger.subject { break }
+    source = ledger.retell(source, next, begins, luck.hurried_duration(teller, next))
+  }
+
+  source
+}
+
 // Relays the tellings at `starters` until one reaches the subject, and returns that last telling's
 // position.
 pub fn run(edit ledger: Ledger, starters: [Size], begins: Time, edit luck: Luck) -> Size {
@@ -38,8 +66,11 @@ pub fn run(edit ledger: Ledger, starters: [Size], begins: Time, edit luck: Luck)
     if teller == ledger.subject { return source }
 
     next = signpost_at(source, ledger, signposts).next
+    if next == ledger.subject {
+      return ledger.retell(source, next, begins, last_telling_length)
+    }
+
     told = ledger.retell(source, next, begins, luck.hurried_duration(teller, next))
-    if next == ledger.subject { return told }
     runners[lane] = Runner { source: told, distance: signpost_at(told, ledger, signposts).distance }
   }
 }

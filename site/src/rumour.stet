@@ -52,6 +52,16 @@ pub fn Rumour.about(subject: Home, secret: Story, network: Network, edit luck: L
   if starters.is_empty() { starters = [talk_over(edit ledger, confidant)] }
 
   race_begins = ledger.last_word()
+  for lane in 0..starters.size {
+    invariant ledger.subject == subject
+      and ledger.secret == secret
+      and identical(ledger.network, network)
+    invariant luck.addresses.size == network.home_count()
+    invariant every source in starters { ledger.is_unrecognisable(source) }
+
+    starters[lane] = race.detour(edit ledger, starters[lane], race_begins, edit luck)
+  }
+
   arrival = race.run(edit ledger, starters, race_begins, edit luck)
   gossip.spread(
     edit ledger,

@@ -5,12 +5,14 @@ import graphics
 import shading { exp, mix, smoothstep, vec2 }
 import extra/gestures
 import ./camera { window_center }
+import ./ledger { Telling }
 import ./paint/dusk { Dusk, seconds }
 import ./paint/rings { Ring }
 import ./paint/scene { Scene }
 import ./paint/threads { Stitch }
 import ./playback
 import ./story
+import ./timeline { Timeline }
 import ./viewpoint
 
 var screen: HTMLCanvasElement? = none
@@ -56,16 +58,21 @@ fn step(elapsed: F32, canvas: HTMLCanvasElement) {
   viewpoint.step(elapsed)
 
   easing = 1 - exp(-elapsed * 1.5)
-  @night = mix(
-    @night,
-    smoothstep(-150, 330, seconds(playback.now)) * (if playback.act is none { 0 } else { 1 }),
-    easing,
-  )
-  @hush = mix(
-    @hush,
-    if playback.act is some(:race | :doorstep | :scandal | :reveal) { 1 } else { 0 },
-    easing,
-  )
+  @night = mix(@night, wanted_night(), easing)
+  @hush = mix(@hush, wanted_hush(), easing)
+}
+
+fn wanted_night() -> F32 {
+  if playback.timeline is none { 0 } else { smoothstep(-300, 150, seconds(playback.now)) }
+}
+
+fn wanted_hush() -> F32 {
+  match playback.act {
+    none | some(:glimpse | :spreading) => 0
+    some(:race) => 1
+    some(:doorstep | :scandal) => 0.7
+    some(:reveal) => if playback.now == playback.timeline?.ends { 0.6 } else { 1 }
+  }
 }
 
 fn dusk_on(canvas: HTMLCanvasElement, frame_time: F64) -> Dusk {
@@ -83,21 +90,26 @@ fn dusk_on(canvas: HTMLCanvasElement, frame_time: F64) -> Dusk {
 }
 
 fn rings() -> List<Ring> {
-  [(playback.subject, true), (viewpoint.pointed_home, false)].filter_map(
-    ((home, is_subject)) => Ring {
+  is_unaware = playback.act is not some(:scandal | :reveal)
+  [(playback.subject, is_unaware), (viewpoint.pointed_home, false)].filter_map(
+    ((home, is_beacon)) => Ring {
       center: window_center(playback.city.address(try home)),
-      is_subject,
+      is_beacon,
     }
   )
 }
 
-// The winning chain, as far as it's been traced, and a finer one to the window under the pointer.
 fn stitches() -> List<Stitch> {
   timeline = playback.timeline else return []
-  winning = threads.along(timeline.winning_chain[..playback.traced_count], 3, playback.city.value)
-  home = viewpoint.pointed_home else return winning
-  position = timeline.latest_heard(home, playback.now) else return winning
-  threads.along(timeline.rumour.ledger.chain_to(position), 1.6, playback.city.value) + winning
+  tails = if playback.act == :race { timeline.race_tails(playback.now) } else { [] }
+  threads.along(pointed_chain(timeline.value) + tails, 1.6, playback.city.value)
+    + threads.along(timeline.winning_chain[..playback.traced_count], 3, playback.city.value)
+}
+
+fn pointed_chain(timeline: Timeline) -> List<Telling> {
+  home = viewpoint.pointed_home else return []
+  position = timeline.latest_heard(home, playback.now) else return []
+  timeline.rumour.ledger.chain_to(position)
 }
 
 fn follow(event: PointerEvent) { viewpoint.point_at(vec2(F32(event.x), F32(event.y))) }

@@ -12,6 +12,7 @@ pub type Act = glimpse | spreading | race | doorstep | scandal | reveal
 const glimpse_length = 7000
 const doorstep_length = 9000
 const scandal_length = 12_000
+const tail_length = 30_000
 
 // How long the winning chain takes to light up, once the camera has pulled back.
 const pull_back_length = 2500
@@ -104,4 +105,10 @@ pub fn Timeline.turning_points(self, count: Size) -> List<(Story, Telling)> {
   }
 
   found
+}
+
+// The race's most recent retellings, which make a tail behind each runner.
+pub fn Timeline.race_tails(self, now: Time) -> List<Telling> {
+  first = @tellings().partition_point(telling => telling.begins < @rumour.race_begins)
+  @tellings()[first..@rumour.arrival].filter(telling => now - tail_length < telling.ends <= now)
 }

@@ -37,3 +37,13 @@ test "the acts come in order, and end with the whole chain traced" {
   expect timeline.traced_count(timeline.arrival().ends) == 0
   expect timeline.traced_count(timeline.ends) == timeline.winning_chain.size
 }
+
+test "the race's tails are its last thirty seconds of retellings" {
+  timeline = sample()
+  begins = timeline.rumour.race_begins
+  expect timeline.race_tails(begins) == []
+
+  tails = timeline.race_tails(begins + 50_000)
+  expect tails.size > 30
+  expect tails == timeline.tellings().filter(it => begins + 20_000 < it.ends <= begins + 50_000)
+}

@@ -3,11 +3,12 @@ import shading { Quad, Rgba, Vec2, fract, rgb, smoothstep, transparent }
 import ./dusk { Dusk, ink }
 import ./shapes { over, stripe }
 
-// The subject's ring is larger, sends out ripples, and dims the windows round theirs.
-pub data Ring { center: Vec2, is_subject: Bool }
+// Until the subject has heard, their ring is a beacon, which sends out ripples and dims the windows
+// round theirs.
+pub data Ring { center: Vec2, is_beacon: Bool }
 
 fn Ring.radius(self, dusk: Dusk) -> F32 {
-  max(0.68, (if @is_subject { 11 } else { 6 }) / dusk.zoom)
+  max(0.68, (if @is_beacon { 11 } else { 6 }) / dusk.zoom)
 }
 
 pub fn Ring.quad(self, dusk: Dusk) -> Quad { Quad.square(@center, @radius(dusk) * 2.6) }
@@ -15,7 +16,7 @@ pub fn Ring.quad(self, dusk: Dusk) -> Quad { Quad.square(@center, @radius(dusk) 
 pub fn Ring.color_at(self, at: Vec2, dusk: Dusk) -> Rgba {
   (distance, radius, chalk) = ((at - @center).length(), @radius(dusk), rgb(1.6, 1.5, 1.4))
   var color = transparent
-  if @is_subject {
+  if @is_beacon {
     from_afar = smoothstep(30, 10, dusk.zoom)
     ripple = fract(dusk.time * 0.4)
     color = over(color, ink, smoothstep(radius * 1.6, radius * 0.5, distance) * from_afar * 0.97)

@@ -54,6 +54,6 @@ pub fn Stitch.color_at(self, at: Vec2, dusk: Dusk) -> Rgba {
   distance = distance_to_line(at, @from, @to)
   pulse = smoothstep(0.6, 1, sin(@number * 0.25 - dusk.time * 4))
   glow = lamplight(@hue) * (max(1 - distance / @reach(dusk), 0).powi(3) * (0.45 + pulse * 0.6))
-  core = lamplight(@hue) * 3 + white * (0.35 + pulse * 2)
+  core = lamplight(@hue) * 3 + white * (0.12 + pulse * 1.2)
   over(glow.with_alpha(0), core, stripe(distance, @thickness / (2 * dusk.zoom), dusk.pixel))
 }
