@@ -44,8 +44,8 @@ p { margin: 0; }
 }
 .bubble > * { max-width: 16rem; }
 .bubble small { font: 0.72rem/1.3 var(--font-sans); color: inherit; opacity: 0.75; }
-.bubble[data-side=top]::after {
-  content: ""; position: absolute; top: 100%; left: calc(50% - 6px);
+.bubble[data-side=top] + .tail {
+  position: fixed; translate: -50% -15px; pointer-events: none;
   border: solid transparent; border-width: 10px 6px 0; border-top-color: rgb(17 12 34 / 0.94);
 }
 

@@ -1,5 +1,5 @@
 // The page: the city fills it, and the words lie on top.
-import ./bubbles { Pins, Reading }
+import ./bubbles { Overheard, Pins, Reading }
 import ./playback
 import ./viewpoint
 import ./controls { Controls, ZoomButtons }
@@ -17,6 +17,7 @@ view Page() {
       <Controls/>
       <ZoomButtons/>
       if playback.timeline is some(timeline) {
+        <Overheard timeline={timeline}/>
         if viewpoint.pointed_home is some(home) { <Reading timeline={timeline} home={home}/> }
       }
     }

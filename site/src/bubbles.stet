@@ -8,7 +8,7 @@ import ./network { Home }
 import ./playback
 import ./timeline { Timeline }
 import ./viewpoint
-import ./vocabulary { phrase }
+import ./vocabulary { outburst, phrase }
 
 // Floats just above a home's window, for as long as that's in sight.
 view Bubble(id: HtmlName, home: Home, children: view()) {
@@ -24,6 +24,36 @@ view Bubble(id: HtmlName, home: Home, children: view()) {
     >
       children()
     </floating.Panel>
+
+    // A panel slides aside to stay on the screen, so its tail is placed separately.
+    <span class="tail" style.left="{point.x}px" style.top="{point.y}px"></span>
+  }
+}
+
+// Whatever is most worth overhearing just now.
+pub view Overheard(timeline: Frozen<Timeline>) {
+  arrival = timeline.arrival()
+
+  match timeline.act_at(playback.now) {
+    :glimpse | :spreading => if timeline.highlight_at(playback.now) is some(telling) {
+      <Bubble id="overheard" home={telling.listener}>
+        <Version
+          story={telling.story}
+          before={timeline.tellings()[telling.source].story}
+          hue={telling.hue}
+        />
+      </Bubble>
+    }
+    :doorstep => if playback.now >= arrival.begins {
+      <Bubble id="overheard" home={timeline.subject()}>
+        <span>"“Have you heard about upstairs?”"</span>
+        <Version story={arrival.story} before={arrival.story} hue={arrival.hue}/>
+      </Bubble>
+    }
+    :scandal => <Bubble id="overheard" home={timeline.subject()}>
+      <span>{outburst(arrival.story)}</span>
+    </Bubble>
+    :race | :reveal => {}
   }
 }
 

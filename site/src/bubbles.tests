@@ -1,6 +1,8 @@
 import test_tabs { css, wait }
 import ./looking { baker, open_city, point_at, seek, start_rumour, whole_city, window_of }
 
+import ./story
+
 with test_tabs
 
 test "pointing at a window reads its version" {
@@ -26,4 +28,28 @@ test "pointing at a window reads its version" {
   expect tab.texts(css("#reading")) == ["The baker suspects nothing."]
   point_at(tab, whole_city(), vec2(380, -170))
   expect tab.count(css("#reading")) == 0
+}
+
+test "the first whisper, the last telling and the subject's outburst are overheard" {
+  set_time_limit(4m)
+  tab = open_city()
+  arrival = start_rumour(tab).arrival()
+  seek(tab, 2000)
+  expect tab.texts(css("#overheard"))
+    == [vocabulary.sentence(story.Story {}, looking.bakers_floor())]
+
+  seek(tab, arrival.ends - 1)
+  heard = vocabulary.sentence(arrival.story, looking.bakers_floor())
+  expect tab.texts(css("#overheard > *")) == ["“Have you heard about upstairs?”", heard]
+
+  seek(tab, arrival.ends)
+  expect tab.texts(css("#overheard")) == [outburst(arrival.story)]
+  expect tab.texts(css(".lineage q")).last() == heard
+
+  (bubble, window) =
+    (tab.bounding_box(css("#overheard")), whole_city().to_screen(window_of(baker), looking.screen))
+  tail = tab.bounding_box(css("#overheard + .tail"))
+  expect (tail.x + tail.width / 2.0 - F64(window.x)).abs() < 2.0
+  expect bubble.x < tail.x < bubble.x + bubble.width
+  expect 0.0 < F64(window.y) - bubble.y - bubble.height < 20.0
 }

@@ -1,6 +1,7 @@
 // A rumour, indexed so that the page can ask how things stand at any moment.
 import ./architecture
 import ./city { City }
+import ./highlights { Highlight }
 import ./ledger { Telling, Time }
 import ./luck { Luck }
 import ./network { Home }
@@ -25,6 +26,7 @@ pub type Timeline {
   pub readonly heard: List<List<Size>>,
   pub readonly winning_chain: List<Telling>,
   pub readonly ends: Time,
+  highlights: List<Highlight>,
   lighting_times: List<Time>,
   version_times: List<Time>,
 }
@@ -53,6 +55,7 @@ pub fn Timeline.new(city: City, subject: Home, secret: Story, attempt: Int) -> T
   Timeline {
     winning_chain: rumour.ledger.chain_to(rumour.arrival),
     ends: max(rumour.ledger.last_word() + 3000, traced),
+    highlights: highlights.of(tellings),
     lighting_times: heard.filter_map(positions => tellings[try positions.first()].ends).sorted(),
     version_times: first_heard.values().sorted(),
     heard,
@@ -111,4 +114,9 @@ pub fn Timeline.turning_points(self, count: Size) -> List<(Story, Telling)> {
 pub fn Timeline.race_tails(self, now: Time) -> List<Telling> {
   first = @tellings().partition_point(telling => telling.begins < @rumour.race_begins)
   @tellings()[first..@rumour.arrival].filter(telling => now - tail_length < telling.ends <= now)
+}
+
+pub fn Timeline.highlight_at(self, now: Time) -> Telling? {
+  highlight = try @highlights.first_where(it => @tellings()[it.position].ends <= now < it.until)
+  @tellings()[highlight.position]
 }

@@ -104,3 +104,16 @@ pub fn phrase(story: Story, detail: Detail, floor: Size) -> Text {
 pub fn sentence(story: Story, floor: Size) -> Text {
   "The {Detail.all.map(detail => phrase(story, detail, floor)).join(" ")}."
 }
+
+const verdicts: [Str; _] = [
+  "Some people have no shame.",
+  "And here’s me with nothing to hide.",
+  "You think you know your neighbours.",
+  "I’d simply die if people talked about me like that.",
+]
+
+// What the subject says on hearing the story.
+pub fn outburst(story: Story) -> Text {
+  verdict = verdicts[(story.who + story.thing) % verdicts.size]
+  "“No! Not {phrase(story, :amount, 0)} {phrase(story, :thing, 0)}! {verdict} Wait till next door hears!”"
+}

@@ -16,3 +16,8 @@ test "floors have their names" {
   expect [0, 1, 13, 14, 21, 22, 23, 30].map(floor => floor_name(floor)).join(" ")
     == "ground first thirteenth 14th 21st 22nd 23rd 30th"
 }
+
+test "the subject is shocked by what they've heard" {
+  expect outburst(Story { who: 3, amount: 3, thing: 3 })
+    == "“No! Not two sharks! You think you know your neighbours. Wait till next door hears!”"
+}
