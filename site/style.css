@@ -60,3 +60,8 @@ p { margin: 0; }
   position: fixed; translate: -50% -50%; width: 1.15rem; border: 1.5px solid #110c22; border-radius: 50%;
   font: 700 0.65rem/1rem var(--font-sans); text-align: center; color: #110c22; pointer-events: none;
 }
+
+.composer { display: grid; gap: 0.7rem; max-width: none; margin: 0; padding: 0.4rem; }
+.composer p, .composer footer { display: flex; flex-wrap: wrap; gap: 0.4rem; align-items: center; justify-content: center; margin: 0; }
+.composer p, .composer select { font: 1.15rem var(--font-story); }
+.composer select { width: auto; field-sizing: content; color: hsl(40 95% 76%); }

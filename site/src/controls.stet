@@ -2,37 +2,47 @@
 import icons { Icon }
 import extra/zoomable/buttons
 import ./camera { closest_zoom }
+import ./composer { Composer }
 import ./playback
+import ./timeline { Timeline }
 import ./viewpoint
 
 pub view Controls() {
   <footer class="controls">
     if playback.timeline is some(timeline) {
-      <button
-        class="icon ghost"
-        aria-label={if playback.is_paused { "Play" } else { "Pause" }}
-        on.click={playback.toggle_pause()}
-      >
-        <Icon name={if playback.is_paused { icons.play } else { icons.pause }}/>
-      </button>
-      <input
-        type="range"
-        aria-label="Time"
-        min="0"
-        max={timeline.ends}
-        value={playback.now}
-        on.input={playback.seek(value)}
-      />
-      <p class="tally">
-        <span>"{timeline.lit_count(playback.now).with_commas()} of 40,000 homes"</span>
-        <span>{timeline.version_count(playback.now).with_noun("version", "versions")}</span>
-      </p>
-      if viewpoint.chosen is not none {
-        <button class="primary" on.click={viewpoint.follow_story()}>"Follow the story"</button>
-      }
-      <button on.click={playback.forget()}>"New secret"</button>
+      <Player timeline={timeline}/>
+    } else if playback.subject is not none {
+      <Composer/>
+    } else {
+      <button class="primary" on.click={playback.choose_for_viewer()}>"Choose one for me"</button>
     }
   </footer>
+}
+
+view Player(timeline: Frozen<Timeline>) {
+  <button
+    class="icon ghost"
+    aria-label={if playback.is_paused { "Play" } else { "Pause" }}
+    on.click={playback.toggle_pause()}
+  >
+    <Icon name={if playback.is_paused { icons.play } else { icons.pause }}/>
+  </button>
+  <input
+    type="range"
+    aria-label="Time"
+    min="0"
+    max={timeline.ends}
+    value={playback.now}
+    on.input={playback.seek(value)}
+  />
+  <p class="tally">
+    <span>"{timeline.lit_count(playback.now).with_commas()} of 40,000 homes"</span>
+    <span>{timeline.version_count(playback.now).with_noun("version", "versions")}</span>
+  </p>
+  if viewpoint.chosen is not none {
+    <button class="primary" on.click={viewpoint.follow_story()}>"Follow the story"</button>
+  }
+  <button on.click={playback.forget()}>"New secret"</button>
 }
 
 pub view ZoomButtons() {

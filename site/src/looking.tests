@@ -66,6 +66,7 @@ pub fn bakers_floor() -> Size { City(1).floor_of(baker) }
 // page should then play.
 pub fn start_rumour(tab: BrowserTab) -> Timeline {
   click_at(tab, whole_city(), window_of(baker))
+  tab.click("Let it slip")
   tab.click("Pause")
   tab.press_in(css("canvas"), "0")
   Timeline(City(1), baker, Story {}, 0)

@@ -50,6 +50,8 @@ pub view Narration() {
           <dd><Version story={telling.story} before={before} hue={telling.hue}/></dd>
         }
       </dl>
+    } else if playback.subject is not none {
+      <p role="status">"Who lives here, and what are they keeping quiet?"</p>
     } else {
       <p role="status">"Choose a window, and give its tenant a small secret."</p>
     }

@@ -24,6 +24,13 @@ pub live subject_floor = @subject.map(home => @city.floor_of(home)) else 0
 
 pub fn choose(home: Home) { @subject = home }
 
+pub fn choose_for_viewer() {
+  town = @city
+  ninth_floors =
+    List.filled_by(town.network.home_count(), home => home).filter(home => town.floor_of(home) == 9)
+  choose(ninth_floors[Random.below(ninth_floors.size)])
+}
+
 pub fn whisper(secret: Story) {
   home = @subject else return
   @timeline = Frozen.of(Timeline(@city.value, home, secret, @attempt))

@@ -11,7 +11,6 @@ import ./paint/rings { Ring }
 import ./paint/scene { Scene }
 import ./paint/threads { Stitch }
 import ./playback
-import ./story
 import ./timeline { Timeline }
 import ./viewpoint
 
@@ -116,17 +115,16 @@ fn follow(event: PointerEvent) { viewpoint.point_at(vec2(F32(event.x), F32(event
 
 fn tap() {
   home = viewpoint.pointed_home else return
-  if playback.timeline is none {
-    playback.choose(home)
-    viewpoint.follow_story()
-    viewpoint.point_at(none)
-    playback.whisper(story.Story {})
-  }
+  if playback.timeline is none { playback.choose(home) }
 }
 
 // With the keys, the middle of the canvas stands in for the pointer.
 fn press(event: KeyEvent) {
-  if event.key == "Enter" { tap() }
+  if event.key == "Enter" {
+    event.prevent_default()
+    tap()
+  }
+
   if gestures.key(event, F64(viewpoint.screen.x), F64(viewpoint.screen.y)) is some(motion) {
     viewpoint.glide(motion)
     viewpoint.point_at(viewpoint.screen / 2)

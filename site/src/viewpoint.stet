@@ -59,6 +59,12 @@ pub fn zoom_by(scale: F64) {
 
 pub fn follow_story() { @chosen = none }
 
+task follow_each_new_subject {
+  restart on playback.subject
+
+  (@chosen, @pointer) = (none, none)
+}
+
 fn moved(from: Camera, motion: Motion) -> Camera {
   point = vec2(F32(motion.x), F32(motion.y))
   held = from.to_city(point - vec2(F32(motion.dx), F32(motion.dy)), @screen)
