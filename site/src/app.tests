@@ -1,8 +1,11 @@
 import shading { vec2 }
 import test_tabs { css, open_tab, wait }
+import ./camera { Camera, window_center }
+import ./city { City }
+import ./vocabulary
 import ./looking {
-  baker, brightness, color_at, hue_error, look, open_city, seek, start_rumour, whole_city,
-  window_of,
+  baker, brightness, click_at, screen, color_at, hue_error, look, open_city, seek, start_rumour,
+  whole_city, window_of,
 }
 
 with test_tabs
@@ -77,4 +80,32 @@ test "a new secret puts the lights out" {
   for home in 1000..20_000 by 1000 {
     expect brightness(color_at(tab, whole_city(), window_of(home))) < 110
   }
+}
+
+test "another city is brought back by its address" {
+  set_time_limit(4m)
+  tab = open_city()
+  tab.click("Another city")
+  seed = u32.of(tab.address().strip_prefix("/?city=")?.to_int() else panic("no seed"))
+    else panic("a bad seed")
+  tab.reload()
+  wait(1s)
+
+  city = City(seed)
+  for home in [9000, 39_000] {
+    click_at(tab, Camera.whole_city(city.height(), screen), window_center(city.address(home)))
+    expect tab.is_visible("on the {vocabulary.floor_name(city.floor_of(home))} floor")
+    tab.click("Another window")
+  }
+}
+
+test "the rumour carries on after the GPU has been lost" {
+  set_time_limit(4m)
+  tab = open_city()
+  tellings = start_rumour(tab).rumour.ledger.tellings
+  seek(tab, 250_000)
+  tab.lose_gpu()
+  wait(10s)
+  look(tab)
+  expect brightness(color_at(tab, whole_city(), window_of(tellings[3500].listener))) > 110
 }

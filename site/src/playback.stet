@@ -1,11 +1,12 @@
 // The page's state: the city, the rumour that's crossing it, and how far that has got.
+import router
 import ./city { City }
 import ./ledger { Time }
 import ./network { Home }
 import ./story { Story }
 import ./timeline { Act, Timeline }
 
-pub var city = Frozen.of(City(1))
+pub var city = Frozen.of(City(seed_in_address() else 1))
 pub var subject: Home? = none
 pub var timeline: Frozen<Timeline>? = none
 pub var now: Time = 0
@@ -21,6 +22,16 @@ pub live act = @timeline.map(playing => playing.act_at(@now))
 pub live traced_count = @timeline.map(playing => playing.traced_count(@now)) else 0
 pub live turning_points = @timeline.map(playing => playing.turning_points(@traced_count)) else []
 pub live subject_floor = @subject.map(home => @city.floor_of(home)) else 0
+
+fn seed_in_address() -> u32? { u32.of(try (try router.query("city")).to_int()) }
+
+// The seed goes in the page's address, so that a city can be shared.
+pub fn build_another_city() {
+  seed = u32(2 + Random.below(999_998))
+  @city = Frozen.of(City(seed))
+  router.replace("?city={seed}")
+  forget()
+}
 
 pub fn choose(home: Home) { @subject = home }
 
