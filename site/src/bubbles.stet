@@ -67,7 +67,10 @@ pub view Reading(timeline: Frozen<Timeline>, home: Home) {
     } else if home == timeline.subject() {
       <small>"The {phrase(timeline.secret(), :who, 0)} suspects nothing."</small>
     } else {
-      <small>"Hasn’t heard a thing."</small>
+      <span>"Hasn’t heard a thing."</span>
+      if playback.can_start_tuba(home) {
+        <small>"Click to start their tuba practice, and nobody nearby will hear straight."</small>
+      }
     }
   </Bubble>
 }

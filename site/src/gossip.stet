@@ -33,7 +33,7 @@ pub fn spread(edit ledger: Ledger, first: Size, begins: Time, most: Size, edit l
 
     listener = luck.pick(untold)
     duration = luck.duration(heard.listener, listener, heard.story.shared_with(ledger.secret))
-    mishearing = luck.mishearing(heard.listener, listener, heard.story, ledger.secret)
+    mishearing = luck.mishearing(heard.listener, listener, turn.time, heard.story, ledger.secret)
     told = ledger.retell(turn.source, listener, turn.time, duration, mishearing: mishearing)
     is_skipped[listener] = true
     left -= 1

@@ -2,17 +2,22 @@
 // misheard. The numbers here set the look of the city, and no rule depends on them.
 import random { Rng }
 import ./architecture { Address }
-import ./ledger { Mishearing }
+import ./ledger { Mishearing, Time }
 import ./means { Means }
 import ./network { Home }
 import ./story { Detail, Slip, Story }
 
 const slips: [Slip; _] = [-3, -2, -1, -1, 1, 1, 2, 3]
 
-pub type Luck { pub readonly addresses: [Address], rng: Rng }
+// A tuba drowns out conversations up to this many windows away.
+pub const earshot = 11
 
-pub fn Luck.new(addresses: [Address], seed: Int) -> Luck {
-  Luck { addresses, rng: random.new(seed) }
+pub data Tuba { at: Address, begins: Time }
+
+pub type Luck { pub readonly addresses: [Address], tubas: [Tuba], rng: Rng }
+
+pub fn Luck.new(addresses: [Address], seed: Int, tubas: [Tuba] = []) -> Luck {
+  Luck { addresses, tubas, rng: random.new(seed) }
 }
 
 pub fn Luck.pick(edit self, choices: [Size]) -> Size {
@@ -58,6 +63,7 @@ pub fn Luck.mishearing(
   edit self,
   teller: Home,
   listener: Home,
+  time: Time,
   story: Story,
   secret: Story,
 ) -> Mishearing? {
@@ -65,12 +71,25 @@ pub fn Luck.mishearing(
 
   are_strangers = @addresses[teller].block != @addresses[listener].block
 
-  if @rng.below(odds_against_mishearing(are_strangers, story == secret)) > 0 { return none }
+  odds = if @is_drowned_out(listener, time) {
+    3
+  } else {
+    odds_against_mishearing(are_strangers, story == secret)
+  }
+
+  if @rng.below(odds) > 0 { return none }
 
   // A second try makes the dull, true details the likelier ones to go.
   var detail = @any_detail()
   if story.word(detail) != secret.word(detail) { detail = @any_detail() }
   Mishearing { detail, slip: slips[@rng.below(slips.size)] }
+}
+
+fn Luck.is_drowned_out(self, listener: Home, time: Time) -> Bool {
+  @tubas.any(
+    tuba => tuba.begins <= time
+      and tuba.at.squared_distance_to(@addresses[listener]) <= earshot * earshot
+  )
 }
 
 fn Luck.any_detail(edit self) -> Detail { Detail.all[@rng.below(Detail.all.size)] }

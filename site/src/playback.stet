@@ -2,6 +2,7 @@
 import router
 import ./city { City }
 import ./ledger { Time }
+import ./luck { Tuba }
 import ./network { Home }
 import ./story { Story }
 import ./timeline { Act, Timeline }
@@ -11,6 +12,7 @@ pub var subject: Home? = none
 pub var timeline: Frozen<Timeline>? = none
 pub var now: Time = 0
 pub var is_paused = false
+var tubas: List<Tuba> = []
 
 // This changes whenever the GPU needs a new copy of the city or the rumour.
 pub var edition = 0
@@ -21,6 +23,10 @@ var attempt = 0
 pub live act = @timeline.map(playing => playing.act_at(@now))
 pub live traced_count = @timeline.map(playing => playing.traced_count(@now)) else 0
 pub live turning_points = @timeline.map(playing => playing.turning_points(@traced_count)) else []
+
+pub live sounding_tubas =
+  @tubas.filter(tuba => tuba.begins <= @now and @act is some(:glimpse | :spreading))
+
 pub live subject_floor = @subject.map(home => @city.floor_of(home)) else 0
 
 fn seed_in_address() -> u32? { u32.of(try (try router.query("city")).to_int()) }
@@ -46,13 +52,32 @@ pub fn whisper(secret: Story) {
   home = @subject else return
   @timeline = Frozen.of(Timeline(@city.value, home, secret, @attempt))
   (@now, @is_paused) = (0, false)
-  @attempt += 1
+  @edition += 1
+}
+
+// Only somebody who hasn't heard yet has time for the tuba, and only while the news is still
+// spreading.
+pub fn can_start_tuba(home: Home) -> Bool {
+  playing = @timeline else return false
+  home != playing.subject()
+    and playing.latest_heard(home, @now) is none
+    and @sounding_tubas.all(tuba => tuba.at != @city.address(home))
+}
+
+// The rumour is worked out again, and goes differently from now on.
+pub fn start_tuba(home: Home) {
+  playing = @timeline else return
+  @tubas.push(Tuba { at: @city.address(home), begins: @now })
+  @timeline =
+    Frozen.of(Timeline(@city.value, playing.subject(), playing.secret(), @attempt, tubas: @tubas))
   @edition += 1
 }
 
 // Puts all the lights out, ready for another secret.
 pub fn forget() {
   (@subject, @timeline, @now) = (none, none, 0)
+  @tubas.clear()
+  @attempt += 1
   @edition += 1
 }
 

@@ -4,14 +4,10 @@ import gpu
 import graphics
 import shading { exp, mix, smoothstep, vec2 }
 import extra/gestures
-import ./camera { window_center }
-import ./ledger { Telling }
+import ./marks
 import ./paint/dusk { Dusk, seconds }
-import ./paint/rings { Ring }
 import ./paint/scene { Scene }
-import ./paint/threads { Stitch }
 import ./playback
-import ./timeline { Timeline }
 import ./viewpoint
 
 var screen: HTMLCanvasElement? = none
@@ -42,7 +38,7 @@ task play {
     // A hidden tab gets no frames, so the gap is limited.
     step(F32(min(frame_time - last_frame, 250.0) / 1000.0), canvas)
     last_frame = frame_time
-    scene.draw(canvas, dusk_on(canvas, frame_time), rings(), stitches())
+    scene.draw(canvas, dusk_on(canvas, frame_time), marks.current())
   }
 }
 
@@ -88,34 +84,15 @@ fn dusk_on(canvas: HTMLCanvasElement, frame_time: F64) -> Dusk {
   }
 }
 
-fn rings() -> List<Ring> {
-  is_unaware = playback.act is not some(:scandal | :reveal)
-  [(playback.subject, is_unaware), (viewpoint.pointed_home, false)].filter_map(
-    ((home, is_beacon)) => Ring {
-      center: window_center(playback.city.address(try home)),
-      is_beacon,
-    }
-  )
-}
-
-fn stitches() -> List<Stitch> {
-  timeline = playback.timeline else return []
-  tails = if playback.act == :race { timeline.race_tails(playback.now) } else { [] }
-  threads.along(pointed_chain(timeline.value) + tails, 1.6, playback.city.value)
-    + threads.along(timeline.winning_chain[..playback.traced_count], 3, playback.city.value)
-}
-
-fn pointed_chain(timeline: Timeline) -> List<Telling> {
-  home = viewpoint.pointed_home else return []
-  position = timeline.latest_heard(home, playback.now) else return []
-  timeline.rumour.ledger.chain_to(position)
-}
-
 fn follow(event: PointerEvent) { viewpoint.point_at(vec2(F32(event.x), F32(event.y))) }
 
 fn tap() {
   home = viewpoint.pointed_home else return
-  if playback.timeline is none { playback.choose(home) }
+  if playback.timeline is none {
+    playback.choose(home)
+  } else if playback.can_start_tuba(home) {
+    playback.start_tuba(home)
+  }
 }
 
 // With the keys, the middle of the canvas stands in for the pointer.

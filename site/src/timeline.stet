@@ -3,7 +3,7 @@ import ./architecture
 import ./city { City }
 import ./highlights { Highlight }
 import ./ledger { Telling, Time }
-import ./luck { Luck }
+import ./luck { Luck, Tuba }
 import ./network { Home }
 import ./rumour { Rumour }
 import ./story { Story }
@@ -31,9 +31,16 @@ pub type Timeline {
   version_times: List<Time>,
 }
 
-// The same `attempt` always gives the same rumour.
-pub fn Timeline.new(city: City, subject: Home, secret: Story, attempt: Int) -> Timeline {
-  var luck = Luck(city.plan.addresses, attempt * architecture.home_count + subject)
+// The same `attempt` always gives the same rumour, and adding a tuba changes nothing before it
+// begins.
+pub fn Timeline.new(
+  city: City,
+  subject: Home,
+  secret: Story,
+  attempt: Int,
+  tubas: [Tuba] = [],
+) -> Timeline {
+  var luck = Luck(city.plan.addresses, attempt * architecture.home_count + subject, tubas: tubas)
   rumour = Rumour.about(subject, secret, city.network, edit luck)
     else panic("everybody in a city knows two people")
 

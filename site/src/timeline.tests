@@ -47,3 +47,21 @@ test "the race's tails are its last thirty seconds of retellings" {
   expect tails.size > 30
   expect tails == timeline.tellings().filter(it => begins + 20_000 < it.ends <= begins + 50_000)
 }
+
+test "a tuba muddles those who are in earshot, and leaves the past alone" {
+  (city, quiet) = (City(1), sample())
+  tuba = Tuba { at: city.address(quiet.tellings()[20_000].listener), begins: 100_000 }
+  noisy = Timeline(city, 20_000, Story {}, 0, tubas: [tuba])
+  expect noisy.tellings().filter(it => it.begins < 100_000)
+    == quiet.tellings().filter(it => it.begins < 100_000)
+  expect versions_near(tuba, noisy, city) > 3 * versions_near(tuba, quiet, city)
+
+  too_late = Tuba { ..tuba, begins: quiet.tellings()[35_000].begins }
+  expect Timeline(city, 20_000, Story {}, 0, tubas: [too_late]).tellings() == quiet.tellings()
+}
+
+fn versions_near(tuba: Tuba, timeline: Timeline, city: City) -> Size {
+  nearby =
+    timeline.tellings().filter(it => city.address(it.listener).squared_distance_to(tuba.at) < 100)
+  Set.of(nearby.map(it => it.story)).size
+}

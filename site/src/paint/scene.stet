@@ -15,10 +15,14 @@ import ./people { Part }
 import ./rings { Ring }
 import ./sparks { Spark }
 import ./threads { Stitch }
+import ./tubas
 import ./windows { Pane }
 
 const blurrable = Sampler { repeats: false, most_mipmaps: 5 }
 const glow_samples = 24
+
+// What changes from frame to frame, apart from the clock. Each tuba is the middle of its window.
+pub data Marks { rings: List<Ring>, stitches: List<Stitch>, tubas: List<Vec2> }
 
 // All that's kept on the GPU.
 pub type Scene {
@@ -47,7 +51,7 @@ pub fn Scene.new(city: City, timeline: Frozen<Timeline>?) -> Scene {
   }
 }
 
-pub fn Scene.draw(self, canvas: HTMLCanvasElement, dusk: Dusk, rings: [Ring], stitches: [Stitch]) {
+pub fn Scene.draw(self, canvas: HTMLCanvasElement, dusk: Dusk, marks: Marks) {
   var frame = Frame.new(canvas)
   land = frame.render_to_texture(
     frame.width,
@@ -56,7 +60,7 @@ pub fn Scene.draw(self, canvas: HTMLCanvasElement, dusk: Dusk, rings: [Ring], st
     sampler: blurrable,
     (edit pass) => {
       @draw_land(edit pass, dusk)
-      draw_marks(edit pass, rings, stitches, dusk)
+      draw_marks(edit pass, marks, dusk)
     },
   )
   glow = frame.render_to_texture(
@@ -112,8 +116,14 @@ fn Scene.draw_land(self, edit pass: RenderPass, dusk: Dusk) {
   draw_all(edit pass, @sparks, spark => spark.quad(dusk), (at, spark) => spark.color_at(at, dusk))
 }
 
-fn draw_marks(edit pass: RenderPass, rings: [Ring], stitches: [Stitch], dusk: Dusk) {
-  thread = gpu.Buffer.of(stitches)
+fn draw_marks(edit pass: RenderPass, marks: Marks, dusk: Dusk) {
+  draw_all(
+    edit pass,
+    gpu.Buffer.of(marks.tubas),
+    window => tubas.quad(window),
+    (at, window) => tubas.color_at(at - window, dusk),
+  )
+  thread = gpu.Buffer.of(marks.stitches)
   draw_all(
     edit pass,
     thread,
@@ -128,7 +138,7 @@ fn draw_marks(edit pass: RenderPass, rings: [Ring], stitches: [Stitch], dusk: Du
   )
   draw_all(
     edit pass,
-    gpu.Buffer.of(rings),
+    gpu.Buffer.of(marks.rings),
     ring => ring.quad(dusk),
     (at, ring) => ring.color_at(at, dusk),
   )

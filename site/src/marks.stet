@@ -1,0 +1,40 @@
+// What's drawn over the city on this frame.
+import ./camera { window_center }
+import ./ledger { Telling }
+import ./paint/rings { Ring }
+import ./paint/scene { Marks }
+import ./paint/threads { Stitch }
+import ./playback
+import ./timeline { Timeline }
+import ./viewpoint
+
+pub fn current() -> Marks {
+  Marks {
+    rings: rings(),
+    stitches: stitches(),
+    tubas: playback.sounding_tubas.map(tuba => window_center(tuba.at)),
+  }
+}
+
+fn rings() -> List<Ring> {
+  is_unaware = playback.act is not some(:scandal | :reveal)
+  [(playback.subject, is_unaware), (viewpoint.pointed_home, false)].filter_map(
+    ((home, is_beacon)) => Ring {
+      center: window_center(playback.city.address(try home)),
+      is_beacon,
+    }
+  )
+}
+
+fn stitches() -> List<Stitch> {
+  timeline = playback.timeline else return []
+  tails = if playback.act == :race { timeline.race_tails(playback.now) } else { [] }
+  threads.along(pointed_chain(timeline.value) + tails, 1.6, playback.city.value)
+    + threads.along(timeline.winning_chain[..playback.traced_count], 3, playback.city.value)
+}
+
+fn pointed_chain(timeline: Timeline) -> List<Telling> {
+  home = viewpoint.pointed_home else return []
+  position = timeline.latest_heard(home, playback.now) else return []
+  timeline.rumour.ledger.chain_to(position)
+}
