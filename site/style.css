@@ -20,6 +20,7 @@ p { margin: 0; }
   display: grid; gap: 0.4rem; padding: 0.8rem 1rem; border-radius: 0.8rem;
   font: 1rem/1.35 var(--font-story); pointer-events: none;
 }
+.narration.on-right { left: auto; right: 1rem; }
 .narration:has(.small) { background: var(--smoked-glass); }
 .narration h1 { font: italic 400 clamp(2rem, 3.6vw, 3.4rem)/1.05 var(--font-story); }
 .narration h1:not(.small) span { display: block; }
@@ -35,6 +36,10 @@ p { margin: 0; }
 .tally { display: grid; width: 10rem; font-size: 0.75rem; line-height: 1.3; font-variant-numeric: tabular-nums; }
 
 .zoom-corner { position: fixed; right: 0.5rem; bottom: 0.5rem; }
+@media (max-width: 66rem) {
+  .zoom-corner { bottom: 7.2rem; }
+  main:has(.composer) .zoom-corner { display: none; }
+}
 
 .bubble {
   display: grid; gap: 0.25rem; width: max-content; min-width: 0; padding: 0.5rem 0.75rem;

@@ -2,6 +2,7 @@ import shading { vec2 }
 import test_tabs { css, open_tab, wait }
 import ./camera { Camera, window_center }
 import ./city { City }
+import ./paint/harbour
 import ./vocabulary
 import ./looking {
   baker, brightness, click_at, screen, color_at, hue_error, look, open_city, seek, start_rumour,
@@ -23,6 +24,9 @@ test "the first screen has a sunset, a moon, a dark city and their reflections" 
   (under_sky, under_city) =
     (color_at(tab, camera, vec2(-14, 25)), color_at(tab, camera, vec2(200, 25)))
   expect sunset.r > under_sky.r > under_city.r + 50
+
+  boat = harbour.drifters(0.8)[5]
+  expect color_at(tab, camera, boat.center - vec2(-1.8, 4)).r > under_city.r + 60
 }
 
 test "a browser with no GPU is told so" {
@@ -108,4 +112,38 @@ test "the rumour carries on after the GPU has been lost" {
   wait(10s)
   look(tab)
   expect brightness(color_at(tab, whole_city(), window_of(tellings[3500].listener))) > 110
+}
+
+test "left alone, the rumour plays to its end, and can be watched again" {
+  set_time_limit(4m)
+  tab = open_city()
+  _ = start_rumour(tab)
+  tab.click("Follow the story")
+  tab.click("Play")
+  wait(30s)
+  expect tab.is_visible("Word gets about. Nobody will say it to the baker’s face.")
+
+  wait(150s)
+  expect tab.is_visible("And this is how it got there.")
+  tab.click("Watch again")
+  expect tab.is_visible("0 of 40,000 homes")
+}
+
+test "during the race, the runners have tails and the subject has a ring" {
+  set_time_limit(4m)
+  (tab, camera) = (open_city(), whole_city())
+  timeline = start_rumour(tab)
+  now = timeline.rumour.race_begins + 40_000
+  seek(tab, now)
+  look(tab)
+
+  walks = timeline.race_tails(now).filter(it => (it.teller - it.listener).abs() == 4)
+  for walk in walks[..3] {
+    expect brightness(
+      color_at(tab, camera, window_of(walk.teller).mix(window_of(walk.listener), 0.5))
+    ) > 210
+  }
+
+  expect color_at(tab, camera, window_of(baker) + vec2(11 / camera.zoom, 0)).b > 170
+  expect brightness(color_at(tab, camera, window_of(baker))) < 70
 }

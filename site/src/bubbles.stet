@@ -2,6 +2,7 @@
 import shading { Vec2, vec2 }
 import widgets/floating
 import ./camera { window_center }
+import ./ledger { Telling }
 import ./means { Means }
 import ./narration { Version }
 import ./network { Home }
@@ -45,7 +46,11 @@ pub view Overheard(timeline: Frozen<Timeline>) {
       </Bubble>
     }
     :doorstep => if playback.now >= arrival.begins {
-      <Bubble id="overheard" home={timeline.subject()}>
+      // A teller who isn't next door may be out of the picture.
+      <Bubble
+        id="overheard"
+        home={if means_of(arrival) == :balcony { arrival.teller } else { arrival.listener }}
+      >
         <span>"“Have you heard about upstairs?”"</span>
         <Version story={arrival.story} before={arrival.story} hue={arrival.hue}/>
       </Bubble>
@@ -79,10 +84,7 @@ fn provenance(position: Size, timeline: Timeline) -> Text {
   if position == 0 { return "Saw it with their own eyes." }
 
   telling = timeline.tellings()[position]
-  how = Means.between(
-    playback.city.address(telling.teller),
-    playback.city.address(telling.listener),
-  )
+  how = means_of(telling)
   retellings = timeline.rumour.ledger.chain_to(position).size - 1
   truth = telling.story.shared_with(timeline.secret())
   "Heard {how.phrase}, {retellings.with_noun("retelling", "retellings")} from the start. True details: {truth} of 5."
@@ -105,4 +107,8 @@ pub view Pins() {
       "{k + 1}"
     </span>
   }
+}
+
+fn means_of(telling: Telling) -> Means {
+  Means.between(playback.city.address(telling.teller), playback.city.address(telling.listener))
 }

@@ -17,10 +17,11 @@ pub fn window_center(address: Address) -> Vec2 {
 // Shows all of a city that's `height` rows high, with some sky and some harbour.
 pub fn Camera.whole_city(height: Int, screen: Vec2) -> Camera {
   size = vec2(F32(columns) + 36, F32(height) + 62)
-  Camera {
-    center: vec2(F32(columns) / 2, 44 - size.y / 2),
-    zoom: min(screen.x / size.x, screen.y / size.y),
-  }
+  zoom = min(screen.x / size.x, screen.y / size.y)
+
+  // Most of a tall screen's spare height goes to the sky, where the narration is.
+  spare = screen.y / zoom - size.y
+  Camera { center: vec2(F32(columns) / 2, 44 - size.y / 2 - spare * 0.2), zoom }
 }
 
 pub fn Camera.around(center: Vec2, radius: F32, screen: Vec2) -> Camera {

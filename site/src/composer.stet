@@ -25,6 +25,9 @@ fn any_word() -> Word { Random.below(ring_size) }
 fn let_slip() {
   playback.whisper(@secret)
   viewpoint.follow_story()
+
+  // The next tenant is offered a different one.
+  shuffle()
 }
 
 view Choice(detail: Detail) {

@@ -21,13 +21,7 @@ pub view Controls() {
 }
 
 view Player(timeline: Frozen<Timeline>) {
-  <button
-    class="icon ghost"
-    aria-label={if playback.is_paused { "Play" } else { "Pause" }}
-    on.click={playback.toggle_pause()}
-  >
-    <Icon name={if playback.is_paused { icons.play } else { icons.pause }}/>
-  </button>
+  <PlayButton/>
   <input
     type="range"
     aria-label="Time"
@@ -44,6 +38,24 @@ view Player(timeline: Frozen<Timeline>) {
     <button class="primary" on.click={viewpoint.follow_story()}>"Follow the story"</button>
   }
   <button on.click={playback.forget()}>"New secret"</button>
+}
+
+view PlayButton() {
+  (label, icon) = if playback.is_over {
+    ("Watch again", icons.rotate_ccw)
+  } else if playback.is_paused {
+    ("Play", icons.play)
+  } else {
+    ("Pause", icons.pause)
+  }
+
+  <button
+    class="icon ghost"
+    aria-label={label}
+    on.click={if playback.is_over { playback.replay() } else { playback.toggle_pause() }}
+  >
+    <Icon name={icon}/>
+  </button>
 }
 
 pub view ZoomButtons() {

@@ -22,7 +22,7 @@ pub fn shot(timeline: Timeline, now: Time, city: City, screen: Vec2) -> Camera {
     :race => {
       leader = timeline.winning_chain.last_where(telling => telling.begins <= now)
         else panic("a chain begins at 0")
-      (window_center(city.address(leader.teller)) - subject).length() * 1.3
+      (window_center(city.address(leader.teller)) - subject).length() * 1.7
     }
     :reveal => return Camera.whole_city(city.height(), screen)
   }

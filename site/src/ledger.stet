@@ -137,7 +137,7 @@ fn shifted(hue: Hue, slip: Slip) -> Hue {
   outward = if true_hue < hue < 260 { 1 } else { -1 }
   direction = if hue == true_hue {
     slip.clamp(-1, 1)
-  } else if slip == -1 {
+  } else if slip == -1 and 170 < hue < 340 {
     -outward
   } else {
     outward

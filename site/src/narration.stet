@@ -1,4 +1,5 @@
 // What the page says about the rumour as it goes.
+import ./architecture
 import ./ledger { Hue }
 import ./playback
 import ./story { Detail, Story }
@@ -30,7 +31,11 @@ fn caption(act: Act, who: Str) -> Text {
 }
 
 pub view Narration() {
-  <header class="narration">
+  // The words keep to the other side of town from the subject.
+  is_on_right =
+    playback.subject is some(home) and playback.city.address(home).column < architecture.columns / 2
+
+  <header class="narration" class.on-right={is_on_right}>
     <h1 class.small={playback.subject is not none}>
       "Have You Heard " <span>"About Upstairs"</span>
     </h1>

@@ -21,6 +21,7 @@ pub var edition = 0
 var attempt = 0
 
 pub live act = @timeline.map(playing => playing.act_at(@now))
+pub live is_over = @now == @timeline?.ends
 pub live traced_count = @timeline.map(playing => playing.traced_count(@now)) else 0
 pub live turning_points = @timeline.map(playing => playing.turning_points(@traced_count)) else []
 
@@ -51,12 +52,11 @@ pub fn choose_for_viewer() {
 pub fn whisper(secret: Story) {
   home = @subject else return
   @timeline = Frozen.of(Timeline(@city.value, home, secret, @attempt))
-  (@now, @is_paused) = (0, false)
+  replay()
   @edition += 1
 }
 
-// Only somebody who hasn't heard yet has time for the tuba, and only while the news is still
-// spreading.
+// Only somebody who hasn't heard yet has time for the tuba.
 pub fn can_start_tuba(home: Home) -> Bool {
   playing = @timeline else return false
   home != playing.subject()
@@ -80,6 +80,8 @@ pub fn forget() {
   @attempt += 1
   @edition += 1
 }
+
+pub fn replay() { (@now, @is_paused) = (0, false) }
 
 pub fn toggle_pause() { @is_paused = not @is_paused }
 

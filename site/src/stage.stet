@@ -66,7 +66,7 @@ fn wanted_hush() -> F32 {
     none | some(:glimpse | :spreading) => 0
     some(:race) => 1
     some(:doorstep | :scandal) => 0.7
-    some(:reveal) => if playback.now == playback.timeline?.ends { 0.6 } else { 1 }
+    some(:reveal) => if playback.is_over { 0.6 } else { 1 }
   }
 }
 

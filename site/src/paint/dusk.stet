@@ -58,7 +58,8 @@ fn Dusk.stars(self, at: Vec2) -> Rgb {
   cell = (at / 9).map(floor)
   seed = (cell.x * 3 + cell.y * 1731).to_int_clamped(-1_000_000, 1_000_000)
   star = (cell + vec2(random(seed), random(seed + 1)) * 0.8 + 0.1) * 9
-  twinkle = random(seed + 2).powi(5) * (0.8 + 0.2 * sin(@time * 2 + star.x))
+  twinkle =
+    random(seed + 2).powi(5) * saturate(@zoom / 3).powi(2) * (0.8 + 0.2 * sin(@time * 2 + star.x))
   rgb(0.9, 0.9, 1)
     * (disc(at - star, @pixel * 0.8, @pixel) * twinkle * smoothstep(70, 220, -at.y + @night * 90))
 }

@@ -1,4 +1,4 @@
-// The silhouette of one tenant.
+// The silhouettes of the tenants and their cats.
 import shading { Vec2, abs, direction, fract, vec2 }
 import ./shapes { box, disc, stroke }
 
@@ -26,7 +26,13 @@ pub fn Pose.coverage(self, at: Vec2, quirk: F32, pixel: F32) -> F32 {
   body = stroke(upper, vec2(0, -0.02), vec2(0, -0.15), 0.05 + fract(quirk * 29) * 0.03, pixel)
   from_shoulder = upper + vec2(0, 0.18)
   arms = max(limb(from_shoulder, @arm, 0.21, pixel), limb(from_shoulder, @other_arm, 0.21, pixel))
-  max(max(legs, body), max(arms, head(upper + vec2(0, 0.28), quirk, pixel)))
+  skirt = if 0.34 < fract(quirk * 41) < 0.75 {
+    box(local + vec2(0, 0.15), 0.14 + local.y * 0.33, 0.08, pixel)
+  } else {
+    0
+  }
+
+  max(max(max(legs, skirt), body), max(arms, head(upper + vec2(0, 0.28), quirk, pixel)))
 }
 
 fn limb(from_joint: Vec2, angle: F32, length: F32, pixel: F32) -> F32 {
@@ -47,4 +53,12 @@ fn head(local: Vec2, quirk: F32, pixel: F32) -> F32 {
   }
 
   max(face, hat)
+}
+
+// A cat that's sitting at (0, 0), and swishing its tail.
+pub fn cat(local: Vec2, time: F32, pixel: F32) -> F32 {
+  body = max(disc(local + vec2(0, 0.05), 0.055, pixel), disc(local + vec2(0, 0.13), 0.038, pixel))
+  ears = stroke(vec2(abs(local.x), local.y), vec2(0.02, -0.14), vec2(0.03, -0.18), 0.009, pixel)
+  tail = stroke(local, Vec2.zero(), vec2((time * 2).sin() * 0.06, 0.14), 0.011, pixel)
+  max(body, max(ears, tail))
 }

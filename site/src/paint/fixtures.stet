@@ -31,7 +31,8 @@ pub fn of(city: City) -> List<Fixture> {
     }
   }
 
-  fixtures
+  // The strings hang in front of everything else.
+  fixtures.sorted_by(fixture => fixture.means == :tin_can)
 }
 
 // The point that's this fraction of the way along.
@@ -70,9 +71,10 @@ pub fn Fixture.color_at(self, at: Vec2, dusk: Dusk) -> Rgba {
 fn Fixture.string_color(self, at: Vec2, dusk: Dusk) -> Rgba {
   (along, span) = ((at.x - @from.x) / (@to.x - @from.x), @to - @from)
   below = (at.y - @point_at(along).y) * abs(span.x) / span.length()
-  flag = box(vec2(repeated(at.x, 0.8), below - 0.17), max(0.34 - below, 0) * 0.42, 0.17, dusk.pixel)
-  (dusk.light(at) * 1.3 + rgb(0.1, 0.08, 0.07)).opaque()
-    * max(stripe(below, 0.016, dusk.pixel), flag)
+  flag = box(vec2(repeated(at.x, 0.5), below - 0.11), max(0.22 - below, 0) * 0.5, 0.11, dusk.pixel)
+  dye = rgb(0, 2, 4).map(phase => 0.6 + 0.5 * (phase + (at.x * 2).round() * 1.7).sin())
+  light = dusk.light(at) + rgb(0.14, 0.11, 0.08)
+  over((light * dye).opaque() * flag, light, stripe(below, 0.01, dusk.pixel))
 }
 
 // An iron railing and the floor under it, measured from the height of a window's middle.

@@ -89,7 +89,7 @@ fn Part.speaking(self, rest: Pose, now: F32) -> Pose {
       ..rest,
       feet: rest.feet + forward * 0.19,
       lean: 0.2 - beat * 0.12,
-      arm: 2.3 + beat * 0.7,
+      arm: 1.8 + beat * 0.6,
       stride: 0.35,
     }
     :tin_can => Pose { ..rest, lean: -0.2 + beat * 0.04, arm: 2.1, other_arm: 1.8 }

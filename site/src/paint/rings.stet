@@ -19,7 +19,7 @@ pub fn Ring.color_at(self, at: Vec2, dusk: Dusk) -> Rgba {
   if @is_beacon {
     from_afar = smoothstep(30, 10, dusk.zoom)
     ripple = fract(dusk.time * 0.4)
-    color = over(color, ink, smoothstep(radius * 1.6, radius * 0.5, distance) * from_afar * 0.97)
+    color = over(color, ink, smoothstep(radius * 1.6, radius * 0.5, distance) * from_afar)
     color = over(
       color,
       chalk,

@@ -13,6 +13,9 @@ pub data Stitch { from: Vec2, to: Vec2, hue: F32, number: F32, thickness: F32 }
 pub fn along(chain: [Telling], thickness: F32, city: City) -> List<Stitch> {
   var stitches = List<Stitch>()
   for number, telling in chain {
+    // The first glimpse is no conversation, and a stitch for it would light the subject's window.
+    if telling.begins == 0 { continue }
+
     fixture = Fixture.between(telling.teller, telling.listener, city)
     stitch = Stitch {
       from: fixture.from,

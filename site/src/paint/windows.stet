@@ -1,15 +1,16 @@
 // The forty thousand windows, and the lamps that the rumour lights in them.
 import shading {
-  Quad, Rgb, Rgba, Vec2, abs, black, exp, fract, modulo, random, rgb, saturate, sin, smoothstep,
-  transparent, vec2, white,
+  Quad, Rgb, Rgba, Vec2, abs, black, exp, fract, modulo, noise, random, rgb, saturate, sin,
+  smoothstep, transparent, vec2, white,
 }
 import ../camera { window_center }
 import ../city { City }
 import ../network { Home }
 import ../timeline { Timeline }
 import ./dusk { Dusk, forever, ink, seconds }
+import ./figure { cat }
 import ./fixtures { railing }
-import ./shapes { box, over, stripe }
+import ./shapes { box, disc, over, stripe, stripes }
 
 // A window has a pane for each telling that it hears, which is shown from `from` to `until`. Its
 // first pane is dark before `lit_at`. `arch` is how round its top is, and `quirk` is a random
@@ -20,6 +21,7 @@ pub data Pane {
   quirk: F32,
   wattage: F32,
   hue: F32 = 0,
+  stands_out: Bool = false,
   from: F32 = 0,
   lit_at: F32 = forever,
   until: F32 = forever,
@@ -41,6 +43,7 @@ pub fn lit_by(timeline: Timeline, city: City) -> List<Pane> {
         panes.push(Pane { ..dark_pane(city, home), from: seconds(telling.ends) })
       }
 
+      panes[latest].stands_out = telling.begins >= timeline.rumour.race_begins
       panes[latest].hue = F32(telling.hue)
       panes[latest].lit_at = seconds(telling.ends)
     }
@@ -88,15 +91,51 @@ pub fn Pane.color_at(self, at: Vec2, dusk: Dusk) -> Rgba {
   )
   glazed =
     over(framed, glass + lamp * @furnishings(local, dusk.pixel), @opening(local, 0, dusk.pixel))
-  over(glazed, ink, railing(local, 0.4, dusk.pixel) * dusk.closeness())
+  if dusk.closeness() == 0 { return glazed }
+
+  over(
+    @with_belongings(glazed, local, light, dusk),
+    ink,
+    railing(local, 0.4, dusk.pixel) * dusk.closeness(),
+  )
 }
 
-// A lamp flares as it's lit. When the city is hushed, only those that were lit again stay bright.
+// Some balconies have an awning, some geraniums, and a few a cat.
+fn Pane.with_belongings(self, under: Rgba, local: Vec2, light: Rgb, dusk: Dusk) -> Rgba {
+  (chance, pixel) = (fract(@quirk * 53), dusk.pixel)
+  if chance < 0.1 {
+    cloth = rgb(1.1, 0.2, 0.15).mix(white, stripes(local.x, 0.16, 0.04, pixel)) * light * 0.8
+    return over(
+      under,
+      cloth,
+      box(local + vec2(0, 0.37), 0.55 + local.y * 0.5, 0.07, pixel) * dusk.closeness(),
+    )
+  }
+
+  if chance < 0.26 {
+    leaves = noise(local * 24 + @quirk * 99)
+    plant = rgb(0.05, 0.3, 0.08).mix(rgb(2, 0.2, 0.25), smoothstep(0.7, 0.78, leaves)) * light
+    return over(
+      under,
+      plant,
+      disc((local - vec2(-0.24, 0.22)) * vec2(0.7, 1), 0.08 + leaves * 0.07, pixel),
+    )
+  }
+
+  if chance < 0.3 {
+    over(under, ink, cat(local - vec2(-0.27, 0.16), dusk.time + @quirk * 99, pixel))
+  } else {
+    under
+  }
+}
+
+// A lamp flares as it's lit. When the city is hushed, only those of the race and its sequel stay
+// bright.
 fn Pane.lamp(self, dusk: Dusk) -> Rgb {
   if dusk.now < @lit_at { return black }
 
   flare = exp((@lit_at - dusk.now) * 1.8 / dusk.pace)
-  steady = if @from > 0 { 1 + dusk.hush * 1.6 } else { @wattage * (1 - dusk.hush * 0.78) }
+  steady = if @stands_out { 1 + dusk.hush } else { @wattage * (1 - dusk.hush * 0.78) }
   lamplight(@hue) * (steady + flare * 2) + white * (flare * 0.5)
 }
 
