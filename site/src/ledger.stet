@@ -131,21 +131,16 @@ pub fn after(time: Time, duration: u16) -> Time {
   time.checked_add(duration) else panic("the clock has run out")
 }
 
-// A worse mishearing makes a larger change of colour. Most lead away from the truth's, so that the
-// family tree fans out over the whole wheel. They all step over lime, which makes a sickly lamp.
+// Turns a hue round a wheel from which the limes have been cut, since they make a sickly lamp.
 fn shifted(hue: Hue, slip: Slip) -> Hue {
-  outward = if true_hue < hue < 260 { 1 } else { -1 }
-  direction = if hue == true_hue {
-    slip.clamp(-1, 1)
-  } else if slip == -1 and 170 < hue < 340 {
-    -outward
-  } else {
-    outward
-  }
-
-  moved = hue + direction * (16 + slip.abs() * 8)
-  (if 54 < moved < 138 { moved + direction * 84 } else { moved }).floor_mod(360)
+  (first_lime, limes) = (45, 94)
+  place = if hue < first_lime { hue } else { hue - limes }
+  moved = (place + turn(slip)).floor_mod(360 - limes)
+  if moved < first_lime { moved } else { moved + limes }
 }
+
+// A slight mishearing keeps a family resemblance, and a bad one starts a branch of a new colour.
+fn turn(slip: Slip) -> Int { slip.clamp(-1, 1) * (19 + slip * slip * 7) }
 
 // The retellings that led to the one at `last`, from the neighbour's first glimpse on.
 pub fn Ledger.chain_to(self, last: Size) -> List<Telling> {

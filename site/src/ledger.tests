@@ -27,7 +27,7 @@ test "a mishearing changes one word and the colour" {
     teller: 1,
     listener: 2,
     story: Story { thing: 21 },
-    hue: 0,
+    hue: 318,
     begins: 4000,
     ends: 4700,
   }
