@@ -1,10 +1,10 @@
 // The page: the city fills it, and the words lie on top.
 import ./bubbles { Overheard, Pins, Reading }
-import ./playback
-import ./viewpoint
 import ./controls { Controls, ZoomButtons }
 import ./narration { Narration }
+import ./playback
 import ./stage { Stage }
+import ./viewpoint
 
 view Page() {
   <main class="dark">

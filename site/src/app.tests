@@ -5,7 +5,7 @@ import ./city { City }
 import ./paint/harbour
 import ./vocabulary
 import ./looking {
-  baker, brightness, click_at, screen, color_at, hue_error, look, open_city, seek, start_rumour,
+  baker, brightness, click_at, color_at, hue_error, look, open_city, screen, seek, start_rumour,
   whole_city, window_of,
 }
 

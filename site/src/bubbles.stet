@@ -1,5 +1,5 @@
 // The words that float beside windows.
-import shading { Vec2, vec2 }
+import shading { vec2 }
 import widgets/floating
 import ./camera { window_center }
 import ./ledger { Telling }

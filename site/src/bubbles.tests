@@ -1,4 +1,4 @@
-import test_tabs { css, wait }
+import test_tabs { css }
 import ./looking { baker, open_city, point_at, seek, start_rumour, whole_city, window_of }
 
 import ./story
@@ -14,7 +14,7 @@ test "pointing at a window reads its version" {
   for position in [0, 1, 9000, 20_000] {
     point_at(tab, whole_city(), window_of(tellings[position].listener))
     expect tab.texts(css("#reading q"))
-      == [vocabulary.sentence(tellings[position].story, looking.bakers_floor())]
+      == [looking.sentence(tellings[position].story, looking.bakers_floor())]
   }
 
   point_at(tab, whole_city(), window_of(tellings[0].listener))
@@ -35,11 +35,10 @@ test "the first whisper, the last telling and the subject's outburst are overhea
   tab = open_city()
   arrival = start_rumour(tab).arrival()
   seek(tab, 2000)
-  expect tab.texts(css("#overheard"))
-    == [vocabulary.sentence(story.Story {}, looking.bakers_floor())]
+  expect tab.texts(css("#overheard")) == [looking.sentence(story.Story {}, looking.bakers_floor())]
 
   seek(tab, arrival.ends - 1)
-  heard = vocabulary.sentence(arrival.story, looking.bakers_floor())
+  heard = looking.sentence(arrival.story, looking.bakers_floor())
   expect tab.texts(css("#overheard > *")) == ["“Have you heard about upstairs?”", heard]
 
   seek(tab, arrival.ends)

@@ -7,12 +7,7 @@ import ./network { Home, Network }
 const telephone_count = 70
 
 // `grid` says whose window is in each cell, row by row.
-pub type City {
-  pub readonly seed: u32,
-  pub readonly plan: Plan,
-  pub readonly network: Network,
-  grid: List<Home?>,
-}
+pub type City { pub readonly plan: Plan, pub readonly network: Network, grid: List<Home?> }
 
 pub fn City.new(seed: u32) -> City {
   var rng = random.new(seed)
@@ -20,7 +15,7 @@ pub fn City.new(seed: u32) -> City {
   var grid: List<Home?> = List.filled(columns * height_of(plan), none)
   for home, address in plan.addresses { grid[Int(address.row) * columns + address.column] = home }
 
-  var city = City { seed, plan, network: Network(), grid }
+  var city = City { plan, network: Network(), grid }
   for home in 1..architecture.home_count { city.move_in(home) }
   for _ in 0..telephone_count { city.string_telephone(edit rng) }
   for home in 0..architecture.home_count {

@@ -1,11 +1,12 @@
-// Helpers for tests that look at the picture.
+// Helpers for tests that look at the page.
 import shading { Vec2, vec2 }
 import test_tabs { BrowserTab, TestColor, css, open_blank_tab, wait }
 import ./camera { Camera, window_center }
 import ./city { City }
 import ./network { Home }
-import ./story { Story }
+import ./story { Detail, Story }
 import ./timeline { Timeline }
+import ./vocabulary { phrase }
 
 pub const screen = vec2(872, 560)
 
@@ -76,4 +77,9 @@ pub fn start_rumour(tab: BrowserTab) -> Timeline {
 pub fn seek(tab: BrowserTab, time: Int) {
   tab.type("Time", "{time}")
   wait(8s)
+}
+
+// How the page should word a story.
+pub fn sentence(story: Story, floor: Size) -> Text {
+  "The {Detail.all.map(detail => phrase(story, detail, floor)).join(" ")}."
 }

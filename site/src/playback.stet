@@ -5,7 +5,7 @@ import ./ledger { Time }
 import ./luck { Tuba }
 import ./network { Home }
 import ./story { Story }
-import ./timeline { Act, Timeline }
+import ./timeline { Timeline }
 
 pub var city = Frozen.of(City(seed_in_address() else 1))
 pub var subject: Home? = none

@@ -2,7 +2,7 @@
 // heard another, so several are relayed back across town, from door to door.
 import ./ledger { Ledger, Time }
 import ./luck { Luck }
-import ./network { Signpost, all_lead_to }
+import ./network { Signpost }
 
 // `source` is the runner's latest telling, and `distance` is how far its listener is from the
 // subject.

@@ -1,4 +1,4 @@
-import test_tabs { css, wait }
+import test_tabs { css }
 import ./city { City }
 import ./looking {
   baker, brightness, color_at, hue_error, look, open_city, seek, start_rumour, whole_city,

@@ -101,10 +101,6 @@ pub fn phrase(story: Story, detail: Detail, floor: Size) -> Text {
   }
 }
 
-pub fn sentence(story: Story, floor: Size) -> Text {
-  "The {Detail.all.map(detail => phrase(story, detail, floor)).join(" ")}."
-}
-
 const verdicts: [Str; _] = [
   "Some people have no shame.",
   "And here’s me with nothing to hide.",

@@ -1,3 +1,5 @@
+import ./looking { sentence }
+
 test "a story reads as a sentence, whose thing agrees with its amount" {
   expect sentence(Story {}, 9) == "The baker on the ninth floor has bought a second goldfish."
   expect sentence(Story { who: 3, place: 2, deed: 3, amount: 3, thing: 3 }, 9)

@@ -1,6 +1,6 @@
 // The evening's light, and the sky that it comes from.
 import shading {
-  Camera2d, Rgb, Vec2, abs, exp, floor, fract, noise, random, rgb, saturate, sin, smoothstep, vec2,
+  Camera2d, Rgb, Vec2, exp, floor, noise, random, rgb, saturate, sin, smoothstep, vec2,
 }
 import ./shapes { disc, inside }
 

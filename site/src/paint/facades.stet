@@ -1,7 +1,7 @@
 // The walls and roofs of the blocks.
 import shading {
-  Quad, Rgb, Rgba, Vec2, abs, floor, noise, random, rgb, saturate, sin, smoothstep, sqrt, srgb,
-  transparent, vec2,
+  Quad, Rgb, Rgba, Vec2, abs, floor, noise, random, rgb, saturate, smoothstep, srgb, transparent,
+  vec2,
 }
 import ../architecture { Block, Plan, Roof }
 import ./dusk { Dusk }

@@ -1,12 +1,12 @@
 // The pipes, walkways and tin-can strings. There's one for each such tie of the network, so news
 // only ever travels along something that can be seen.
-import shading { Quad, Rgba, Vec2, abs, rgb, sqrt, transparent, vec2 }
+import shading { Quad, Rgba, Vec2, abs, rgb, vec2 }
 import ../camera { window_center }
 import ../city { City }
 import ../means { Means }
 import ../network { Home }
 import ./dusk { Dusk, ink }
-import ./shapes { box, inside, over, repeated, stripe, stripes }
+import ./shapes { box, over, repeated, stripe, stripes }
 
 // How far the floor is below the middle of a window, and how far a pipe is to its right.
 pub const floor_depth: F32 = 0.39

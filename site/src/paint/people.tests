@@ -1,9 +1,7 @@
 import test_tabs
 import ../camera { Camera }
 import ../director
-import ../looking {
-  baker, brightness, color_at, look, open_city, screen, seek, start_rumour, window_of,
-}
+import ../looking { baker, brightness, color_at, look, open_city, screen, seek, start_rumour }
 import ../story { Story }
 
 test "a teller runs the length of the walkway, and comes home" {

@@ -3,7 +3,7 @@
 import browser
 import gpu
 import graphics { Frame, RenderPass, Sampler, Texture }
-import shading { Quad, Rgb, Vec2, black, direction, exp, sqrt, transparent, vec2 }
+import shading { Quad, Rgb, Vec2, black, direction, exp, transparent, vec2 }
 import ../city { City }
 import ../timeline { Timeline }
 import ./batch { draw_all }

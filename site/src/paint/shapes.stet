@@ -1,6 +1,6 @@
 // Shapes for the shaders. Each says how much of a pixel it covers, given the pixel's size, so that
 // fine details fade smoothly as the camera pulls back.
-import shading { Rgb, Rgba, Vec2, abs, fract, saturate }
+import shading { Rgb, Rgba, Vec2, fract, saturate }
 
 // The side of an edge on which `distance` is negative.
 pub fn inside(distance: F32, pixel: F32) -> F32 { saturate(0.5 - distance / pixel) }

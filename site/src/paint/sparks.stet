@@ -1,5 +1,5 @@
 // While two people talk, a spark of the teller's colour crosses from one to the other.
-import shading { Quad, Rgba, Vec2, smoothstep, white }
+import shading { Quad, Rgba, Vec2, white }
 import ../city { City }
 import ../timeline { Timeline }
 import ./dusk { Dusk, seconds }

@@ -4,7 +4,6 @@ import ../looking {
   bakers_floor, brightness, color_at, look, open_city, point_at, seek, start_rumour, whole_city,
   window_of,
 }
-import ../vocabulary { sentence }
 
 with test_tabs
 
@@ -25,7 +24,7 @@ test "the winning chain glows at the end, and its versions are listed" {
 
   var versions = List<Text>()
   for telling in timeline.winning_chain {
-    words = sentence(telling.story, bakers_floor())
+    words = looking.sentence(telling.story, bakers_floor())
     if versions.last() != words { versions.push(words) }
   }
 

@@ -1,7 +1,7 @@
 // The forty thousand windows, and the lamps that the rumour lights in them.
 import shading {
   Quad, Rgb, Rgba, Vec2, abs, black, exp, fract, modulo, noise, random, rgb, saturate, sin,
-  smoothstep, transparent, vec2, white,
+  smoothstep, vec2, white,
 }
 import ../camera { window_center }
 import ../city { City }
