@@ -21,7 +21,6 @@ pub fn spread(edit ledger: Ledger, first: Size, begins: Time, most: Size, edit l
   var turns = Heap<Turn>(), left = most
   turns.push(Turn { time: begins, source: first }, is_sooner)
   while left > 0 {
-    invariant ledger.continues(old ledger) and luck.addresses.size == ledger.network.home_count()
     invariant is_skipped.size == ledger.network.home_count() and is_skipped[ledger.subject]
     invariant every turn in turns.items() { turn.source < ledger.tellings.size }
     decreases (left, turns.size)

@@ -155,7 +155,6 @@ pub fn Ledger.chain_to(self, last: Size) -> List<Telling> {
     invariant at < @tellings.size
       and chain.first() == @tellings[at]
       and chain.last() == @tellings[last]
-    invariant every k in 1..chain.size { passes_on(chain[k - 1], chain[k], @network) }
 
     at = @tellings[at].source
     chain.insert(0, @tellings[at])

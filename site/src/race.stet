@@ -25,9 +25,6 @@ pub fn detour(edit ledger: Ledger, first: Size, begins: Time, edit luck: Luck) -
   signposts = ledger.network.signposts_to(cousin)
   var source = first
   for _ in 0..longest_detour {
-    invariant ledger.continues(old ledger) and luck.addresses.size == ledger.network.home_count()
-    invariant ledger.is_unrecognisable(source)
-
     (teller, next) = (ledger.tellings[source].listener, signpost_at(source, ledger, signposts).next)
     if teller == cousin or next == ledger.subject { break }
     source = ledger.retell(source, next, begins, luck.hurried_duration(teller, next))

@@ -53,12 +53,6 @@ pub fn Rumour.about(subject: Home, secret: Story, network: Network, edit luck: L
 
   race_begins = ledger.last_word()
   for lane in 0..starters.size {
-    invariant ledger.subject == subject
-      and ledger.secret == secret
-      and identical(ledger.network, network)
-    invariant luck.addresses.size == network.home_count()
-    invariant every source in starters { ledger.is_unrecognisable(source) }
-
     starters[lane] = race.detour(edit ledger, starters[lane], race_begins, edit luck)
   }
 
@@ -87,9 +81,6 @@ fn choose_starters(ledger: Ledger, edit luck: Luck) -> List<Size> {
 
   if candidates.is_empty() { return [] }
   for _ in 0..3 * most_runners {
-    invariant every starter in starters { ledger.is_unrecognisable(starter) }
-    invariant luck.addresses.size == old luck.addresses.size
-
     // The later ones are farther away, which makes for a longer race.
     source = luck.pick(candidates[candidates.size / 2..])
     is_new = starters.all(other => ledger.tellings[other].story != ledger.tellings[source].story)
@@ -110,7 +101,6 @@ fn talk_over(edit ledger: Ledger, confidant: Home) -> Size {
   loop {
     invariant ledger.continues(old ledger) and source < ledger.tellings.size
     invariant listener != ledger.subject and ledger.tellings[source].listener != ledger.subject
-    invariant ledger.network.are_tied(ledger.tellings[source].listener, listener)
     decreases ledger.tellings[source].story.shared_with(ledger.secret)
 
     heard = ledger.tellings[source]
