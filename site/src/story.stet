@@ -35,6 +35,7 @@ pub fn Story.with_word(self, detail: Detail, word: Word) -> Story {
 
 // How many details the two stories agree on.
 pub fn Story.shared_with(self, other: Story) -> Int {
+  claim result == Detail.all.count(detail => @word(detail) == other.word(detail))
   claim 0 <= result <= 5
   claim (result == 5) == (self == other)
   claim (result == 0) == (every detail: Detail { @word(detail) != other.word(detail) })
