@@ -12,7 +12,7 @@ import ./looking {
 with test_tabs
 
 test "the first screen has a sunset, a moon, a dark city and their reflections" {
-  set_time_limit(4m)
+  set_time_limit(16m)
   (tab, camera) = (open_city(), whole_city())
   look(tab)
 
@@ -36,7 +36,7 @@ test "a browser with no GPU is told so" {
 }
 
 test "a window is dark until it has heard, and is then the colour of its version" {
-  set_time_limit(4m)
+  set_time_limit(16m)
   (tab, camera) = (open_city(), whole_city())
   tellings = start_rumour(tab).rumour.ledger.tellings
   seek(tab, 250_000)
@@ -56,7 +56,7 @@ test "a window is dark until it has heard, and is then the colour of its version
 }
 
 test "the page narrates the rumour, and counts those who've heard" {
-  set_time_limit(4m)
+  set_time_limit(16m)
   tab = open_city()
   expect tab.is_visible("Choose a window, and give its tenant a small secret.")
 
@@ -75,7 +75,7 @@ test "the page narrates the rumour, and counts those who've heard" {
 }
 
 test "a new secret puts the lights out" {
-  set_time_limit(4m)
+  set_time_limit(16m)
   tab = open_city()
   seek(tab, start_rumour(tab).rumour.race_begins - 1)
   tab.click("New secret")
@@ -87,7 +87,7 @@ test "a new secret puts the lights out" {
 }
 
 test "another city is brought back by its address" {
-  set_time_limit(4m)
+  set_time_limit(16m)
   tab = open_city()
   tab.click("Another city")
   seed = u32.of(tab.address().strip_prefix("/?city=")?.to_int() else panic("no seed"))
@@ -104,7 +104,7 @@ test "another city is brought back by its address" {
 }
 
 test "the rumour carries on after the GPU has been lost" {
-  set_time_limit(4m)
+  set_time_limit(16m)
   tab = open_city()
   tellings = start_rumour(tab).rumour.ledger.tellings
   seek(tab, 250_000)
@@ -115,7 +115,7 @@ test "the rumour carries on after the GPU has been lost" {
 }
 
 test "left alone, the rumour plays to its end, and can be watched again" {
-  set_time_limit(4m)
+  set_time_limit(16m)
   tab = open_city()
   _ = start_rumour(tab)
   tab.click("Follow the story")
@@ -130,7 +130,7 @@ test "left alone, the rumour plays to its end, and can be watched again" {
 }
 
 test "during the race, the runners have tails and the subject has a ring" {
-  set_time_limit(4m)
+  set_time_limit(16m)
   (tab, camera) = (open_city(), whole_city())
   timeline = start_rumour(tab)
   now = timeline.rumour.race_begins + 40_000

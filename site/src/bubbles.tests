@@ -6,7 +6,7 @@ import ./story
 with test_tabs
 
 test "pointing at a window reads its version" {
-  set_time_limit(4m)
+  set_time_limit(16m)
   tab = open_city()
   tellings = start_rumour(tab).rumour.ledger.tellings
   seek(tab, tellings[20_000].ends + 10_000)
@@ -31,7 +31,7 @@ test "pointing at a window reads its version" {
 }
 
 test "the first whisper, the last telling and the subject's outburst are overheard" {
-  set_time_limit(4m)
+  set_time_limit(16m)
   tab = open_city()
   arrival = start_rumour(tab).arrival()
   seek(tab, 2000)

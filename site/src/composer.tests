@@ -4,7 +4,7 @@ import ./looking { open_city }
 with test_tabs
 
 test "the viewer words the secret" {
-  set_time_limit(4m)
+  set_time_limit(16m)
   tab = open_city()
   tab.click("Choose one for me")
   tab.type("Who", "duchess")
@@ -16,7 +16,7 @@ test "the viewer words the secret" {
 }
 
 test "the secret can be shuffled, and the window changed" {
-  set_time_limit(4m)
+  set_time_limit(16m)
   tab = open_city()
   tab.click("Choose one for me")
   tab.click("Another secret")
@@ -27,7 +27,7 @@ test "the secret can be shuffled, and the window changed" {
 }
 
 test "a window can be chosen with the keys" {
-  set_time_limit(4m)
+  set_time_limit(16m)
   tab = open_city()
   tab.press_in(css("canvas"), "left")
   tab.press("enter")

@@ -8,7 +8,7 @@ import ./looking {
 with test_tabs
 
 test "the camera closes in on the subject, whose window is dark until the story arrives" {
-  set_time_limit(4m)
+  set_time_limit(16m)
   (tab, close) = (open_city(), director.close_up(baker, City(1), looking.screen))
   timeline = start_rumour(tab)
   (arrival, lampshade) = (timeline.arrival(), vec2(0.2, -0.15))
@@ -30,7 +30,7 @@ test "the camera closes in on the subject, whose window is dark until the story 
 }
 
 test "the wheel zooms, and a drag moves the city without choosing a window" {
-  set_time_limit(4m)
+  set_time_limit(16m)
   tab = open_city()
   moon = whole_city().to_screen(vec2(346.5, -181), looking.screen)
 

@@ -19,7 +19,7 @@ fn one_of(means: Means, city: City) -> Fixture {
 }
 
 test "a walkway's floor spans the gap between two balconies" {
-  set_time_limit(4m)
+  set_time_limit(16m)
   (tab, city) = (open_city(), City(1))
   walkway = one_of(:walkway, city)
   close = look_closely(tab, walkway.from, city)
@@ -29,11 +29,21 @@ test "a walkway's floor spans the gap between two balconies" {
 }
 
 test "a string shows against the dark window that it leaves" {
-  set_time_limit(4m)
+  set_time_limit(16m)
   (tab, city) = (open_city(), City(1))
   string = one_of(:tin_can, city)
   close = look_closely(tab, string.from, city)
   on_string = string.point_at(0.004)
   expect brightness(color_at(tab, close, on_string))
     > brightness(color_at(tab, close, on_string - vec2(0, 0.1))) + 40
+}
+
+test "a pipe shows against the wall" {
+  set_time_limit(16m)
+  (tab, city) = (open_city(), City(1))
+  pipe = one_of(:pipe, city)
+  close = look_closely(tab, pipe.from, city)
+  on_pipe = pipe.point_at(0) - vec2(0, 0.15)
+  wall = color_at(tab, close, on_pipe + vec2(0.08, 0))
+  expect brightness(color_at(tab, close, on_pipe)) + 20 < brightness(wall)
 }

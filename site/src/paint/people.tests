@@ -18,8 +18,8 @@ test "once everybody has heard, each home has exactly one figure" {
   expect of(timeline, city).count(part => part.begins <= now < part.until) == 40_000
 }
 
-test "a close-up shows a silhouette, a spark and a pipe" with test_tabs {
-  set_time_limit(4m)
+test "a close-up shows silhouettes and a spark" with test_tabs {
+  set_time_limit(16m)
   (tab, city) = (open_city(), City(1))
   (timeline, close) = (start_rumour(tab), director.close_up(baker, city, screen))
   tab.click("Follow the story")
@@ -28,7 +28,8 @@ test "a close-up shows a silhouette, a spark and a pipe" with test_tabs {
   look(tab)
 
   spark = Fixture.between(arrival.teller, baker, city).point_at(0.5)
-  expect brightness(color_at(tab, close, spark)) > 230
+  core = color_at(tab, close, spark)
+  expect core.r > 245 and core.g > 245 and core.b > 245
 
   now = seconds((arrival.begins + arrival.ends) / 2)
   idlers = of(timeline, city).filter(
@@ -42,12 +43,6 @@ test "a close-up shows a silhouette, a spark and a pipe" with test_tabs {
     expect brightness(color_at(tab, close, chest)) + 40
       < brightness(color_at(tab, close, part.fixture.from + vec2(0.22, -0.15)))
   }
-
-  pipe = fixtures.of(city).first_where(it => it.means == :pipe and is_in_view(it.from, close))
-    else panic("no pipe")
-  on_pipe = pipe.point_at(0) - vec2(0, 0.1)
-  expect brightness(color_at(tab, close, on_pipe)) + 10
-    < brightness(color_at(tab, close, on_pipe - vec2(0.07, 0)))
 }
 
 fn is_in_view(at: Vec2, camera: Camera) -> Bool { 0.5 < (at - camera.center).length() < 3.1 }

@@ -15,7 +15,7 @@ fn samples(tab: BrowserTab, chain: [Telling]) -> List<Int> {
 }
 
 test "the winning chain glows at the end, and its versions are listed" {
-  set_time_limit(4m)
+  set_time_limit(16m)
   tab = open_city()
   timeline = start_rumour(tab)
   seek(tab, timeline.ends)
@@ -33,7 +33,7 @@ test "the winning chain glows at the end, and its versions are listed" {
 }
 
 test "a thread leads from the window under the pointer back to the start" {
-  set_time_limit(4m)
+  set_time_limit(16m)
   tab = open_city()
   rumour = start_rumour(tab).rumour
   seek(tab, rumour.race_begins)

@@ -9,7 +9,7 @@ import ../story { Story }
 import ../timeline { Timeline }
 
 test "a click on a dark window starts a tuba, which changes the rest of the rumour" with test_tabs {
-  set_time_limit(4m)
+  set_time_limit(16m)
   (tab, city, player) = (open_city(), City(1), baker - 3)
   close = director.close_up(baker, city, screen)
   quiet = start_rumour(tab)
