@@ -73,7 +73,7 @@ pub fn Facade.color_at(self, at: Vec2, dusk: Dusk) -> Rgba {
   (x, up, pixel) = (at.x - @top.x, @top.y - at.y, dusk.pixel)
   light = dusk.light(at)
 
-  // Each block casts a soft shadow on those behind it, but none on the sky.
+  // Each block casts a soft shadow to either side.
   shadow = smoothstep(1.8, 0, abs(x - 0.3) - @half_width) * smoothstep(0, -4, up) * 0.35
   var color = over(transparent, light * 0.03, shadow)
   color = over(color, @wall_paint * light * 0.5, @tower(x, up, pixel))

@@ -18,7 +18,7 @@ pub fn quay_color(at: Vec2, dusk: Dusk) -> Rgba {
   (dusk.light(at) * stone).mix(ink, arch).opaque()
 }
 
-// Mirrors the picture of all that's above the water. What's out of the picture is taken to be sky.
+// Mirrors the picture of all that's above the water. It fades out where that picture ends.
 pub fn water_color(at: Vec2, above: Texture, dusk: Dusk) -> Rgb {
   depth = at.y - sea_level
   swell = vec2(at.x * 0.09, (depth + 1).pow(0.7) * 2.6 - dusk.time * 0.7)
