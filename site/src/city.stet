@@ -1,7 +1,7 @@
 // A city is a cliff of blocks, with the balconies, pipes, walkways and strings that join its homes.
 import random { Rng }
 import ./architecture { Address, Plan, columns }
-import ./means { walkway_stride }
+import ./means { are_in_reach, walkway_stride }
 import ./network { Home, Network }
 
 const telephone_count = 70
@@ -46,7 +46,7 @@ pub fn City.home_at(self, column: Int, row: Int) -> Home? {
 fn City.move_in(edit self, home: Home) {
   address = @address(home)
   (column, row, block) = (Int(address.column), Int(address.row), @plan.blocks[address.block])
-  (next_door, downstairs) = (@home_at(column - 1, row), @first_below(column, row))
+  (next_door, downstairs) = (@home_at(column - 1, row), @downstairs_from(address))
 
   // On the waterfront, and just above its alleys, the nearest neighbour may be in the last block.
   known = next_door
@@ -87,6 +87,18 @@ fn City.befriend(edit self, loner: Home) {
   nearest = strangers.min_by(home => @address(home).squared_distance_to(here))
     else panic("a city has many blocks")
   @network.tie(loner, nearest)
+}
+
+// Side walls can hide one column for most of the cliff's height. The home above them then lets a
+// string down to the next column, in place of a pipe.
+fn City.downstairs_from(self, address: Address) -> Home? {
+  below = try @first_below(address.column, address.row)
+  if are_in_reach(address, @address(below)) { return below }
+
+  [-1, 1]
+    .filter_map(side => @first_below(Int(address.column) + side, address.row))
+    .filter(home => are_in_reach(address, @address(home)))
+    .min_by(home => @address(home).row)
 }
 
 fn City.first_below(self, column: Int, row: Int) -> Home? {

@@ -17,7 +17,7 @@ test "a seed always builds the same city, and another builds another" {
 }
 
 test "homes talk by all four means, and only to those nearby" {
-  city = City(each(1, 2))
+  city = City(u32(each(0..30)))
   var seen = Set<Means>()
   for home, others in city.network.ties {
     for other in others {
@@ -28,6 +28,13 @@ test "homes talk by all four means, and only to those nearby" {
   }
 
   expect seen.size == 4
+}
+
+test "a home whose pipe would be 67 rows long talks to somebody nearer" {
+  city = City(5)
+  expect city.address(32_914).row - city.address(15_695).row == 67
+  expect not city.network.are_tied(32_914, 15_695)
+  expect city.network.ties[32_914].any(other => city.address(other).row < city.address(32_914).row)
 }
 
 test "nobody lives in the sea or the sky" {

@@ -12,6 +12,11 @@ pub table Means | duration: u16 | phrase: Str {
   tin_can       | 3500          | "down a tin-can telephone"
 }
 
+// No string or pipe reaches farther than this.
+pub fn are_in_reach(one: Address, other: Address) -> Bool {
+  (Int(one.column) - other.column).abs() < 34 and (Int(one.row) - other.row).abs() < 60
+}
+
 // How two homes talk, given that they do.
 pub fn Means.between(one: Address, other: Address) -> Means {
   apart = (Int(one.column) - other.column).abs()
