@@ -45,7 +45,7 @@ test "nobody lives in the sea or the sky" {
 }
 
 // The homes whose silence would cut others off, by Hopcroft and Tarjan's depth-first search.
-fn bottlenecks(ties: [List<Home>]) -> List<Home> {
+fn bottlenecks_in(ties: [List<Home>]) -> List<Home> {
   var depth = List.filled(ties.size, -1)
   var highest = List.filled(ties.size, 0)
   var tried = List.filled(ties.size, 0)
@@ -73,6 +73,29 @@ fn bottlenecks(ties: [List<Home>]) -> List<Home> {
 }
 
 test "news can get round any one home" {
-  expect bottlenecks([[1], [0, 2, 3], [1, 3], [1, 2]]) == [1]
-  expect bottlenecks(City(u32(each(0..30))).network.ties) == []
+  expect bottlenecks_in([[1], [0, 2, 3], [1, 3], [1, 2]]) == [1]
+  expect bottlenecks_in(City(u32(each(0..30))).network.ties) == []
 }
+
+fn first_draft(seed: u32) -> Draft {
+  var rng = random.new(seed)
+  Draft(edit rng)
+}
+
+test "a draft whose west end hangs on one home is drawn again" {
+  expect bottlenecks_in(first_draft(9083).network.ties) == [75]
+  expect bottlenecks_in(City(9083).network.ties) == []
+}
+
+test "a draft with a tie that's out of reach is refused" {
+  var draft = first_draft(5)
+  draft.network.tie(32_914, 15_695)
+  expect inspected(draft) is none
+}
+
+// The inspection would hide a fault in the drafting, and the page would only be slow to load.
+test "an ordinary seed's first draft is sound" {
+  expect inspected(first_draft(u32(each(0..30)))) is not none
+}
+
+test "any seed builds a city" (seed: u32) { expect bottlenecks_in(City(seed).network.ties) == [] }
