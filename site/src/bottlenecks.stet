@@ -31,6 +31,12 @@ pub spec fn is_all_or_none(is_told: [Bool], silent: Home) -> Bool {
   }
 }
 
+pub proof fn reaches_all_or_none(is_told: List<Bool>, silent: Home, network: Network) {
+  require has_no_bottleneck(network) and silent < network.ties.size
+  require has_run_its_course(is_told, silent, network)
+  claim is_all_or_none(is_told, silent)
+}
+
 // Nothing is proved about the search for ranks, since the check of its answer is what decides.
 pub fn are_ruled_out(network: Network) -> Bool {
   claim if result { has_no_bottleneck(network) and network.ties.size >= 3 }

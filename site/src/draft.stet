@@ -79,9 +79,9 @@ fn Draft.downstairs_from(self, address: Address) -> Home? {
   if are_in_reach(address, @address(below)) { return below }
 
   [-1, 1]
-    .filter_map(side => @grid.first_below(Int(address.column) + side, address.row))
-    .filter(home => are_in_reach(address, @address(home)))
-    .min_by(home => @address(home).row)
+      .filter_map(side => @grid.first_below(Int(address.column) + side, address.row))
+      .filter(home => are_in_reach(address, @address(home)))
+      .min_by(home => @address(home).row)
     else below
 }
 
@@ -89,7 +89,7 @@ fn Draft.downstairs_from(self, address: Address) -> Home? {
 fn Draft.string_telephone(edit self, edit rng: Rng) {
   home = rng.below(architecture.home_count)
   from = @address(home)
-  other =
-    @grid.home_at(Int(from.column) + 14 + rng.below(20), Int(from.row) - 14 + rng.below(29)) else return
+  other = @grid.home_at(Int(from.column) + 14 + rng.below(20), Int(from.row) - 14 + rng.below(29))
+    else return
   @network.tie(home, other)
 }

@@ -1,4 +1,5 @@
 // How a story spreads: whoever hears it tells each of their neighbours who hasn't, one at a time.
+import ./bottlenecks { has_no_bottleneck, has_run_its_course }
 import ./ledger { Ledger, Time }
 import ./luck { Luck }
 
@@ -12,6 +13,16 @@ fn is_sooner(one: Turn, other: Turn) -> Bool { one.time < other.time }
 pub fn spread(edit ledger: Ledger, first: Size, begins: Time, most: Size, edit luck: Luck) {
   require first < ledger.tellings.size and luck.addresses.size == ledger.network.home_count()
   claim ledger.continues(old ledger) and luck.addresses.size == old luck.addresses.size
+  claim ledger.spares_subject_from(old ledger.tellings.size)
+
+  // Left to run from the first glimpse, it reaches everybody else.
+  claim if first == 0
+      and most >= ledger.network.home_count()
+      and has_no_bottleneck(ledger.network) {
+    every home in 0..ledger.network.home_count() {
+      home == ledger.subject or ledger.has_reached(home)
+    }
+  }
 
   start = ledger.tellings[first]
   var is_skipped = List.filled_by(
@@ -20,12 +31,36 @@ pub fn spread(edit ledger: Ledger, first: Size, begins: Time, most: Size, edit l
   )
   var turns = Heap<Turn>(), left = most
   turns.push(Turn { time: begins, source: first }, is_sooner)
+
+  // Where in the ledger each home heard the story.
+  spec var heard_at: List<Size> = List.filled(is_skipped.size, first)
   while left > 0 {
+    invariant ledger.continues(old ledger) and ledger.spares_subject_from(old ledger.tellings.size)
+    invariant heard_at.size == is_skipped.size and is_skipped[start.listener]
+    invariant most < is_skipped.size or is_skipped.count(it => not it) <= left
+    invariant if first == 0 {
+      every home in 0..is_skipped.size {
+        if is_skipped[home] and home != ledger.subject {
+          heard_at[home] < ledger.tellings.size and ledger.tellings[heard_at[home]].listener == home
+        }
+      }
+    }
+
+    // Whoever has heard either has a turn to come, or has nobody left to tell.
+    invariant if first == 0 {
+      every home in 0..is_skipped.size {
+        if is_skipped[home] and home != ledger.subject {
+          (any turn in turns.items() { turn.source == heard_at[home] })
+            or every other in ledger.network.ties[home] { is_skipped[other] }
+        }
+      }
+    }
+
     invariant is_skipped.size == ledger.network.home_count() and is_skipped[ledger.subject]
     invariant every turn in turns.items() { turn.source < ledger.tellings.size }
     decreases (left, turns.size)
 
-    turn = turns.pop(is_sooner) else return
+    turn = turns.pop(is_sooner) else break
     heard = ledger.tellings[turn.source]
     untold = ledger.network.ties[heard.listener].filter(home => not is_skipped[home])
     if untold.is_empty() { continue }
@@ -35,10 +70,18 @@ pub fn spread(edit ledger: Ledger, first: Size, begins: Time, most: Size, edit l
     mishearing = luck.mishearing(heard.listener, listener, turn.time, heard.story, ledger.secret)
     told = ledger.retell(turn.source, listener, turn.time, duration, mishearing: mishearing)
     is_skipped[listener] = true
+    spec heard_at[listener] = told
     left -= 1
 
     time = ledger.tellings[told].ends
     turns.push(Turn { time, source: turn.source }, is_sooner)
     turns.push(Turn { time, source: told }, is_sooner)
+  }
+
+  prove if first == 0 and most >= is_skipped.size and has_no_bottleneck(ledger.network) {
+    every home in 0..is_skipped.size { is_skipped[home] }
+  } by {
+    prove has_run_its_course(is_skipped, ledger.subject, ledger.network)
+    bottlenecks.reaches_all_or_none(is_skipped, ledger.subject, ledger.network)
   }
 }

@@ -38,6 +38,7 @@ pub type Ledger {
   // The first entry is no conversation, but a neighbour seeing the truth for themselves.
   claim @tellings.size > 0
     and @tellings[0].story == @secret
+    and @tellings[0].teller == @subject
     and @network.are_tied(@subject, @tellings[0].listener)
   // Each of the others passes on an earlier one.
   claim every k in 1..@tellings.size {
@@ -88,6 +89,8 @@ pub fn Ledger.is_unrecognisable(self, source: Size) -> Bool {
 
 // When the last conversation ends.
 pub fn Ledger.last_word(self) -> Time {
+  claim every telling in @tellings { telling.ends <= result }
+
   var latest: Time = 0
   for telling in @tellings { latest = max(latest, telling.ends) }
   latest
@@ -170,4 +173,13 @@ pub spec fn Ledger.continues(self, earlier: Ledger) -> Bool {
     and @secret == earlier.secret
     and @tellings.size >= earlier.tellings.size
     and every k in 0..earlier.tellings.size { @tellings[k] == earlier.tellings[k] }
+}
+
+pub spec fn Ledger.has_reached(self, home: Home) -> Bool {
+  any k in 0..@tellings.size { @tellings[k].listener == home }
+}
+
+// Says that none of the tellings from this position on is to the subject.
+pub spec fn Ledger.spares_subject_from(self, first: Size) -> Bool {
+  every k in first..@tellings.size { @tellings[k].listener != @subject }
 }

@@ -19,7 +19,7 @@ pub fn detour(edit ledger: Ledger, first: Size, begins: Time, edit luck: Luck) -
   proved require ledger.is_unrecognisable(first)
     and luck.addresses.size == ledger.network.home_count()
   claim ledger.continues(old ledger) and luck.addresses.size == old luck.addresses.size
-  claim ledger.is_unrecognisable(result)
+  claim ledger.is_unrecognisable(result) and ledger.spares_subject_from(old ledger.tellings.size)
 
   cousin = luck.any_home()
   signposts = ledger.network.signposts_to(cousin)
@@ -38,8 +38,12 @@ pub fn detour(edit ledger: Ledger, first: Size, begins: Time, edit luck: Luck) -
 pub fn run(edit ledger: Ledger, starters: [Size], begins: Time, edit luck: Luck) -> Size {
   proved require starters.size > 0 and luck.addresses.size == ledger.network.home_count()
   proved require every source in starters { ledger.is_unrecognisable(source) }
+  proved require ledger.spares_subject_from(0)
   claim ledger.continues(old ledger) and luck.addresses.size == old luck.addresses.size
   claim result < ledger.tellings.size and ledger.tellings[result].listener == ledger.subject
+  claim result == ledger.tellings.size - 1
+  claim every k in 0..result { ledger.tellings[k].listener != ledger.subject }
+  claim begins <= ledger.tellings[result].begins < ledger.tellings[result].ends
 
   signposts = ledger.network.signposts_to(ledger.subject)
   var runners = starters.map(source => Runner {
@@ -49,7 +53,7 @@ pub fn run(edit ledger: Ledger, starters: [Size], begins: Time, edit luck: Luck)
 
   loop {
     invariant ledger.continues(old ledger) and luck.addresses.size == ledger.network.home_count()
-    invariant runners.size > 0
+    invariant runners.size > 0 and ledger.spares_subject_from(0)
     invariant every runner in runners {
       ledger.is_unrecognisable(runner.source)
         and runner.distance == signpost_at(runner.source, ledger, signposts).distance
@@ -60,8 +64,6 @@ pub fn run(edit ledger: Ledger, starters: [Size], begins: Time, edit luck: Luck)
     lane = next_to_move(runners, ledger)
     source = runners[lane].source
     teller = ledger.tellings[source].listener
-    if teller == ledger.subject { return source }
-
     next = signpost_at(source, ledger, signposts).next
     if next == ledger.subject {
       return ledger.retell(source, next, begins, last_telling_length)

@@ -1,5 +1,6 @@
 // A whole rumour, from the first glimpse until its subject has passed it on. It's all worked out at
 // once, and the page then plays it back.
+import ./bottlenecks { has_no_bottleneck }
 import ./gossip
 import ./ledger { Ledger, Mishearing, Time, after }
 import ./luck { Luck }
@@ -22,6 +23,21 @@ pub type Rumour {
   pub readonly arrival: Size,
 }
   claim @arrival < @ledger.tellings.size and @ledger.tellings[@arrival].listener == @ledger.subject
+  // The subject hears only once, at the end of the race.
+  claim every k in 0..@ledger.tellings.size {
+    k == @arrival or @ledger.tellings[k].listener != @ledger.subject
+  }
+  claim @race_begins <= @ledger.tellings[@arrival].begins < @ledger.tellings[@arrival].ends
+  // Everybody else has heard by the time that it begins.
+  claim if has_no_bottleneck(@ledger.network) { have_all_others_heard(@ledger, @race_begins) }
+
+pub spec fn have_all_others_heard(ledger: Ledger, time: Time) -> Bool {
+  every home in 0..ledger.network.home_count() {
+    home == ledger.subject or any k in 0..ledger.tellings.size {
+      ledger.tellings[k].listener == home and ledger.tellings[k].ends <= time
+    }
+  }
+}
 
 pub fn Rumour.about(subject: Home, secret: Story, network: Network, edit luck: Luck) -> Rumour? {
   require subject < network.home_count() == luck.addresses.size
@@ -52,7 +68,11 @@ pub fn Rumour.about(subject: Home, secret: Story, network: Network, edit luck: L
   if starters.is_empty() { starters = [talk_over(edit ledger, confidant)] }
 
   race_begins = ledger.last_word()
+  spec before_race = ledger
+  prove if has_no_bottleneck(network) { have_all_others_heard(before_race, race_begins) }
   for lane in 0..starters.size {
+    invariant ledger.continues(before_race) and ledger.spares_subject_from(0)
+
     starters[lane] = race.detour(edit ledger, starters[lane], race_begins, edit luck)
   }
 
@@ -96,6 +116,7 @@ fn talk_over(edit ledger: Ledger, confidant: Home) -> Size {
   proved require confidant != ledger.subject
     and ledger.network.are_tied(ledger.tellings[0].listener, confidant)
   claim ledger.continues(old ledger) and ledger.is_unrecognisable(result)
+  claim ledger.spares_subject_from(old ledger.tellings.size)
 
   var source: Size = 0, listener = confidant
   loop {
