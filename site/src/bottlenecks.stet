@@ -37,6 +37,23 @@ pub proof fn reaches_all_or_none(is_told: List<Bool>, silent: Home, network: Net
   claim is_all_or_none(is_told, silent)
 }
 
+// A home that knew only one other would be cut off by that one's silence.
+pub proof fn knows_another(home: Home, friend: Home, network: Network) {
+  require network.ties.size >= 3 and network.are_tied(friend, home)
+  claim if has_no_bottleneck(network) {
+    any other in network.ties[home] { other != friend }
+  }
+
+  if has_no_bottleneck(network) and network.ties[home].all(other => other == friend) {
+    is_told = List.filled_by(network.ties.size, other => other == home)
+    reaches_all_or_none(is_told, friend, network)
+    prove is_told[home] and (every other in 0..3 { other == friend or is_told[other] })
+    prove (friend == 0 or is_told[0])
+      and (friend == 1 or is_told[1])
+      and (friend == 2 or is_told[2])
+  }
+}
+
 // Nothing is proved about the search for ranks, since the check of its answer is what decides.
 pub fn are_ruled_out(network: Network) -> Bool {
   claim if result { has_no_bottleneck(network) and network.ties.size >= 3 }

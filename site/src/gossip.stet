@@ -15,6 +15,14 @@ pub fn spread(edit ledger: Ledger, first: Size, begins: Time, most: Size, edit l
   claim ledger.continues(old ledger) and luck.addresses.size == old luck.addresses.size
   claim ledger.spares_subject_from(old ledger.tellings.size)
 
+  // Its first listener passes it on, if they know anybody new to tell.
+  spec opening = old ledger.tellings[first]
+  claim if most > 0 and any other in ledger.network.ties[opening.listener] {
+    other != ledger.subject and other != opening.teller
+  } {
+    ledger.is_passed_on(first, old ledger.tellings.size)
+  }
+
   // Left to run from the first glimpse, it reaches everybody else.
   claim if first == 0
       and most >= ledger.network.home_count()
@@ -34,8 +42,20 @@ pub fn spread(edit ledger: Ledger, first: Size, begins: Time, most: Size, edit l
 
   // Where in the ledger each home heard the story.
   spec var heard_at: List<Size> = List.filled(is_skipped.size, first)
+  spec skipped_at_first = is_skipped
   while left > 0 {
     invariant ledger.continues(old ledger) and ledger.spares_subject_from(old ledger.tellings.size)
+
+    // Nothing changes until the first listener has had their turn.
+    invariant if not ledger.is_passed_on(first, old ledger.tellings.size) {
+      ledger.tellings.size == old ledger.tellings.size
+        and left == most
+        and is_skipped == skipped_at_first
+        and (every turn in turns.items() { turn.source == first })
+        and (turns.size > 0
+          or every other in ledger.network.ties[start.listener] { is_skipped[other] })
+    }
+
     invariant heard_at.size == is_skipped.size and is_skipped[start.listener]
     invariant most < is_skipped.size or is_skipped.count(it => not it) <= left
     invariant if first == 0 {

@@ -183,3 +183,11 @@ pub spec fn Ledger.has_reached(self, home: Home) -> Bool {
 pub spec fn Ledger.spares_subject_from(self, first: Size) -> Bool {
   every k in first..@tellings.size { @tellings[k].listener != @subject }
 }
+
+// Says that the telling at `later` passes on the one at `source`, and not just back to its teller.
+pub spec fn Ledger.is_passed_on(self, source: Size, later: Int) -> Bool {
+  source < later < @tellings.size
+    and @tellings[later].source == source
+    and @tellings[later].teller == @tellings[source].listener
+    and @tellings[later].listener != @tellings[source].teller
+}

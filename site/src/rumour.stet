@@ -30,6 +30,8 @@ pub type Rumour {
   claim @race_begins <= @ledger.tellings[@arrival].begins < @ledger.tellings[@arrival].ends
   // Everybody else has heard by the time that it begins.
   claim if has_no_bottleneck(@ledger.network) { have_all_others_heard(@ledger, @race_begins) }
+  // The subject passes it on.
+  claim if has_no_bottleneck(@ledger.network) { @ledger.is_passed_on(@arrival, @arrival + 1) }
 
 pub spec fn have_all_others_heard(ledger: Ledger, time: Time) -> Bool {
   every home in 0..ledger.network.home_count() {
@@ -77,6 +79,7 @@ pub fn Rumour.about(subject: Home, secret: Story, network: Network, edit luck: L
   }
 
   arrival = race.run(edit ledger, starters, race_begins, edit luck)
+  proof bottlenecks.knows_another(subject, ledger.tellings[arrival].teller, network)
   gossip.spread(
     edit ledger,
     arrival,

@@ -29,6 +29,11 @@ test "the subject is the last of forty thousand to hear, hears nothing true, and
   expect tellings.any(telling => telling.source == rumour.arrival)
 }
 
+test "everybody hears about the tenant on whom the west end of city 9083 once hung" {
+  tellings = rumour_in(City(9083), 75, Story {}).ledger.tellings
+  expect Set.of(tellings.map(telling => telling.listener)).size == 40_000
+}
+
 test "a rumour has many versions, and its winning chain is long" {
   rumour = rumour_in(City(1), each(5000, 20_000), Story {})
   expect Set.of(rumour.ledger.tellings.map(telling => telling.story)).size > 100
