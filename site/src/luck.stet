@@ -16,7 +16,7 @@ pub data Tuba { at: Address, begins: Time }
 
 pub type Luck { pub readonly addresses: [Address], tubas: [Tuba], rng: Rng }
 
-pub fn Luck.new(addresses: [Address], seed: Int, tubas: [Tuba] = []) -> Luck {
+pub fn Luck.new(addresses: [Address], seed: i128, tubas: [Tuba] = []) -> Luck {
   Luck { addresses, tubas, rng: random.new(seed) }
 }
 

@@ -1,9 +1,10 @@
 // A whole rumour, from the first glimpse until its subject has passed it on. It's all worked out at
 // once, and the page then plays it back.
 import ./bottlenecks { has_no_bottleneck }
+import ./city { City }
 import ./gossip
 import ./ledger { Ledger, Mishearing, Time, after }
-import ./luck { Luck }
+import ./luck { Luck, Tuba }
 import ./network { Home, Network }
 import ./race
 import ./story { Detail, Story }
@@ -41,7 +42,33 @@ pub spec fn have_all_others_heard(ledger: Ledger, time: Time) -> Bool {
   }
 }
 
-pub fn Rumour.about(subject: Home, secret: Story, network: Network, edit luck: Luck) -> Rumour? {
+// In a city, a rumour always runs its whole course. The same `attempt` always gives the same one.
+pub fn Rumour.across(
+  city: City,
+  subject: Home,
+  secret: Story,
+  attempt: Int,
+  tubas: [Tuba],
+) -> Rumour {
+  require subject < city.network.home_count()
+  claim result.ledger.subject == subject and result.ledger.secret == secret
+  claim result.ledger.network == city.network
+  claim have_all_others_heard(result.ledger, result.race_begins)
+  claim result.ledger.is_passed_on(result.arrival, result.arrival + 1)
+  claim terminates
+  claim never panics except [after]
+
+  // The subject has a neighbour, who knows somebody else.
+  prove city.network.are_tied(1, 0) and city.network.are_tied(0, 1)
+  proof bottlenecks.knows_another(city.network.ties[subject][0], subject, city.network)
+
+  seed = i128(attempt) * city.network.home_count() + subject
+  var luck = Luck(city.plan.addresses, seed, tubas: tubas)
+  Rumour.about(subject, secret, city.network, edit luck)
+    else panic("everybody in a city knows two people")
+}
+
+fn Rumour.about(subject: Home, secret: Story, network: Network, edit luck: Luck) -> Rumour? {
   require subject < network.home_count() == luck.addresses.size
 
   // A rumour only needs a neighbour who knows somebody else, and then it always comes back.

@@ -1,5 +1,4 @@
 import ./architecture { Address }
-import ./city { City }
 
 fn rumour_in(city: City, subject: Home, secret: Story) -> Rumour {
   var luck = Luck(city.plan.addresses, subject)

@@ -1,9 +1,8 @@
 // A rumour, indexed so that the page can ask how things stand at any moment.
-import ./architecture
 import ./city { City }
 import ./highlights { Highlight }
 import ./ledger { Telling, Time }
-import ./luck { Luck, Tuba }
+import ./luck { Tuba }
 import ./network { Home }
 import ./rumour { Rumour }
 import ./story { Story }
@@ -40,10 +39,7 @@ pub fn Timeline.new(
   attempt: Int,
   tubas: [Tuba] = [],
 ) -> Timeline {
-  var luck = Luck(city.plan.addresses, attempt * architecture.home_count + subject, tubas: tubas)
-  rumour = Rumour.about(subject, secret, city.network, edit luck)
-    else panic("everybody in a city knows two people")
-
+  rumour = Rumour.across(city, subject, secret, attempt, tubas)
   tellings = rumour.ledger.tellings
   var heard = List.filled(city.network.home_count(), List<Size>()), first_heard = Map<Story, Time>()
   for position, telling in tellings {
