@@ -150,6 +150,7 @@ pub fn Ledger.chain_to(self, last: Size) -> List<Telling> {
   require last < @tellings.size
   claim result.first() == @tellings[0] and result.last() == @tellings[last]
   claim every k in 1..result.size { passes_on(result[k - 1], result[k], @network) }
+  claim every telling in result { @tellings.has(telling) }
   claim terminates
   claim never panics
 

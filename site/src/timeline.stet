@@ -1,10 +1,11 @@
 // A rumour, indexed so that the page can ask how things stand at any moment.
 import ./city { City }
+import ./hearings { is_index_of }
 import ./highlights { Highlight }
-import ./ledger { Telling, Time }
+import ./ledger { Telling, Time, passes_on }
 import ./luck { Tuba }
 import ./network { Home }
-import ./rumour { Rumour }
+import ./rumour { Rumour, have_all_others_heard }
 import ./story { Story }
 
 pub type Act = glimpse | spreading | race | doorstep | scandal | reveal
@@ -29,6 +30,18 @@ pub type Timeline {
   lighting_times: List<Time>,
   version_times: List<Time>,
 }
+  claim @heard.size == @rumour.ledger.network.home_count()
+    and is_index_of(@heard, @rumour.ledger.tellings)
+  claim have_all_others_heard(@rumour.ledger, @rumour.race_begins)
+  // The page plays every conversation to its end.
+  claim every telling in @rumour.ledger.tellings { telling.ends <= @ends }
+  // The winning chain leads from the first glimpse to the subject.
+  claim @winning_chain.first() == @rumour.ledger.tellings[0]
+    and @winning_chain.last() == @rumour.ledger.tellings[@rumour.arrival]
+  claim every k in 1..@winning_chain.size {
+    passes_on(@winning_chain[k - 1], @winning_chain[k], @rumour.ledger.network)
+  }
+  claim every telling in @winning_chain { @rumour.ledger.tellings.has(telling) }
 
 // The same `attempt` always gives the same rumour, and adding a tuba changes nothing before it
 // begins.
@@ -39,19 +52,18 @@ pub fn Timeline.new(
   attempt: Int,
   tubas: [Tuba] = [],
 ) -> Timeline {
+  claim result.subject() == subject and result.secret() == secret
+  claim result.rumour.ledger.network == city.network
+
   rumour = Rumour.across(city, subject, secret, attempt, tubas)
   tellings = rumour.ledger.tellings
-  var heard = List.filled(city.network.home_count(), List<Size>()), first_heard = Map<Story, Time>()
+  heard = hearings.index(rumour.ledger)
+  var first_heard = Map<Story, Time>()
   for position, telling in tellings {
-    heard[telling.listener].push(position)
     if position == 0 or telling.story != tellings[telling.source].story {
       first_heard[telling.story] =
         min(first_heard.get(telling.story) else telling.ends, telling.ends)
     }
-  }
-
-  for edit positions in heard {
-    if positions.size > 1 { positions.sort_by(position => tellings[position].ends) }
   }
 
   traced = tellings[rumour.arrival].ends + scandal_length + pull_back_length + tracing_length
@@ -84,7 +96,53 @@ pub fn Timeline.act_at(self, now: Time) -> Act {
 
 // The position of the last telling that a home has heard, or none while its window is dark.
 pub fn Timeline.latest_heard(self, home: Home, now: Time) -> Size? {
+  require home < @heard.size
+  claim (result is none)
+    == every position in 0..@tellings().size { not @has_heard(home, position, now) }
+  claim if result is some(latest) {
+    @has_heard(home, latest, now) and every position in 0..@tellings().size {
+      if @has_heard(home, position, now) { @tellings()[position].ends <= @tellings()[latest].ends }
+    }
+  }
+
   @heard[home].last_where(position => @tellings()[position].ends <= now)
+}
+
+// Says that the telling at this position was told to this home, and is over.
+pub spec fn Timeline.has_heard(self, home: Home, position: Size, now: Time) -> Bool {
+  position < @tellings().size
+    and @tellings()[position].listener == home
+    and @tellings()[position].ends <= now
+}
+
+// The subject's window is never lit while another is dark, and never reads out a true detail.
+pub proof fn the_subject_lights_last(timeline: Timeline, other: Home, now: Time) {
+  require other < timeline.heard.size
+  claim if timeline.latest_heard(timeline.subject(), now) is some(position) {
+    timeline.latest_heard(other, now) is not none
+      and timeline.tellings()[position].story.shared_with(timeline.secret()) == 0
+  }
+
+  if other != timeline.subject() { is_lit_by_the_race(timeline, other, now) }
+}
+
+pub proof fn every_window_is_lit_by_the_end(timeline: Timeline, home: Home) {
+  require home < timeline.heard.size
+  claim timeline.latest_heard(home, timeline.ends) is not none
+
+  prove timeline.has_heard(timeline.subject(), timeline.rumour.arrival, timeline.ends)
+
+  if home != timeline.subject() { is_lit_by_the_race(timeline, home, timeline.ends) }
+}
+
+proof fn is_lit_by_the_race(timeline: Timeline, home: Home, now: Time) {
+  require home < timeline.heard.size and home != timeline.subject()
+  claim if now >= timeline.rumour.race_begins { timeline.latest_heard(home, now) is not none }
+
+  if timeline.tellings().find_where(it => it.listener == home and it.ends <= now)
+      is some(position) {
+    prove timeline.has_heard(home, position, now)
+  }
 }
 
 pub fn Timeline.lit_count(self, now: Time) -> Size {
