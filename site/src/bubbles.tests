@@ -30,6 +30,27 @@ test "pointing at a window reads its version" {
   expect tab.count(css("#reading")) == 0
 }
 
+test "a window reads out a version only once it has heard it to the end" {
+  set_time_limit(16m)
+  tab = open_city()
+  rumour = start_rumour(tab).rumour
+  tellings = rumour.ledger.tellings
+  again = tellings[rumour.arrival + 1]
+  own = tellings
+    .filter(it => it.listener == again.listener and it.ends < again.ends)
+    .sorted_by(it => it.ends)
+  (first, previous) = (own[0], own[own.size - 1])
+  expect previous.story != again.story
+
+  point_at(tab, whole_city(), window_of(again.listener))
+  seek(tab, first.ends - 1)
+  expect tab.has_text(css("#reading"), "Hasn’t heard a thing.")
+  for (now, telling) in [(first.ends, first), (again.ends - 1, previous), (again.ends, again)] {
+    seek(tab, now)
+    expect tab.texts(css("#reading q")) == [looking.sentence(telling.story, looking.bakers_floor())]
+  }
+}
+
 test "the first whisper, the last telling and the subject's outburst are overheard" {
   set_time_limit(16m)
   tab = open_city()

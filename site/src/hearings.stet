@@ -1,5 +1,5 @@
 // Which tellings each home has heard, and when. A window's light and its words both come from here.
-import ./ledger { Ledger, Telling }
+import ./ledger { Ledger, Telling, Time }
 
 // Says that `heard` lists the positions of just the tellings that each home hears, in the order
 // that they end.
@@ -45,4 +45,51 @@ fn add_in_order(edit positions: List<Size>, position: Size, tellings: [Telling])
 
   positions.push(position)
   if positions.size > 1 { positions.sort_by(it => tellings[it].ends) }
+}
+
+// How many homes have heard a telling to its end.
+pub spec fn count_lit(heard: [List<Size>], tellings: [Telling], now: Time) -> Int {
+  heard.count(positions => is_any_over(positions, tellings, now))
+}
+
+spec fn is_any_over(positions: [Size], tellings: [Telling], now: Time) -> Bool {
+  any position in positions { position < tellings.size and tellings[position].ends <= now }
+}
+
+// When each window first lights up, from the earliest to the latest.
+pub fn lighting_times(heard: [List<Size>], tellings: [Telling]) -> List<Time> {
+  proved require is_index_of(heard, tellings)
+  claim is_ascending(result)
+
+  claim every now: Time {
+    result.count(time => time <= now) == count_lit(heard, tellings, now)
+  }
+
+  var times = List<Time>()
+  for home, positions in heard {
+    invariant every now: Time {
+      times.count(time => time <= now) == count_lit(heard[..home], tellings, now)
+    }
+
+    if positions.first() is some(first) { times.push(tellings[first].ends) }
+  }
+
+  times.sorted()
+}
+
+pub spec fn is_ascending(times: [Time]) -> Bool {
+  every later in 0..times.size {
+    every earlier in 0..later { times[earlier] <= times[later] }
+  }
+}
+
+pub fn count_past(times: [Time], now: Time) -> Size {
+  claim if is_ascending(times) { result == times.count(time => time <= now) }
+
+  past = times.partition_point(time => time <= now)
+  proof count_join(times[..past], times[past..], time => time <= now)
+  prove times[..past] + times[past..] == times
+  prove if is_ascending(times) { times[..past].count(time => time <= now) == past }
+  prove if is_ascending(times) { times[past..].count(time => time <= now) == 0 }
+  past
 }

@@ -1,6 +1,6 @@
 // A rumour, indexed so that the page can ask how things stand at any moment.
 import ./city { City }
-import ./hearings { is_index_of }
+import ./hearings { count_lit, count_past, is_ascending, is_index_of }
 import ./highlights { Highlight }
 import ./ledger { Telling, Time, passes_on }
 import ./luck { Tuba }
@@ -32,6 +32,10 @@ pub type Timeline {
 }
   claim @heard.size == @rumour.ledger.network.home_count()
     and is_index_of(@heard, @rumour.ledger.tellings)
+  claim is_ascending(@lighting_times)
+  claim every now: Time {
+    @lighting_times.count(time => time <= now) == count_lit(@heard, @rumour.ledger.tellings, now)
+  }
   claim have_all_others_heard(@rumour.ledger, @rumour.race_begins)
   // The page plays every conversation to its end.
   claim every telling in @rumour.ledger.tellings { telling.ends <= @ends }
@@ -71,7 +75,7 @@ pub fn Timeline.new(
     winning_chain: rumour.ledger.chain_to(rumour.arrival),
     ends: max(rumour.ledger.last_word() + 3000, traced),
     highlights: highlights.of(tellings),
-    lighting_times: heard.filter_map(positions => tellings[try positions.first()].ends).sorted(),
+    lighting_times: hearings.lighting_times(heard, tellings),
     version_times: first_heard.values().sorted(),
     heard,
     rumour,
@@ -146,12 +150,12 @@ proof fn is_lit_by_the_race(timeline: Timeline, home: Home, now: Time) {
 }
 
 pub fn Timeline.lit_count(self, now: Time) -> Size {
-  @lighting_times.partition_point(time => time <= now)
+  claim result == count_lit(@heard, @tellings(), now)
+
+  count_past(@lighting_times, now)
 }
 
-pub fn Timeline.version_count(self, now: Time) -> Size {
-  @version_times.partition_point(time => time <= now)
-}
+pub fn Timeline.version_count(self, now: Time) -> Size { count_past(@version_times, now) }
 
 // How many tellings of the winning chain have been traced across the city.
 pub fn Timeline.traced_count(self, now: Time) -> Size {

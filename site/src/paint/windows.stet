@@ -5,6 +5,7 @@ import shading {
 }
 import ../camera { window_center }
 import ../city { City }
+import ../ledger { Telling }
 import ../network { Home }
 import ../timeline { Timeline }
 import ./dusk { Dusk, forever, ink, seconds }
@@ -31,11 +32,48 @@ pub fn dark(city: City) -> List<Pane> {
   List.filled_by(city.plan.addresses.size, home => dark_pane(city, home))
 }
 
+// Says that the pane is in the listener's window, and lights up in the telling's hue as that ends.
+spec fn shows(pane: Pane, telling: Telling, city: City) -> Bool {
+  telling.listener < city.plan.addresses.size
+    and identical(pane.center, window_center(city.address(telling.listener)))
+    and identical(pane.hue, F32(telling.hue))
+    and identical(pane.lit_at, seconds(telling.ends))
+}
+
+// Says that no lamp is lit but by a conversation.
+spec fn are_all_explained(panes: [Pane], timeline: Timeline, city: City) -> Bool {
+  every pane in panes {
+    pane.lit_at == forever or any telling in timeline.tellings() { shows(pane, telling, city) }
+  }
+}
+
+// Says that every home has a pane, and that those before `end` show the first telling they hear.
+spec fn are_lit_below(end: Int, panes: [Pane], timeline: Timeline, city: City) -> Bool {
+  city.plan.addresses.size == timeline.heard.size <= panes.size
+    and every home in 0..timeline.heard.size {
+      identical(panes[home].center, window_center(city.address(home)))
+        and if home < end and timeline.heard[home].first() is some(first) {
+          shows(panes[home], timeline.tellings()[first], city)
+        }
+    }
+}
+
 pub fn lit_by(timeline: Timeline, city: City) -> List<Pane> {
+  require timeline.heard.size == city.network.home_count()
+  claim are_all_explained(result, timeline, city)
+  claim are_lit_below(timeline.heard.size, result, timeline, city)
+
   var panes = dark(city)
   for home, positions in timeline.heard {
+    invariant panes.size >= timeline.heard.size and are_all_explained(panes, timeline, city)
+    invariant are_lit_below(home, panes, timeline, city)
+
     var latest = home
     for count, position in positions {
+      invariant panes.size >= timeline.heard.size and are_all_explained(panes, timeline, city)
+      invariant are_lit_below(if count == 0 { home } else { home + 1 }, panes, timeline, city)
+      invariant 0 <= latest < panes.size and (count > 0 or latest == home)
+
       telling = timeline.tellings()[position]
       if count > 0 {
         panes[latest].until = seconds(telling.ends)

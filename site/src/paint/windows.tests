@@ -13,3 +13,20 @@ test "each window shows one pane, which is lit just as the ledger says" {
     expect heard == (if pane.lit_at <= seconds(now) { some(pane.hue) } else { none })
   }
 }
+
+test "a window that's told again changes its hue just as that conversation ends" {
+  city = City(1)
+  timeline = Timeline(city, 20_000, Story {}, 0)
+  (panes, tellings) = (lit_by(timeline, city), timeline.tellings())
+  for again in tellings[timeline.rumour.arrival - 20..timeline.rumour.arrival + 20] {
+    center = window_center(city.address(again.listener))
+    own_panes = panes.filter(pane => pane.center == center)
+    own_tellings = tellings.filter(it => it.listener == again.listener).sorted_by(it => it.ends)
+    for now in [again.ends - 1, again.ends] {
+      lit = own_panes.filter(pane => max(pane.from, pane.lit_at) <= seconds(now) < pane.until)
+      expect lit.size <= 1
+      expect lit.first()?.hue
+        == own_tellings.last_where(it => it.ends <= now).map(it => F32(it.hue))
+    }
+  }
+}
