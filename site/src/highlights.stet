@@ -5,15 +5,20 @@ import ./ledger { Telling, Time }
 // The telling at `position` is quoted from when it ends `until` this time.
 pub data Highlight { position: Size, until: Time }
 
-// The first is the neighbour's glimpse of the truth.
-pub fn of(tellings: [Telling]) -> List<Highlight> {
+// The first is always the neighbour's glimpse of the truth.
+const glimpse = Highlight { position: 0, until: 7000 }
+
+// The choice depends on the future, which a tuba changes. So those that have been `quoted` by `now`
+// are kept, and only the later ones are chosen.
+pub fn of(tellings: [Telling], quoted: [Highlight] = [], now: Time = 0) -> List<Highlight> {
   reach = reaches(tellings)
   var mishearings = List<Size>()
   for position, telling in tellings {
     if telling.story != tellings[telling.source].story { mishearings.push(position) }
   }
 
-  var chosen: List<Highlight> = [Highlight { position: 0, until: 7000 }], free_from = 7000
+  var chosen: List<Highlight> = if quoted.is_empty() { [glimpse] } else { quoted }
+  var free_from = max(chosen[chosen.size - 1].until, now + 1)
   loop {
     mishearings.retain(position => tellings[position].ends >= free_from)
     soonest = mishearings.map(position => tellings[position].ends).min() else return chosen

@@ -93,3 +93,37 @@ fn Luck.is_drowned_out(self, listener: Home, time: Time) -> Bool {
 }
 
 fn Luck.any_detail(edit self) -> Detail { Detail.all[@rng.below(Detail.all.size)] }
+
+// Until it begins, one more tuba changes neither what's misheard nor the luck that's still to come.
+pub proof fn a_tuba_is_silent_until_it_begins(
+  quiet: Luck,
+  noisy: Luck,
+  tuba: Tuba,
+  teller: Home,
+  listener: Home,
+  time: Time,
+  story: Story,
+  secret: Story,
+) {
+  require noisy.tubas == quiet.tubas + [tuba] and time < tuba.begins
+  require noisy.addresses == quiet.addresses and identical(noisy.rng, quiet.rng)
+  require teller < quiet.addresses.size and listener < quiet.addresses.size
+  claim identical(
+    noisy.outcome(teller, listener, time, story, secret),
+    quiet.outcome(teller, listener, time, story, secret),
+  )
+}
+
+// A claim can't make a call that edits, so this makes it on a copy.
+fn Luck.outcome(
+  self,
+  teller: Home,
+  listener: Home,
+  time: Time,
+  story: Story,
+  secret: Story,
+) -> (Mishearing?, Rng) {
+  var luck = copy self
+  mishearing = luck.mishearing(teller, listener, time, story, secret)
+  (mishearing, luck.rng)
+}

@@ -12,7 +12,6 @@ pub var subject: Home? = none
 pub var timeline: Frozen<Timeline>? = none
 pub var now: Time = 0
 pub var is_paused = false
-var tubas: List<Tuba> = []
 
 // This changes whenever the GPU needs a new copy of the city or the rumour.
 pub var edition = 0
@@ -25,8 +24,9 @@ pub live is_over = @now == @timeline?.ends
 pub live traced_count = @timeline.map(playing => playing.traced_count(@now)) else 0
 pub live turning_points = @timeline.map(playing => playing.turning_points(@traced_count)) else []
 
-pub live sounding_tubas =
-  @tubas.filter(tuba => tuba.begins <= @now and @act is some(:glimpse | :spreading))
+pub live sounding_tubas = @timeline?.tubas.filter(
+  tuba => tuba.begins <= @now and @act is some(:glimpse | :spreading)
+) else []
 
 pub live subject_floor = @subject.map(home => @city.floor_of(home)) else 0
 
@@ -67,16 +67,14 @@ pub fn can_start_tuba(home: Home) -> Bool {
 // The rumour is worked out again, and goes differently from now on.
 pub fn start_tuba(home: Home) {
   playing = @timeline else return
-  @tubas.push(Tuba { at: @city.address(home), begins: @now })
-  @timeline =
-    Frozen.of(Timeline(@city.value, playing.subject(), playing.secret(), @attempt, tubas: @tubas))
+  tuba = Tuba { at: @city.address(home), begins: @now }
+  @timeline = Frozen.of(playing.with_tuba(tuba, @city.value))
   @edition += 1
 }
 
 // Puts all the lights out, ready for another secret.
 pub fn forget() {
   (@subject, @timeline, @now) = (none, none, 0)
-  @tubas.clear()
   @attempt += 1
   @edition += 1
 }

@@ -141,13 +141,17 @@ fn choose_starters(ledger: Ledger, edit luck: Luck) -> List<Size> {
 }
 
 // If the whole town hasn't worn the truth away, the witness and a friend go over it together until
-// they have.
+// they have. They wait for the town to finish, since until then a tuba could make that needless.
 fn talk_over(edit ledger: Ledger, confidant: Home) -> Size {
   proved require confidant != ledger.subject
     and ledger.network.are_tied(ledger.tellings[0].listener, confidant)
   claim ledger.continues(old ledger) and ledger.is_unrecognisable(result)
   claim ledger.spares_subject_from(old ledger.tellings.size)
+  claim every k in old ledger.tellings.size..ledger.tellings.size {
+    ledger.tellings[k].begins >= (old ledger).last_word()
+  }
 
+  begins = ledger.last_word()
   var source: Size = 0, listener = confidant
   loop {
     invariant ledger.continues(old ledger) and source < ledger.tellings.size
@@ -157,7 +161,8 @@ fn talk_over(edit ledger: Ledger, confidant: Home) -> Size {
     heard = ledger.tellings[source]
     detail = Detail.all.first_where(it => heard.story.word(it) == ledger.secret.word(it))
       else return source
-    source = ledger.retell(source, listener, 0, 2000, mishearing: Mishearing { detail, slip: 3 })
+    source =
+      ledger.retell(source, listener, begins, 2000, mishearing: Mishearing { detail, slip: 3 })
     listener = heard.listener
   }
 }

@@ -54,3 +54,40 @@ test "in a town of three, two neighbours wear the truth away between them" {
 }
 
 test "in a town of two there's nobody to gossip with" { expect rumour_in_terrace(2) is none }
+
+// A ring of thirty homes, in blocks of two. It's small enough that a tuba can decide whether the
+// truth wears away by itself.
+fn rumour_in_village(seed: Int, tubas: [Tuba]) -> Rumour {
+  var network = Network()
+  for home in 1..30 { _ = network.add_home(home - 1) }
+  network.tie(0, 29)
+  addresses = List.filled_by(30, k => Address { column: u16(k), row: 0, block: u16(k / 2) })
+  var luck = Luck(addresses, seed, tubas: tubas)
+  Rumour.about(0, Story {}, network, edit luck) else panic("no rumour began")
+}
+
+type Villager = u16 where it < 30
+type Second = Int where 0 <= it < 200
+
+// Starts the tubas one after another. One that begins before the last stands for a rewind.
+fn expect_past_kept(seed: Int, practices: [(Villager, Second)]) {
+  var tubas = List<Tuba>(), before = rumour_in_village(seed, []).ledger.tellings
+  for (column, second) in practices {
+    begins = second * 1000
+    tubas.push(Tuba { at: Address { column, row: 0, block: 0 }, begins })
+    since = rumour_in_village(seed, tubas).ledger.tellings
+    expect since.filter(it => it.begins < begins) == before.filter(it => it.begins < begins)
+    before = since
+  }
+}
+
+test "any tubas, in any order, leave the past alone" (
+  seed: Int,
+  practices: List<(Villager, Second)>,
+) {
+  expect_past_kept(seed, practices)
+}
+
+test "a tuba that wears the truth away doesn't undo two neighbours' talking it over" {
+  expect_past_kept(each(0..20), [(15, 8)])
+}

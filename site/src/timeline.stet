@@ -26,6 +26,8 @@ pub type Timeline {
   pub readonly heard: List<List<Size>>,
   pub readonly winning_chain: List<Telling>,
   pub readonly ends: Time,
+  pub readonly tubas: List<Tuba>,
+  attempt: Int,
   highlights: List<Highlight>,
   lighting_times: List<Time>,
   version_times: List<Time>,
@@ -47,19 +49,38 @@ pub type Timeline {
   }
   claim every telling in @winning_chain { @rumour.ledger.tellings.has(telling) }
 
-// The same `attempt` always gives the same rumour, and adding a tuba changes nothing before it
-// begins.
-pub fn Timeline.new(
-  city: City,
-  subject: Home,
-  secret: Story,
-  attempt: Int,
-  tubas: [Tuba] = [],
-) -> Timeline {
+// The same `attempt` always gives the same rumour.
+pub fn Timeline.new(city: City, subject: Home, secret: Story, attempt: Int) -> Timeline {
   claim result.subject() == subject and result.secret() == secret
   claim result.rumour.ledger.network == city.network
 
-  rumour = Rumour.across(city, subject, secret, attempt, tubas)
+  rumour = Rumour.across(city, subject, secret, attempt, [])
+  quotes = highlights.of(rumour.ledger.tellings)
+  indexed(rumour, attempt, [], quotes)
+}
+
+// Works the rumour out again with one more tuba, which changes nothing before it begins.
+pub fn Timeline.with_tuba(self, tuba: Tuba, city: City) -> Timeline {
+  claim result.subject() == @subject() and result.secret() == @secret()
+  claim result.rumour.ledger.network == city.network
+  claim result.attempt == @attempt and result.tubas == @tubas + [tuba]
+
+  tubas = @tubas + [tuba]
+  rumour = Rumour.across(city, @subject(), @secret(), @attempt, tubas)
+  quoted = @highlights.filter(it => @tellings()[it.position].ends <= tuba.begins)
+  quotes = highlights.of(rumour.ledger.tellings, quoted: quoted, now: tuba.begins)
+  indexed(rumour, @attempt, tubas, quotes)
+}
+
+fn indexed(
+  take rumour: Rumour,
+  attempt: Int,
+  take tubas: List<Tuba>,
+  take quotes: List<Highlight>,
+) -> Timeline {
+  proved require have_all_others_heard(rumour.ledger, rumour.race_begins)
+  claim identical(result.rumour, rumour) and result.attempt == attempt and result.tubas == tubas
+
   tellings = rumour.ledger.tellings
   heard = hearings.index(rumour.ledger)
   var first_heard = Map<Story, Time>()
@@ -74,10 +95,12 @@ pub fn Timeline.new(
   Timeline {
     winning_chain: rumour.ledger.chain_to(rumour.arrival),
     ends: max(rumour.ledger.last_word() + 3000, traced),
-    highlights: highlights.of(tellings),
+    highlights: quotes,
     lighting_times: hearings.lighting_times(heard, tellings),
     version_times: first_heard.values().sorted(),
     heard,
+    attempt,
+    tubas,
     rumour,
   }
 }
@@ -182,6 +205,8 @@ pub fn Timeline.race_tails(self, now: Time) -> List<Telling> {
 }
 
 pub fn Timeline.highlight_at(self, now: Time) -> Telling? {
+  claim if result is some(telling) { @tellings().has(telling) and telling.ends <= now }
+
   highlight = try @highlights.first_where(it => @tellings()[it.position].ends <= now < it.until)
   @tellings()[highlight.position]
 }

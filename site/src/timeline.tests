@@ -51,17 +51,60 @@ test "the race's tails are its last thirty seconds of retellings" {
 test "a tuba muddles those who are in earshot, and leaves the past alone" {
   (city, quiet) = (City(1), sample())
   tuba = Tuba { at: city.address(quiet.tellings()[20_000].listener), begins: 100_000 }
-  noisy = Timeline(city, 20_000, Story {}, 0, tubas: [tuba])
+  noisy = quiet.with_tuba(tuba, city)
   expect noisy.tellings().filter(it => it.begins < 100_000)
     == quiet.tellings().filter(it => it.begins < 100_000)
   expect versions_near(tuba, noisy, city) > 3 * versions_near(tuba, quiet, city)
 
   too_late = Tuba { ..tuba, begins: quiet.tellings()[35_000].begins }
-  expect Timeline(city, 20_000, Story {}, 0, tubas: [too_late]).tellings() == quiet.tellings()
+  expect quiet.with_tuba(too_late, city).tellings() == quiet.tellings()
 }
 
 fn versions_near(tuba: Tuba, timeline: Timeline, city: City) -> Size {
   nearby =
     timeline.tellings().filter(it => city.address(it.listener).squared_distance_to(tuba.at) < 100)
   Set.of(nearby.map(it => it.story)).size
+}
+
+// What the page says of the rumour at each half second, up to `end`.
+fn commentary(timeline: Timeline, end: Time) -> List<(Act, Size, Size, Telling?)> {
+  List.filled_by(end / 500 + 1, k => {
+    now = k * 500
+    (
+      timeline.act_at(now),
+      timeline.lit_count(now),
+      timeline.version_count(now),
+      timeline.highlight_at(now),
+    )
+  })
+}
+
+// Somebody who's about to be told, and can't hear a tuba yet, so that theirs will make a
+// difference.
+fn next_player(timeline: Timeline, now: Time, city: City) -> Home {
+  sounding = timeline.tubas.filter(tuba => tuba.begins <= now)
+  telling = timeline.tellings().first_where(
+    it => it.begins > now + 5000
+      and sounding.all(tuba => tuba.at.squared_distance_to(city.address(it.listener)) > 100)
+  )
+  telling?.listener else panic("nobody is left")
+}
+
+test "each of several tubas leaves the past alone, even after a rewind" {
+  set_time_limit(2m)
+  (city, subject) = (City(1), each(777, 20_000))
+  var before = Timeline(city, subject, Story {}, 0)
+  for now in [60_000, 150_000, 150_000, 90_000, 20_000, 200_000, 0, 40_000] {
+    since =
+      before.with_tuba(Tuba { at: city.address(next_player(before, now, city)), begins: now }, city)
+    expect since.tellings() != before.tellings()
+    expect since.tellings().filter(it => it.begins < now)
+      == before.tellings().filter(it => it.begins < now)
+    for home in 0..40_000 {
+      expect since.latest_heard(home, now) == before.latest_heard(home, now)
+    }
+
+    expect commentary(since, now) == commentary(before, now)
+    before = since
+  }
 }
