@@ -48,9 +48,6 @@ pub proof fn knows_another(home: Home, friend: Home, network: Network) {
     is_told = List.filled_by(network.ties.size, other => other == home)
     reaches_all_or_none(is_told, friend, network)
     prove is_told[home] and (every other in 0..3 { other == friend or is_told[other] })
-    prove (friend == 0 or is_told[0])
-      and (friend == 1 or is_told[1])
-      and (friend == 2 or is_told[2])
   }
 }
 
@@ -122,7 +119,6 @@ proof fn climb_away(home: Home, silent: Home, is_told: [Bool], ranks: [Size], ne
 
   if home < 2 { return }
 
-  prove is_between_neighbours(home, ranks, network)
   next = if ranks[home] <= ranks[silent] {
     network.ties[home].first_where(other => ranks[other] < ranks[home])
   } else {

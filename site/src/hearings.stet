@@ -66,11 +66,7 @@ pub fn lighting_times(heard: [List<Size>], tellings: [Telling]) -> List<Time> {
   }
 
   var times = List<Time>()
-  for home, positions in heard {
-    invariant every now: Time {
-      times.count(time => time <= now) == count_lit(heard[..home], tellings, now)
-    }
-
+  for positions in heard {
     if positions.first() is some(first) { times.push(tellings[first].ends) }
   }
 
@@ -86,10 +82,5 @@ pub spec fn is_ascending(times: [Time]) -> Bool {
 pub fn count_past(times: [Time], now: Time) -> Size {
   claim if is_ascending(times) { result == times.count(time => time <= now) }
 
-  past = times.partition_point(time => time <= now)
-  proof count_join(times[..past], times[past..], time => time <= now)
-  prove times[..past] + times[past..] == times
-  prove if is_ascending(times) { times[..past].count(time => time <= now) == past }
-  prove if is_ascending(times) { times[past..].count(time => time <= now) == 0 }
-  past
+  times.partition_point(time => time <= now)
 }

@@ -123,6 +123,10 @@ fn Luck.outcome(
   story: Story,
   secret: Story,
 ) -> (Mishearing?, Rng) {
+  require teller < @addresses.size and listener < @addresses.size
+  claim never panics
+  claim terminates
+
   var luck = copy self
   mishearing = luck.mishearing(teller, listener, time, story, secret)
   (mishearing, luck.rng)

@@ -100,8 +100,6 @@ fn Rumour.about(subject: Home, secret: Story, network: Network, edit luck: Luck)
   spec before_race = ledger
   prove if has_no_bottleneck(network) { have_all_others_heard(before_race, race_begins) }
   for lane in 0..starters.size {
-    invariant ledger.continues(before_race) and ledger.spares_subject_from(0)
-
     starters[lane] = race.detour(edit ledger, starters[lane], race_begins, edit luck)
   }
 
@@ -154,7 +152,6 @@ fn talk_over(edit ledger: Ledger, confidant: Home) -> Size {
   begins = ledger.last_word()
   var source: Size = 0, listener = confidant
   loop {
-    invariant ledger.continues(old ledger) and source < ledger.tellings.size
     invariant listener != ledger.subject and ledger.tellings[source].listener != ledger.subject
     decreases ledger.tellings[source].story.shared_with(ledger.secret)
 

@@ -157,8 +157,6 @@ pub proof fn every_window_is_lit_by_the_end(timeline: Timeline, home: Home) {
   require home < timeline.heard.size
   claim timeline.latest_heard(home, timeline.ends) is not none
 
-  prove timeline.has_heard(timeline.subject(), timeline.rumour.arrival, timeline.ends)
-
   if home != timeline.subject() { is_lit_by_the_race(timeline, home, timeline.ends) }
 }
 
