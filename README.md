@@ -12,7 +12,8 @@ about hears it and happily passes it on. It's written in Stet, and needs a brows
   no truth left in them race back to the last dark window. It all takes two or three minutes.
 - **Point at a window** to read its version, and to see the thread that leads back to the start.
 - **Click a dark window** to start its tenant's tuba practice. Nobody nearby will hear straight, and
-  the rumour goes differently from then on.
+  the rumour goes differently from then on. If you rewind and start another, the first still begins
+  at its own time.
 - **Drag, scroll or pinch** to look round. Time slows as you come close. You can pause and rewind.
   With the picture focused, the arrow keys, `+`, `-` and `0` move the camera, and Enter then clicks
   the window in the middle.
@@ -20,28 +21,59 @@ about hears it and happily passes it on. It's written in Stet, and needs a brows
 
 ## Its rules
 
-A rumour is worked out in full as a ledger of conversations, which the page plays back. These rules
-are **proved** of the ledger, for every secret and subject, and any luck or tubas:
+A rumour is worked out in full as a ledger of conversations, which the page plays back.
+
+### Proved
+
+Of every city that gets built:
+
+- **It has exactly 40,000 homes, and news can get round any one of them.**
+- **Homes that talk are under 34 columns and 60 rows apart.**
+
+Those two are checked each time that a city is built, and it's the check that is proved. If a draft
+fails it, as that of city 9083 does, the seed draws another.
+
+Of the ledger, for every city, subject and secret, and any luck or tubas:
 
 - **Everything traces back to the start.** The first entry is a neighbour seeing the truth. In every
   other, someone who has already heard tells someone that they know, and following those back
   always ends at the first.
 - **A retelling changes at most one of the five details,** and its hue changes just when one does.
 - **The subject never hears a version that has any of the original details.**
-- **Some version always gets there,** as long as one of the subject's neighbours knows somebody else.
-  Working the rumour out always ends, and can't panic unless its 64-bit clock overflows. If the town
-  hasn't worn the truth away, two neighbours talk it over until they have.
+- **Some version always gets there.** Working the ledger out always ends, and can't panic unless its
+  64-bit clock overflows. If the town hasn't worn the truth away, two neighbours then talk it over
+  until they have.
+- **Everybody hears, and the subject hears last,** and only once.
+- **The subject passes it on,** to somebody other than the one who told them.
 
-These are **only tested:**
+Of what the page is given to show, at any moment:
 
-- A seed builds a city of exactly 40,000 homes, in which any tenant has such a neighbour, and news
-  can get round any one home.
-- Everybody hears, the subject hears last, and the subject passes it on.
+- **A window's version is from the last conversation that it has finished hearing.** It has none
+  until it has finished one, and the tally counts just the homes that have.
+- **The subject has no version while any other home has none,** and by the end they all have one.
+- **Each lamp that's sent to the GPU is dark, or belongs to a conversation.** It's in the listener's
+  window, has that hue, and is set to light as that ends. Every home's first conversation has one.
+- **The winning chain** is made of the ledger's entries, each passing on the one before, from the
+  first glimpse to the subject. A mishearing that's quoted is an entry that has ended.
+
+### Only tested
+
+- Building a city ends, and doesn't panic. The tests try a few hundred seeds, and
+  slow/every_city.stet tries the million that "Another city" draws from. An address can name others.
+- A seed always builds the same city, in which each home has a window of its own. The check refuses
+  no network that news can get round, which is tried on all those of six homes.
 - Different details read as different words. The proofs only know them as numbers.
-- A tuba changes nothing that happened before it began.
-- Each window is lit when the ledger says, in the ledger's hue, and the page's words match it too.
-  Page tests read pixels for the sky, the water, a boat, lamps, silhouettes, sparks, pipes, walkways,
-  strings, tubas, threads and the subject's ring.
+- A tuba changes nothing that happened, or was quoted, before it began. That's tried with several
+  tubas and rewinds, in a village, in a city and on the page. All that's proved is that a tuba which
+  hasn't begun makes no difference to any one chance of a mishearing.
+- The page's words and pixels match what it's given, since no claim covers a view, a shader, or the
+  page's state. The same goes for the count of versions, for turning addresses and times into the
+  GPU's numbers, and for one lamp giving way to the next when a home is told again. Page tests read
+  pixels for the sky, the water, a boat, lamps, silhouettes, sparks, pipes, walkways, strings,
+  tubas, threads and the subject's ring.
+
+Apart from working out the ledger, indexes and sums are checked as the page runs, where they aren't
+proved.
 
 Roofs, gulls, cats and other ornaments have only been looked at. The page has only been run on a
 software GPU, so its frame rate on a real one hasn't been measured. It stops for up to half a second
@@ -49,6 +81,7 @@ to work out a rumour, at the start and at each tuba.
 
     stet prove --thorough
     stet test --thorough --scripts    # takes a few minutes, since the GPU is drawn in software
+    stet build slow/every_city.stet && tmp/every_city    # over half an hour, on four cores
 
 ## The code
 
@@ -58,8 +91,8 @@ It's all in site/src.
 |-|-|
 | The rules | story, network and ledger, and then rumour, with its gossip and race |
 | The odds and the words | luck, vocabulary |
-| The city | architecture, city, means |
-| Playing a rumour back | timeline, highlights, director, camera |
+| The city | architecture, grid, means and draft, and then city, which checks for bottlenecks |
+| Playing a rumour back | timeline, hearings, highlights, director, camera |
 | The page's state | playback, viewpoint, marks |
 | Its views | app, stage, narration, bubbles, composer, controls |
 | The shaders | paint/, starting with scene |
