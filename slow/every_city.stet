@@ -16,8 +16,6 @@ fn main() {
   for first in 0..1_000_000 by batch_size {
     seeds = List.filled_by(batch_size, k => u32(first + k))
     redrawn = parallel.filter(seeds, seed => is_redrawn(seed))
-    Console.print(
-      "Built {first + batch_size}. Drawn again: {redrawn.map(seed => "{seed}").join(" ")}"
-    )
+    Log.line("Built {first + batch_size}. Drawn again: {redrawn.map(seed => "{seed}").join(" ")}")
   }
 }

@@ -87,6 +87,18 @@ test "a draft whose west end hangs on one home is drawn again" {
   expect bottlenecks_in(City(9083).network.ties) == []
 }
 
+test "so is the only other draft in the first million that has a bottleneck" {
+  expect bottlenecks_in(first_draft(150_253).network.ties) != []
+  expect bottlenecks_in(City(150_253).network.ties) == []
+}
+
+test "so is the only one that has a string of 61 rows" {
+  draft = first_draft(530_188)
+  expect draft.network.are_tied(21_434, 2344)
+  expect draft.plan.addresses[21_434].row - draft.plan.addresses[2344].row == 61
+  expect City(530_188).plan != draft.plan
+}
+
 test "a draft with a tie that's out of reach is refused" {
   var draft = first_draft(5)
   draft.network.tie(32_914, 15_695)
