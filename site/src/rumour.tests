@@ -33,6 +33,14 @@ test "everybody hears about the tenant on whom the west end of city 9083 once hu
   expect Set.of(tellings.map(telling => telling.listener)).size == 40_000
 }
 
+test "next door notices, even if the subject also has a pipe that goes 49 rows down" {
+  (city, subject) = (City(1), 26_283)
+  expect city.address(subject).row - city.address(city.network.ties[subject][0]).row == 49
+
+  witness = city.address(rumour_in(city, subject, Story {}).ledger.tellings[0].listener)
+  expect witness == Address { ..city.address(subject), column: city.address(subject).column + 1 }
+}
+
 test "a rumour has many versions, and its winning chain is long" {
   rumour = rumour_in(City(1), each(5000, 20_000), Story {})
   expect Set.of(rumour.ledger.tellings.map(telling => telling.story)).size > 100
