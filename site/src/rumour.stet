@@ -1,5 +1,6 @@
 // A whole rumour, from the first glimpse until its subject has passed it on. It's all worked out at
 // once, and the page then plays it back.
+import ./architecture { Address }
 import ./bottlenecks { has_no_bottleneck }
 import ./city { City }
 import ./gossip
@@ -42,6 +43,16 @@ pub spec fn have_all_others_heard(ledger: Ledger, time: Time) -> Bool {
   }
 }
 
+// Says that nobody whom the subject knows lives nearer to them than the witness does.
+spec fn is_nearest(witness: Home, subject: Home, network: Network, addresses: [Address]) -> Bool {
+  subject < network.ties.size == addresses.size
+    and witness < addresses.size
+    and every other in network.ties[subject] {
+      addresses[subject].squared_distance_to(addresses[witness])
+        <= addresses[subject].squared_distance_to(addresses[other])
+    }
+}
+
 // In a city, a rumour always runs its whole course. The same `attempt` always gives the same one.
 pub fn Rumour.across(
   city: City,
@@ -53,6 +64,7 @@ pub fn Rumour.across(
   require subject < city.network.home_count()
   claim result.ledger.subject == subject and result.ledger.secret == secret
   claim result.ledger.network == city.network
+  claim is_nearest(result.ledger.tellings[0].listener, subject, city.network, city.plan.addresses)
   claim have_all_others_heard(result.ledger, result.race_begins)
   claim result.ledger.is_passed_on(result.arrival, result.arrival + 1)
   claim terminates
@@ -85,9 +97,7 @@ fn Rumour.about(subject: Home, secret: Story, network: Network, edit luck: Luck)
   claim terminates
   claim never panics except [after]
 
-  witness = try network.ties[subject].first_where(
-    neighbour => network.ties[neighbour].any(other => other != subject)
-  )
+  witness = try choose_witness(subject, network, luck.addresses)
   confidant = try network.ties[witness].first_where(other => other != subject)
 
   var ledger = Ledger(network, subject, secret, witness)
@@ -113,6 +123,15 @@ fn Rumour.about(subject: Home, secret: Story, network: Network, edit luck: Luck)
     edit luck,
   )
   Rumour { ledger, race_begins, arrival }
+}
+
+// The neighbour who sees the secret has to have somebody else to tell.
+fn choose_witness(subject: Home, network: Network, addresses: [Address]) -> Home? {
+  require subject < network.home_count() == addresses.size
+
+  network.ties[subject].first_where(
+    neighbour => network.ties[neighbour].any(other => other != subject)
+  )
 }
 
 // Picks a few tellings that have no truth left in them, each of a different version.

@@ -1,5 +1,3 @@
-import ./architecture { Address }
-
 fn rumour_in(city: City, subject: Home, secret: Story) -> Rumour {
   var luck = Luck(city.plan.addresses, subject)
   Rumour.about(subject, secret, city.network, edit luck) else panic("no rumour began")
@@ -39,6 +37,19 @@ test "next door notices, even if the subject also has a pipe that goes 49 rows d
 
   witness = city.address(rumour_in(city, subject, Story {}).ledger.tellings[0].listener)
   expect witness == Address { ..city.address(subject), column: city.address(subject).column + 1 }
+}
+
+// In the last of these cities, the last home to be built has no window next to its own.
+test "whoever the subject is, the witness is next door, or failing that is in the close-up" {
+  city = City(each(0, 1, 2, 3, 9083, 2_997_507_522))
+  for subject, here in city.plan.addresses {
+    witness = choose_witness(subject, city.network, city.plan.addresses) else panic("no witness")
+    next_doors = [-1, 1].filter_map(side => city.home_at(Int(here.column) + side, here.row))
+    expect next_doors.is_empty() or next_doors.has(witness)
+
+    there = city.address(witness)
+    expect (Int(here.column) - there.column).abs() <= 3 and (Int(here.row) - there.row).abs() <= 3
+  }
 }
 
 test "a rumour has many versions, and its winning chain is long" {
