@@ -70,9 +70,13 @@ pub fn Rumour.across(
   claim terminates
   claim never panics except [after]
 
-  // The subject has a neighbour, who knows somebody else.
+  // The subject has a neighbour, and each of their neighbours knows somebody else.
   prove city.network.are_tied(1, 0) and city.network.are_tied(0, 1)
-  proof bottlenecks.knows_another(city.network.ties[subject][0], subject, city.network)
+  prove every neighbour in city.network.ties[subject] {
+    any other in city.network.ties[neighbour] { other != subject }
+  } by {
+    bottlenecks.knows_another(neighbour, subject, city.network)
+  }
 
   seed = i128(attempt) * city.network.home_count() + subject
   var luck = Luck(city.plan.addresses, seed, tubas: tubas)
@@ -92,6 +96,7 @@ fn Rumour.about(subject: Home, secret: Story, network: Network, edit luck: Luck)
     rumour.ledger.subject == subject
       and rumour.ledger.secret == secret
       and rumour.ledger.network == network
+      and rumour.ledger.tellings[0].listener == choose_witness(subject, network, old luck.addresses)
   }
 
   claim terminates
@@ -125,13 +130,15 @@ fn Rumour.about(subject: Home, secret: Story, network: Network, edit luck: Luck)
   Rumour { ledger, race_begins, arrival }
 }
 
-// The neighbour who sees the secret has to have somebody else to tell.
+// The secret is seen by the nearest neighbour who has somebody else to tell. Next door comes before
+// upstairs or downstairs.
 fn choose_witness(subject: Home, network: Network, addresses: [Address]) -> Home? {
   require subject < network.home_count() == addresses.size
 
-  network.ties[subject].first_where(
-    neighbour => network.ties[neighbour].any(other => other != subject)
-  )
+  here = addresses[subject]
+  network.ties[subject]
+    .filter(neighbour => network.ties[neighbour].any(other => other != subject))
+    .min_by(it => (here.squared_distance_to(addresses[it]), addresses[it].row != here.row))
 }
 
 // Picks a few tellings that have no truth left in them, each of a different version.
