@@ -1,6 +1,7 @@
 import test_tabs { css }
+import ./city { City }
+import ./director
 import ./looking { baker, open_city, point_at, seek, start_rumour, whole_city, window_of }
-
 import ./story
 
 with test_tabs
@@ -28,6 +29,17 @@ test "pointing at a window reads its version" {
   expect tab.texts(css("#reading")) == ["The baker suspects nothing."]
   point_at(tab, whole_city(), vec2(380, -170))
   expect tab.count(css("#reading")) == 0
+}
+
+test "a window in the top row of the close-up can be read" {
+  set_time_limit(16m)
+  (tab, close) = (open_city(), director.close_up(baker, City(1), looking.screen))
+  _ = start_rumour(tab)
+  tab.click("Follow the story")
+  seek(tab, 2000)
+
+  point_at(tab, close, window_of(baker) + vec2(-2, -3))
+  expect tab.texts(css("#reading span")) == ["Hasn’t heard a thing."]
 }
 
 test "a window reads out a version only once it has heard it to the end" {
