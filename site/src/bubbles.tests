@@ -1,4 +1,6 @@
+import shading { Vec2 }
 import test_tabs { css }
+import ./camera { nearest_home }
 import ./city { City }
 import ./director
 import ./looking { baker, open_city, point_at, seek, start_rumour, whole_city, window_of }
@@ -40,6 +42,50 @@ test "a window in the top row of the close-up can be read" {
 
   point_at(tab, close, window_of(baker) + vec2(-2, -3))
   expect tab.texts(css("#reading span")) == ["Hasn’t heard a thing."]
+}
+
+// Points all round the picture, just inside its edges.
+fn rim() -> List<Vec2> {
+  (across, down) = (looking.screen.x - 4, looking.screen.y - 4)
+  List
+    .filled_by(7, k => F32(k) / 6)
+    .flat_map(way => [vec2(way, 0), vec2(way, 1), vec2(0, way), vec2(1, way)])
+    .map(place => place * vec2(across, down) + 2)
+}
+
+test "however little of a window is in sight, its version can be read, and doesn't hide it" {
+  set_time_limit(16m)
+  (tab, city) = (open_city(), City(1))
+  timeline = start_rumour(tab)
+  (now, screen) = (timeline.arrival().ends, looking.screen)
+  var close = director.close_up(baker, city, screen)
+  tab.click("Follow the story")
+  seek(tab, now)
+
+  // Each drag cuts the windows at the edges in a different place.
+  for _ in 0..3 {
+    for point in rim() {
+      home = nearest_home(city, close.to_city(point, screen), 0.6) else continue
+      heard = timeline.latest_heard(home, now) else panic("everybody has heard")
+      tab.point_at(css("canvas"), F64(point.x), F64(point.y))
+      expect tab.texts(css("#reading q"))
+        == [looking.sentence(timeline.tellings()[heard].story, city.floor_of(baker))]
+
+      (box, middle) = (
+        tab.bounding_box(css("#reading")),
+        close.to_screen(window_center(city.address(home)), screen),
+      )
+      expect box.x >= 0.0 and box.x + box.width <= F64(screen.x)
+      expect box.y >= 0.0 and box.y + box.height <= F64(screen.y)
+      expect not (box.y < F64(middle.y) < box.y + box.height)
+    }
+
+    tab.point_at(css("canvas"), 400.0, 300.0)
+    tab.pointer_down()
+    tab.point_at(css("canvas"), 426.0, 326.0)
+    tab.pointer_up()
+    close.center -= vec2(26, 26) / close.zoom
+  }
 }
 
 test "a window reads out a version only once it has heard it to the end" {
