@@ -1,5 +1,5 @@
 // The words that float beside windows.
-import shading { vec2 }
+import shading { Vec2 }
 import widgets/floating
 import ./camera { window_center }
 import ./ledger { Telling }
@@ -11,23 +11,28 @@ import ./timeline { Timeline }
 import ./viewpoint
 import ./vocabulary { outburst, phrase }
 
-// Floats just above a home's window, for as long as that's in sight.
+// Floats just above a home's window, or below if there's no room, for as long as that's in sight.
 view Bubble(id: HtmlName, home: Home, children: view()) {
-  lintel = window_center(playback.city.address(home)) - vec2(0, 0.7)
-  point = viewpoint.camera.to_screen(lintel, viewpoint.screen)
+  window = window_center(playback.city.address(home))
+  point = viewpoint.camera.to_screen(window, viewpoint.screen)
+  to_lintel = 0.7 * viewpoint.camera.zoom
 
-  if 0 <= point.x <= viewpoint.screen.x and 0 <= point.y <= viewpoint.screen.y {
+  // A panel only stays on the screen if its anchor does.
+  anchor = point.max(Vec2.zero()).min(viewpoint.screen)
+  clearance = (to_lintel - (point.y - anchor.y).abs()).to_int_clamped(0, 1000)
+
+  if viewpoint.camera.has_in_sight(window, viewpoint.screen) {
     <floating.Panel
       id={id}
-      anchor={:point(F64(point.x), F64(point.y))}
-      placement={floating.Placement { side: :top, align: :center, gap: 14 }}
+      anchor={:point(F64(anchor.x), F64(anchor.y))}
+      placement={floating.Placement { side: :top, align: :center, gap: clearance + 14 }}
       popup_class="bubble"
     >
       children()
     </floating.Panel>
 
     // A panel slides aside to stay on the screen, so its tail is placed separately.
-    <span class="tail" style.left="{point.x}px" style.top="{point.y}px"></span>
+    <span class="tail" style.left="{point.x}px" style.top="{point.y - to_lintel}px"></span>
   }
 }
 

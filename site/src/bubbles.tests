@@ -1,4 +1,4 @@
-import shading { Vec2 }
+import shading { Vec2, vec2 }
 import test_tabs { css }
 import ./camera { nearest_home }
 import ./city { City }

@@ -59,6 +59,16 @@ pub fn Camera.to_screen(self, at: Vec2, screen: Vec2) -> Vec2 {
   (at - @center) * @zoom + screen / 2
 }
 
+// How far the pointer can be from the middle of a window, and still pick it: as far as its corner,
+// and a fingertip more.
+pub fn Camera.reach(self) -> F32 { 0.71 + 6 / @zoom }
+
+// A window is in sight if the pointer could pick it, even when its middle is off the screen.
+pub fn Camera.has_in_sight(self, window: Vec2, screen: Vec2) -> Bool {
+  beyond = (window - @center).abs() - screen / (2 * @zoom)
+  max(beyond.x, beyond.y) <= @reach()
+}
+
 // The home whose window is nearest to a point of the city, if there's one within reach.
 pub fn nearest_home(city: City, at: Vec2, reach: F32) -> Home? {
   (column, row) =

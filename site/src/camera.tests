@@ -27,3 +27,11 @@ test "the pointer finds the nearest window, if there's one in reach" {
   expect nearest_home(city, vec2(-2, -0.5), 3) == 0
   expect nearest_home(city, vec2(-3, -0.5), 3) is none
 }
+
+test "a window is in sight until it's too far off the screen to be pointed at" {
+  camera = Camera { center: vec2(50, -20), zoom: 100 }
+  for way in [vec2(4, 0), vec2(-4, 0), vec2(0, 2.5), vec2(0, -2.5)] {
+    expect camera.has_in_sight(camera.center + way + way.normalize_or_zero() * 0.7, screen)
+    expect not camera.has_in_sight(camera.center + way + way.normalize_or_zero() * 0.8, screen)
+  }
+}

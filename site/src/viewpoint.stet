@@ -19,7 +19,7 @@ var pointer: Vec2? = none
 
 // The window that's under the pointer, or failing that, within a fingertip of it.
 pub live pointed_home = if @pointer is some(point) {
-  nearest_home(playback.city.value, @camera.to_city(point, @screen), 0.71 + 6 / @camera.zoom)
+  nearest_home(playback.city.value, @camera.to_city(point, @screen), @camera.reach())
 } else {
   none
 }
