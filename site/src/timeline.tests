@@ -26,6 +26,12 @@ test "a home that's told again has the newer version" {
     and first < 100
 }
 
+test "whoever tells the subject has that version in their window until they've finished" {
+  timeline = Timeline(City(1), 14_501, Story {}, 0)
+  arrival = timeline.arrival()
+  expect timeline.latest_heard(arrival.teller, arrival.ends - 1) == arrival.source
+}
+
 test "the acts come in order, and end with the whole chain traced" {
   timeline = sample()
   var acts: List<Act> = []
