@@ -51,6 +51,27 @@ pub type Ledger {
     }
   }
   claim every telling in @tellings { telling.listener < @network.ties.size }
+  // Nobody is in two conversations at once.
+  claim every later in 0..@tellings.size {
+    every earlier in 0..later {
+      if have_a_home_in_common(@tellings[earlier], @tellings[later]) {
+        @tellings[earlier].ends <= @tellings[later].begins
+      }
+    }
+  }
+  // A teller passes on the last version that they heard.
+  claim every k in 1..@tellings.size {
+    every between in @tellings[k].source + 1..k {
+      @tellings[between].listener != @tellings[k].teller
+    }
+  }
+
+spec fn have_a_home_in_common(one: Telling, other: Telling) -> Bool {
+  one.teller == other.teller
+    or one.teller == other.listener
+    or one.listener == other.teller
+    or one.listener == other.listener
+}
 
 // Whoever heard the earlier telling gives the later one, afterward, to somebody that they know. At
 // most one detail changes, and the colour changes just when one does.

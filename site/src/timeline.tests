@@ -32,6 +32,15 @@ test "whoever tells the subject has that version in their window until they've f
   expect timeline.latest_heard(arrival.teller, arrival.ends - 1) == arrival.source
 }
 
+test "all through any conversation, the teller's window has the version that they're passing on" {
+  timeline = Timeline(City(each(1, 2)), each(0, 5690, 15_237, 22_549), Story {}, 0)
+  for telling in timeline.tellings()[1..] {
+    for now in [telling.begins, telling.ends - 1] {
+      expect timeline.latest_heard(telling.teller, now) == telling.source
+    }
+  }
+}
+
 test "the acts come in order, and end with the whole chain traced" {
   timeline = sample()
   var acts: List<Act> = []
