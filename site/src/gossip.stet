@@ -12,8 +12,12 @@ fn is_sooner(one: Turn, other: Turn) -> Bool { one.time < other.time }
 // tell. It's never told to the subject.
 pub fn spread(edit ledger: Ledger, first: Size, begins: Time, most: Size, edit luck: Luck) {
   require first < ledger.tellings.size and luck.addresses.size == ledger.network.home_count()
+  proved require first == ledger.tellings.size - 1
   claim ledger.continues(old ledger) and luck.addresses.size == old luck.addresses.size
   claim ledger.spares_subject_from(old ledger.tellings.size)
+
+  // It tells nobody twice.
+  claim every k in first..ledger.tellings.size { ledger.is_current(k) }
 
   // Its first listener passes it on, if they know anybody new to tell.
   spec opening = old ledger.tellings[first]
@@ -77,7 +81,11 @@ pub fn spread(edit ledger: Ledger, first: Size, begins: Time, most: Size, edit l
     }
 
     invariant is_skipped.size == ledger.network.home_count() and is_skipped[ledger.subject]
-    invariant every turn in turns.items() { turn.source < ledger.tellings.size }
+    invariant every turn in turns.items() { first <= turn.source < ledger.tellings.size }
+    invariant every k in first..ledger.tellings.size {
+      is_skipped[ledger.tellings[k].listener] and ledger.is_current(k)
+    }
+
     decreases (left, turns.size)
 
     turn = turns.pop(is_sooner) else break

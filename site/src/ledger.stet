@@ -29,11 +29,13 @@ pub data Telling {
 
 pub data Mishearing { detail: Detail, slip: Slip }
 
+// `free_at` is when each home's last conversation ends.
 pub type Ledger {
   pub readonly network: Network,
   pub readonly subject: Home,
   pub readonly secret: Story,
   pub readonly tellings: List<Telling>,
+  free_at: List<Time>,
 }
   // The first entry is no conversation, but a neighbour seeing the truth for themselves.
   claim @tellings.size > 0
@@ -64,6 +66,11 @@ pub type Ledger {
     every between in @tellings[k].source + 1..k {
       @tellings[between].listener != @tellings[k].teller
     }
+  }
+  // Nobody is free before any of their conversations has ended.
+  claim @free_at.size == @network.ties.size and every telling in @tellings {
+    telling.teller < @free_at.size
+      and telling.ends <= min(@free_at[telling.teller], @free_at[telling.listener])
   }
 
 spec fn have_a_home_in_common(one: Telling, other: Telling) -> Bool {
@@ -96,7 +103,8 @@ pub fn Ledger.new(take network: Network, subject: Home, secret: Story, witness: 
     ends: glimpse_time,
   }
 
-  Ledger { network, subject, secret, tellings: [glimpse] }
+  free_at: List<Time> = List.filled(network.home_count(), glimpse_time)
+  Ledger { network, subject, secret, tellings: [glimpse], free_at }
 }
 
 // Nobody will repeat a story to its subject's face while any of it is true.
@@ -117,7 +125,8 @@ pub fn Ledger.last_word(self) -> Time {
   latest
 }
 
-// Has the listener of the telling at `source` pass it on, and returns the new telling's position.
+// Has the listener of the telling at `source` pass it on, as soon as they and their own listener
+// are free, and returns the new telling's position.
 pub fn Ledger.retell(
   edit self,
   source: Size,
@@ -128,10 +137,10 @@ pub fn Ledger.retell(
 ) -> Size {
   require source < @tellings.size
   proved require @network.are_tied(@tellings[source].listener, listener)
-  proved require @may_hear(listener, @tellings[source].story)
+  proved require @may_hear(listener, @tellings[source].story) and @is_current(source)
 
   heard = @tellings[source]
-  begins = max(heard.ends, not_before)
+  begins = max(not_before, max(@free_at[heard.listener], @free_at[listener]))
   var telling = Telling {
     ..heard,
     source,
@@ -146,6 +155,7 @@ pub fn Ledger.retell(
     telling.hue = shifted(heard.hue, wrong.slip)
   }
 
+  (@free_at[telling.teller], @free_at[listener]) = (telling.ends, telling.ends)
   @tellings.push(telling)
   @tellings.size - 1
 }
@@ -195,6 +205,13 @@ pub spec fn Ledger.continues(self, earlier: Ledger) -> Bool {
     and @secret == earlier.secret
     and @tellings.size >= earlier.tellings.size
     and every k in 0..earlier.tellings.size { @tellings[k] == earlier.tellings[k] }
+}
+
+// Says that whoever heard the telling at `source` hasn't been told another since.
+pub spec fn Ledger.is_current(self, source: Size) -> Bool {
+  source < @tellings.size and every later in source + 1..@tellings.size {
+    @tellings[later].listener != @tellings[source].listener
+  }
 }
 
 pub spec fn Ledger.has_reached(self, home: Home) -> Bool {

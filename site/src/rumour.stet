@@ -114,10 +114,6 @@ fn Rumour.about(subject: Home, secret: Story, network: Network, edit luck: Luck)
   race_begins = ledger.last_word()
   spec before_race = ledger
   prove if has_no_bottleneck(network) { have_all_others_heard(before_race, race_begins) }
-  for lane in 0..starters.size {
-    starters[lane] = race.detour(edit ledger, starters[lane], race_begins, edit luck)
-  }
-
   arrival = race.run(edit ledger, starters, race_begins, edit luck)
   proof bottlenecks.knows_another(subject, ledger.tellings[arrival].teller, network)
   gossip.spread(
@@ -169,7 +165,10 @@ fn choose_starters(ledger: Ledger, edit luck: Luck) -> List<Size> {
 fn talk_over(edit ledger: Ledger, confidant: Home) -> Size {
   proved require confidant != ledger.subject
     and ledger.network.are_tied(ledger.tellings[0].listener, confidant)
-  claim ledger.continues(old ledger) and ledger.is_unrecognisable(result)
+    and ledger.is_current(0)
+  claim ledger.continues(old ledger)
+    and ledger.is_unrecognisable(result)
+    and ledger.is_current(result)
   claim ledger.spares_subject_from(old ledger.tellings.size)
   claim every k in old ledger.tellings.size..ledger.tellings.size {
     ledger.tellings[k].begins >= (old ledger).last_word()
@@ -179,6 +178,7 @@ fn talk_over(edit ledger: Ledger, confidant: Home) -> Size {
   var source: Size = 0, listener = confidant
   loop {
     invariant listener != ledger.subject and ledger.tellings[source].listener != ledger.subject
+    invariant ledger.is_current(source)
     decreases ledger.tellings[source].story.shared_with(ledger.secret)
 
     heard = ledger.tellings[source]
