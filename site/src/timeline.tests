@@ -75,6 +75,13 @@ test "a tuba muddles those who are in earshot, and leaves the past alone" {
   expect quiet.with_tuba(too_late, city).tellings() == quiet.tellings()
 }
 
+test "a tuba that has been put away doesn't muddle the subject's own telling" {
+  city = City(1)
+  noisy = sample().with_tuba(Tuba { at: city.address(19_997), begins: 1000 }, city)
+  encore = noisy.tellings()[noisy.rumour.arrival + 1..]
+  expect encore.count(it => it.story != noisy.tellings()[it.source].story) < encore.size / 10
+}
+
 fn versions_near(tuba: Tuba, timeline: Timeline, city: City) -> Size {
   nearby =
     timeline.tellings().filter(it => city.address(it.listener).squared_distance_to(tuba.at) < 100)
