@@ -23,11 +23,7 @@ pub live act = @timeline.map(playing => playing.act_at(@now))
 pub live is_over = @now == @timeline?.ends
 pub live traced_count = @timeline.map(playing => playing.traced_count(@now)) else 0
 pub live turning_points = @timeline.map(playing => playing.turning_points(@traced_count)) else []
-
-pub live sounding_tubas = @timeline?.tubas.filter(
-  tuba => tuba.begins <= @now and @act is some(:glimpse | :spreading)
-) else []
-
+pub live sounding_tubas = @timeline.map(playing => playing.sounding_tubas(@now)) else []
 pub live subject_floor = @subject.map(home => @city.floor_of(home)) else 0
 
 fn seed_in_address() -> u32? { u32.of(try (try router.query("city")).to_int()) }

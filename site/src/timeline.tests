@@ -82,6 +82,34 @@ test "a tuba that has been put away doesn't muddle the subject's own telling" {
   expect encore.count(it => it.story != noisy.tellings()[it.source].story) < encore.size / 10
 }
 
+// Neighbours in one block seldom mishear, and by a tuba they do one time in three.
+test "in every act, neighbours are muddled just while a tuba can be seen within earshot" {
+  set_time_limit(2m)
+  (city, subject) = (City(1), each(777, 20_000))
+  var timeline = Timeline(city, subject, Story {}, 0)
+  begins = each(0, 30_000, timeline.rumour.race_begins + 60_000)
+  for player in [subject - 3, 9000, 30_000] {
+    timeline = timeline.with_tuba(Tuba { at: city.address(player), begins }, city)
+  }
+
+  var outcomes = Map<(Act, Bool), List<Bool>>()
+  for telling in timeline.tellings()[1..] {
+    there = city.address(telling.listener)
+    if city.address(telling.teller).block != there.block { continue }
+
+    is_noisy = timeline.sounding_tubas(telling.begins)
+      .any(tuba => tuba.at.squared_distance_to(there) <= luck.earshot * luck.earshot)
+    is_misheard = telling.story != timeline.tellings()[telling.source].story
+    outcomes.get_or_insert((timeline.act_at(telling.begins), is_noisy), []).push(is_misheard)
+  }
+
+  for (_, is_noisy), misheard in outcomes {
+    if misheard.size >= 20 {
+      expect (misheard.count(it => it) > misheard.size / 8) == is_noisy
+    }
+  }
+}
+
 fn versions_near(tuba: Tuba, timeline: Timeline, city: City) -> Size {
   nearby =
     timeline.tellings().filter(it => city.address(it.listener).squared_distance_to(tuba.at) < 100)
