@@ -20,6 +20,8 @@ pub fn Luck.new(addresses: [Address], seed: i128, tubas: [Tuba] = []) -> Luck {
   Luck { addresses, tubas, rng: random.new(seed) }
 }
 
+pub fn Luck.put_tubas_away(edit self) { @tubas = [] }
+
 pub fn Luck.pick(edit self, choices: [Size]) -> Size {
   require choices.size > 0
   claim choices.has(result)

@@ -114,6 +114,7 @@ fn Rumour.about(subject: Home, secret: Story, network: Network, edit luck: Luck)
   race_begins = ledger.last_word()
   spec before_race = ledger
   prove if has_no_bottleneck(network) { have_all_others_heard(before_race, race_begins) }
+  luck.put_tubas_away()
   arrival = race.run(edit ledger, starters, race_begins, edit luck)
   proof bottlenecks.knows_another(subject, ledger.tellings[arrival].teller, network)
   gossip.spread(
