@@ -19,6 +19,11 @@ test "floors have their names" {
     == "ground first thirteenth 14th 21st 22nd 23rd 30th"
 }
 
+test "so do those of the tallest blocks" {
+  expect [101, 108, 110, 111, 112, 113, 114, 121].map(floor => floor_name(floor)).join(" ")
+    == "101st 108th 110th 111th 112th 113th 114th 121st"
+}
+
 test "the subject is shocked by what they've heard" {
   expect outburst(Story { who: 3, amount: 3, thing: 3 })
     == "“No! Not two sharks! You think you know your neighbours. Wait till next door hears!”"
