@@ -77,6 +77,7 @@ const ordinals: [Str; _] = [
 
 pub fn floor_name(floor: Size) -> Text {
   if floor < ordinals.size { return ordinals[floor] }
+  if floor % 100 is 11..=13 { return "{floor}th" }
 
   match floor % 10 {
     1 => "{floor}st"
