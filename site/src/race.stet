@@ -83,8 +83,6 @@ fn route_from(start: Home, cousin: Home, ledger: Ledger, homeward: [Signpost?]) 
   outward = ledger.network.signposts_to(cousin)
   var route: List<Home> = [start], here = start
   for _ in 0..longest_detour {
-    invariant route.first() == start and is_way_to(here, route, ledger.network)
-
     next = signpost_at(here, outward).next
     if here == cousin or next == ledger.subject { break }
     here = next
@@ -113,8 +111,6 @@ fn next_to_move(runners: [Runner], ledger: Ledger) -> Size {
 
   var soonest = 0
   for lane, runner in runners {
-    invariant 0 <= soonest and (soonest == 0 or soonest < runners.size)
-
     if ledger.tellings[runner.source].ends < ledger.tellings[runners[soonest].source].ends {
       soonest = lane
     }

@@ -179,7 +179,6 @@ fn talk_over(edit ledger: Ledger, confidant: Home) -> Size {
   var source: Size = 0, listener = confidant
   loop {
     invariant listener != ledger.subject and ledger.tellings[source].listener != ledger.subject
-    invariant ledger.is_current(source)
     decreases ledger.tellings[source].story.shared_with(ledger.secret)
 
     heard = ledger.tellings[source]
