@@ -5,15 +5,29 @@ about hears it and happily passes it on. It's written in Stet, and needs a brows
 
     stet run    # serves it at http://127.0.0.1:8080
 
+## Questions for the owner
+
+The spec doesn't settle these.
+
+- **Should a colour mean just one version?** Two mishearings can undo each other's change of hue, so
+  about one window in twenty has exactly the truth's gold and a false story. The truth's hue could
+  be kept for it alone.
+- **Should a tuba be easy to take back?** None can be, and on a touch screen, tapping a dark window
+  to read it starts one. Rewinding could drop the later tubas, or a tap could ask first.
+- **Should homes that talk be closer?** A pipe can be 59 rows long, and in about one rumour in sixty
+  whoever tells the subject is out of the close-up. A tighter limit would change most cities.
+- **Should the address keep track of cities?** A seed that isn't a number from 0 to 4294967295 shows
+  city 1 without saying so, and Back doesn't undo "Another city".
+
 ## What to do
 
 - **Choose a window,** word its tenant's secret, and let it slip. It goes over balconies, down pipes,
   along walkways and through tin-can telephones. When everyone else has heard, a few versions with
   no truth left in them race back to the last dark window. It all takes two or three minutes.
 - **Point at a window** to read its version, and to see the thread that leads back to the start.
-- **Click a dark window** to start its tenant's tuba practice. Nobody nearby will hear straight, and
-  the rumour goes differently from then on. If you rewind and start another, the first still begins
-  at its own time.
+- **Click a dark window** to start its tenant's tuba practice. Until the race begins, one in three
+  of those nearby will mishear, so the rumour goes differently from then on. If you rewind and start
+  another, the first still begins at its own time.
 - **Drag, scroll or pinch** to look round. Time slows as you come close. You can pause and rewind.
   With the picture focused, the arrow keys, `+`, `-` and `0` move the camera, and Enter then clicks
   the window in the middle.
@@ -35,9 +49,10 @@ fails it, as that of city 9083 does, the seed draws another.
 
 Of the ledger, for every city, subject and secret, and any luck or tubas:
 
-- **Everything traces back to the start.** The first entry is a neighbour seeing the truth. In every
-  other, someone who has already heard tells someone that they know, and following those back
-  always ends at the first.
+- **Everything traces back to the start.** The first entry is the subject's nearest acquaintance
+  seeing the truth. In every other, someone who has already heard tells someone that they know, and
+  following those back always ends at the first.
+- **Nobody is in two conversations at once,** and a teller passes on the last version they heard.
 - **A retelling changes at most one of the five details,** and its hue changes just when one does.
 - **The subject never hears a version that has any of the original details.**
 - **Some version always gets there.** Working the ledger out always ends, and can't panic unless its
@@ -62,7 +77,10 @@ Of what the page is given to show, at any moment:
   slow/every_city.stet tries the million that "Another city" draws from. An address can name others.
 - A seed always builds the same city, in which each home has a window of its own. The check refuses
   no network that news can get round, which is tried on all those of six homes.
+- The first lamp is next door if there's a window there, and is always in the close-up.
+- A rumour has many versions. The proofs would allow a town in which nobody misheard.
 - Different details read as different words. The proofs only know them as numbers.
+- A tuba muddles people just while it can be seen.
 - A tuba changes nothing that happened, or was quoted, before it began. That's tried with several
   tubas and rewinds, in a village, in a city and on the page. All that's proved is that a tuba which
   hasn't begun makes no difference to any one chance of a mishearing.
@@ -70,10 +88,13 @@ Of what the page is given to show, at any moment:
   page's state. The same goes for the count of versions, for turning addresses and times into the
   GPU's numbers, and for one lamp giving way to the next when a home is told again. Page tests read
   pixels for the sky, the water, a boat, lamps, silhouettes, sparks, pipes, walkways, strings,
-  tubas, threads and the subject's ring.
+  tubas, threads and the subject's ring, and read the windows all round the edge of the picture.
 
 Apart from working out the ledger, indexes and sums are checked as the page runs, where they aren't
 proved.
+
+A quote can cover the bubble that you're reading until it goes, and on a short screen either can
+cover the narration.
 
 Roofs, gulls, cats and other ornaments have only been looked at. The page has only been run on a
 software GPU, so its frame rate on a real one hasn't been measured. It stops for up to half a second
