@@ -15,7 +15,7 @@ The spec doesn't settle these.
 - **Should a tuba be easy to take back?** None can be, and on a touch screen, tapping a dark window
   to read it starts one. Rewinding could drop the later tubas, or a tap could ask first.
 - **Should homes that talk be closer?** A pipe can be 59 rows long, and in about one rumour in sixty
-  whoever tells the subject is out of the close-up. A tighter limit would change most cities.
+  whoever tells the subject is over six windows away. A tighter limit would change most cities.
 - **Should the address keep track of cities?** A seed that isn't a number from 0 to 4294967295 shows
   city 1 without saying so, and Back doesn't undo "Another city".
 
