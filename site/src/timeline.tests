@@ -158,3 +158,34 @@ test "each of several tubas leaves the past alone, even after a rewind" {
     before = since
   }
 }
+
+// A digest of everything about a rumour but its colours.
+fn digest(timeline: Timeline) -> Int {
+  var sum = 0
+  for it in timeline.tellings() {
+    Story { who, place, deed, amount, thing } = it.story
+    for n in [
+      it.source,
+      it.teller,
+      it.listener,
+      it.begins,
+      it.ends,
+      who,
+      place,
+      deed,
+      amount,
+      thing,
+    ] {
+      sum = (sum * 31 + n) % 1_000_000_007
+    }
+  }
+
+  sum
+}
+
+// People share cities by their addresses, so these should only change on purpose.
+test "rumours keep their conversations, words and times" {
+  noisy = sample().with_tuba(Tuba { at: City(1).address(9000), begins: 60_000 }, City(1))
+  elsewhere = Timeline(City(42), 777, Story { who: 5, thing: 11 }, 3)
+  expect [sample(), noisy, elsewhere].map(digest) == [356_376_075, 616_545_582, 500_754_469]
+}
