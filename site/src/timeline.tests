@@ -1,3 +1,5 @@
+import ./looking
+
 fn sample() -> Timeline { Timeline(City(1), 20_000, Story {}, 0) }
 
 test "the counts agree with a plain search of the ledger" {
@@ -188,4 +190,33 @@ test "rumours keep their conversations, words and times" {
   noisy = sample().with_tuba(Tuba { at: City(1).address(9000), begins: 60_000 }, City(1))
   elsewhere = Timeline(City(42), 777, Story { who: 5, thing: 11 }, 3)
   expect [sample(), noisy, elsewhere].map(digest) == [356_376_075, 616_545_582, 500_754_469]
+}
+
+fn heard_by(home: Home, now: Time, timeline: Timeline) -> Telling? {
+  timeline.tellings()[try timeline.latest_heard(home, now)]
+}
+
+test "two false stories that have wandered back toward gold stay clear of it" {
+  (home, now, words) = each(
+    (11_915, 58_286, "The baker on the thirteenth floor is hiding a hundred goldfish."),
+    (18_936, 499_281, "The banker on the dance floor has buttered a hundred goldfinches."),
+  )
+  heard = heard_by(home, now, sample()) else panic("they have heard")
+  expect looking.sentence(heard.story, 13) == words
+  expect heard.hue is not 21..=59
+}
+
+test "when the race begins, the gold windows are the 567 that have the truth" {
+  timeline = sample()
+  expect timeline.rumour.race_begins == 609_061 and timeline.arrival().ends == 883_040
+  expect looking.sentence(timeline.arrival().story, 13)
+    == "The barber in the revolving door is juggling a haughty armchair."
+  expect timeline.version_count(timeline.ends) == 329
+
+  golden = List
+    .filled_by(40_000, home => home)
+    .filter_map(home => heard_by(home, 609_061, timeline))
+    .filter(it => it.hue is 21..=59)
+  expect golden.size == 567
+  expect golden.all(it => it.hue == 40 and it.story == Story {})
 }
