@@ -52,6 +52,8 @@ pub type Ledger {
       every detail: Detail { telling.story.word(detail) != @secret.word(detail) }
     }
   }
+  // Gold is kept for the truth.
+  claim every telling in @tellings { is_fitting(telling.hue, telling.story == @secret) }
   claim every telling in @tellings { telling.listener < @network.ties.size }
   // Nobody is in two conversations at once.
   claim every later in 0..@tellings.size {
@@ -80,14 +82,32 @@ spec fn have_a_home_in_common(one: Telling, other: Telling) -> Bool {
     or one.listener == other.listener
 }
 
+// How far apart two hues are, the short way round the colour wheel.
+pub spec fn degrees_between(one: Hue, other: Hue) -> Int {
+  min((one - other).abs(), 360 - (one - other).abs())
+}
+
+// Says that the truth is gold, and that a false version is neither near gold nor a lime.
+pub spec fn is_fitting(hue: Hue, is_true: Bool) -> Bool {
+  if is_true {
+    hue == true_hue
+  } else {
+    degrees_between(hue, true_hue) >= 20 and hue is not 45..=138
+  }
+}
+
 // Whoever heard the earlier telling gives the later one, afterward, to somebody that they know. At
-// most one detail changes, and the colour changes just when one does.
+// most one detail changes, and the colour changes just when one does, by enough to be seen.
 pub spec fn passes_on(earlier: Telling, later: Telling, network: Network) -> Bool {
   later.teller == earlier.listener
     and network.are_tied(later.teller, later.listener)
     and earlier.ends <= later.begins <= later.ends
     and later.story.shared_with(earlier.story) >= 4
-    and (later.hue == earlier.hue) == (later.story == earlier.story)
+    and if later.story == earlier.story {
+      later.hue == earlier.hue
+    } else {
+      degrees_between(later.hue, earlier.hue) >= 20
+    }
 }
 
 pub fn Ledger.new(take network: Network, subject: Home, secret: Story, witness: Home) -> Ledger {
@@ -167,6 +187,11 @@ pub fn after(time: Time, duration: u16) -> Time {
 
 // Turns a hue round a wheel from which the limes have been cut, since they make a sickly lamp.
 fn shifted(hue: Hue, slip: Slip) -> Hue {
+  // A slight mishearing keeps a family resemblance.
+  claim if slip.abs() == 1 and (is_fitting(hue, true) or is_fitting(hue, false)) {
+    degrees_between(result, hue) <= 30
+  }
+
   (first_lime, limes) = (45, 94)
   place = if hue < first_lime { hue } else { hue - limes }
   moved = (place + turn(slip)).floor_mod(360 - limes)
