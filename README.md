@@ -5,20 +5,6 @@ about hears it and happily passes it on. It's written in Stet, and needs a brows
 
     stet run    # serves it at http://127.0.0.1:8080
 
-## Questions for the owner
-
-The spec doesn't settle these.
-
-- **Should a colour mean just one version?** Two mishearings can undo each other's change of hue, so
-  about one window in twenty has exactly the truth's gold and a false story. The truth's hue could
-  be kept for it alone.
-- **Should a tuba be easy to take back?** None can be, and on a touch screen, tapping a dark window
-  to read it starts one. Rewinding could drop the later tubas, or a tap could ask first.
-- **Should homes that talk be closer?** A pipe can be 59 rows long, and in about one rumour in sixty
-  whoever tells the subject is over six windows away. A tighter limit would change most cities.
-- **Should the address keep track of cities?** A seed that isn't a number from 0 to 4294967295 shows
-  city 1 without saying so, and Back doesn't undo "Another city".
-
 ## What to do
 
 - **Choose a window,** word its tenant's secret, and let it slip. It goes over balconies, down pipes,
@@ -53,7 +39,10 @@ Of the ledger, for every city, subject and secret, and any luck or tubas:
   seeing the truth. In every other, someone who has already heard tells someone that they know, and
   following those back always ends at the first.
 - **Nobody is in two conversations at once,** and a teller passes on the last version they heard.
-- **A retelling changes at most one of the five details,** and its hue changes just when one does.
+- **A retelling changes at most one of the five details,** and its hue changes just when one does,
+  by at least 20 degrees. A slight mishearing moves it by at most 30.
+- **The truth is gold, and nothing else is.** Every false version's hue is at least 20 degrees from
+  it, and none is a lime. Two false versions may share a hue, and one wording may have two.
 - **The subject never hears a version that has any of the original details.**
 - **Some version always gets there.** Working the ledger out always ends, and can't panic unless its
   64-bit clock overflows. If the town hasn't worn the truth away, two neighbours then talk it over
@@ -78,7 +67,8 @@ Of what the page is given to show, at any moment:
 - A seed always builds the same city, in which each home has a window of its own. The check refuses
   no network that news can get round, which is tried on all those of six homes.
 - The first lamp is next door if there's a window there, and is always in the close-up.
-- A rumour has many versions. The proofs would allow a town in which nobody misheard.
+- A rumour has many versions, in many colours. The proofs would allow a town in which nobody
+  misheard. Three rumours are also pinned, down to each conversation's words and times.
 - Different details read as different words. The proofs only know them as numbers.
 - A tuba muddles people just while it can be seen.
 - A tuba changes nothing that happened, or was quoted, before it began. That's tried with several

@@ -1,9 +1,11 @@
 import shading { Vec2, vec2 }
-import test_tabs { css }
+import test_tabs { TestColor, css }
 import ./camera { nearest_home }
 import ./city { City }
 import ./director
-import ./looking { baker, open_city, point_at, seek, start_rumour, whole_city, window_of }
+import ./looking {
+  baker, hue_error, open_city, point_at, seek, start_rumour, whole_city, window_of,
+}
 import ./story
 
 with test_tabs
@@ -130,4 +132,28 @@ test "the first whisper, the last telling and the subject's outburst are overhea
   expect (tail.x + tail.width / 2.0 - F64(window.x)).abs() < 2.0
   expect bubble.x < tail.x < bubble.x + bubble.width
   expect 0.0 < F64(window.y) - bubble.y - bubble.height < 20.0
+}
+
+// Reads the colour out of a style such as "color: rgb(136, 252, 221);".
+fn color_in(style: Str) -> TestColor? {
+  levels = try style.strip_prefix("color: rgb(")?.strip_suffix(");")
+  [r, g, b] = levels.split(',').list().filter_map(it => it.trim().to_int()) else return none
+  TestColor { r, g, b }
+}
+
+test "a false story is gold in neither its lamp nor its words" {
+  set_time_limit(16m)
+  tab = open_city()
+  _ = start_rumour(tab)
+  for (home, now) in [(11_915, 58_286), (18_936, 499_281)] {
+    // The pointer is kept in the sky, so that its thread doesn't cover the lamp.
+    point_at(tab, whole_city(), vec2(380, -170))
+    seek(tab, now)
+    looking.look(tab)
+    expect hue_error(looking.color_at(tab, whole_city(), window_of(home)), 40) >= 20
+
+    point_at(tab, whole_city(), window_of(home))
+    style = tab.attribute(css("#reading q"), "style") else panic("a version has a style")
+    expect color_in(style) is some(color) and hue_error(color, 40) >= 20
+  }
 }

@@ -12,6 +12,11 @@ pub type Hue = Int where 0 <= it < 360
 // The truth is the colour of an ordinary lamp.
 pub const true_hue: Hue = 40
 
+// False versions run from green, through blue and red, to the orange at 14. That stops well short of
+// gold, since a bright lamp burns yellower than its hue. The limes make a sickly one.
+const first_false_hue = 139
+const false_hue_count = 236
+
 // How long the neighbour takes to notice the secret.
 const glimpse_time = 1500
 
@@ -185,21 +190,19 @@ pub fn after(time: Time, duration: u16) -> Time {
   time.checked_add(duration) else panic("the clock has run out")
 }
 
-// Turns a hue round a wheel from which the limes have been cut, since they make a sickly lamp.
+// Moves a hue along the false ones. A slight mishearing keeps a family resemblance, so it turns back
+// at either end. A bad one starts a branch of a new colour, and may come round from the other end.
 fn shifted(hue: Hue, slip: Slip) -> Hue {
-  // A slight mishearing keeps a family resemblance.
   claim if slip.abs() == 1 and (is_fitting(hue, true) or is_fitting(hue, false)) {
     degrees_between(result, hue) <= 30
   }
 
-  (first_lime, limes) = (45, 94)
-  place = if hue < first_lime { hue } else { hue - limes }
-  moved = (place + turn(slip)).floor_mod(360 - limes)
-  if moved < first_lime { moved } else { moved + limes }
+  place = (hue - first_false_hue).floor_mod(360)
+  turn = slip.clamp(-1, 1) * (19 + slip * slip * 7)
+  turns_back = slip.abs() == 1 and not (0 <= place + turn < false_hue_count)
+  moved = if turns_back { place - turn } else { place + turn }
+  (first_false_hue + moved.floor_mod(false_hue_count)) % 360
 }
-
-// A slight mishearing keeps a family resemblance, and a bad one starts a branch of a new colour.
-fn turn(slip: Slip) -> Int { slip.clamp(-1, 1) * (19 + slip * slip * 7) }
 
 // The retellings that led to the one at `last`, from the neighbour's first glimpse on.
 pub fn Ledger.chain_to(self, last: Size) -> List<Telling> {

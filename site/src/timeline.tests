@@ -220,3 +220,11 @@ test "when the race begins, the gold windows are the 567 that have the truth" {
   expect golden.size == 567
   expect golden.all(it => it.hue == 40 and it.story == Story {})
 }
+
+test "false versions light the city in every colour from green round to red" {
+  timeline = Timeline(City(each(1, 2)), each(777, 20_000), Story {}, 0)
+  for from in [150, 195, 240, 285, 330] {
+    homes = timeline.tellings().count(it => (it.hue - from).floor_mod(360) < 45)
+    expect 1000 < homes < 20_000
+  }
+}
