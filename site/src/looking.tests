@@ -11,8 +11,9 @@ import ./vocabulary { phrase }
 pub const screen = vec2(872, 560)
 
 // Opens the first city. The software GPU is slow, so nothing is drawn until `look` is called.
-pub fn open_city() -> BrowserTab {
+pub fn open_city(has_touch_screen: Bool = false) -> BrowserTab {
   tab = open_blank_tab()
+  if has_touch_screen { tab.add_touch_screen() }
   tab.add_gpu()
   tab.resize(872, 560)
   tab.set_frame_rate(5)
@@ -57,6 +58,12 @@ pub fn click_at(tab: BrowserTab, camera: Camera, at: Vec2) {
   point_at(tab, camera, at)
   tab.pointer_down()
   tab.pointer_up()
+}
+
+pub fn tap_at(tab: BrowserTab, camera: Camera, at: Vec2) {
+  pixel = camera.to_screen(at, screen)
+  tab.finger_down(css("canvas"), F64(pixel.x), F64(pixel.y))
+  tab.finger_up()
 }
 
 pub const baker: Home = 20_000
