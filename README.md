@@ -13,7 +13,10 @@ about hears it and happily passes it on. It's written in Stet, and needs a brows
 - **Point at a window** to read its version, and to see the thread that leads back to the start.
 - **Click a dark window** to start its tenant's tuba practice. Until the race begins, one in three
   of those nearby will mishear, so the rumour goes differently from then on. If you rewind and start
-  another, the first still begins at its own time.
+  another, the first still begins at its own time, and none can be taken back.
+- **On a touch screen, a first tap only reads a window,** and a second tap on the same one starts its
+  tuba, however long after. Any other tap, even on the controls, or a drag or a pinch, makes the next
+  tap a first one. So does a tap on a window that can't start a tuba. A pen counts as a finger.
 - **Drag, scroll or pinch** to look round. Time slows as you come close. You can pause and rewind.
   With the picture focused, the arrow keys, `+`, `-` and `0` move the camera, and Enter then clicks
   the window in the middle.
@@ -70,6 +73,7 @@ Of what the page is given to show, at any moment:
 - A rumour has many versions, in many colours. The proofs would allow a town in which nobody
   misheard. Three rumours are also pinned, down to each conversation's words and times.
 - Different details read as different words. The proofs only know them as numbers.
+- Reading a window never changes the rumour. That's tried with a mouse and with fingers, but no pen.
 - A tuba muddles people just while it can be seen.
 - A tuba changes nothing that happened, or was quoted, before it began. That's tried with several
   tubas and rewinds, in a village, in a city and on the page. All that's proved is that a tuba which

@@ -79,10 +79,16 @@ pub view Reading(timeline: Frozen<Timeline>, home: Home) {
     } else {
       <span>"Hasn’t heard a thing."</span>
       if playback.can_start_tuba(home) {
-        <small>"Click to start their tuba practice, and nobody nearby will hear straight."</small>
+        <small>"{how_to_start_tuba(home)} to start their tuba practice, and nobody nearby will hear straight."</small>
       }
     }
   </Bubble>
+}
+
+fn how_to_start_tuba(home: Home) -> Str {
+  if not viewpoint.is_by_finger { return "Click" }
+
+  if playback.offered_tuba == home { "Tap again" } else { "Tap twice" }
 }
 
 fn provenance(position: Size, timeline: Timeline) -> Text {

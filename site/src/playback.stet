@@ -13,6 +13,9 @@ pub var timeline: Frozen<Timeline>? = none
 pub var now: Time = 0
 pub var is_paused = false
 
+// The window whose tuba one more tap would start.
+pub var offered_tuba: Home? = none
+
 // This changes whenever the GPU needs a new copy of the city or the rumour.
 pub var edition = 0
 
@@ -60,6 +63,10 @@ pub fn can_start_tuba(home: Home) -> Bool {
     and @sounding_tubas.all(tuba => tuba.at != @city.address(home))
 }
 
+pub fn offer_tuba(home: Home) { @offered_tuba = home }
+
+pub fn withdraw_offer() { @offered_tuba = none }
+
 // The rumour is worked out again, and goes differently from now on.
 pub fn start_tuba(home: Home) {
   playing = @timeline else return
@@ -70,7 +77,7 @@ pub fn start_tuba(home: Home) {
 
 // Puts all the lights out, ready for another secret.
 pub fn forget() {
-  (@subject, @timeline, @now) = (none, none, 0)
+  (@subject, @timeline, @offered_tuba, @now) = (none, none, none, 0)
   @attempt += 1
   @edition += 1
 }

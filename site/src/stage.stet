@@ -84,9 +84,14 @@ fn dusk_on(canvas: HTMLCanvasElement, frame_time: F64) -> Dusk {
   }
 }
 
-fn follow(event: PointerEvent) { viewpoint.point_at(vec2(F32(event.x), F32(event.y))) }
+// A pen counts as a finger, since not all of them can hover.
+fn is_finger(event: PointerEvent) -> Bool { event.touch or event.pen }
 
-fn tap() {
+fn follow(event: PointerEvent) {
+  viewpoint.point_at(vec2(F32(event.x), F32(event.y)), is_by_finger: is_finger(event))
+}
+
+fn click() {
   home = viewpoint.pointed_home else return
   if playback.timeline is none {
     playback.choose(home)
@@ -95,11 +100,33 @@ fn tap() {
   }
 }
 
+// A finger has to tap a window to read it, so its first tap only offers the tuba.
+fn lift(event: PointerEvent, is_tap: Bool) {
+  offered = playback.offered_tuba
+  playback.withdraw_offer()
+  home = viewpoint.pointed_home else return
+  if not is_tap { return }
+
+  if is_finger(event) { viewpoint.stay_on(home) }
+  if is_finger(event) and offered != home and playback.can_start_tuba(home) {
+    playback.offer_tuba(home)
+  } else {
+    click()
+  }
+}
+
+task withdraw_offer_at_any_other_press {
+  loop {
+    await Window.wait_for_press_outside("canvas")
+    playback.withdraw_offer()
+  }
+}
+
 // With the keys, the middle of the canvas stands in for the pointer.
 fn press(event: KeyEvent) {
   if event.key == "Enter" {
     event.prevent_default()
-    tap()
+    click()
   }
 
   if gestures.key(event, F64(viewpoint.screen.x), F64(viewpoint.screen.y)) is some(motion) {
@@ -125,9 +152,15 @@ pub view Stage() {
       follow(event)
       if @pointers.move(event) is some(motion) { viewpoint.drag(motion) }
     }
-    on.pointerup={if @pointers.lift(event) { tap() }}
-    on.pointerleave={if not event.touch { viewpoint.point_at(none) }}
-    on.pointercancel={@pointers.cancel(event)}
-    on.wheel.prevent={viewpoint.drag(gestures.wheel(event, always_zooms: true))}
+    on.pointerup={lift(event, @pointers.lift(event))}
+    on.pointerleave={if not is_finger(event) { viewpoint.point_at(none) }}
+    on.pointercancel={
+      @pointers.cancel(event)
+      playback.withdraw_offer()
+    }
+    on.wheel.prevent={
+      viewpoint.drag(gestures.wheel(event, always_zooms: true))
+      playback.withdraw_offer()
+    }
   ></canvas>
 }

@@ -3,6 +3,7 @@ import shading { Vec2, exp, vec2 }
 import extra/gestures { Motion }
 import ./camera { Camera, nearest_home }
 import ./director
+import ./network { Home }
 import ./playback
 
 // The size of the canvas, in the page's pixels.
@@ -17,14 +18,23 @@ pub live pace = playback.act.map(act => director.pace(act, @camera.zoom)) else 1
 
 var pointer: Vec2? = none
 
+// A finger can only point by tapping, and then leaves the screen. So the window that it tapped stays
+// pointed at, wherever the camera takes it.
+pub var is_by_finger = false
+var tapped_home: Home? = none
+
 // The window that's under the pointer, or failing that, within a fingertip of it.
 pub live pointed_home = if @pointer is some(point) {
   nearest_home(playback.city.value, @camera.to_city(point, @screen), @camera.reach())
 } else {
-  none
+  @tapped_home
 }
 
-pub fn point_at(point: Vec2?) { @pointer = point }
+pub fn point_at(point: Vec2?, is_by_finger: Bool = false) {
+  (@pointer, @is_by_finger, @tapped_home) = (point, is_by_finger, none)
+}
+
+pub fn stay_on(home: Home) { (@pointer, @tapped_home) = (none, home) }
 
 pub fn resize(size: Vec2) { @screen = size }
 
@@ -62,7 +72,8 @@ pub fn follow_story() { @chosen = none }
 task follow_each_new_subject {
   restart on playback.subject
 
-  (@chosen, @pointer) = (none, none)
+  @chosen = none
+  point_at(none)
 }
 
 fn moved(from: Camera, motion: Motion) -> Camera {
