@@ -6,6 +6,7 @@ import ./director
 import ./looking {
   baker, hue_error, open_city, point_at, seek, start_rumour, whole_city, window_of,
 }
+import ./luck { Luck, Tuba }
 import ./story
 
 with test_tabs
@@ -156,4 +157,20 @@ test "a false story is gold in neither its lamp nor its words" {
     style = tab.attribute(css("#reading q"), "style") else panic("a version has a style")
     expect color_in(style) is some(color) and hue_error(color, 40) >= 20
   }
+}
+
+test "the tuba's hint gives the odds that people near one really have" {
+  set_time_limit(16m)
+  (city, secret, tries) = (City(1), story.Story {}, 3000)
+  tubas = [Tuba { at: city.address(baker), begins: 0 }]
+  var luck = Luck(city.plan.addresses, 1, tubas: tubas), misheard = 0
+  for _ in 0..tries {
+    if luck.mishearing(baker + 1, baker + 2, 0, secret, secret) is not none { misheard += 1 }
+  }
+
+  odds = ["one", "two", "three", "four", "five"][(tries + misheard / 2) / misheard - 1]
+  tab = open_city()
+  _ = start_rumour(tab)
+  point_at(tab, whole_city(), window_of(9000))
+  expect tab.has_text(css("#reading small"), "one in {odds} nearby will mishear")
 }
