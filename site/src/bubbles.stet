@@ -79,7 +79,9 @@ pub view Reading(timeline: Frozen<Timeline>, home: Home) {
     } else {
       <span>"Hasn’t heard a thing."</span>
       if playback.can_start_tuba(home) {
-        <small>"{how_to_start_tuba(home)} to start their tuba practice, and nobody nearby will hear straight."</small>
+        <small>
+          "{how_to_start_tuba(home)} to start their tuba practice, and one in three nearby will mishear."
+        </small>
       }
     }
   </Bubble>
