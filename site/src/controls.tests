@@ -18,3 +18,27 @@ test "an arrow key moves Time by five seconds, and stops at either end" {
     expect tab.value("Time") == to
   }
 }
+
+test "every arrow does so from any moment, even held down, and a drag is finer" {
+  set_time_limit(16m)
+  tab = open_city()
+  ends = start_rumour(tab).ends
+  for (key, way) in [("right", 1), ("up", 1), ("left", -1), ("down", -1)] {
+    for from in [1, 7777, 456_789, ends - 5001] {
+      tab.type("Time", "{from}")
+      tab.focus("Time")
+      tab.key_down(key)
+      expect tab.value("Time") == "{(from + way * 5000).clamp(0, ends)}"
+      tab.key_repeat(key)
+      tab.key_up(key)
+      expect tab.value("Time") == "{(from + way * 10_000).clamp(0, ends)}"
+    }
+  }
+
+  tab.point_at("Time", 60.0, 8.0)
+  tab.pointer_down()
+  before = tab.value("Time").to_int() else panic("Time is a number")
+  tab.point_at("Time", 60.5, 8.0)
+  tab.pointer_up()
+  expect tab.value("Time").to_int() is some(after) and 0 < after - before < 5000
+}
