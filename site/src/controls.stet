@@ -20,6 +20,22 @@ pub view Controls() {
   </footer>
 }
 
+const arrow_step = 5000
+
+// The slider's own steps are milliseconds, which suits a drag and not a key.
+fn skip_by_arrow(event: KeyEvent) {
+  // These make an arrow the browser's Back or Forward.
+  if event.alt or event.meta { return }
+
+  match event.key {
+    "ArrowRight" | "ArrowUp" => playback.seek(playback.now + arrow_step)
+    "ArrowLeft" | "ArrowDown" => playback.seek(playback.now - arrow_step)
+    else => return
+  }
+
+  event.prevent_default()
+}
+
 view Player(timeline: Frozen<Timeline>) {
   <PlayButton/>
   <input
@@ -29,6 +45,7 @@ view Player(timeline: Frozen<Timeline>) {
     max={timeline.ends}
     value={playback.now}
     on.input={playback.seek(value)}
+    on.keydown={skip_by_arrow(event)}
   />
   <p class="tally">
     <span>"{timeline.lit_count(playback.now).with_commas()} of 40,000 homes"</span>
