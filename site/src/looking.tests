@@ -10,15 +10,15 @@ import ./vocabulary { phrase }
 
 pub const screen = vec2(872, 560)
 
-// Opens the first city. The software GPU is slow, so nothing is drawn until `look` is called.
-pub fn open_city(has_touch_screen: Bool = false) -> BrowserTab {
+// The software GPU is slow, so nothing is drawn until `look` is called.
+pub fn open_city(address: Str = "/", has_touch_screen: Bool = false) -> BrowserTab {
   tab = open_blank_tab()
   if has_touch_screen { tab.add_touch_screen() }
   tab.add_gpu()
   tab.resize(872, 560)
   tab.set_frame_rate(5)
   tab.set_gpu_drawing(false)
-  tab.visit("/")
+  tab.visit(address)
   wait(600ms)
   tab
 }

@@ -1,0 +1,58 @@
+import test_tabs { BrowserTab, css, wait }
+import ./camera { Camera, window_center }
+import ./city { City }
+import ./looking { brightness, click_at, color_at, look, open_city, screen, seek }
+import ./vocabulary { floor_name }
+
+with test_tabs
+
+fn seed_shown_by(tab: BrowserTab) -> u32 {
+  seed = tab.address().strip_prefix("/?city=")?.to_int() else panic("no seed")
+  u32.of(seed) else panic("a bad seed")
+}
+
+// Knows the city by the floors that a few of its windows are on.
+fn expect_fresh_city(tab: BrowserTab, seed: u32) {
+  expect tab.is_visible("Choose one for me") and tab.count(css(".tally, .bubble, .pin")) == 0
+
+  wait(8s)
+  city = City(seed)
+  for home in [9000, 25_000, 39_000] {
+    click_at(tab, Camera.whole_city(city.height(), screen), window_center(city.address(home)))
+    expect tab.is_visible("on the {floor_name(city.floor_of(home))} floor")
+    tab.click("Another window")
+  }
+}
+
+fn expect_lights_out(tab: BrowserTab, seed: u32) {
+  wait(8s)
+  look(tab)
+  city = City(seed)
+  camera = Camera.whole_city(city.height(), screen)
+  for home in 1000..20_000 by 1000 {
+    expect brightness(color_at(tab, camera, window_center(city.address(home)))) < 110
+  }
+}
+
+fn light_the_city(tab: BrowserTab) {
+  tab.click("Choose one for me")
+  tab.click("Let it slip")
+  seek(tab, 500_000)
+}
+
+test "Back undoes another city, and Forward returns to it, each with its lights out" {
+  set_time_limit(16m)
+  tab = open_city(address: "/?city=42")
+  tab.click("Another city")
+  other = seed_shown_by(tab)
+  light_the_city(tab)
+
+  tab.back()
+  expect tab.address() == "/?city=42"
+  expect_lights_out(tab, 42)
+  expect_fresh_city(tab, 42)
+
+  tab.forward()
+  expect_lights_out(tab, other)
+  expect_fresh_city(tab, other)
+}
