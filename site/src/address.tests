@@ -56,3 +56,43 @@ test "Back undoes another city, and Forward returns to it, each with its lights 
   expect_lights_out(tab, other)
   expect_fresh_city(tab, other)
 }
+
+type Move = another_by_mouse | another_by_key | back | forward | choose | play
+
+test "however the viewer moves through the history, they get that entry's city afresh" {
+  set_time_limit(16m)
+  tab = open_city()
+  var seeds: List<u32> = [1], place = 0
+  moves: List<Move> = [
+    :another_by_key, :another_by_key, :choose, :back, :play, :back, :play, :forward,
+    :another_by_mouse, :back, :choose, :forward,
+  ]
+
+  for move in moves {
+    match move {
+      :another_by_mouse | :another_by_key => {
+        if move == :another_by_key {
+          tab.press_in("Another city", "enter")
+        } else {
+          tab.click("Another city")
+        }
+
+        place += 1
+        seeds = seeds[..place] + [seed_shown_by(tab)]
+      }
+      :back => {
+        tab.back()
+        place -= 1
+      }
+      :forward => {
+        tab.forward()
+        place += 1
+      }
+      :choose => tab.click("Choose one for me")
+      :play => light_the_city(tab)
+    }
+
+    expect tab.address() == (if place == 0 { "/" } else { "/?city={seeds[place]}" })
+    if move is :back | :forward { expect_fresh_city(tab, seeds[place]) }
+  }
+}
