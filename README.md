@@ -20,7 +20,8 @@ about hears it and happily passes it on. It's written in Stet, and needs a brows
 - **Drag, scroll or pinch** to look round. Time slows as you come close. You can pause and rewind.
   With the picture focused, the arrow keys, `+`, `-` and `0` move the camera, and Enter then clicks
   the window in the middle. With Time focused, an arrow key moves it by five seconds.
-- **Ask for another city.** Its seed goes in the address, as in `/?city=42`.
+- **Ask for another city.** Its seed goes in the address, as in `/?city=42`. Back and Forward move
+  through the cities that you've visited, and each arrives dark.
 
 ## Its rules
 

@@ -96,3 +96,13 @@ test "however the viewer moves through the history, they get that entry's city a
     if move is :back | :forward { expect_fresh_city(tab, seeds[place]) }
   }
 }
+
+test "Back from a city whose address was typed in finds the lights out too" {
+  set_time_limit(16m)
+  tab = open_city(address: "/?city=42")
+  light_the_city(tab)
+  tab.visit("/?city=7")
+  tab.back()
+  wait(1s)
+  expect_fresh_city(tab, 42)
+}

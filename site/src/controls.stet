@@ -15,7 +15,7 @@ pub view Controls() {
       <Composer/>
     } else {
       <button class="primary" on.click={playback.choose_for_viewer()}>"Choose one for me"</button>
-      <button class="ghost" on.click={playback.build_another_city()}>"Another city"</button>
+      <button class="ghost" on.click={playback.visit_another_city()}>"Another city"</button>
     }
   </footer>
 }

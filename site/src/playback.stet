@@ -1,4 +1,5 @@
 // The page's state: the city, the rumour that's crossing it, and how far that has got.
+import browser
 import router
 import ./city { City }
 import ./ledger { Time }
@@ -8,6 +9,10 @@ import ./story { Story }
 import ./timeline { Timeline }
 
 pub var city = Frozen.of(City(seed_in_address() else 1))
+
+// What the address called the city when it was built.
+var city_name = router.query("city")
+
 pub var subject: Home? = none
 pub var timeline: Frozen<Timeline>? = none
 pub var now: Time = 0
@@ -31,12 +36,22 @@ pub live subject_floor = @subject.map(home => @city.floor_of(home)) else 0
 
 fn seed_in_address() -> u32? { u32.of(try (try router.query("city")).to_int()) }
 
-// The seed goes in the page's address, so that a city can be shared.
-pub fn build_another_city() {
-  seed = u32(2 + Random.below(999_998))
-  @city = Frozen.of(City(seed))
-  router.replace("?city={seed}")
-  forget()
+// The seed goes in the page's address, so that a city can be shared, and Back returns to the last.
+pub fn visit_another_city() { router.step("?city={2 + Random.below(999_998)}") }
+
+task follow_the_address {
+  restart on router.query("city")
+
+  if router.query("city") != @city_name {
+    @city_name = router.query("city")
+    @city = Frozen.of(City(seed_in_address() else 1))
+    forget()
+  }
+}
+
+// A browser may keep a page that's been left, rumour and all, and show it again at Back or Forward.
+task forget_on_return {
+  window.on_pageshow(event => if event.persisted { forget() })
 }
 
 pub fn choose(home: Home) { @subject = home }
