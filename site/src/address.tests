@@ -106,3 +106,18 @@ test "Back from a city whose address was typed in finds the lights out too" {
   wait(1s)
   expect_fresh_city(tab, 42)
 }
+
+fn has_notice(tab: BrowserTab) -> Bool {
+  tab.is_visible("There’s no such city, so here is city 1.")
+}
+
+test "a bad seed shows city 1 and says so, until a window is chosen" {
+  set_time_limit(16m)
+  tab = open_city(address: each("/?city=banana", "/?city=-1", "/?city=", "/?city=4294967296"))
+  expect has_notice(tab)
+
+  click_at(tab, looking.whole_city(), looking.window_of(looking.baker))
+  expect tab.is_visible("on the thirteenth floor") and not has_notice(tab)
+  tab.click("Another window")
+  expect not has_notice(tab)
+}
