@@ -121,3 +121,29 @@ test "a bad seed shows city 1 and says so, until a window is chosen" {
   tab.click("Another window")
   expect not has_notice(tab)
 }
+
+test "the notice is for just those addresses that name a city and get another" {
+  set_time_limit(16m)
+  tab = open_city()
+  for query in ["", "?town=banana", "?city=0", "?city=1", "?city=007", "?city=4294967295"] {
+    tab.visit("/{query}")
+    expect (query, has_notice(tab)) == (query, false)
+  }
+
+  for name in ["", "=1.5", "=1e3", "=0x10", "=12abc", "=%2012", "=-5", "=99999999999999999999"] {
+    tab.visit("/?city{name}")
+    expect (name, has_notice(tab)) == (name, true)
+  }
+}
+
+test "the notice goes with another city, and Back brings it back" {
+  set_time_limit(16m)
+  tab = open_city(address: "/?city=banana")
+  tab.click("Another city")
+  expect not has_notice(tab)
+
+  tab.back()
+  expect has_notice(tab)
+  expect_fresh_city(tab, 1)
+  expect not has_notice(tab)
+}
