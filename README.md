@@ -21,7 +21,8 @@ about hears it and happily passes it on. It's written in Stet, and needs a brows
   With the picture focused, the arrow keys, `+`, `-` and `0` move the camera, and Enter then clicks
   the window in the middle. With Time focused, an arrow key moves it by five seconds.
 - **Ask for another city.** Its seed goes in the address, as in `/?city=42`. Back and Forward move
-  through the cities that you've visited, and each arrives dark.
+  through the cities that you've visited, and each arrives dark. A seed that isn't a whole number
+  from 0 to 4294967295 gets city 1, and a notice that says so.
 
 ## Its rules
 

@@ -58,6 +58,9 @@ pub view Narration() {
     } else if playback.subject is not none {
       <p role="status">"Who lives here, and what are they keeping quiet?"</p>
     } else {
+      if playback.is_city_a_stand_in {
+        <p role="status">"There’s no such city, so here is city 1."</p>
+      }
       <p role="status">"Choose a window, and give its tenant a small secret."</p>
     }
   </header>

@@ -13,6 +13,9 @@ pub var city = Frozen.of(City(seed_in_address() else 1))
 // What the address called the city when it was built.
 var city_name = router.query("city")
 
+// The page says so until a window is chosen.
+pub var is_city_a_stand_in = has_bad_seed()
+
 pub var subject: Home? = none
 pub var timeline: Frozen<Timeline>? = none
 pub var now: Time = 0
@@ -36,6 +39,8 @@ pub live subject_floor = @subject.map(home => @city.floor_of(home)) else 0
 
 fn seed_in_address() -> u32? { u32.of(try (try router.query("city")).to_int()) }
 
+fn has_bad_seed() -> Bool { router.query("city") is not none and seed_in_address() is none }
+
 // The seed goes in the page's address, so that a city can be shared, and Back returns to the last.
 pub fn visit_another_city() { router.step("?city={2 + Random.below(999_998)}") }
 
@@ -45,16 +50,21 @@ task follow_the_address {
   if router.query("city") != @city_name {
     @city_name = router.query("city")
     @city = Frozen.of(City(seed_in_address() else 1))
-    forget()
+    arrive()
   }
 }
 
 // A browser may keep a page that's been left, rumour and all, and show it again at Back or Forward.
-task forget_on_return {
-  window.on_pageshow(event => if event.persisted { forget() })
+task arrive_at_a_kept_page {
+  window.on_pageshow(event => if event.persisted { arrive() })
 }
 
-pub fn choose(home: Home) { @subject = home }
+fn arrive() {
+  @is_city_a_stand_in = has_bad_seed()
+  forget()
+}
+
+pub fn choose(home: Home) { (@subject, @is_city_a_stand_in) = (home, false) }
 
 pub fn choose_for_viewer() {
   town = @city
