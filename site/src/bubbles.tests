@@ -1,5 +1,5 @@
 import shading { Vec2, vec2 }
-import test_tabs { TestColor, css }
+import test_tabs { BrowserTab, TestColor, css }
 import ./camera { nearest_home }
 import ./city { City }
 import ./director
@@ -173,4 +173,47 @@ test "the tuba's hint gives the odds that people near one really have" {
   _ = start_rumour(tab)
   point_at(tab, whole_city(), window_of(9000))
   expect tab.has_text(css("#reading small"), "one in {odds} nearby will mishear")
+}
+
+// Starts the baker's rumour, and follows it on a screen of this size, pointing at nothing.
+fn follow_on(size: Vec2) -> (BrowserTab, Timeline) {
+  tab = open_city()
+  timeline = start_rumour(tab)
+  tab.click("Follow the story")
+  tab.resize(size.x.to_int_clamped(0, 9999), size.y.to_int_clamped(0, 9999))
+  tab.point_at(css("canvas"), 2.0, 2.0)
+  tab.hover(css(".tally"))
+  (tab, timeline)
+}
+
+fn expect_no_overlap(tab: BrowserTab) {
+  boxes = tab.bounding_boxes(css(".narration, .bubble"))
+  for k, box in boxes {
+    for other in boxes[..k] { expect not box.overlaps(other) }
+  }
+}
+
+test "the first quote keeps clear of the baker's bubble" {
+  set_time_limit(16m)
+  (tab, _) = follow_on(vec2(1280, 760))
+  seek(tab, 0)
+  tab.point_at(css("canvas"), 640.0, 380.0)
+  seek(tab, 2000)
+  expect tab.texts(css("#reading")) == ["The baker suspects nothing."]
+  expect tab.is_visible(css("#overheard"))
+  expect_no_overlap(tab)
+}
+
+test "on a short screen, the quotes keep clear of the narration" {
+  set_time_limit(16m)
+  (tab, timeline) = follow_on(vec2(844, 390))
+  for (now, words) in [
+    (2000, "a second goldfish"),
+    (883_039, "“Have you heard about upstairs?”"),
+    (883_040, outburst(timeline.arrival().story)[..]),
+  ] {
+    seek(tab, now)
+    expect tab.texts(css(".bubble")) is [quote] and quote.contains(words)
+    expect_no_overlap(tab)
+  }
 }
