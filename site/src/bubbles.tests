@@ -1,6 +1,6 @@
 import shading { Vec2, vec2 }
-import test_tabs { BrowserTab, TestColor, css }
-import ./camera { nearest_home }
+import test_tabs { BoundingBox, BrowserTab, TestColor, css }
+import ./camera { Camera, nearest_home }
 import ./city { City }
 import ./director
 import ./looking {
@@ -215,5 +215,65 @@ test "on a short screen, the quotes keep clear of the narration" {
     seek(tab, now)
     expect tab.texts(css(".bubble")) is [quote] and quote.contains(words)
     expect_no_overlap(tab)
+  }
+}
+
+fn grown(box: BoundingBox, by: F32) -> BoundingBox {
+  more = F64(by)
+  BoundingBox {
+    x: box.x - more,
+    y: box.y - more,
+    width: box.width + 2.0 * more,
+    height: box.height + 2.0 * more,
+  }
+}
+
+fn speck(at: Vec2) -> BoundingBox {
+  BoundingBox { x: F64(at.x), y: F64(at.y), width: 1.0, height: 1.0 }
+}
+
+// The bubble is wholly on the screen and off its window, and its tail leads from it to the window.
+fn expect_pointing(tab: BrowserTab, id: Str, window: Vec2, camera: Camera, size: Vec2) {
+  (box, tail) = (tab.bounding_box(css("#{id}")), tab.bounding_box(css("#{id} + .tail")))
+  middle = speck(camera.to_screen(window, size))
+  expect box.x >= 0.0 and box.x + box.width <= F64(size.x)
+  expect box.y >= 0.0 and box.y + box.height <= F64(size.y)
+  expect not box.overlaps(middle)
+  expect grown(tail, 1).overlaps(box) and grown(tail, 0.7 * camera.zoom + 8).overlaps(middle)
+}
+
+test "on any screen, wherever the pointer is, bubbles keep apart and point to their windows" {
+  set_time_limit(16m)
+  (size, city) = (each(vec2(844, 390), vec2(390, 760), vec2(1280, 760)), City(1))
+  (tab, timeline) = follow_on(size)
+  arrival = timeline.arrival()
+  spreading = timeline.highlight_at(60_000) else panic("nothing is quoted")
+
+  moments: List<(Int, Home?)> = [
+    (2000, some(timeline.tellings()[0].listener)),
+    (60_000, some(spreading.listener)),
+    (arrival.ends - 1, some(arrival.teller)),
+    (arrival.ends, some(baker)),
+    (timeline.ends, none),
+  ]
+
+  for (now, speaker) in moments {
+    seek(tab, now)
+    camera = director.shot(timeline, now, city, size)
+      .kept_within(Camera.whole_city(city.height(), size), size)
+    out_of_reach = tab.bounding_boxes(css(".controls, .zoom-corner, .lineage"))
+
+    for k in 0..25 {
+      point = (vec2(F32(k % 5), F32(k / 5)) * 0.24 + 0.02) * size
+      if out_of_reach.any(box => box.overlaps(grown(speck(point), 2))) { continue }
+      home = nearest_home(city, camera.to_city(point, size), 0.45) else continue
+
+      tab.point_at(css("canvas"), F64(point.x), F64(point.y))
+      expect_no_overlap(tab)
+      expect_pointing(tab, "reading", window_center(city.address(home)), camera, size)
+      if speaker is some(quoted) {
+        expect_pointing(tab, "overheard", window_center(city.address(quoted)), camera, size)
+      }
+    }
   }
 }
