@@ -11,6 +11,8 @@ about hears it and happily passes it on. It's written in Stet, and needs a brows
   along walkways and through tin-can telephones. When everyone else has heard, a few versions with
   no truth left in them race back to the last dark window. It all takes two or three minutes.
 - **Point at a window** to read its version, and to see the thread that leads back to the start.
+  Bubbles move aside for each other and for the narration, and for the controls if that isn't far.
+  A window has a bubble only while it's in the picture.
 - **Click a dark window** to start its tenant's tuba practice. Until the race begins, one in three
   of those nearby will mishear, so the rumour goes differently from then on. If you rewind and start
   another, the first still begins at its own time, and none can be taken back.
@@ -65,6 +67,13 @@ Of what the page is given to show, at any moment:
 - **The winning chain** is made of the ledger's entries, each passing on the one before, from the
   first glimpse to the subject. A mishearing that's quoted is an entry that has ended.
 
+Of where bubbles are put, given the sizes that the browser reports:
+
+- **The bubble being read always has a place, and a quote is never put over it.** Each is on the
+  screen and off the narration, if the screen has any room for it beside the narration.
+- **A quote is left out only if there's no room for it anywhere,** beside the narration and the
+  bubble being read. With nothing being read, the last telling and the outburst always have a place.
+
 ### Only tested
 
 - Building a city ends, and doesn't panic. The tests try a few hundred seeds, and
@@ -80,6 +89,9 @@ Of what the page is given to show, at any moment:
 - A tuba changes nothing that happened, or was quoted, before it began. That's tried with several
   tubas and rewinds, in a village, in a city and on the page. All that's proved is that a tuba which
   hasn't begun makes no difference to any one chance of a mishearing.
+- Bubbles are measured rightly, have room from 390 by 760 and 844 by 390 upward, and point to their
+  windows. That's tried all over those two screens and a larger one.
+- Back, Forward, bad seeds, the keys and the tuba's hint do as this page says.
 - The page's words and pixels match what it's given, since no claim covers a view, a shader, or the
   page's state. The same goes for the count of versions, for turning addresses and times into the
   GPU's numbers, and for one lamp giving way to the next when a home is told again. Page tests read
@@ -88,9 +100,6 @@ Of what the page is given to show, at any moment:
 
 Apart from working out the ledger, indexes and sums are checked as the page runs, where they aren't
 proved.
-
-A quote can cover the bubble that you're reading until it goes, and on a short screen either can
-cover the narration.
 
 Roofs, gulls, cats and other ornaments have only been looked at. The page has only been run on a
 software GPU, so its frame rate on a real one hasn't been measured. It stops for up to half a second
@@ -110,11 +119,13 @@ It's all in site/src.
 | The odds and the words | luck, vocabulary |
 | The city | architecture, grid, means and draft, and then city, which checks for bottlenecks |
 | Playing a rumour back | timeline, hearings, highlights, director, camera |
-| The page's state | playback, viewpoint, marks |
+| Finding room for bubbles | layout |
+| The page's state | playback, viewpoint, measures, marks |
 | Its views | app, stage, narration, bubbles, composer, controls |
 | The shaders | paint/, starting with scene |
 
-The page uses Stet's look, icons, extra/gestures, extra/zoomable's buttons and widgets/floating. It
-leaves out `Zoomable` itself, which enlarges markup where this needs to move a camera, and
-widgets/tooltips, which attach to elements where these windows are only pixels. The only keys are
-those of extra/gestures and Enter, so it doesn't use widgets/shortcuts.
+The page uses Stet's look, icons, extra/gestures and extra/zoomable's buttons. It leaves out
+`Zoomable` itself, which enlarges markup where this needs to move a camera, widgets/tooltips, which
+attach to elements where these windows are only pixels, and widgets/floating, which keeps a box
+inside the screen but not off other boxes. The only keys are those of extra/gestures, Enter and
+Time's arrows, so it doesn't use widgets/shortcuts.

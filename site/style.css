@@ -42,16 +42,21 @@ p { margin: 0; }
 }
 
 .bubble {
-  display: grid; gap: 0.25rem; width: max-content; min-width: 0; padding: 0.5rem 0.75rem;
-  border: 1px solid rgb(255 255 255 / 0.25); border-radius: 0.7rem; overflow: visible;
+  position: fixed; z-index: 2; display: grid; gap: 0.25rem; width: max-content; padding: 0.5rem 0.75rem;
+  border: 1px solid rgb(255 255 255 / 0.25); border-radius: 0.7rem;
   font: 1.05rem/1.25 var(--font-story); text-align: center; color: var(--chalk); background: rgb(17 12 34 / 0.94);
   pointer-events: none;
 }
+.bubble.left-out { visibility: hidden; }
 .bubble > * { max-width: 16rem; }
 .bubble small { font: 0.72rem/1.3 var(--font-sans); color: inherit; opacity: 0.75; }
-.bubble[data-side=top] + .tail {
-  position: fixed; translate: -50% -15px; pointer-events: none;
-  border: solid transparent; border-width: 10px 6px 0; border-top-color: rgb(17 12 34 / 0.94);
+
+/* A tail passes under any words that are in its way. */
+.narration, .controls { z-index: 1; }
+.tail {
+  position: fixed; translate: -50%; transform-origin: top; pointer-events: none;
+  border: solid transparent; border-width: 0 10px; border-top-color: rgb(17 12 34 / 0.94);
+  filter: drop-shadow(0 0 1px rgb(255 255 255 / 0.7));
 }
 
 .lineage {

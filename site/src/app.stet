@@ -1,10 +1,9 @@
 // The page: the city fills it, and the words lie on top.
-import ./bubbles { Overheard, Pins, Reading }
+import ./bubbles { Bubbles, Pins }
 import ./controls { Controls, ZoomButtons }
 import ./narration { Narration }
 import ./playback
 import ./stage { Stage }
-import ./viewpoint
 
 view Page() {
   <main class="dark">
@@ -16,10 +15,7 @@ view Page() {
       <Narration/>
       <Controls/>
       <ZoomButtons/>
-      if playback.timeline is some(timeline) {
-        <Overheard timeline={timeline}/>
-        if viewpoint.pointed_home is some(home) { <Reading timeline={timeline} home={home}/> }
-      }
+      if playback.timeline is some(timeline) { <Bubbles timeline={timeline}/> }
     }
   </main>
 }

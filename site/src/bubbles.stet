@@ -1,9 +1,11 @@
 // The words that float beside windows.
-import shading { Vec2 }
-import widgets/floating
+import browser
+import shading { Vec2, vec2 }
 import ./camera { window_center }
-import ./ledger { Telling }
+import ./layout { Box, Bubble, Surroundings }
+import ./ledger { Telling, Time }
 import ./means { Means }
+import ./measures
 import ./narration { Version }
 import ./network { Home }
 import ./playback
@@ -11,80 +13,134 @@ import ./timeline { Timeline }
 import ./viewpoint
 import ./vocabulary { outburst, phrase }
 
-// Floats just above a home's window, or below if there's no room, for as long as that's in sight.
-view Bubble(id: HtmlName, home: Home, children: view()) {
+// A bubble, and its tail. One that has no room is hidden, but stays in the page to be measured.
+view Balloon(id: HtmlName, home: Home, place: Box?, children: view()) {
+  <div
+    id={id}
+    class="bubble"
+    class.left-out={place is none}
+    style.left="{place?.left else 0}px"
+    style.top="{place?.top else 0}px"
+    on.mount={measures.watch(element)}
+  >
+    children()
+  </div>
+  if place is some(box) { <Tail box={box} window={on_screen(home)}/> }
+}
+
+// It starts from under the nearest part of the bubble, and stops at the window's frame.
+view Tail(box: Box, window: Vec2) {
+  root = window.max(vec2(F32(box.left), F32(box.top)) + 12)
+    .min(vec2(F32(box.right), F32(box.bottom)) - 12)
+  way = window - root
+
+  <span
+    class="tail"
+    style.left="{root.x}px"
+    style.top="{root.y}px"
+    style.border-top-width="{max(way.length() - half_window() - 4, 0)}px"
+    style.rotate="{(-way.x).atan2(way.y)}rad"
+  ></span>
+}
+
+fn on_screen(home: Home) -> Vec2 {
+  viewpoint.camera.to_screen(window_center(playback.city.address(home)), viewpoint.screen)
+}
+
+fn half_window() -> F32 { 0.7 * viewpoint.camera.zoom }
+
+// This leaves room round the window for a tail.
+fn window_box(home: Home) -> Box {
+  (middle, reach) = (on_screen(home), half_window() + 8)
+  measures.box_between(middle - reach, middle + reach)
+}
+
+// A home has a bubble only while its window is in sight.
+fn bubble_for(home: Home, size: (Int, Int)) -> Bubble? {
   window = window_center(playback.city.address(home))
-  point = viewpoint.camera.to_screen(window, viewpoint.screen)
-  to_lintel = 0.7 * viewpoint.camera.zoom
+  if not viewpoint.camera.has_in_sight(window, viewpoint.screen) { return none }
 
-  // A panel only stays on the screen if its anchor does.
-  anchor = point.max(Vec2.zero()).min(viewpoint.screen)
-  clearance = (to_lintel - (point.y - anchor.y).abs()).to_int_clamped(0, 1000)
+  Bubble { width: size.0, height: size.1, window: window_box(home) }
+}
 
-  if viewpoint.camera.has_in_sight(window, viewpoint.screen) {
-    <floating.Panel
-      id={id}
-      anchor={:point(F64(anchor.x), F64(anchor.y))}
-      placement={floating.Placement { side: :top, align: :center, gap: clearance + 14 }}
-      popup_class="bubble"
-    >
-      children()
-    </floating.Panel>
-
-    // A panel slides aside to stay on the screen, so its tail is placed separately.
-    <span class="tail" style.left="{point.x}px" style.top="{point.y - to_lintel}px"></span>
+// The home that's most worth overhearing just now.
+fn speaker(timeline: Timeline, now: Time) -> Home? {
+  arrival = timeline.arrival()
+  match timeline.act_at(now) {
+    :glimpse | :spreading => timeline.highlight_at(now)?.listener
+    :doorstep if now >= arrival.begins => {
+      // A teller who isn't next door may be out of the picture.
+      if means_of(arrival) == :balcony { arrival.teller } else { arrival.listener }
+    }
+    :scandal => timeline.subject()
+    :doorstep | :race | :reveal => none
   }
 }
 
-// Whatever is most worth overhearing just now.
-pub view Overheard(timeline: Frozen<Timeline>) {
+fn reading_place(around: Surroundings) -> Box? {
+  layout.place_reading(try bubble_for(try viewpoint.pointed_home, measures.reading_size), around)
+}
+
+pub view Bubbles(timeline: Frozen<Timeline>) {
+  quoted_home = speaker(timeline.value, playback.now)
+  windows =
+    [playback.subject, quoted_home, viewpoint.pointed_home].filter_map(home => window_box(try home))
+  around = Surroundings { ..measures.surroundings, sights: measures.surroundings.sights + windows }
+  reading = reading_place(around)
+
+  if quoted_home is some(home) and bubble_for(home, measures.quote_size) is some(bubble) {
+    is_climax = playback.act is some(:doorstep | :scandal)
+    <Balloon
+      id="overheard"
+      home={home}
+      place={layout.place_quote(bubble, around, reading, is_climax)}
+    >
+      <Overheard timeline={timeline}/>
+    </Balloon>
+  }
+  if viewpoint.pointed_home is some(home) and reading is not none {
+    <Balloon id="reading" home={home} place={reading}>
+      <Reading timeline={timeline} home={home}/>
+    </Balloon>
+  }
+}
+
+// What the speaker has to say.
+view Overheard(timeline: Frozen<Timeline>) {
   arrival = timeline.arrival()
 
   match timeline.act_at(playback.now) {
-    :glimpse | :spreading => if timeline.highlight_at(playback.now) is some(telling) {
-      <Bubble id="overheard" home={telling.listener}>
-        <Version
-          story={telling.story}
-          before={timeline.tellings()[telling.source].story}
-          hue={telling.hue}
-        />
-      </Bubble>
+    :doorstep => {
+      <span>"“Have you heard about upstairs?”"</span>
+      <Version story={arrival.story} before={arrival.story} hue={arrival.hue}/>
     }
-    :doorstep => if playback.now >= arrival.begins {
-      // A teller who isn't next door may be out of the picture.
-      <Bubble
-        id="overheard"
-        home={if means_of(arrival) == :balcony { arrival.teller } else { arrival.listener }}
-      >
-        <span>"“Have you heard about upstairs?”"</span>
-        <Version story={arrival.story} before={arrival.story} hue={arrival.hue}/>
-      </Bubble>
+    :scandal => <span>{outburst(arrival.story)}</span>
+    else => if timeline.highlight_at(playback.now) is some(telling) {
+      <Version
+        story={telling.story}
+        before={timeline.tellings()[telling.source].story}
+        hue={telling.hue}
+      />
     }
-    :scandal => <Bubble id="overheard" home={timeline.subject()}>
-      <span>{outburst(arrival.story)}</span>
-    </Bubble>
-    :race | :reveal => {}
   }
 }
 
 // What the window under the pointer has heard.
-pub view Reading(timeline: Frozen<Timeline>, home: Home) {
-  <Bubble id="reading" home={home}>
-    if timeline.latest_heard(home, playback.now) is some(position) {
-      telling = timeline.tellings()[position]
-      <Version story={telling.story} before={timeline.secret()} hue={telling.hue}/>
-      <small>{provenance(position, timeline.value)}</small>
-    } else if home == timeline.subject() {
-      <small>"The {phrase(timeline.secret(), :who, 0)} suspects nothing."</small>
-    } else {
-      <span>"Hasn’t heard a thing."</span>
-      if playback.can_start_tuba(home) {
-        <small>
-          "{how_to_start_tuba(home)} to start their tuba practice, and one in three nearby will mishear."
-        </small>
-      }
+view Reading(timeline: Frozen<Timeline>, home: Home) {
+  if timeline.latest_heard(home, playback.now) is some(position) {
+    telling = timeline.tellings()[position]
+    <Version story={telling.story} before={timeline.secret()} hue={telling.hue}/>
+    <small>{provenance(position, timeline.value)}</small>
+  } else if home == timeline.subject() {
+    <small>"The {phrase(timeline.secret(), :who, 0)} suspects nothing."</small>
+  } else {
+    <span>"Hasn’t heard a thing."</span>
+    if playback.can_start_tuba(home) {
+      <small>
+        "{how_to_start_tuba(home)} to start their tuba practice, and one in three nearby will mishear."
+      </small>
     }
-  </Bubble>
+  }
 }
 
 fn how_to_start_tuba(home: Home) -> Str {

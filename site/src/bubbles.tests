@@ -80,7 +80,7 @@ test "however little of a window is in sight, its version can be read, and doesn
       )
       expect box.x >= 0.0 and box.x + box.width <= F64(screen.x)
       expect box.y >= 0.0 and box.y + box.height <= F64(screen.y)
-      expect not (box.y < F64(middle.y) < box.y + box.height)
+      expect not box.overlaps(speck(middle))
     }
 
     tab.point_at(css("canvas"), 400.0, 300.0)
@@ -252,16 +252,17 @@ test "on any screen, wherever the pointer is, bubbles keep apart and point to th
   moments: List<(Int, Home?)> = [
     (2000, some(timeline.tellings()[0].listener)),
     (60_000, some(spreading.listener)),
-    (arrival.ends - 1, some(arrival.teller)),
+    (arrival.ends - 1, some(baker)),  // The teller isn't next door.
     (arrival.ends, some(baker)),
     (timeline.ends, none),
   ]
 
-  for (now, speaker) in moments {
+  for (now, quoted_home) in moments {
+    quoted = quoted_home.map(home => window_center(city.address(home)))
     seek(tab, now)
     camera = director.shot(timeline, now, city, size)
       .kept_within(Camera.whole_city(city.height(), size), size)
-    out_of_reach = tab.bounding_boxes(css(".controls, .zoom-corner, .lineage"))
+    out_of_reach = tab.bounding_boxes(css(".controls, .zoom-corner > *, .lineage"))
 
     for k in 0..25 {
       point = (vec2(F32(k % 5), F32(k / 5)) * 0.24 + 0.02) * size
@@ -271,8 +272,8 @@ test "on any screen, wherever the pointer is, bubbles keep apart and point to th
       tab.point_at(css("canvas"), F64(point.x), F64(point.y))
       expect_no_overlap(tab)
       expect_pointing(tab, "reading", window_center(city.address(home)), camera, size)
-      if speaker is some(quoted) {
-        expect_pointing(tab, "overheard", window_center(city.address(quoted)), camera, size)
+      if quoted is some(window) and camera.has_in_sight(window, size) {
+        expect_pointing(tab, "overheard", window, camera, size)
       }
     }
   }

@@ -1,14 +1,16 @@
 // The bar along the bottom of the page.
+import browser
 import icons { Icon }
 import extra/zoomable/buttons
 import ./camera { closest_zoom }
 import ./composer { Composer }
+import ./measures
 import ./playback
 import ./timeline { Timeline }
 import ./viewpoint
 
 pub view Controls() {
-  <footer class="controls">
+  <footer class="controls" on.mount={measures.watch(element)}>
     if playback.timeline is some(timeline) {
       <Player timeline={timeline}/>
     } else if playback.subject is not none {

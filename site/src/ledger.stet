@@ -12,8 +12,8 @@ pub type Hue = Int where 0 <= it < 360
 // The truth is the colour of an ordinary lamp.
 pub const true_hue: Hue = 40
 
-// False versions run from green, through blue and red, to the orange at 14. That stops well short of
-// gold, since a bright lamp burns yellower than its hue. The limes make a sickly one.
+// False versions run from green, through blue and red, to the orange at 14. That stops well short
+// of gold, since a bright lamp burns yellower than its hue. The limes make a sickly one.
 const first_false_hue = 139
 const false_hue_count = 236
 
@@ -190,8 +190,9 @@ pub fn after(time: Time, duration: u16) -> Time {
   time.checked_add(duration) else panic("the clock has run out")
 }
 
-// Moves a hue along the false ones. A slight mishearing keeps a family resemblance, so it turns back
-// at either end. A bad one starts a branch of a new colour, and may come round from the other end.
+// Moves a hue along the false ones. A slight mishearing keeps a family resemblance, so it turns
+// back at either end. A bad one starts a branch of a new colour, and may come round from the other
+// end.
 fn shifted(hue: Hue, slip: Slip) -> Hue {
   claim if slip.abs() == 1 and (is_fitting(hue, true) or is_fitting(hue, false)) {
     degrees_between(result, hue) <= 30

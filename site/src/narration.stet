@@ -1,6 +1,8 @@
 // What the page says about the rumour as it goes.
+import browser
 import ./architecture
 import ./ledger { Hue }
+import ./measures
 import ./playback
 import ./story { Detail, Story }
 import ./timeline { Act }
@@ -35,7 +37,7 @@ pub view Narration() {
   is_on_right =
     playback.subject is some(home) and playback.city.address(home).column < architecture.columns / 2
 
-  <header class="narration" class.on-right={is_on_right}>
+  <header class="narration" class.on-right={is_on_right} on.mount={measures.watch(element)}>
     <h1 class.small={playback.subject is not none}>
       "Have You Heard " <span>"About Upstairs"</span>
     </h1>

@@ -39,7 +39,9 @@ pub live subject_floor = @subject.map(home => @city.floor_of(home)) else 0
 
 fn seed_in_address() -> u32? { u32.of(try (try router.query("city")).to_int()) }
 
-fn has_bad_seed() -> Bool { router.query("city") is not none and seed_in_address() is none }
+fn has_bad_seed() -> Bool {
+  router.query("city") is not none and seed_in_address() is none
+}
 
 // The seed goes in the page's address, so that a city can be shared, and Back returns to the last.
 pub fn visit_another_city() { router.step("?city={2 + Random.below(999_998)}") }

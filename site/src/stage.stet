@@ -5,6 +5,7 @@ import graphics
 import shading { exp, mix, smoothstep, vec2 }
 import extra/gestures
 import ./marks
+import ./measures
 import ./paint/dusk { Dusk, seconds }
 import ./paint/scene { Scene }
 import ./playback
@@ -141,7 +142,10 @@ pub view Stage() {
   <canvas
     role="img"
     aria-label="A cliff of forty thousand windows at dusk. Each lights up as a rumour reaches it, in the colour of the version that it hears."
-    on.mount={@screen = element}
+    on.mount={
+      @screen = element
+      measures.watch(element)
+    }
     tabindex="0"
     on.keydown={press(event)}
     on.pointerdown={

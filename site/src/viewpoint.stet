@@ -18,8 +18,8 @@ pub live pace = playback.act.map(act => director.pace(act, @camera.zoom)) else 1
 
 var pointer: Vec2? = none
 
-// A finger can only point by tapping, and then leaves the screen. So the window that it tapped stays
-// pointed at, wherever the camera takes it.
+// A finger can only point by tapping, and then leaves the screen. So the window that it tapped
+// stays pointed at, wherever the camera takes it.
 pub var is_by_finger = false
 var tapped_home: Home? = none
 

@@ -1,0 +1,218 @@
+// Finds room on the screen for the bubbles. Everything here is in whole pixels of the page.
+
+// The least space between a bubble and whatever it keeps clear of.
+const gap = 6
+
+pub data Box { left: Int = 0, top: Int = 0, right: Int = 0, bottom: Int = 0 }
+
+// A bubble that's yet to be placed, and the window that it points to.
+pub data Bubble { width: Int, height: Int, window: Box }
+
+// Bubbles have to keep off the narration, and keep off the other `sights` if they can.
+pub data Surroundings { screen: Box, narration: Box, sights: List<Box> }
+
+fn Box.is_clear_of(self, other: Box) -> Bool {
+  @right + gap <= other.left
+    or other.right + gap <= @left
+    or @bottom + gap <= other.top
+    or other.bottom + gap <= @top
+}
+
+// Whether it's wholly on the screen, and clear of all these other words.
+fn Box.fits(self, screen: Box, words: [Box]) -> Bool {
+  screen.left <= @left
+    and @right <= screen.right
+    and screen.top <= @top
+    and @bottom <= screen.bottom
+    and words.all(other => @is_clear_of(other))
+}
+
+fn Bubble.at(self, left: Int, top: Int) -> Box {
+  Box { left, top, right: left + @width, bottom: top + @height }
+}
+
+spec fn has_room(bubble: Bubble, screen: Box, words: [Box]) -> Bool {
+  any left: Int {
+    any top: Int { has_room_at(left, top, bubble, screen, words) }
+  }
+}
+
+spec fn has_room_at(left: Int, top: Int, bubble: Bubble, screen: Box, words: [Box]) -> Bool {
+  screen.left <= left <= screen.right - bubble.width
+    and screen.top <= top <= screen.bottom - bubble.height
+    and every other in words {
+      left + bubble.width + gap <= other.left
+        or other.right + gap <= left
+        or top + bubble.height + gap <= other.top
+        or other.bottom + gap <= top
+    }
+}
+
+spec fn is_inside(box: Box, screen: Box) -> Bool {
+  screen.left <= box.left
+    and box.right <= screen.right
+    and screen.top <= box.top
+    and box.bottom <= screen.bottom
+}
+
+// Says that no point is inside both.
+spec fn are_apart(one: Box, other: Box) -> Bool {
+  min(one.right, other.right) <= max(one.left, other.left)
+    or min(one.bottom, other.bottom) <= max(one.top, other.top)
+}
+
+spec fn has_size_of(box: Box, bubble: Bubble) -> Bool {
+  box.right - box.left == bubble.width and box.bottom - box.top == bubble.height
+}
+
+// The bubble that's being read goes first, and always has a place.
+pub fn place_reading(bubble: Bubble, around: Surroundings) -> Box {
+  claim has_size_of(result, bubble)
+  claim if has_room(bubble, around.screen, [around.narration]) {
+    are_apart(result, around.narration) and is_inside(result, around.screen)
+  }
+
+  nearest_room(bubble, around.screen, [around.narration], around.sights)
+    else squeezed_in(bubble, around)
+}
+
+// A quote is left out if it has no room, except that the climax only gives way to a reading.
+pub fn place_quote(bubble: Bubble, around: Surroundings, reading: Box?, is_climax: Bool) -> Box? {
+  claim (result is not none)
+    == if reading is some(box) {
+      has_room(bubble, around.screen, [around.narration, box])
+    } else {
+      is_climax or has_room(bubble, around.screen, [around.narration])
+    }
+
+  claim if result is some(quote) {
+    has_size_of(quote, bubble)
+      and (if reading is some(box) { are_apart(quote, box) })
+      and if has_room(bubble, around.screen, [around.narration]) {
+        are_apart(quote, around.narration) and is_inside(quote, around.screen)
+      }
+  }
+
+  if reading is some(box) {
+    return nearest_room(bubble, around.screen, [around.narration, box], around.sights)
+  }
+
+  room = nearest_room(bubble, around.screen, [around.narration], around.sights)
+  if room is none and is_climax { squeezed_in(bubble, around) } else { room }
+}
+
+// On a tiny screen, a bubble that has to show covers the narration.
+fn squeezed_in(bubble: Bubble, around: Surroundings) -> Box {
+  nearest_room(bubble, around.screen, [], around.sights)
+    else bubble.at(around.screen.left, around.screen.top)
+}
+
+// The best place that's clear of the `words`. It's worth trying only those where the bubble is in
+// line with its window, or up against something.
+fn nearest_room(bubble: Bubble, screen: Box, words: [Box], sights: [Box]) -> Box? {
+  claim (result is not none) == has_room(bubble, screen, words)
+  claim if result is some(box) {
+    has_size_of(box, bubble) and has_room_at(box.left, box.top, bubble, screen, words)
+  }
+
+  Bubble { width, height, window } = bubble
+  var lefts: List<Int> = [
+    screen.left,
+    screen.right - width,
+    (window.left + window.right - width) / 2,
+  ]
+  var tops: List<Int> = [
+    screen.top,
+    screen.bottom - height,
+    (window.top + window.bottom - height) / 2,
+  ]
+  for other in words + sights + [window] {
+    lefts += [other.right + gap, other.left - gap - width]
+    tops += [other.bottom + gap, other.top - gap - height]
+  }
+
+  prove every left: Int {
+    every top: Int {
+      if has_room_at(left, top, bubble, screen, words) {
+        any x in lefts {
+          any y in tops { has_room_at(x, y, bubble, screen, words) }
+        }
+      }
+    }
+  } by {
+    slides_into_a_corner(left, top, lefts, tops, bubble, screen, words)
+  }
+
+  rooms_among(lefts, tops, bubble, screen, words)
+    .min_by(box => drawbacks(box, window, words, sights))
+}
+
+fn rooms_among(lefts: [Int], tops: [Int], bubble: Bubble, screen: Box, words: [Box]) -> List<Box> {
+  claim every box in result {
+    has_size_of(box, bubble) and has_room_at(box.left, box.top, bubble, screen, words)
+  }
+
+  claim if result.is_empty() {
+    every left in lefts {
+      every top in tops { not has_room_at(left, top, bubble, screen, words) }
+    }
+  }
+
+  var rooms = List<Box>()
+  for left in lefts {
+    for top in tops {
+      box = bubble.at(left, top)
+      if box.fits(screen, words) { rooms.push(box) }
+    }
+  }
+
+  rooms
+}
+
+// How far a bubble will stray from its window to leave one more thing in sight.
+const detour = 200
+
+// What's wrong with a place, worst first. It may hide its window. It may be far from it, hide other
+// sights or have its tail hidden. And it may be below when it could be above.
+fn drawbacks(box: Box, window: Box, words: [Box], sights: [Box]) -> (Bool, Int, Int) {
+  (x, y) = ((window.left + window.right) / 2, (window.top + window.bottom) / 2)
+  tail = Box {
+    left: min(x, box.right),
+    top: min(y, box.bottom),
+    right: max(x, box.left),
+    bottom: max(y, box.top),
+  }
+
+  hidden = sights.count(it => not box.is_clear_of(it)) + words.count(it => not tail.is_clear_of(it))
+  across = (box.left + box.right - window.left - window.right) / 2
+  down = (box.top + box.bottom - window.top - window.bottom) / 2
+  (not box.is_clear_of(window), across * across + down * down + hidden * detour * detour, box.top)
+}
+
+// A bubble that has room can slide left and then up, until it's against something both ways.
+proof fn slides_into_a_corner(
+  left: Int,
+  top: Int,
+  lefts: [Int],
+  tops: [Int],
+  bubble: Bubble,
+  screen: Box,
+  words: [Box],
+) {
+  require lefts.has(screen.left) and tops.has(screen.top)
+  require every other in words {
+    lefts.has(other.right + gap) and tops.has(other.bottom + gap)
+  }
+
+  claim if has_room_at(left, top, bubble, screen, words) {
+    any x in lefts {
+      any y in tops { has_room_at(x, y, bubble, screen, words) }
+    }
+  }
+
+  if has_room_at(left, top, bubble, screen, words)
+      and lefts.filter(it => it <= left).max() is some(x)
+      and tops.filter(it => it <= top).max() is some(y) {
+    prove has_room_at(x, y, bubble, screen, words)
+  }
+}
