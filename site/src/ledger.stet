@@ -87,13 +87,18 @@ spec fn have_a_home_in_common(one: Telling, other: Telling) -> Bool {
     or one.listener == other.listener
 }
 
-// How far apart two hues are, the short way round the colour wheel.
+// How far apart two hues are, the short way round the colour wheel. This and the next are opaque,
+// which keeps their sums out of the gossip's long proofs.
 pub spec fn degrees_between(one: Hue, other: Hue) -> Int {
+  opaque
+
   min((one - other).abs(), 360 - (one - other).abs())
 }
 
 // Says that the truth is gold, and that a false version is neither near gold nor a lime.
 pub spec fn is_fitting(hue: Hue, is_true: Bool) -> Bool {
+  opaque
+
   if is_true {
     hue == true_hue
   } else {
@@ -194,8 +199,9 @@ pub fn after(time: Time, duration: u16) -> Time {
 // back at either end. A bad one starts a branch of a new colour, and may come round from the other
 // end.
 fn shifted(hue: Hue, slip: Slip) -> Hue {
-  claim if slip.abs() == 1 and (is_fitting(hue, true) or is_fitting(hue, false)) {
-    degrees_between(result, hue) <= 30
+  claim is_fitting(result, false)
+  claim if is_fitting(hue, true) or is_fitting(hue, false) {
+    degrees_between(result, hue) >= 20 and if slip.abs() == 1 { degrees_between(result, hue) <= 30 }
   }
 
   place = (hue - first_false_hue).floor_mod(360)
