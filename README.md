@@ -18,7 +18,7 @@ about hears it and happily passes it on. It's written in Stet, and needs a brows
   another, the first still begins at its own time, and none can be taken back.
 - **On a touch screen, a first tap only reads a window,** and a second tap on the same one starts its
   tuba, however long after. Any other tap, even on the controls, or a drag or a pinch, makes the next
-  tap a first one. So does a tap on a window that can't start a tuba. A pen counts as a finger.
+  tap a first one. A tap counts only if a tuba could be started there, and a pen counts as a finger.
 - **Drag, scroll or pinch** to look round. Time slows as you come close. You can pause and rewind.
   With the picture focused, the arrow keys, `+`, `-` and `0` move the camera, and Enter then clicks
   the window in the middle. With Time focused, an arrow key moves it by five seconds.

@@ -168,6 +168,9 @@ pub fn Ledger.retell(
   require source < @tellings.size
   proved require @network.are_tied(@tellings[source].listener, listener)
   proved require @may_hear(listener, @tellings[source].story) and @is_current(source)
+  claim if mishearing is some(wrong) and wrong.slip.abs() == 1 {
+    degrees_between(@tellings[result].hue, @tellings[source].hue) <= 30
+  }
 
   heard = @tellings[source]
   begins = max(not_before, max(@free_at[heard.listener], @free_at[listener]))
