@@ -16,15 +16,39 @@ about hears it and happily passes it on. It's written in Stet, and needs a brows
 - **Click a dark window** to start its tenant's tuba practice. Until the race begins, one in three
   of those nearby will mishear, so the rumour goes differently from then on. If you rewind and start
   another, the first still begins at its own time, and none can be taken back.
+- **Click a lit window,** or press "Family tree", to read [the family tree](#the-family-tree).
 - **On a touch screen, a first tap only reads a window,** and a second tap on the same one starts its
-  tuba, however long after. Any other tap, even on the controls, or a drag or a pinch, makes the next
-  tap a first one. A tap counts only if a tuba could be started there, and a pen counts as a finger.
+  tuba or opens its branch, however long after. Any other tap, even on the controls, or a drag or a
+  pinch, makes the next tap a first one. So does the window lighting up or going dark in between. A
+  pen counts as a finger.
 - **Drag, scroll or pinch** to look round. Time slows as you come close. You can pause and rewind.
   With the picture focused, the arrow keys, `+`, `-` and `0` move the camera, and Enter then clicks
   the window in the middle. With Time focused, an arrow key moves it by five seconds.
 - **Ask for another city.** Its seed goes in the address, as in `/?city=42`. Back and Forward move
   through the cities that you've visited, and each arrives dark. A seed that isn't a whole number
   from 0 to 4294967295 gets city 1, and a notice that says so.
+- **Stay for the reveal.** While the camera follows the story, the city moves clear of the list of
+  mishearings, which scrolls under its Truth line. Pins that would crowd each other move aside, and
+  each keeps a line to its window.
+
+## The family tree
+
+A *branch* is a wording together with the wordings that led to it from the truth. It's born when a
+home first finishes hearing it, and that home is its birthplace and gives it its hue. A lit window
+belongs to the branch that it last heard. A branch's *family* is itself and all its descendants. The
+tally still counts wordings, so there can be more branches than versions.
+
+- **It lists** the chosen branch, its ancestors from the truth down, and its children, largest family
+  first, with ties to the older. Each row counts the homes that have it now, and those in its family.
+  A branch that no home has any longer stays, with 0.
+- **The chosen family shines,** other lit windows are dimmed, and a marker shows the birthplace. "Go
+  to its birth" pauses at that moment, close on that window.
+- **It follows Time.** Rewinding past the chosen branch's birth chooses its nearest ancestor that has
+  been born, or else the truth, and going forward doesn't undo that.
+- **Opening it doesn't pause,** and a tuba leaves it open at the same branch. "Close", Escape, a new
+  secret or a change of city closes it.
+- **It takes the place of the narration's list and its pins.** Close-ups and "Show all" keep clear of
+  it, on screens from 390 by 760 and 844 by 390 upward.
 
 ## Its rules
 
