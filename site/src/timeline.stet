@@ -1,5 +1,6 @@
 // A rumour, indexed so that the page can ask how things stand at any moment.
 import ./city { City }
+import ./genealogy { Genealogy }
 import ./hearings { count_lit, count_past, is_ascending, is_index_of }
 import ./highlights { Highlight }
 import ./ledger { Telling, Time, passes_on }
@@ -24,6 +25,7 @@ const tracing_length = 14_000
 pub type Timeline {
   pub readonly rumour: Rumour,
   pub readonly heard: List<List<Size>>,
+  pub readonly genealogy: Genealogy,
   pub readonly winning_chain: List<Telling>,
   pub readonly ends: Time,
   pub readonly tubas: List<Tuba>,
@@ -34,6 +36,7 @@ pub type Timeline {
 }
   claim @heard.size == @rumour.ledger.network.home_count()
     and is_index_of(@heard, @rumour.ledger.tellings)
+  claim @genealogy.is_of(@rumour.ledger.tellings)
   claim is_ascending(@lighting_times)
   claim every now: Time {
     @lighting_times.count(time => time <= now) == count_lit(@heard, @rumour.ledger.tellings, now)
@@ -93,6 +96,7 @@ fn indexed(
 
   traced = tellings[rumour.arrival].ends + scandal_length + pull_back_length + tracing_length
   Timeline {
+    genealogy: Genealogy(rumour.ledger),
     winning_chain: rumour.ledger.chain_to(rumour.arrival),
     ends: max(rumour.ledger.last_word() + 3000, traced),
     highlights: quotes,
@@ -140,6 +144,24 @@ pub fn Timeline.latest_heard(self, home: Home, now: Time) -> Size? {
   @heard[home].last_where(position => @tellings()[position].ends <= now)
 }
 
+// The branch that a window belongs to, or none while it's dark.
+pub fn Timeline.branch_at(self, home: Home, now: Time) -> Size? {
+  require home < @heard.size
+  claim (result is none) == (@latest_heard(home, now) is none)
+  claim if result is some(branch) {
+    branch < @genealogy.branches.size and @birth_of(branch).ends <= now
+  }
+
+  @genealogy.branch_of[try @latest_heard(home, now)]
+}
+
+// The telling that gives a branch its words, its hue, its birthplace and its time of birth.
+pub fn Timeline.birth_of(self, branch: Size) -> Telling {
+  require branch < @genealogy.branches.size
+
+  @tellings()[@genealogy.branches[branch].birth]
+}
+
 // Says that the telling at this position was told to this home, and is over.
 pub spec fn Timeline.has_heard(self, home: Home, position: Size, now: Time) -> Bool {
   position < @tellings().size
@@ -156,6 +178,20 @@ pub proof fn the_subject_lights_last(timeline: Timeline, other: Home, now: Time)
   }
 
   if other != timeline.subject() { is_lit_by_the_race(timeline, other, now) }
+}
+
+// A lit window is in just one branch: the one whose wordings are those along its thread.
+pub proof fn a_window_has_one_branch(timeline: Timeline, home: Home, now: Time, branch: Size) {
+  require home < timeline.heard.size and branch < timeline.genealogy.branches.size
+  claim if timeline.latest_heard(home, now) is some(position) {
+    (timeline.branch_at(home, now) == branch)
+      == (timeline.genealogy.wordings(branch, timeline.tellings())
+        == genealogy.wordings_along(position, timeline.tellings()))
+  }
+
+  if timeline.latest_heard(home, now) is some(position) {
+    genealogy.has_one_branch(position, branch, timeline.genealogy, timeline.tellings())
+  }
 }
 
 pub proof fn every_window_is_lit_by_the_end(timeline: Timeline, home: Home) {
