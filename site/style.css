@@ -4,6 +4,7 @@
 :root {
   --font-story: "Iowan Old Style", "Palatino Linotype", Palatino, Georgia, serif;
   --chalk: #fbf1e2;
+  --hairline: rgb(255 255 255 / 0.16);
   --smoked-glass: rgb(17 12 34 / 0.86);
 }
 
@@ -21,6 +22,9 @@ p { margin: 0; }
   font: 1rem/1.35 var(--font-story); pointer-events: none;
 }
 .narration.on-right { left: auto; right: 1rem; }
+.narration.docked {
+  display: flex; flex-direction: column; width: var(--panel-width); max-height: var(--panel-height);
+}
 .narration:has(.small) { background: var(--smoked-glass); }
 .narration h1 { font: italic 400 clamp(2rem, 3.6vw, 3.4rem)/1.05 var(--font-story); }
 .narration h1:not(.small) span { display: block; }
@@ -39,6 +43,10 @@ p { margin: 0; }
 @media (max-width: 66rem) {
   .zoom-corner { bottom: 7.2rem; }
   main:has(.composer) .zoom-corner { display: none; }
+}
+@media (max-width: 66rem) and (orientation: landscape) {
+  main:has(.docked) .zoom-corner { bottom: 3.7rem; }
+  main:has(.docked.on-right) .zoom-corner { right: calc(40vw + 0.5rem); }
 }
 
 .bubble {
@@ -59,11 +67,10 @@ p { margin: 0; }
   filter: drop-shadow(0 0 1px rgb(255 255 255 / 0.7));
 }
 
-.lineage {
-  display: grid; grid-template-columns: auto 1fr; gap: 0.2rem 0.6rem; align-items: baseline; margin: 0;
-  max-height: 30vh; overflow-y: auto; font-size: 0.92rem; pointer-events: auto;
-}
-.lineage dt { margin: 0; font: 0.7rem var(--font-sans); text-align: end; color: inherit; opacity: 0.7; }
+.lineage { display: flex; flex-direction: column; gap: 0.35rem; min-height: 0; font-size: 0.92rem; pointer-events: auto; }
+.lineage dl { display: grid; grid-template-columns: auto 1fr; gap: 0.2rem 0.6rem; align-items: baseline; margin: 0; }
+.lineage .mishearings { padding-top: 0.35rem; border-top: 1px solid var(--hairline); overflow-y: auto; scrollbar-width: thin; }
+.lineage dt { min-width: 1.7rem; margin: 0; font: 0.7rem var(--font-sans); text-align: end; color: inherit; opacity: 0.7; }
 .lineage dd { margin: 0; }
 
 .pin {

@@ -1,10 +1,11 @@
 import shading { Vec2, vec2 }
-import test_tabs { BoundingBox, BrowserTab, TestColor, css }
+import test_tabs { BrowserTab, TestColor, css }
 import ./camera { Camera, nearest_home }
 import ./city { City }
 import ./director
 import ./looking {
-  baker, hue_error, open_city, point_at, seek, start_rumour, whole_city, window_of,
+  baker, follow_on, grown, hue_error, open_city, point_at, seek, speck, start_rumour, whole_city,
+  window_of,
 }
 import ./luck { Luck, Tuba }
 import ./story
@@ -175,17 +176,6 @@ test "the tuba's hint gives the odds that people near one really have" {
   expect tab.has_text(css("#reading small"), "one in {odds} nearby will mishear")
 }
 
-// Starts the baker's rumour, and follows it on a screen of this size, pointing at nothing.
-fn follow_on(size: Vec2) -> (BrowserTab, Timeline) {
-  tab = open_city()
-  timeline = start_rumour(tab)
-  tab.click("Follow the story")
-  tab.resize(size.x.to_int_clamped(0, 9999), size.y.to_int_clamped(0, 9999))
-  tab.point_at(css("canvas"), 2.0, 2.0)
-  tab.hover(css(".tally"))
-  (tab, timeline)
-}
-
 fn expect_no_overlap(tab: BrowserTab) {
   boxes = tab.bounding_boxes(css(".narration, .bubble"))
   for k, box in boxes {
@@ -218,20 +208,6 @@ test "on a short screen, the quotes keep clear of the narration" {
   }
 }
 
-fn grown(box: BoundingBox, by: F32) -> BoundingBox {
-  more = F64(by)
-  BoundingBox {
-    x: box.x - more,
-    y: box.y - more,
-    width: box.width + 2.0 * more,
-    height: box.height + 2.0 * more,
-  }
-}
-
-fn speck(at: Vec2) -> BoundingBox {
-  BoundingBox { x: F64(at.x), y: F64(at.y), width: 1.0, height: 1.0 }
-}
-
 // The bubble is wholly on the screen and off its window, and its tail leads from it to the window.
 fn expect_pointing(tab: BrowserTab, id: Str, window: Vec2, camera: Camera, size: Vec2) {
   (box, tail) = (tab.bounding_box(css("#{id}")), tab.bounding_box(css("#{id} + .tail")))
@@ -260,8 +236,13 @@ test "on any screen, wherever the pointer is, bubbles keep apart and point to th
   for (now, quoted_home) in moments {
     quoted = quoted_home.map(home => window_center(city.address(home)))
     seek(tab, now)
-    camera = director.shot(timeline, now, city, size)
-      .kept_within(Camera.whole_city(city.height(), size), size)
+    camera = if now == timeline.ends {
+      looking.city_in_clearing(size)
+    } else {
+      director.shot(timeline, now, city, size)
+        .kept_within(Camera.whole_city(city.height(), size), size)
+    }
+
     out_of_reach = tab.bounding_boxes(css(".controls, .zoom-corner > *, .lineage"))
 
     for k in 0..25 {

@@ -28,6 +28,11 @@ pub fn Camera.around(center: Vec2, radius: F32, screen: Vec2) -> Camera {
   Camera { center, zoom: min(screen.x, screen.y) / (2 * radius) }
 }
 
+// Shifts the picture, so that what was in the middle of the screen is at this point of it.
+pub fn Camera.shifted_to(self, point: Vec2, screen: Vec2) -> Camera {
+  Camera { ..self, center: @center - (point - screen / 2) / @zoom }
+}
+
 // Keeps a zoom between this camera's and the closest that's allowed.
 pub fn Camera.limit_zoom(self, zoom: F32) -> F32 { max(min(zoom, closest_zoom), @zoom) }
 

@@ -48,7 +48,7 @@ spec fn has_room_at(left: Int, top: Int, bubble: Bubble, screen: Box, words: [Bo
     }
 }
 
-spec fn is_inside(box: Box, screen: Box) -> Bool {
+pub spec fn is_inside(box: Box, screen: Box) -> Bool {
   screen.left <= box.left
     and box.right <= screen.right
     and screen.top <= box.top
@@ -56,7 +56,7 @@ spec fn is_inside(box: Box, screen: Box) -> Bool {
 }
 
 // Says that no point is inside both.
-spec fn are_apart(one: Box, other: Box) -> Bool {
+pub spec fn are_apart(one: Box, other: Box) -> Bool {
   min(one.right, other.right) <= max(one.left, other.left)
     or min(one.bottom, other.bottom) <= max(one.top, other.top)
 }

@@ -1,9 +1,12 @@
 // Helpers for tests that look at the page.
 import shading { Vec2, vec2 }
-import test_tabs { BrowserTab, TestColor, css, open_blank_tab, wait }
+import test_tabs { BoundingBox, BrowserTab, TestColor, css, open_blank_tab, wait }
 import ./camera { Camera, window_center }
 import ./city { City }
+import ./layout { Box }
+import ./measures { whole }
 import ./network { Home }
+import ./room { Room, middle_of, size_of }
 import ./story { Detail, Story }
 import ./timeline { Timeline }
 import ./vocabulary { phrase }
@@ -89,4 +92,48 @@ pub fn seek(tab: BrowserTab, time: Int) {
 // How the page should word a story.
 pub fn sentence(story: Story, floor: Size) -> Text {
   "The {Detail.all.map(detail => phrase(story, detail, floor)).join(" ")}."
+}
+
+// The ticket's screens: the two smallest that the page is meant for, and a laptop's.
+pub const screens = [vec2(844, 390), vec2(390, 760), vec2(1280, 760)]
+
+// Starts the baker's rumour, and follows it on a screen of this size, pointing at nothing.
+pub fn follow_on(size: Vec2) -> (BrowserTab, Timeline) {
+  tab = open_city()
+  timeline = start_rumour(tab)
+  tab.click("Follow the story")
+  tab.resize(size.x.to_int_clamped(0, 9999), size.y.to_int_clamped(0, 9999))
+  tab.point_at(css("canvas"), 2.0, 2.0)
+  tab.hover(css(".tally"))
+  (tab, timeline)
+}
+
+// The part of a screen that's left for the city beside a long list about the baker.
+pub fn clearing_on(size: Vec2) -> Box { Room(whole(size.x), whole(size.y), true).clearing }
+
+// The whole city, in that clearing.
+pub fn city_in_clearing(size: Vec2) -> Camera {
+  Camera.whole_city(City(1).height(), size_of(clearing_on(size)))
+    .shifted_to(middle_of(clearing_on(size)), size)
+}
+
+pub fn grown(box: BoundingBox, by: F32) -> BoundingBox {
+  more = F64(by)
+  BoundingBox {
+    x: box.x - more,
+    y: box.y - more,
+    width: box.width + 2.0 * more,
+    height: box.height + 2.0 * more,
+  }
+}
+
+pub fn speck(at: Vec2) -> BoundingBox {
+  BoundingBox { x: F64(at.x), y: F64(at.y), width: 1.0, height: 1.0 }
+}
+
+pub fn is_within(inner: BoundingBox, outer: BoundingBox) -> Bool {
+  outer.x <= inner.x
+    and inner.x + inner.width <= outer.x + outer.width
+    and outer.y <= inner.y
+    and inner.y + inner.height <= outer.y + outer.height
 }

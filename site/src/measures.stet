@@ -53,6 +53,6 @@ pub fn box_between(top_left: Vec2, bottom_right: Vec2) -> Box {
   }
 }
 
-fn whole(pixels: F32) -> Int {
+pub fn whole(pixels: F32) -> Int {
   pixels.to_int() else panic("a place on the screen is a number")
 }

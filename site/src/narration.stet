@@ -1,11 +1,11 @@
 // What the page says about the rumour as it goes.
 import browser
-import ./architecture
 import ./ledger { Hue }
 import ./measures
 import ./playback
 import ./story { Detail, Story }
-import ./timeline { Act }
+import ./timeline { Act, Timeline }
+import ./viewpoint
 import ./vocabulary { phrase }
 
 // A version of the story in its own colour, with the words that differ from `before` picked out.
@@ -33,30 +33,23 @@ fn caption(act: Act, who: Str) -> Text {
 }
 
 pub view Narration() {
-  // The words keep to the other side of town from the subject.
-  is_on_right =
-    playback.subject is some(home) and playback.city.address(home).column < architecture.columns / 2
+  // A long list keeps to its share of the screen.
+  (is_docked, panel) = (playback.act == :reveal, viewpoint.shares.panel)
 
-  <header class="narration" class.on-right={is_on_right} on.mount={measures.watch(element)}>
+  <header
+    class="narration"
+    class.on-right={viewpoint.are_words_on_right}
+    class.docked={is_docked}
+    style.--panel-width="{panel.right - panel.left}px"
+    style.--panel-height="{panel.bottom - panel.top}px"
+    on.mount={measures.watch(element)}
+  >
     <h1 class.small={playback.subject is not none}>
       "Have You Heard " <span>"About Upstairs"</span>
     </h1>
     if playback.timeline is some(timeline) and playback.act is some(act) {
-      secret = timeline.secret()
-      <p role="status">{caption(act, phrase(secret, :who, 0))}</p>
-      <dl class="lineage" follow={playback.turning_points.size}>
-        <dt>"Truth"</dt>
-        <dd><Version story={secret} before={secret} hue={ledger.true_hue}/></dd>
-        if act == :scandal {
-          heard = timeline.arrival()
-          <dt>"Heard"</dt>
-          <dd><Version story={heard.story} before={heard.story} hue={heard.hue}/></dd>
-        }
-        for k, (before, telling) in playback.turning_points key k {
-          <dt>"{k + 1}"</dt>
-          <dd><Version story={telling.story} before={before} hue={telling.hue}/></dd>
-        }
-      </dl>
+      <p role="status">{caption(act, phrase(timeline.secret(), :who, 0))}</p>
+      <Lineage timeline={timeline}/>
     } else if playback.subject is not none {
       <p role="status">"Who lives here, and what are they keeping quiet?"</p>
     } else {
@@ -66,4 +59,29 @@ pub view Narration() {
       <p role="status">"Choose a window, and give its tenant a small secret."</p>
     }
   </header>
+}
+
+// The truth, and what has come of it. Only the mishearings scroll.
+view Lineage(timeline: Frozen<Timeline>) {
+  secret = timeline.secret()
+
+  <div class="lineage">
+    <dl>
+      <dt>"Truth"</dt>
+      <dd><Version story={secret} before={secret} hue={ledger.true_hue}/></dd>
+      if playback.act == :scandal {
+        heard = timeline.arrival()
+        <dt>"Heard"</dt>
+        <dd><Version story={heard.story} before={heard.story} hue={heard.hue}/></dd>
+      }
+    </dl>
+    if not playback.turning_points.is_empty() {
+      <dl class="mishearings" follow={playback.turning_points.size}>
+        for k, (before, telling) in playback.turning_points key k {
+          <dt>"{k + 1}"</dt>
+          <dd><Version story={telling.story} before={before} hue={telling.hue}/></dd>
+        }
+      </dl>
+    }
+  </div>
 }

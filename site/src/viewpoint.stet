@@ -1,10 +1,14 @@
 // Where the camera is, who's in charge of it, and what the pointer is over.
 import shading { Vec2, exp, vec2 }
 import extra/gestures { Motion }
+import ./architecture
 import ./camera { Camera, nearest_home }
 import ./director
+import ./layout { Box }
+import ./measures { whole }
 import ./network { Home }
 import ./playback
+import ./room { Room, middle_of, size_of }
 
 // The size of the canvas, in the page's pixels.
 pub var screen = vec2(F32(max(Window.size().0, 1)), F32(max(Window.size().1, 1)))
@@ -13,7 +17,24 @@ pub var camera = Camera.whole_city(playback.city.height(), @screen)
 // Where the viewer has sent the camera, or none while it follows the story.
 pub var chosen: Camera? = none
 
-pub live widest = Camera.whole_city(playback.city.height(), @screen)
+// The words keep to the other side of town from the subject.
+pub live are_words_on_right =
+  playback.subject is some(home) and playback.city.address(home).column < architecture.columns / 2
+
+pub live shares = Room(whole(@screen.x), whole(@screen.y), @are_words_on_right)
+
+// The story moves the city clear of the reveal's list. That lasts if the viewer then takes over, so
+// that the city doesn't jump under their finger.
+var is_beside_reveal = false
+
+// The part of the screen in which shots are framed.
+live clearing = if @is_beside_reveal {
+  @shares.clearing
+} else {
+  Box { right: whole(@screen.x), bottom: whole(@screen.y) }
+}
+
+pub live widest = framed(Camera.whole_city(playback.city.height(), size_of(@clearing)))
 pub live pace = playback.act.map(act => director.pace(act, @camera.zoom)) else 1
 
 var pointer: Vec2? = none
@@ -38,14 +59,19 @@ pub fn stay_on(home: Home) { (@pointer, @tapped_home) = (none, home) }
 
 pub fn resize(size: Vec2) { @screen = size }
 
+fn framed(shot: Camera) -> Camera { shot.shifted_to(middle_of(@clearing), @screen) }
+
 pub fn step(elapsed: F32) {
+  @is_beside_reveal = playback.act == :reveal and (@chosen is none or @is_beside_reveal)
   goal = (@chosen else directed()).kept_within(@widest, @screen)
   @camera = @camera.toward(goal, 1 - exp(elapsed * -2))
 }
 
 fn directed() -> Camera {
   if playback.timeline is some(timeline) {
-    return director.shot(timeline.value, playback.now, playback.city.value, @screen)
+    return framed(
+      director.shot(timeline.value, playback.now, playback.city.value, size_of(@clearing))
+    )
   }
 
   if playback.subject is some(home) {
