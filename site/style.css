@@ -74,9 +74,14 @@ p { margin: 0; }
 .lineage dd { margin: 0; }
 
 .pin {
-  position: fixed; translate: -50% -50%; width: 1.15rem; border: 1.5px solid #110c22; border-radius: 50%;
-  font: 700 0.65rem/1rem var(--font-sans); text-align: center; color: #110c22; pointer-events: none;
+  position: fixed; z-index: 1; translate: -50% -50%; aspect-ratio: 1; border: 1px solid #110c22; border-radius: 50%;
+  font: 700 11px/18px var(--font-sans); text-align: center; color: #110c22; pointer-events: none;
 }
+
+/* A line from a dot on the window, which passes under any pins that are in its way. */
+.leader, .leader::before { background: currentColor; box-shadow: 0 0 0 1px #110c22; pointer-events: none; }
+.leader { position: fixed; height: 2px; margin-top: -1px; transform-origin: left; }
+.leader::before { content: ""; position: absolute; top: -1.5px; left: -2.5px; width: 5px; height: 5px; border-radius: 50%; }
 
 .composer { display: grid; gap: 0.7rem; max-width: none; margin: 0; padding: 0.4rem; }
 .composer p, .composer footer { display: flex; flex-wrap: wrap; gap: 0.4rem; align-items: center; justify-content: center; margin: 0; }

@@ -11,7 +11,9 @@ view Page() {
     if stage.has_gpu == false {
       <p class="apology">"This page needs WebGPU."</p>
     } else {
-      <Pins/>
+      if playback.timeline is some(timeline) and playback.act == :reveal {
+        <Pins timeline={timeline}/>
+      }
       <Narration/>
       <Controls/>
       <ZoomButtons/>

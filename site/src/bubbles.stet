@@ -3,12 +3,14 @@ import browser
 import shading { Vec2, vec2 }
 import ./camera { window_center }
 import ./layout { Box, Bubble, Surroundings }
-import ./ledger { Telling, Time }
+import ./ledger { Hue, Telling, Time }
 import ./means { Means }
-import ./measures
+import ./measures { whole }
 import ./narration { Version }
 import ./network { Home }
+import ./pins { Point }
 import ./playback
+import ./room
 import ./timeline { Timeline }
 import ./viewpoint
 import ./vocabulary { outburst, phrase }
@@ -160,21 +162,49 @@ fn provenance(position: Size, timeline: Timeline) -> Text {
 }
 
 // Numbers the places where the winning chain was misheard, to match the narration's list.
-pub view Pins() {
-  for k, (_, telling) in playback.turning_points key k {
-    point = viewpoint.camera.to_screen(
-      window_center(playback.city.address(telling.listener)),
-      viewpoint.screen,
-    )
+pub view Pins(timeline: Frozen<Timeline>) {
+  // They're all placed from the start, so that none has to move when the next appears.
+  live mishearings = timeline.turning_points(timeline.winning_chain.size).map(((_, it)) => it)
+  live windows = @mishearings.map(telling => on_screen(telling.listener))
+  live places = pins.place(
+    @windows.map(it => Point { x: whole(it.x.round()), y: whole(it.y.round()) }),
+    measures.surroundings.screen,
+    [measures.surroundings.narration] + measures.surroundings.sights,
+  )
+
+  for k in 0..playback.turning_points.size {
+    <Pin
+      number={k + 1}
+      hue={@mishearings[k].hue}
+      window={@windows[k]}
+      middle={@places[k].map(room.middle_of) else @windows[k]}
+    />
+  }
+}
+
+// One that has moved aside has a line to its window.
+view Pin(number: Int, hue: Hue, window: Vec2, middle: Vec2) {
+  way = middle - window
+
+  <span
+    class="pin"
+    aria-hidden="true"
+    style.left="{middle.x}px"
+    style.top="{middle.y}px"
+    style.width="{pins.pin_size}px"
+    style.background-color="hsl({hue} 95% 76%)"
+  >
+    "{number}"
+  </span>
+  if way.length() > 1 {
     <span
-      class="pin"
-      aria-hidden="true"
-      style.left="{point.x}px"
-      style.top="{point.y}px"
-      style.background-color="hsl({telling.hue} 95% 76%)"
-    >
-      "{k + 1}"
-    </span>
+      class="leader"
+      style.left="{window.x}px"
+      style.top="{window.y}px"
+      style.width="{way.length()}px"
+      style.rotate="{way.y.atan2(way.x)}rad"
+      style.color="hsl({hue} 95% 76%)"
+    ></span>
   }
 }
 

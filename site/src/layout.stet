@@ -11,7 +11,7 @@ pub data Bubble { width: Int, height: Int, window: Box }
 // Bubbles have to keep off the narration, and keep off the other `sights` if they can.
 pub data Surroundings { screen: Box, narration: Box, sights: List<Box> }
 
-fn Box.is_clear_of(self, other: Box) -> Bool {
+pub fn Box.is_clear_of(self, other: Box) -> Bool {
   @right + gap <= other.left
     or other.right + gap <= @left
     or @bottom + gap <= other.top
@@ -19,7 +19,7 @@ fn Box.is_clear_of(self, other: Box) -> Bool {
 }
 
 // Whether it's wholly on the screen, and clear of all these other words.
-fn Box.fits(self, screen: Box, words: [Box]) -> Bool {
+pub fn Box.fits(self, screen: Box, words: [Box]) -> Bool {
   screen.left <= @left
     and @right <= screen.right
     and screen.top <= @top

@@ -49,3 +49,29 @@ test "the city stays put if it's dragged during the reveal" {
   expect tab.is_visible("Follow the story") and before.size == 11
   for k, pin in tab.bounding_boxes(css(".pin")) { expect is_within(pin, grown(before[k], 1)) }
 }
+
+test "every pin's number can be read, and each is on its window or has a line to it" {
+  set_time_limit(16m)
+  (size, city) = (screens[each(0..3)], City(1))
+  ((tab, timeline), camera) = (follow_on(size), city_in_clearing(size))
+  seek(tab, 911_540)
+  expect tab.texts(css(".pin")) == List.filled_by(11, k => "{k + 1}")
+
+  pins = tab.bounding_boxes(css(".pin"))
+  words = tab.bounding_boxes(css(".narration, .controls, .zoom-corner > *"))
+  var leaders = tab.bounding_boxes(css(".leader"))
+  expect leaders.size >= 2
+  for k, (_, telling) in timeline.turning_points(timeline.winning_chain.size) {
+    expect is_within(pins[k], tab.bounding_box(css("canvas")))
+    for other in words + pins[..k] { expect not pins[k].overlaps(other) }
+
+    window = speck(camera.to_screen(window_center(city.address(telling.listener)), size))
+    if grown(pins[k], -8).overlaps(window) { continue }
+
+    leader = grown(leaders.remove(0), 1)
+    expect leader.overlaps(window) and leader.overlaps(grown(pins[k], -8))
+    expect pins.all(pin => not pin.overlaps(window))
+  }
+
+  expect leaders.is_empty()
+}
