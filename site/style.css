@@ -73,6 +73,68 @@ p { margin: 0; }
 .lineage dt { min-width: 1.7rem; margin: 0; font: 0.7rem var(--font-sans); text-align: end; color: inherit; opacity: 0.7; }
 .lineage dd { margin: 0; }
 
+.narration button {
+  --ring: var(--chalk); height: 1.9rem; min-height: 0; border: 1px solid var(--hairline);
+  font-family: var(--font-sans); color: var(--chalk); background: rgb(255 255 255 / 0.07); pointer-events: auto;
+}
+.narration button:hover { background: rgb(255 255 255 / 0.15); }
+#tree-button { position: absolute; top: 0.5rem; right: 0.5rem; }
+
+.narration:has(.family) { padding-bottom: 0.5rem; background: rgb(17 12 34 / 0.94); pointer-events: auto; }
+.family { display: flex; flex-direction: column; min-height: 0; margin: 0 -0.5rem; outline: none; }
+.family > p { padding: 1rem; border-top: 1px solid var(--hairline); font-style: italic; text-align: center; }
+.family > header {
+  display: flex; gap: 0.5rem; align-items: center; padding: 0 0.5rem 0.4rem; border-bottom: 1px solid var(--hairline);
+}
+.family small, .counts { margin-left: auto; font: 0.72rem var(--font-sans); color: #b9aecb; }
+.family b { font-weight: 600; color: var(--chalk); }
+.counts { flex: none; min-width: 4.6rem; text-align: end; font-variant-numeric: tabular-nums; }
+
+/* On a small screen the tree needs the title's line. */
+@media (max-width: 32rem), (max-height: 32rem) {
+  .narration:has(.family) { padding-top: 0.4rem; }
+  .narration:has(.family) h1 { position: absolute; clip-path: inset(50%); }
+  .narration:has(.family) [role=status] {
+    display: flex; flex: none; align-items: center; min-height: 2.1rem; padding-right: 5rem; font-size: 0.85rem; line-height: 1.2;
+  }
+  .family .version { font-size: 0.85rem; }
+}
+
+/* Each branch is a little window on a trunk, and its children hang from the chosen one. */
+.family .tree { padding-top: 0.25rem; scrollbar-width: thin; outline: none; }
+.family .tree .tree-row {
+  --indent: 0rem;
+  position: relative; height: auto; padding: 0.35rem 0.5rem 0.5rem calc(1.75rem + var(--indent));
+  border-radius: 0.5rem; outline: none; background: none; cursor: pointer;
+}
+.family .tree .tree-row.child { --indent: 1rem; }
+.family .tree .tree-row:hover { background: rgb(255 255 255 / 0.07); }
+.family .tree .tree-row[aria-selected=true] { background: color-mix(in srgb, currentColor 17%, transparent); }
+.family .tree:focus-visible .tree-row.is-current { outline: 1.5px solid var(--chalk); outline-offset: -1.5px; }
+.family .tree-arrow, .family .tree-buttons { display: none; }
+.family .tree-text {
+  position: relative; display: flex; flex: 1; gap: 0.6rem; align-items: baseline; overflow: visible;
+  font-size: 0.92rem; line-height: 1.2; white-space: normal;
+}
+
+/* The trunk, and the twig to a child. */
+.family .tree-row::before { content: ""; position: absolute; top: 0; bottom: 0; left: 0.85rem; border-left: 1px solid #6a5d88; }
+.family .tree-row[aria-level="1"]::before { top: 0.9rem; }
+.family .tree-row.last::before { bottom: calc(100% - 0.9rem); }
+.family .tree-row.child::after { content: ""; position: absolute; top: 0.9rem; left: 0.85rem; width: 0.7rem; border-top: 1px solid #6a5d88; }
+
+/* The window, which is dark if no home has the branch any longer. */
+.family .tree-text::before {
+  content: ""; position: absolute; top: 0.12rem; left: -1.2rem; width: 0.66rem; height: 0.86rem; box-sizing: border-box;
+  border: 1px solid; border-radius: 0.33rem 0.33rem 1px 1px; background: currentColor; box-shadow: 0 0 0.5rem;
+}
+.family .forgotten .tree-text::before { background: #110c22; box-shadow: none; }
+
+/* Its family's share of all the homes that have heard. */
+.family .tree-text::after {
+  content: ""; position: absolute; bottom: -0.25rem; left: 0; width: var(--share); border-top: 2px solid; opacity: 0.45;
+}
+
 .pin {
   position: fixed; z-index: 1; translate: -50% -50%; aspect-ratio: 1; border: 1px solid #110c22; border-radius: 50%;
   font: 700 11px/18px var(--font-sans); text-align: center; color: #110c22; pointer-events: none;

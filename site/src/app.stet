@@ -4,14 +4,17 @@ import ./controls { Controls, ZoomButtons }
 import ./narration { Narration }
 import ./playback
 import ./stage { Stage }
+import ./tree
 
 view Page() {
-  <main class="dark">
+  <main class="dark" on.keydown.escape={tree.close()}>
     <Stage/>
     if stage.has_gpu == false {
       <p class="apology">"This page needs WebGPU."</p>
     } else {
-      if playback.timeline is some(timeline) and playback.act == :reveal {
+      if playback.timeline is some(timeline)
+          and playback.act == :reveal
+          and playback.chosen_branch is none {
         <Pins timeline={timeline}/>
       }
       <Narration/>

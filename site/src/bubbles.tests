@@ -243,7 +243,7 @@ test "on any screen, wherever the pointer is, bubbles keep apart and point to th
         .kept_within(Camera.whole_city(city.height(), size), size)
     }
 
-    out_of_reach = tab.bounding_boxes(css(".controls, .zoom-corner > *, .lineage"))
+    out_of_reach = tab.bounding_boxes(css(".controls, .zoom-corner > *, .lineage, #tree-button"))
 
     for k in 0..25 {
       point = (vec2(F32(k % 5), F32(k / 5)) * 0.24 + 0.02) * size

@@ -5,6 +5,7 @@ import ./measures
 import ./playback
 import ./story { Detail, Story }
 import ./timeline { Act, Timeline }
+import ./tree { Tree, TreeButton }
 import ./viewpoint
 import ./vocabulary { phrase }
 
@@ -34,7 +35,8 @@ fn caption(act: Act, who: Str) -> Text {
 
 pub view Narration() {
   // A long list keeps to its share of the screen.
-  (is_docked, panel) = (playback.act == :reveal, viewpoint.shares.panel)
+  (is_docked, panel) =
+    (playback.act == :reveal or playback.chosen_branch is not none, viewpoint.shares.panel)
 
   <header
     class="narration"
@@ -48,8 +50,13 @@ pub view Narration() {
       "Have You Heard " <span>"About Upstairs"</span>
     </h1>
     if playback.timeline is some(timeline) and playback.act is some(act) {
+      <TreeButton/>
       <p role="status">{caption(act, phrase(timeline.secret(), :who, 0))}</p>
-      <Lineage timeline={timeline}/>
+      if playback.chosen_branch is some(branch) {
+        <Tree timeline={timeline} chosen={branch}/>
+      } else {
+        <Lineage timeline={timeline}/>
+      }
     } else if playback.subject is not none {
       <p role="status">"Who lives here, and what are they keeping quiet?"</p>
     } else {

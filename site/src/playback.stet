@@ -2,6 +2,7 @@
 import browser
 import router
 import ./city { City }
+import ./family
 import ./ledger { Time }
 import ./luck { Tuba }
 import ./network { Home }
@@ -20,6 +21,9 @@ pub var subject: Home? = none
 pub var timeline: Frozen<Timeline>? = none
 pub var now: Time = 0
 pub var is_paused = false
+
+// The branch at which the family tree is open, or none while it's closed.
+pub var chosen_branch: Size? = none
 
 // The window whose tuba one more tap would start.
 pub var offered_tuba: Home? = none
@@ -102,18 +106,33 @@ pub fn start_tuba(home: Home) {
   @edition += 1
 }
 
+pub fn choose_branch(branch: Size) {
+  playing = @timeline else return
+  @chosen_branch = family.nearest_born(branch, playing.value, @now)
+}
+
+pub fn close_tree() { @chosen_branch = none }
+
 // Puts all the lights out, ready for another secret.
 pub fn forget() {
   (@subject, @timeline, @offered_tuba, @now) = (none, none, none, 0)
+  close_tree()
   @attempt += 1
   @edition += 1
 }
 
-pub fn replay() { (@now, @is_paused) = (0, false) }
+pub fn replay() {
+  seek(0)
+  @is_paused = false
+}
 
 pub fn toggle_pause() { @is_paused = not @is_paused }
 
-pub fn seek(time: Int) { @now = time.clamp(0, @timeline?.ends else 0) }
+// A rewind may unmake the chosen branch, and an ancestor is then chosen for good.
+pub fn seek(time: Int) {
+  @now = time.clamp(0, @timeline?.ends else 0)
+  if @chosen_branch is some(branch) { choose_branch(branch) }
+}
 
 pub fn advance(seconds: F32) {
   if not @is_paused {
