@@ -57,7 +57,7 @@ p { margin: 0; }
 }
 .bubble.left-out { visibility: hidden; }
 .bubble > * { max-width: 16rem; }
-.bubble small { font: 0.72rem/1.3 var(--font-sans); color: inherit; opacity: 0.75; }
+.bubble small, .bubble .hint { font: 0.72rem/1.3 var(--font-sans); color: inherit; opacity: 0.75; }
 
 /* A tail passes under any words that are in its way. */
 .narration, .controls { z-index: 1; }

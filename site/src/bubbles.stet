@@ -9,7 +9,7 @@ import ./measures { whole }
 import ./narration { Version }
 import ./network { Home }
 import ./pins { Point }
-import ./playback
+import ./playback { Effect }
 import ./room
 import ./timeline { Timeline }
 import ./viewpoint
@@ -133,22 +133,25 @@ view Reading(timeline: Frozen<Timeline>, home: Home) {
     telling = timeline.tellings()[position]
     <Version story={telling.story} before={timeline.secret()} hue={telling.hue}/>
     <small>{provenance(position, timeline.value)}</small>
+    <p class="hint">"{how_to(:open_branch(home))} to open its branch of the family tree."</p>
   } else if home == timeline.subject() {
     <small>"The {phrase(timeline.secret(), :who, 0)} suspects nothing."</small>
   } else {
     <span>"Hasn’t heard a thing."</span>
-    if playback.can_start_tuba(home) {
+    if playback.effect_of_click(home) is not none {
       <small>
-        "{how_to_start_tuba(home)} to start their tuba practice, and one in three nearby will mishear."
+        "{how_to(:start_tuba(home))} to start their tuba practice, and one in three nearby will mishear."
       </small>
     }
   }
 }
 
-fn how_to_start_tuba(home: Home) -> Str {
-  if not viewpoint.is_by_finger { return "Click" }
+fn how_to(effect: Effect) -> Str {
+  if viewpoint.is_by_finger {
+    return if playback.offered == effect { "Tap again" } else { "Tap twice" }
+  }
 
-  if playback.offered_tuba == home { "Tap again" } else { "Tap twice" }
+  if effect is :open_branch(_) { "Click or press Enter" } else { "Click" }
 }
 
 fn provenance(position: Size, timeline: Timeline) -> Text {

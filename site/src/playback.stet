@@ -25,8 +25,11 @@ pub var is_paused = false
 // The branch at which the family tree is open, or none while it's closed.
 pub var chosen_branch: Size? = none
 
-// The window whose tuba one more tap would start.
-pub var offered_tuba: Home? = none
+// What a click on a window does during a rumour.
+pub type Effect = start_tuba(Home) | open_branch(Home)
+
+// What one more tap would do.
+pub var offered: Effect? = none
 
 // This changes whenever the GPU needs a new copy of the city or the rumour.
 pub var edition = 0
@@ -87,16 +90,18 @@ pub fn whisper(secret: Story) {
 }
 
 // Only somebody who hasn't heard yet has time for the tuba.
-pub fn can_start_tuba(home: Home) -> Bool {
-  playing = @timeline else return false
-  home != playing.subject()
-    and playing.latest_heard(home, @now) is none
-    and @sounding_tubas.all(tuba => tuba.at != @city.address(home))
+pub fn effect_of_click(home: Home) -> Effect? {
+  playing = try @timeline
+  if playing.latest_heard(home, @now) is not none { return :open_branch(home) }
+
+  is_free =
+    home != playing.subject() and @sounding_tubas.all(tuba => tuba.at != @city.address(home))
+  if is_free { :start_tuba(home) } else { none }
 }
 
-pub fn offer_tuba(home: Home) { @offered_tuba = home }
+pub fn offer(effect: Effect) { @offered = effect }
 
-pub fn withdraw_offer() { @offered_tuba = none }
+pub fn withdraw_offer() { @offered = none }
 
 // The rumour is worked out again, and goes differently from now on.
 pub fn start_tuba(home: Home) {
@@ -111,11 +116,13 @@ pub fn choose_branch(branch: Size) {
   @chosen_branch = family.nearest_born(branch, playing.value, @now)
 }
 
+pub fn open_branch(home: Home) { @chosen_branch = @timeline?.branch_at(home, @now) }
+
 pub fn close_tree() { @chosen_branch = none }
 
 // Puts all the lights out, ready for another secret.
 pub fn forget() {
-  (@subject, @timeline, @offered_tuba, @now) = (none, none, none, 0)
+  (@subject, @timeline, @offered, @now) = (none, none, none, 0)
   close_tree()
   @attempt += 1
   @edition += 1

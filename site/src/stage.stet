@@ -89,28 +89,35 @@ fn dusk_on(canvas: HTMLCanvasElement, frame_time: F64) -> Dusk {
 fn is_finger(event: PointerEvent) -> Bool { event.touch or event.pen }
 
 fn follow(event: PointerEvent) {
-  viewpoint.point_at(vec2(F32(event.x), F32(event.y)), is_by_finger: is_finger(event))
+  point = vec2(F32(event.x), F32(event.y))
+  if is_finger(event) or not viewpoint.is_resting_at(point) {
+    viewpoint.point_at(point, is_by_finger: is_finger(event))
+  }
 }
 
 fn click() {
   home = viewpoint.pointed_home else return
-  if playback.timeline is none {
-    playback.choose(home)
-  } else if playback.can_start_tuba(home) {
-    playback.start_tuba(home)
+  match playback.effect_of_click(home) {
+    some(:start_tuba(_)) => playback.start_tuba(home)
+    some(:open_branch(_)) => {
+      // The camera may move over for the tree, and a double click mustn't land on a dark window.
+      viewpoint.stay_on(home)
+      playback.open_branch(home)
+    }
+    none => if playback.timeline is none { playback.choose(home) }
   }
 }
 
-// A finger has to tap a window to read it, so its first tap only offers the tuba.
+// A finger has to tap a window to read it, so its first tap only offers what a click would do.
 fn lift(event: PointerEvent, is_tap: Bool) {
-  offered = playback.offered_tuba
+  offered = playback.offered
   playback.withdraw_offer()
   home = viewpoint.pointed_home else return
   if not is_tap { return }
 
   if is_finger(event) { viewpoint.stay_on(home) }
-  if is_finger(event) and offered != home and playback.can_start_tuba(home) {
-    playback.offer_tuba(home)
+  if is_finger(event) and playback.effect_of_click(home) is some(effect) and offered != effect {
+    playback.offer(effect)
   } else {
     click()
   }
@@ -157,6 +164,9 @@ pub view Stage() {
       if @pointers.move(event) is some(motion) { viewpoint.drag(motion) }
     }
     on.pointerup={lift(event, @pointers.lift(event))}
+    // A tap is followed by a click, which would go to any row that had just opened under the
+    // finger.
+    on.touchend={if playback.chosen_branch is not none { event.prevent_default() }}
     on.pointerleave={if not is_finger(event) { viewpoint.point_at(none) }}
     on.pointercancel={
       @pointers.cancel(event)

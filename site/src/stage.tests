@@ -2,10 +2,12 @@ import shading { vec2 }
 import test_tabs { BrowserTab, css, wait }
 import ./city { City }
 import ./director
-import ./looking { open_city, seek, start_rumour, tap_at, whole_city, window_of }
+import ./genealogy
+import ./looking { click_at, open_city, seek, start_rumour, tap_at, whole_city, window_of }
 import ./luck { Tuba }
 import ./network { Home }
 import ./timeline { Timeline }
+import ./tree { chosen_row, is_open, rows }
 
 with test_tabs
 
@@ -95,7 +97,7 @@ test "whatever comes between two taps, the later one only reads" {
 
   for interruption in Interruption.all {
     interrupt(tab, interruption)
-    offers_again = tab.has_text(css("main"), "Tap again")
+    offers_again = tab.has_text(css("main"), "Tap again to start")
     expect (interruption, offers_again) == (interruption, interruption == :dark_window)
 
     tap_at(tab, whole_city(), window_of(one_home))
@@ -153,4 +155,119 @@ test "one tap chooses the subject, and a click or Enter starts a tuba at once" {
   expect tab.has_text(css("#reading"), "Click to start")
   looking.click_at(tab, whole_city(), window_of(one_home))
   expect tab.texts(css("#reading")) == ["Hasn’t heard a thing."]
+}
+
+const hundred: Home = 11_915
+
+test "a click or Enter on a lit window opens its branch, as its bubble says" {
+  set_time_limit(16m)
+  tab = open_city()
+  _ = start_rumour(tab)
+  seek(tab, 60_000)
+  for is_by_key in [false, true] {
+    looking.point_at(tab, whole_city(), window_of(hundred))
+    expect tab.texts(css("#reading .hint"))
+      == ["Click or press Enter to open its branch of the family tree."]
+    if is_by_key {
+      tab.press_in(css("canvas"), "enter")
+    } else {
+      click_at(tab, whole_city(), window_of(hundred))
+    }
+
+    expect rows(tab) == [
+      "… has bought a second goldfish. 262 / 738",
+      "… is hiding a second goldfish. 133 / 150",
+      "… is hiding a hundred goldfish. 1 / 1",
+    ]
+    expect chosen_row(tab) == rows(tab)[2]
+    expect tab.texts(css("[aria-selected=true] mark")) == ["a hundred"]
+    tab.click("Close")
+  }
+
+  expect ending(tab) == 911_540
+}
+
+test "a branch that no home has any longer stays chosen" {
+  set_time_limit(16m)
+  tab = open_city()
+  _ = start_rumour(tab)
+  seek(tab, 609_061)
+  click_at(tab, whole_city(), window_of(13_667))
+  words = "The banker in the revolving door is serenading two goldfinches."
+  expect chosen_row(tab) == "{words} 1 / 1"
+
+  seek(tab, 911_540)
+  expect chosen_row(tab) == "{words} 0 / 0"
+  expect rows(tab)[0] == "… has bought a second goldfish. 473 / 40,000"
+}
+
+test "the subject's window opens nothing until they've heard" {
+  set_time_limit(16m)
+  tab = open_city()
+  _ = start_rumour(tab)
+  seek(tab, 883_039)
+  click_at(tab, whole_city(), window_of(looking.baker))
+  expect not is_open(tab) and ending(tab) == 911_540
+
+  seek(tab, 883_040)
+  click_at(tab, whole_city(), window_of(looking.baker))
+  words = "The barber in the revolving door is juggling a haughty armchair."
+  expect rows(tab).size == 12 and rows(tab)[11] == chosen_row(tab) == "{words} 209 / 209"
+  wait(1s)
+  expect looking.is_within(
+    tab.bounding_box(css("[aria-selected=true]")),
+    looking.grown(tab.bounding_box("Branches"), 1),
+  )
+
+  seek(tab, 911_540)
+  expect chosen_row(tab) == "{words} 290 / 322"
+  expect tab.texts(css(".child .counts b")) == ["24", "7", "1"]
+}
+
+test "a finger opens a branch with its second tap, and a tuba leaves the tree there" {
+  set_time_limit(16m)
+  tab = open_city(has_touch_screen: true)
+  _ = start_rumour(tab)
+  seek(tab, 60_000)
+  tap_at(tab, whole_city(), window_of(hundred))
+  expect not is_open(tab)
+  expect tab.texts(css("#reading .hint")) == ["Tap again to open its branch of the family tree."]
+  tap_at(tab, whole_city(), window_of(hundred))
+  expect chosen_row(tab) == "… is hiding a hundred goldfish. 1 / 1"
+
+  for _ in 0..2 { tap_at(tab, whole_city(), window_of(18_936)) }
+  expect tab.texts(css("#reading")) == ["Hasn’t heard a thing."]
+  expect chosen_row(tab) == "… is hiding a hundred goldfish. 1 / 1"
+  expect rows(tab)[0] == "… has bought a second goldfish. 262 / 738"
+
+  tab.tap(tree.row_showing("is hiding a second"))
+  expect chosen_row(tab) == "… is hiding a second goldfish. 133 / 150"
+}
+
+test "a tap on a dark window isn't the first of two, once the window has lit" {
+  set_time_limit(16m)
+  tab = open_city(has_touch_screen: true)
+  _ = start_rumour(tab)
+  seek(tab, 58_000)
+  tap_at(tab, whole_city(), window_of(hundred))
+  tab.press_in("Time", "right")
+  expect tab.has_text(css("#reading"), "Tap twice to open")
+  tap_at(tab, whole_city(), window_of(hundred))
+  expect not is_open(tab)
+}
+
+test "the tap that opens the tree doesn't also choose the row that appears under it" {
+  set_time_limit(16m)
+  tab = open_city(has_touch_screen: true)
+  timeline = start_rumour(tab)
+  seek(tab, 609_061)
+  home = City(1).home_at(290, 110) else panic("no window is there")
+  tap_at(tab, whole_city(), window_of(home))
+  wait(3s)
+  tap_at(tab, whole_city(), window_of(home))
+
+  finger = looking.speck(whole_city().to_screen(window_of(home), looking.screen))
+  expect tab.bounding_boxes(css("[aria-selected=false]")).any(row => row.overlaps(finger))
+  expect chosen_row(tab)
+    .starts_with(genealogy.words_of(genealogy.branch_of(home, 609_061, timeline), timeline))
 }

@@ -40,12 +40,13 @@ pub live pace = playback.act.map(act => director.pace(act, @camera.zoom)) else 1
 var pointer: Vec2? = none
 
 // A finger can only point by tapping, and then leaves the screen. So the window that it tapped
-// stays pointed at, wherever the camera takes it.
+// stays pointed at, wherever the camera takes it. So does one that was clicked to open the tree,
+// until the mouse moves.
 pub var is_by_finger = false
 var tapped_home: Home? = none
 
 // The window that's under the pointer, or failing that, within a fingertip of it.
-pub live pointed_home = if @pointer is some(point) {
+pub live pointed_home = if @tapped_home is none and @pointer is some(point) {
   nearest_home(playback.city.value, @camera.to_city(point, @screen), @camera.reach())
 } else {
   @tapped_home
@@ -55,7 +56,15 @@ pub fn point_at(point: Vec2?, is_by_finger: Bool = false) {
   (@pointer, @is_by_finger, @tapped_home) = (point, is_by_finger, none)
 }
 
-pub fn stay_on(home: Home) { (@pointer, @tapped_home) = (none, home) }
+pub fn stay_on(home: Home) { @tapped_home = home }
+
+// Whether the mouse is still where it clicked, give or take a tremble.
+pub fn is_resting_at(point: Vec2) -> Bool {
+  @tapped_home is not none
+    and not @is_by_finger
+    and @pointer is some(clicked)
+    and (point - clicked).length() < 4
+}
 
 pub fn resize(size: Vec2) { @screen = size }
 
