@@ -80,7 +80,7 @@ p { margin: 0; }
 .narration button:hover { background: rgb(255 255 255 / 0.15); }
 #tree-button { position: absolute; top: 0.5rem; right: 0.5rem; }
 
-.narration:has(.family) { padding-bottom: 0.5rem; background: rgb(17 12 34 / 0.94); pointer-events: auto; }
+.narration:has(.family) { padding-bottom: 0.5rem; background: rgb(17 12 34 / 0.97); pointer-events: auto; }
 .family { display: flex; flex-direction: column; min-height: 0; margin: 0 -0.5rem; outline: none; }
 .family > p { padding: 1rem; border-top: 1px solid var(--hairline); font-style: italic; text-align: center; }
 .family > header {

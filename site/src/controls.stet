@@ -78,10 +78,13 @@ view PlayButton() {
 }
 
 pub view ZoomButtons() {
+  // Beside the tree, "Show all" is also the way to stop the story from closing in again.
+  may_close_in = playback.chosen_branch is not none and viewpoint.chosen is none
+
   <div class="zoom-corner">
     <buttons.Buttons
       can_zoom_in={viewpoint.camera.zoom < closest_zoom * 0.99}
-      can_zoom_out={viewpoint.camera.zoom > viewpoint.widest.zoom * 1.01}
+      can_zoom_out={may_close_in or viewpoint.camera.zoom > viewpoint.widest.zoom * 1.01}
       on.zoom={viewpoint.zoom_by(value)}
     />
   </div>

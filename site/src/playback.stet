@@ -133,6 +133,11 @@ pub fn replay() {
   @is_paused = false
 }
 
+pub fn pause_at(time: Time) {
+  seek(time)
+  @is_paused = true
+}
+
 pub fn toggle_pause() { @is_paused = not @is_paused }
 
 // A rewind may unmake the chosen branch, and an ancestor is then chosen for good.

@@ -103,6 +103,7 @@ fn click() {
       // The camera may move over for the tree, and a double click mustn't land on a dark window.
       viewpoint.stay_on(home)
       playback.open_branch(home)
+      viewpoint.uncover(home)
     }
     none => if playback.timeline is none { playback.choose(home) }
   }
@@ -130,7 +131,7 @@ task withdraw_offer_at_any_other_press {
   }
 }
 
-// With the keys, the middle of the canvas stands in for the pointer.
+// With the keys, the middle of the clearing stands in for the pointer.
 fn press(event: KeyEvent) {
   if event.key == "Enter" {
     event.prevent_default()
@@ -139,7 +140,7 @@ fn press(event: KeyEvent) {
 
   if gestures.key(event, F64(viewpoint.screen.x), F64(viewpoint.screen.y)) is some(motion) {
     viewpoint.glide(motion)
-    viewpoint.point_at(viewpoint.screen / 2)
+    viewpoint.point_at(viewpoint.middle)
   }
 }
 

@@ -5,9 +5,11 @@ import extra/tree_view
 import extra/viewers/trees
 import ./family { Listing }
 import ./genealogy { truth }
+import ./ledger { Telling }
 import ./narration { Version }
 import ./playback
 import ./timeline { Timeline }
+import ./viewpoint
 
 // The focus goes back to the button if it was in the tree, and otherwise stays where it is.
 pub fn close() {
@@ -29,12 +31,21 @@ pub view TreeButton() {
   </button>
 }
 
+fn go_to(birth: Telling) {
+  playback.pause_at(birth.ends)
+  viewpoint.close_in_on(birth.listener)
+}
+
 pub view Tree(timeline: Frozen<Timeline>, chosen: Size) {
   live listing = family.listing(chosen, timeline.value, playback.now)
 
   <section class="family" aria-label="Family tree" tabindex="-1">
     if @listing is some(listed) {
       <header>
+        <button class="small" on.click={go_to(timeline.birth_of(chosen))}>
+          <Icon name={icons.diamond}/>
+          "Go to its birth"
+        </button>
         <small id="tree-legend">"Homes " <b>"now"</b> " / in its family"</small>
       </header>
       <Rows timeline={timeline} chosen={chosen} listed={listed}/>

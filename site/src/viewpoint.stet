@@ -2,10 +2,10 @@
 import shading { Vec2, exp, vec2 }
 import extra/gestures { Motion }
 import ./architecture
-import ./camera { Camera, nearest_home }
+import ./camera { Camera, nearest_home, window_center }
 import ./director
 import ./layout { Box }
-import ./measures { whole }
+import ./measures { box_between, whole }
 import ./network { Home }
 import ./playback
 import ./room { Room, middle_of, size_of }
@@ -14,8 +14,11 @@ import ./room { Room, middle_of, size_of }
 pub var screen = vec2(F32(max(Window.size().0, 1)), F32(max(Window.size().1, 1)))
 pub var camera = Camera.whole_city(playback.city.height(), @screen)
 
+// A close-up keeps its window in the clearing, wherever that goes.
+pub type Choice = fixed(Camera) | close_up(Home)
+
 // Where the viewer has sent the camera, or none while it follows the story.
-pub var chosen: Camera? = none
+pub var chosen: Choice? = none
 
 // The words keep to the other side of town from the subject.
 pub live are_words_on_right =
@@ -28,12 +31,13 @@ pub live shares = Room(whole(@screen.x), whole(@screen.y), @are_words_on_right)
 var is_beside_reveal = false
 
 // The part of the screen in which shots are framed.
-live clearing = if @is_beside_reveal {
+live clearing = if @is_beside_reveal or playback.chosen_branch is not none {
   @shares.clearing
 } else {
   Box { right: whole(@screen.x), bottom: whole(@screen.y) }
 }
 
+pub live middle = middle_of(@clearing)
 pub live widest = framed(Camera.whole_city(playback.city.height(), size_of(@clearing)))
 pub live pace = playback.act.map(act => director.pace(act, @camera.zoom)) else 1
 
@@ -68,12 +72,23 @@ pub fn is_resting_at(point: Vec2) -> Bool {
 
 pub fn resize(size: Vec2) { @screen = size }
 
-fn framed(shot: Camera) -> Camera { shot.shifted_to(middle_of(@clearing), @screen) }
+fn framed(shot: Camera) -> Camera { shot.shifted_to(@middle, @screen) }
 
 pub fn step(elapsed: F32) {
   @is_beside_reveal = playback.act == :reveal and (@chosen is none or @is_beside_reveal)
-  goal = (@chosen else directed()).kept_within(@widest, @screen)
+  goal = (chosen_camera() else directed()).kept_within(@widest, @screen)
   @camera = @camera.toward(goal, 1 - exp(elapsed * -2))
+}
+
+fn close_up(home: Home) -> Camera {
+  framed(director.close_up(home, playback.city.value, size_of(@clearing)))
+}
+
+fn chosen_camera() -> Camera? {
+  match try @chosen {
+    :fixed(it) => it
+    :close_up(home) => close_up(home)
+  }
 }
 
 fn directed() -> Camera {
@@ -83,23 +98,36 @@ fn directed() -> Camera {
     )
   }
 
-  if playback.subject is some(home) {
-    director.close_up(home, playback.city.value, @screen)
-  } else {
-    @widest
-  }
+  if playback.subject is some(home) { close_up(home) } else { @widest }
 }
 
 // A drag or a pinch has to stay under the fingers, so it isn't eased.
 pub fn drag(motion: Motion) {
   @camera = moved(@camera, motion)
-  @chosen = @camera
+  @chosen = :fixed(@camera)
 }
 
-pub fn glide(motion: Motion) { @chosen = moved(@chosen else @camera, motion) }
+// Keys and buttons zoom about the middle of the clearing.
+pub fn glide(motion: Motion) {
+  centered = Motion { ..motion, x: F64(@middle.x), y: F64(@middle.y) }
+  @chosen = :fixed(moved(chosen_camera() else @camera, centered))
+}
 
-pub fn zoom_by(scale: F64) {
-  glide(Motion { x: F64(@screen.x) / 2.0, y: F64(@screen.y) / 2.0, scale })
+pub fn zoom_by(scale: F64) { glide(Motion { x: 0.0, y: 0.0, scale }) }
+
+pub fn close_in_on(home: Home) { @chosen = :close_up(home) }
+
+// If the tree would cover a window that the viewer has gone to, the camera slides just enough.
+pub fn uncover(home: Home) {
+  if @chosen is not some(:fixed(_)) { return }
+
+  point = @camera.to_screen(window_center(playback.city.address(home)), @screen)
+  reach = @camera.zoom + 16
+  if box_between(point - reach, point + reach).is_clear_of(@shares.panel) { return }
+
+  slack = (size_of(@clearing) / 2 - reach).max(Vec2.zero())
+  way = point.max(@middle - slack).min(@middle + slack) - point
+  @chosen = :fixed(Camera { ..@camera, center: @camera.center - way / @camera.zoom })
 }
 
 pub fn follow_story() { @chosen = none }

@@ -1,9 +1,11 @@
-import test_tabs { css }
+import test_tabs { BrowserTab, css, wait }
+import ./camera { window_center }
 import ./city { City }
 import ./looking {
   baker, brightness, color_at, hue_error, look, open_city, seek, start_rumour, whole_city,
-  window_of,
+  window_of, city_in_clearing, clearing_on, follow_on, grown, screens, speck,
 }
+import ./tree { chosen_row, row_showing }
 
 with test_tabs
 
@@ -54,4 +56,118 @@ test "the wheel zooms, and a drag moves the city without choosing a window" {
   tab.point_at(css("canvas"), 430.0, 400.0)
   tab.pointer_up()
   expect tab.is_visible("Choose a window, and give its tenant a small secret.")
+}
+
+fn hover_at(tab: BrowserTab, point: Vec2) {
+  tab.point_at(css("canvas"), F64(point.x), F64(point.y))
+}
+
+// Expects the window in the middle of the clearing to read so, and to be large and clear of the
+// tree.
+fn expect_close_up(tab: BrowserTab, size: Vec2, words: Str) {
+  window = middle_of(clearing_on(size))
+  for corner in [vec2(-18, -18), vec2(18, 18)] {
+    hover_at(tab, window + corner)
+    expect tab.has_text(css("#reading"), words)
+  }
+
+  panel = tab.bounding_box(css(".narration"))
+  expect not grown(speck(window), 100).overlaps(panel)
+  for bubble in tab.bounding_boxes(css(".bubble")) { expect not bubble.overlaps(panel) }
+}
+
+test "on any screen, close-ups keep clear of the tree" {
+  set_time_limit(16m)
+  (first, second) = each((0, 1), (1, 2), (2, 0))
+  (tab, _) = follow_on(screens[first])
+  tab.click("Family tree")
+  seek(tab, 2000)
+  expect_close_up(tab, screens[first], "The baker suspects nothing.")
+
+  seek(tab, 60_000)
+  tab.click(row_showing("is hiding a second"))
+  tab.click("Play")
+  tab.click("Go to its birth")
+  wait(8s)
+  expect tab.value("Time") == "35474" and tab.is_visible("Play")
+  expect chosen_row(tab) == "… is hiding a second goldfish. 1 / 1" and tab.count(css(".child")) == 0
+  expect_close_up(tab, screens[first], "is hiding a second goldfish")
+
+  // The screen is turned round, and the keys then zoom in on the same window.
+  tab.resize(whole(screens[second].x), whole(screens[second].y))
+  wait(8s)
+  expect_close_up(tab, screens[second], "is hiding a second goldfish")
+  tab.press_in(css("canvas"), "+")
+  wait(8s)
+  expect tab.has_text(css("#reading"), "is hiding a second goldfish")
+  expect tab.attribute("Time", "max") == "911540"
+}
+
+test "on any screen, Show all fits the whole city clear of the tree" {
+  set_time_limit(16m)
+  (size, city) = (screens[each(0..3)], City(1))
+  ((tab, timeline), all) = (follow_on(size), city_in_clearing(size))
+  for now in [911_540, 883_040] {
+    seek(tab, now)
+    tab.click("Family tree")
+    wait(8s)
+    tab.click("Show all")
+    wait(8s)
+
+    (panel, canvas) = (tab.bounding_box(css(".narration")), tab.bounding_box(css("canvas")))
+    windows = city.plan.addresses.map(it => all.to_screen(window_center(it), size))
+    expect windows
+      .map(it => grown(speck(it), 4))
+      .all(it => looking.is_within(it, canvas) and not it.overlaps(panel))
+
+    // The page's camera is that one, since it has the windows at either end in the same places.
+    for home in [0, baker, city.home_at(399, 0) else panic("the waterfront is full")] {
+      hover_at(tab, windows[home])
+      position = timeline.latest_heard(home, now) else panic("everybody has heard")
+      expect tab.texts(css("#reading q"))
+        == [looking.sentence(timeline.tellings()[position].story, 13)]
+      expect tab.has_text(
+        css("#reading small"),
+        " {timeline.rumour.ledger.chain_to(position).size - 1} retellings",
+      )
+    }
+
+    tab.click("Close")
+    tab.click("Follow the story")
+  }
+}
+
+test "a window that's tapped where the tree opens slides out from under it" {
+  set_time_limit(16m)
+  tab = open_city(has_touch_screen: true)
+  _ = start_rumour(tab)
+  seek(tab, 609_061)
+  for _ in 0..5 { tab.click("Zoom in") }
+  wait(8s)
+  for _ in 0..2 {
+    tab.finger_down(css("canvas"), 760.0, 300.0)
+    tab.finger_up()
+  }
+
+  wait(8s)
+
+  // Its bubble is straight above it.
+  (panel, tail) = (tab.bounding_box(css(".narration")), tab.bounding_box(css("#reading + .tail")))
+  expect tree.is_open(tab) and panel.x - 150.0 < tail.x and tail.x + tail.width < panel.x
+}
+
+test "a double click on a lit window starts no tuba, though the camera moves in between" {
+  set_time_limit(16m)
+  (tab, timeline) = follow_on(screens[2])
+  seek(tab, 2000)
+  close = director.close_up(baker, City(1), screens[2])
+  hover_at(tab, close.to_screen(window_of(19_999), screens[2]))
+  for _ in 0..3 {
+    tab.pointer_down()
+    tab.pointer_up()
+    wait(400ms)
+  }
+
+  expect tree.is_open(tab) and tab.attribute("Time", "max") == "{timeline.ends}"
+  expect tab.texts(css("#reading small")) == ["Saw it with their own eyes."]
 }
