@@ -79,6 +79,20 @@ pub spec fn is_in_family(branch: Size, head: Size, branches: [Branch]) -> Bool {
       and is_in_family(branches[branch].parent, head, branches)
 }
 
+// Says of each branch whether it's outside the family of `head`.
+pub fn outsiders(head: Size, timeline: Timeline) -> List<Bool> {
+  spec branches = timeline.genealogy.branches
+  claim result.size == branches.size
+  claim every branch in 0..branches.size { result[branch] != is_in_family(branch, head, branches) }
+
+  var are_outside = List<Bool>()
+  for number, branch in timeline.genealogy.branches {
+    are_outside.push(number != head and (number == truth or are_outside[branch.parent]))
+  }
+
+  are_outside
+}
+
 // The branch itself if it has been born, or else its nearest ancestor that has, or else the truth.
 pub fn nearest_born(branch: Size, timeline: Timeline, now: Time) -> Size {
   require branch < timeline.genealogy.branches.size

@@ -1,6 +1,8 @@
 // What's drawn over the city on this frame.
 import ./camera { window_center }
+import ./family
 import ./ledger { Telling }
+import ./paint/birthplace { Birthplace }
 import ./paint/rings { Ring }
 import ./paint/scene { Marks }
 import ./paint/threads { Stitch }
@@ -13,7 +15,21 @@ pub fn current() -> Marks {
     rings: rings(),
     stitches: stitches(),
     tubas: playback.sounding_tubas.map(tuba => window_center(tuba.at)),
+    birthplaces: if birthplace() is some(marker) { [marker] } else { [] },
+    outsiders: outsiders() else [],
   }
+}
+
+fn birthplace() -> Birthplace? {
+  (timeline, branch) = (try playback.timeline, try playback.chosen_branch)
+  if not family.is_born(branch, timeline.value, playback.now) { return none }
+
+  birth = timeline.birth_of(branch)
+  Birthplace { center: window_center(playback.city.address(birth.listener)), hue: F32(birth.hue) }
+}
+
+fn outsiders() -> List<Bool>? {
+  family.outsiders(try playback.chosen_branch, (try playback.timeline).value)
 }
 
 fn rings() -> List<Ring> {

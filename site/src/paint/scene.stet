@@ -7,6 +7,7 @@ import shading { Quad, Rgb, Vec2, black, direction, exp, transparent, vec2 }
 import ../city { City }
 import ../timeline { Timeline }
 import ./batch { draw_all }
+import ./birthplace { Birthplace }
 import ./dusk { Dusk, sea_level }
 import ./facades { Facade }
 import ./fixtures { Fixture }
@@ -21,8 +22,15 @@ import ./windows { Pane }
 const blurrable = Sampler { repeats: false, most_mipmaps: 5 }
 const glow_samples = 24
 
-// What changes from frame to frame, apart from the clock. Each tuba is the middle of its window.
-pub data Marks { rings: List<Ring>, stitches: List<Stitch>, tubas: List<Vec2> }
+// What changes from frame to frame, apart from the clock. Each tuba is the middle of its window,
+// and `outsiders` says which branches are dimmed.
+pub data Marks {
+  rings: List<Ring>,
+  stitches: List<Stitch>,
+  tubas: List<Vec2>,
+  birthplaces: List<Birthplace>,
+  outsiders: List<Bool>,
+}
 
 // All that's kept on the GPU.
 pub type Scene {
@@ -59,7 +67,7 @@ pub fn Scene.draw(self, canvas: HTMLCanvasElement, dusk: Dusk, marks: Marks) {
     transparent,
     sampler: blurrable,
     (edit pass) => {
-      @draw_land(edit pass, dusk)
+      @draw_land(edit pass, gpu.Buffer.of(marks.outsiders), dusk)
       draw_marks(edit pass, marks, dusk)
     },
   )
@@ -91,7 +99,7 @@ pub fn Scene.draw(self, canvas: HTMLCanvasElement, dusk: Dusk, marks: Marks) {
   })
 }
 
-fn Scene.draw_land(self, edit pass: RenderPass, dusk: Dusk) {
+fn Scene.draw_land(self, edit pass: RenderPass, outsiders: gpu.Buffer<Bool>, dusk: Dusk) {
   pass.camera = dusk.view
   pass.fill(pixel => dusk.sky(pixel.position_2d()))
   draw_all(edit pass, @bedrock, quad => quad, (at, _) => (dusk.light(at) * 0.05).opaque())
@@ -102,7 +110,12 @@ fn Scene.draw_land(self, edit pass: RenderPass, dusk: Dusk) {
     quad => quad,
     (at, _) => harbour.quay_color(at, dusk),
   )
-  draw_all(edit pass, @panes, pane => pane.quad(dusk), (at, pane) => pane.color_at(at, dusk))
+  draw_all(
+    edit pass,
+    @panes,
+    pane => pane.quad(dusk),
+    (at, pane) => pane.color_at(at, pane.is_dimmed(outsiders.items(), dusk.now), dusk),
+  )
   draw_all(
     edit pass,
     @fixtures,
@@ -141,6 +154,12 @@ fn draw_marks(edit pass: RenderPass, marks: Marks, dusk: Dusk) {
     gpu.Buffer.of(marks.rings),
     ring => ring.quad(dusk),
     (at, ring) => ring.color_at(at, dusk),
+  )
+  draw_all(
+    edit pass,
+    gpu.Buffer.of(marks.birthplaces),
+    marker => marker.quad(dusk),
+    (at, marker) => marker.color_at(at, dusk),
   )
 }
 

@@ -5,7 +5,6 @@ import shading {
 }
 import ../camera { window_center }
 import ../city { City }
-import ../ledger { Telling }
 import ../network { Home }
 import ../timeline { Timeline }
 import ./dusk { Dusk, forever, ink, seconds }
@@ -15,13 +14,14 @@ import ./shapes { box, disc, over, stripe, stripes }
 
 // A window has a pane for each telling that it hears, which is shown from `from` to `until`. Its
 // first pane is dark before `lit_at`. `arch` is how round its top is, and `quirk` is a random
-// number that tells it from its neighbours.
+// number that tells it from its neighbours. `branch` is the telling's, in the family tree.
 pub data Pane {
   center: Vec2,
   arch: F32,
   quirk: F32,
   wattage: F32,
   hue: F32 = 0,
+  branch: u32 = 0,
   stands_out: Bool = false,
   from: F32 = 0,
   lit_at: F32 = forever,
@@ -33,8 +33,10 @@ pub fn dark(city: City) -> List<Pane> {
 }
 
 // Says that the pane is in the listener's window, and lights up in the telling's hue as that ends.
-spec fn shows(pane: Pane, telling: Telling, city: City) -> Bool {
-  telling.listener < city.plan.addresses.size
+spec fn shows(pane: Pane, position: Size, timeline: Timeline, city: City) -> Bool {
+  telling = timeline.tellings().get(position) else return false
+  pane.branch == timeline.genealogy.branch_of[position]
+    and telling.listener < city.plan.addresses.size
     and identical(pane.center, window_center(city.address(telling.listener)))
     and identical(pane.hue, F32(telling.hue))
     and identical(pane.lit_at, seconds(telling.ends))
@@ -43,7 +45,8 @@ spec fn shows(pane: Pane, telling: Telling, city: City) -> Bool {
 // Says that no lamp is lit but by a conversation.
 spec fn are_all_explained(panes: [Pane], timeline: Timeline, city: City) -> Bool {
   every pane in panes {
-    pane.lit_at == forever or any telling in timeline.tellings() { shows(pane, telling, city) }
+    pane.lit_at == forever
+      or any position in 0..timeline.tellings().size { shows(pane, position, timeline, city) }
   }
 }
 
@@ -53,7 +56,7 @@ spec fn are_lit_below(end: Int, panes: [Pane], timeline: Timeline, city: City) -
     and every home in 0..timeline.heard.size {
       identical(panes[home].center, window_center(city.address(home)))
         and if home < end and timeline.heard[home].first() is some(first) {
-          shows(panes[home], timeline.tellings()[first], city)
+          shows(panes[home], first, timeline, city)
         }
     }
 }
@@ -83,6 +86,7 @@ pub fn lit_by(timeline: Timeline, city: City) -> List<Pane> {
 
       panes[latest].stands_out = telling.begins >= timeline.rumour.race_begins
       panes[latest].hue = F32(telling.hue)
+      panes[latest].branch = u32(timeline.genealogy.branch_of[position])
       panes[latest].lit_at = seconds(telling.ends)
     }
   }
@@ -114,10 +118,17 @@ pub fn Pane.quad(self, dusk: Dusk) -> Quad? {
   if @from <= dusk.now < @until { Quad.square(@center, 0.6 + dusk.pixel / 2) } else { none }
 }
 
-pub fn Pane.color_at(self, at: Vec2, dusk: Dusk) -> Rgba {
+// `outsiders` says which branches are dimmed, and is empty while the tree is closed.
+pub fn Pane.is_dimmed(self, outsiders: [Bool], now: F32) -> Bool {
+  now >= @lit_at and (outsiders.get(@branch) else false)
+}
+
+pub fn Pane.color_at(self, at: Vec2, is_dimmed: Bool, dusk: Dusk) -> Rgba {
   (local, light) = (at - @center, dusk.light(at))
-  glass = ink + light * rgb(0.09, 0.13, 0.2) * (0.4 + @quirk * @quirk * 0.6 - local.y * 0.5)
-  lamp = @lamp(dusk)
+  reflection = ink + light * rgb(0.09, 0.13, 0.2) * (0.4 + @quirk * @quirk * 0.6 - local.y * 0.5)
+
+  // The sky's reflection would tint a dimmed lamp.
+  (glass, lamp) = if is_dimmed { (black, @night_light(dusk)) } else { (reflection, @lamp(dusk)) }
 
   // The lamps of a whole wall add up to an even wash, against which silhouettes can be seen.
   wash =
@@ -176,6 +187,10 @@ fn Pane.lamp(self, dusk: Dusk) -> Rgb {
   steady = if @stands_out { 1 + dusk.hush } else { @wattage * (1 - dusk.hush * 0.78) }
   lamplight(@hue) * (steady + flare * 2) + white * (flare * 0.5)
 }
+
+// A dimmed lamp is fainter than any that shines, even in a hush, but still brighter than dark
+// glass.
+fn Pane.night_light(self, dusk: Dusk) -> Rgb { lamplight(@hue) * (0.16 - dusk.hush * 0.12) }
 
 // The hole in the wall, made larger by `extra` all round.
 fn Pane.opening(self, local: Vec2, extra: F32, pixel: F32) -> F32 {
