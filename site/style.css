@@ -45,7 +45,7 @@ p { margin: 0; }
   main:has(.composer) .zoom-corner { display: none; }
 }
 @media (max-width: 66rem) and (orientation: landscape) {
-  main:has(.docked) .zoom-corner { bottom: 3.7rem; }
+  main:has(.docked) .zoom-corner { bottom: 4.5rem; }
   main:has(.docked.on-right) .zoom-corner { right: calc(40vw + 0.5rem); }
 }
 
@@ -101,7 +101,7 @@ p { margin: 0; }
 }
 
 /* Each branch is a little window on a trunk, and its children hang from the chosen one. */
-.family .tree { padding-top: 0.25rem; scrollbar-width: thin; outline: none; }
+.family .tree { padding-top: 0.25rem; scroll-padding-bottom: 4rem; scrollbar-width: thin; outline: none; }
 .family .tree .tree-row {
   --indent: 0rem;
   position: relative; height: auto; padding: 0.35rem 0.5rem 0.5rem calc(1.75rem + var(--indent));

@@ -133,7 +133,7 @@ view Reading(timeline: Frozen<Timeline>, home: Home) {
     telling = timeline.tellings()[position]
     <Version story={telling.story} before={timeline.secret()} hue={telling.hue}/>
     <small>{provenance(position, timeline.value)}</small>
-    <p class="hint">"{how_to(:open_branch(home))} to open its branch of the family tree."</p>
+    <p class="hint">"{how_to(:open_branch(home))} to open its family tree."</p>
   } else if home == timeline.subject() {
     <small>"The {phrase(timeline.secret(), :who, 0)} suspects nothing."</small>
   } else {

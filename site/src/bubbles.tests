@@ -8,6 +8,7 @@ import ./looking {
   window_of,
 }
 import ./luck { Luck, Tuba }
+import ./room
 import ./story
 
 with test_tabs
@@ -221,7 +222,8 @@ fn expect_pointing(tab: BrowserTab, id: Str, window: Vec2, camera: Camera, size:
 test "on any screen, wherever the pointer is, bubbles keep apart and point to their windows" {
   set_time_limit(16m)
   (size, city) = (each(vec2(844, 390), vec2(390, 760), vec2(1280, 760)), City(1))
-  (tab, timeline) = follow_on(size)
+  ((tab, timeline), is_tree_open) = (follow_on(size), each(false, true))
+  if is_tree_open { tab.click("Family tree") }
   arrival = timeline.arrival()
   spreading = timeline.highlight_at(60_000) else panic("nothing is quoted")
 
@@ -236,14 +238,21 @@ test "on any screen, wherever the pointer is, bubbles keep apart and point to th
   for (now, quoted_home) in moments {
     quoted = quoted_home.map(home => window_center(city.address(home)))
     seek(tab, now)
-    camera = if now == timeline.ends {
+    camera = if is_tree_open {
+      clearing = looking.clearing_on(size)
+      director.shot(timeline, now, city, room.size_of(clearing))
+        .shifted_to(room.middle_of(clearing), size)
+        .kept_within(looking.city_in_clearing(size), size)
+    } else if now == timeline.ends {
       looking.city_in_clearing(size)
     } else {
       director.shot(timeline, now, city, size)
         .kept_within(Camera.whole_city(city.height(), size), size)
     }
 
-    out_of_reach = tab.bounding_boxes(css(".controls, .zoom-corner > *, .lineage, #tree-button"))
+    out_of_reach = tab.bounding_boxes(
+      css(".controls, .zoom-corner > *, .lineage, #tree-button, .narration:has(.family)")
+    )
 
     for k in 0..25 {
       point = (vec2(F32(k % 5), F32(k / 5)) * 0.24 + 0.02) * size

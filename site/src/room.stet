@@ -4,9 +4,10 @@ import ./layout { Box }
 
 const margin = 16
 
-// How much of the screen's foot the controls take. They wrap onto a second line on a phone.
-const one_line_of_controls = 64
-const two_lines_of_controls = 104
+// How much of the screen's foot the controls take, at a touch screen's size. They wrap onto a
+// second line on a phone.
+const one_line_of_controls = 76
+const two_lines_of_controls = 128
 
 // The narration keeps within the `panel`, and the camera frames its shots in the `clearing`.
 pub data Room { panel: Box, clearing: Box }

@@ -166,8 +166,7 @@ test "a click or Enter on a lit window opens its branch, as its bubble says" {
   seek(tab, 60_000)
   for is_by_key in [false, true] {
     looking.point_at(tab, whole_city(), window_of(hundred))
-    expect tab.texts(css("#reading .hint"))
-      == ["Click or press Enter to open its branch of the family tree."]
+    expect tab.texts(css("#reading .hint")) == ["Click or press Enter to open its family tree."]
     if is_by_key {
       tab.press_in(css("canvas"), "enter")
     } else {
@@ -231,7 +230,7 @@ test "a finger opens a branch with its second tap, and a tuba leaves the tree th
   seek(tab, 60_000)
   tap_at(tab, whole_city(), window_of(hundred))
   expect not is_open(tab)
-  expect tab.texts(css("#reading .hint")) == ["Tap again to open its branch of the family tree."]
+  expect tab.texts(css("#reading .hint")) == ["Tap again to open its family tree."]
   tap_at(tab, whole_city(), window_of(hundred))
   expect chosen_row(tab) == "… is hiding a hundred goldfish. 1 / 1"
 

@@ -186,3 +186,23 @@ test "the list stays where it has been scrolled while the rumour plays" {
   wait(10s)
   expect not tab.bounding_box("Branches").overlaps(tab.bounding_box(css("[aria-selected=true]")))
 }
+
+test "a touch screen's larger controls keep clear of the tree, and a finger can choose a row" {
+  set_time_limit(16m)
+  tab = open_city(has_touch_screen: true)
+  _ = start_rumour(tab)
+  seek(tab, 911_540)
+  tab.tap("Family tree")
+  for (width, height) in [(844, 390), (390, 760)] {
+    tab.resize(width, height)
+    wait(1s)
+    for other in tab.bounding_boxes(css(".controls, .zoom-corner > *")) {
+      expect not tab.bounding_box(css(".narration")).overlaps(other)
+    }
+  }
+
+  tab.scroll_by("Branches", 0.0, 5000.0)
+  wait(1s)
+  tab.tap(css(".last"))
+  expect chosen_row(tab).starts_with("… has bought a hundred goldfish.")
+}
