@@ -135,6 +135,8 @@ proof fn follows_its_thread(position: Size, tree: Genealogy, tellings: [Telling]
   }
 }
 
+// Two branches with the same wordings would have the same parent and the same words, and no two
+// children do.
 proof fn differ_in_wordings(one: Size, other: Size, tree: Genealogy, tellings: [Telling]) {
   require tree.is_of(tellings) and one < tree.branches.size and other < tree.branches.size
   claim one == other or tree.wordings(one, tellings) != tree.wordings(other, tellings)

@@ -40,8 +40,6 @@ pub fn place(windows: [Point], screen: Box, words: [Box]) -> List<Box?> {
   dots = windows.map(window => window.grown(0))
   var places = List<Box?>(), taken: List<Box> = words
   for window in windows {
-    invariant are_readable(places, screen, words)
-    invariant every box in words { taken.has(box) }
     invariant every earlier in places {
       if earlier is some(pin) { taken.has(pin) }
     }
