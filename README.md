@@ -23,7 +23,8 @@ about hears it and happily passes it on. It's written in Stet, and needs a brows
   pen counts as a finger.
 - **Drag, scroll or pinch** to look round. Time slows as you come close. You can pause and rewind.
   With the picture focused, the arrow keys, `+`, `-` and `0` move the camera, and Enter then clicks
-  the window in the middle. With Time focused, an arrow key moves it by five seconds.
+  the window in the middle, or in the middle of what a long list leaves. With Time focused, an arrow
+  key moves it by five seconds.
 - **Ask for another city.** Its seed goes in the address, as in `/?city=42`. Back and Forward move
   through the cities that you've visited, and each arrives dark. A seed that isn't a whole number
   from 0 to 4294967295 gets city 1, and a notice that says so.
@@ -48,7 +49,13 @@ tally still counts wordings, so there can be more branches than versions.
 - **Opening it doesn't pause,** and a tuba leaves it open at the same branch. "Close", Escape, a new
   secret or a change of city closes it.
 - **It takes the place of the narration's list and its pins.** Close-ups and "Show all" keep clear of
-  it, on screens from 390 by 760 and 844 by 390 upward.
+  it, on screens from 390 by 760 and 844 by 390 upward. A camera that you've placed yourself slides
+  over if the tree would cover the window that you clicked.
+- **The arrow keys, Home and End move through its rows,** and Enter or Space chooses one.
+- **A row's bar** is its family's share of all the homes that have heard.
+- **Only lamps are dimmed.** Sparks and threads, such as the winning chain, glow as usual.
+- **The window that opened it stays pointed at until the mouse moves,** so a double click can't start
+  a tuba in a window that the camera has brought under the pointer.
 
 ## Its rules
 
@@ -91,12 +98,29 @@ Of what the page is given to show, at any moment:
 - **The winning chain** is made of the ledger's entries, each passing on the one before, from the
   first glimpse to the subject. A mishearing that's quoted is an entry that has ended.
 
-Of where bubbles are put, given the sizes that the browser reports:
+Of the family tree that the page is given, at any moment:
+
+- **Each lit window is in exactly one branch,** whose wordings are just those along its thread. A
+  branch is born at the first of its conversations to end.
+- **A branch's homes are the windows that are in it.** A family's count is its own homes plus its
+  children's families, and the truth's is the tally's homes.
+- **It lists the line from the truth to the chosen branch, and all its children that have been born,**
+  largest family first, with ties to the older. It lists no branch before it's born.
+- **The branch to fall back on after a rewind** is the nearest ancestor that has been born, or else
+  the truth.
+- **The branches to dim are just those outside the chosen family,** and each lamp that's sent to the
+  GPU has its conversation's branch.
+
+Of where bubbles and pins are put, given the sizes that the browser reports:
 
 - **The bubble being read always has a place, and a quote is never put over it.** Each is on the
   screen and off the narration, if the screen has any room for it beside the narration.
 - **A quote is left out only if there's no room for it anywhere,** beside the narration and the
   bubble being read. With nothing being read, the last telling and the outburst always have a place.
+- **A pin that's given a place is on the screen, and off the narration, the controls and every other
+  such pin.** That there's a place for it is only tested. One that has none stays on its window.
+- **The share of the screen for the tree or the reveal's list never overlaps the city's share.** From
+  390 by 760 and 844 by 390 upward, each is at least 300 by 250.
 
 ### Only tested
 
@@ -115,19 +139,29 @@ Of where bubbles are put, given the sizes that the browser reports:
   hasn't begun makes no difference to any one chance of a mishearing.
 - Bubbles are measured rightly, have room from 390 by 760 and 844 by 390 upward, and point to their
   windows. That's tried all over those two screens and a larger one.
+- Using the tree never changes the rumour, and a tuba renumbers no branch that has been born. The tree
+  opens, closes and follows Time as this page says, and the focus stays with its branch.
+- As many windows shine as a family's count says. A dimmed lamp keeps its hue, so it's gold only for
+  the truth, and is more vivid than a dark window. That's read from pixels, with windows eight pixels
+  wide. From across the harbour, a dimmed lamp blends with its wall.
+- The tree and the reveal's list keep to their share of the screen, and the camera to the city's.
+  Every row can be reached, and the Truth line stays in sight. Twenty pins find room, wherever their
+  windows are, and each points to its own. That's tried on the same three screens as the bubbles.
 - Back, Forward, bad seeds, the keys and the tuba's hint do as this page says.
 - The page's words and pixels match what it's given, since no claim covers a view, a shader, or the
   page's state. The same goes for the count of versions, for turning addresses and times into the
   GPU's numbers, and for one lamp giving way to the next when a home is told again. Page tests read
   pixels for the sky, the water, a boat, lamps, silhouettes, sparks, pipes, walkways, strings,
-  tubas, threads and the subject's ring, and read the windows all round the edge of the picture.
+  tubas, threads, the subject's ring and the birthplace's marker, and read the windows all round the
+  edge of the picture.
 
 Apart from working out the ledger, indexes and sums are checked as the page runs, where they aren't
 proved.
 
 Roofs, gulls, cats and other ornaments have only been looked at. The page has only been run on a
 software GPU, so its frame rate on a real one hasn't been measured. It stops for up to half a second
-to work out a rumour, at the start and at each tuba.
+to work out a rumour, at the start and at each tuba. The open tree counts every home on each frame,
+which takes about 3 ms.
 
     stet prove --thorough
     stet test --thorough --scripts    # takes a few minutes, since the GPU is drawn in software
@@ -143,13 +177,17 @@ It's all in site/src.
 | The odds and the words | luck, vocabulary |
 | The city | architecture, grid, means and draft, and then city, which checks for bottlenecks |
 | Playing a rumour back | timeline, hearings, highlights, director, camera |
-| Finding room for bubbles | layout |
+| The family tree | genealogy, family |
+| Finding room for words | layout for bubbles, pins, and room for a long list |
 | The page's state | playback, viewpoint, measures, marks |
-| Its views | app, stage, narration, bubbles, composer, controls |
+| Its views | app, stage, narration, tree, bubbles, composer, controls |
 | The shaders | paint/, starting with scene |
 
-The page uses Stet's look, icons, extra/gestures and extra/zoomable's buttons. It leaves out
-`Zoomable` itself, which enlarges markup where this needs to move a camera, widgets/tooltips, which
-attach to elements where these windows are only pixels, and widgets/floating, which keeps a box
-inside the screen but not off other boxes. The only keys are those of extra/gestures, Enter and
-Time's arrows, so it doesn't use widgets/shortcuts.
+The page uses Stet's look, icons, extra/gestures, extra/tree_view and extra/zoomable's buttons. It
+leaves out `Zoomable` itself, which enlarges markup where this needs to move a camera,
+widgets/tooltips, which attach to elements where these windows are only pixels, and
+widgets/floating, which keeps a box inside the screen but not off other boxes. The only keys are
+those of extra/gestures and the tree, Enter, Escape and Time's arrows, so it doesn't use
+widgets/shortcuts. The tree isn't one of widgets/dialog's sheets, which would stop the city and Time
+from being used, or one of extra/panes, since it lies over the picture. It has no columns to sort or
+filter, so it isn't an extra/data_table.
