@@ -68,6 +68,7 @@ p { margin: 0; }
 }
 
 .lineage { display: flex; flex-direction: column; gap: 0.35rem; min-height: 0; font-size: 0.92rem; pointer-events: auto; }
+.narration:not(.docked) .lineage { max-height: 30vh; }
 .lineage dl { display: grid; grid-template-columns: auto 1fr; gap: 0.2rem 0.6rem; align-items: baseline; margin: 0; }
 .lineage .mishearings { padding-top: 0.35rem; border-top: 1px solid var(--hairline); overflow-y: auto; scrollbar-width: thin; }
 .lineage dt { min-width: 1.7rem; margin: 0; font: 0.7rem var(--font-sans); text-align: end; color: inherit; opacity: 0.7; }

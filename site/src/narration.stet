@@ -34,14 +34,12 @@ fn caption(act: Act, who: Str) -> Text {
 }
 
 pub view Narration() {
-  // A long list keeps to its share of the screen.
-  (is_docked, panel) =
-    (playback.act == :reveal or playback.chosen_branch is not none, viewpoint.shares.panel)
+  panel = viewpoint.shares.panel
 
   <header
     class="narration"
     class.on-right={viewpoint.are_words_on_right}
-    class.docked={is_docked}
+    class.docked={viewpoint.is_screen_shared}
     style.--panel-width="{panel.right - panel.left}px"
     style.--panel-height="{panel.bottom - panel.top}px"
     on.mount={measures.watch(element)}

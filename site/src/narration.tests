@@ -75,3 +75,13 @@ test "every pin's number can be read, and each is on its window or has a line to
 
   expect leaders.is_empty()
 }
+
+test "the list stays short if the viewer has kept the camera, and still shows the truth" {
+  set_time_limit(16m)
+  tab = looking.open_city()
+  _ = looking.start_rumour(tab)
+  seek(tab, 911_540)
+  list = tab.bounding_box(css(".lineage"))
+  expect list.height <= 168.0 and tab.count(css(".mishearings dd")) == 11
+  expect is_within(tab.bounding_boxes(css(".lineage dd"))[0], grown(list, 1))
+}

@@ -30,8 +30,10 @@ pub live shares = Room(whole(@screen.x), whole(@screen.y), @are_words_on_right)
 // that the city doesn't jump under their finger.
 var is_beside_reveal = false
 
+pub live is_screen_shared = @is_beside_reveal or playback.chosen_branch is not none
+
 // The part of the screen in which shots are framed.
-live clearing = if @is_beside_reveal or playback.chosen_branch is not none {
+live clearing = if @is_screen_shared {
   @shares.clearing
 } else {
   Box { right: whole(@screen.x), bottom: whole(@screen.y) }
