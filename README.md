@@ -13,9 +13,7 @@ about hears it and happily passes it on. It's written in Stet, and needs a brows
 - **Point at a window** to read its version, and to see the thread that leads back to the start.
   Bubbles move aside for each other and for the narration, and for the controls if that isn't far.
   A window has a bubble only while it's in the picture.
-- **Click a dark window** to start its tenant's tuba practice. Until the race begins, one in three
-  of those nearby will mishear, so the rumour goes differently from then on. If you rewind and start
-  another, the first still begins at its own time, and none can be taken back.
+- **Click a dark window** to start its tenant's [tuba practice](#tubas).
 - **Click a lit window,** or press "Family tree", to read [the family tree](#the-family-tree).
 - **On a touch screen, a first tap only reads a window,** and a second tap on the same one starts its
   tuba or opens its branch, however long after. Any other tap, even on the controls, or a drag or a
@@ -32,6 +30,21 @@ about hears it and happily passes it on. It's written in Stet, and needs a brows
   mishearings, which scrolls under its Truth line. Pins that would crowd each other move aside, and
   each keeps a line to its window.
 
+## Tubas
+
+- **One in three of those nearby will mishear** while a tuba can be seen, so the rumour goes
+  differently from then on. If you rewind and start another, the first still begins at its own time,
+  and none can be taken back.
+- **Its player is too busy to gossip.** They hear the story and light up like anybody else, but begin
+  no telling while their tuba can be seen, and their bubble says so. One that was already under way
+  is finished.
+- **If the story has no way round, one player gives in.** Everybody has to hear before the race. So
+  when the town has been silent for five seconds with homes still to tell, the player who has kept a
+  neighbour waiting longest puts their tuba away, and gossips. The others play on, unless the story
+  gets stuck again.
+- **The rest are put away once all but the subject have heard.** That's when the race begins, unless
+  two neighbours still have to wear the truth away.
+
 ## The family tree
 
 A *branch* is a wording together with the wordings that led to it from the truth. It's born when a
@@ -44,6 +57,8 @@ tally still counts wordings, so there can be more branches than versions.
   A branch that no home has any longer stays, with 0.
 - **The chosen family shines,** other lit windows are dimmed, and a marker shows the birthplace. "Go
   to its birth" pauses at that moment, close on that window.
+- **The race's hush spares the chosen family.** Each of its lamps is as bright as before the race,
+  whether or not a runner has called there.
 - **It follows Time.** Rewinding past the chosen branch's birth chooses its nearest ancestor that has
   been born, or else the truth, and going forward doesn't undo that.
 - **Opening it doesn't pause,** and a tuba leaves it open at the same branch. "Close", Escape, a new
