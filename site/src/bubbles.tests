@@ -164,7 +164,7 @@ test "a false story is gold in neither its lamp nor its words" {
 test "the tuba's hint gives the odds that people near one really have" {
   set_time_limit(16m)
   (city, secret, tries) = (City(1), story.Story {}, 3000)
-  tubas = [Tuba { at: city.address(baker), begins: 0 }]
+  tubas = [Tuba { player: baker, begins: 0 }]
   var luck = Luck(city.plan.addresses, 1, tubas: tubas), misheard = 0
   for _ in 0..tries {
     if luck.mishearing(baker + 1, baker + 2, 0, secret, secret) is not none { misheard += 1 }

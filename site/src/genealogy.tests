@@ -13,7 +13,7 @@ pub fn noisy_sample() -> Timeline {
   var timeline = quiet
   for position in [3, 900, 9000] {
     player = quiet.tellings()[position].listener
-    timeline = timeline.with_tuba(Tuba { at: city.address(player), begins: 0 }, city)
+    timeline = timeline.with_tuba(Tuba { player, begins: 0 }, city)
   }
 
   timeline
@@ -101,7 +101,7 @@ test "a tuba renumbers no branch that has been born, even after a rewind" {
   var before = sample()
   for now in [60_000, 300_000, 150_000, 1500, 500_000] {
     player = before.tellings().first_where(it => it.begins > now)?.listener else panic("too late")
-    since = before.with_tuba(Tuba { at: city.address(player), begins: now }, city)
+    since = before.with_tuba(Tuba { player, begins: now }, city)
     expect since.genealogy != before.genealogy
     for number, branch in before.genealogy.branches {
       if before.birth_of(number).ends <= now {

@@ -12,11 +12,14 @@ const slips: [Slip; _] = [-3, -2, -1, -1, 1, 1, 2, 3]
 // A tuba drowns out conversations up to this many windows away.
 pub const earshot = 11
 
-pub data Tuba { at: Address, begins: Time }
+pub data Tuba { player: Home, begins: Time }
 
 pub type Luck { pub readonly addresses: [Address], tubas: [Tuba], rng: Rng }
+  claim every tuba in @tubas { tuba.player < @addresses.size }
 
 pub fn Luck.new(addresses: [Address], seed: i128, tubas: [Tuba] = []) -> Luck {
+  require tubas.all(tuba => tuba.player < addresses.size)
+
   Luck { addresses, tubas, rng: random.new(seed) }
 }
 
@@ -90,7 +93,7 @@ pub fn Luck.mishearing(
 fn Luck.is_drowned_out(self, listener: Home, time: Time) -> Bool {
   @tubas.any(
     tuba => tuba.begins <= time
-      and tuba.at.squared_distance_to(@addresses[listener]) <= earshot * earshot
+      and @addresses[tuba.player].squared_distance_to(@addresses[listener]) <= earshot * earshot
   )
 }
 

@@ -95,7 +95,7 @@ pub fn effect_of_click(home: Home) -> Effect? {
   if playing.latest_heard(home, @now) is not none { return :open_branch(home) }
 
   is_free =
-    home != playing.subject() and @sounding_tubas.all(tuba => tuba.at != @city.address(home))
+    home != playing.subject() and @sounding_tubas.all(tuba => tuba.player != home)
   if is_free { :start_tuba(home) } else { none }
 }
 
@@ -106,7 +106,7 @@ pub fn withdraw_offer() { @offered = none }
 // The rumour is worked out again, and goes differently from now on.
 pub fn start_tuba(home: Home) {
   playing = @timeline else return
-  tuba = Tuba { at: @city.address(home), begins: @now }
+  tuba = Tuba { player: home, begins: @now }
   @timeline = Frozen.of(playing.with_tuba(tuba, @city.value))
   @edition += 1
 }

@@ -62,6 +62,7 @@ pub fn Rumour.across(
   tubas: [Tuba],
 ) -> Rumour {
   require subject < city.network.home_count()
+  require tubas.all(tuba => tuba.player < city.network.home_count())
   claim result.ledger.subject == subject and result.ledger.secret == secret
   claim result.ledger.network == city.network
   claim is_nearest(result.ledger.tellings[0].listener, subject, city.network, city.plan.addresses)

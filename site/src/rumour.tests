@@ -91,9 +91,9 @@ type Second = Int where 0 <= it < 200
 // Starts the tubas one after another. One that begins before the last stands for a rewind.
 fn expect_past_kept(seed: Int, practices: [(Villager, Second)]) {
   var tubas = List<Tuba>(), before = rumour_in_village(seed, []).ledger.tellings
-  for (column, second) in practices {
+  for (player, second) in practices {
     begins = second * 1000
-    tubas.push(Tuba { at: Address { column, row: 0, block: 0 }, begins })
+    tubas.push(Tuba { player, begins })
     since = rumour_in_village(seed, tubas).ledger.tellings
     expect since.filter(it => it.begins < begins) == before.filter(it => it.begins < begins)
     before = since

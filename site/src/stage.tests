@@ -19,7 +19,7 @@ const another_home: Home = 15_000
 fn ending(tab: BrowserTab) -> Int? { tab.attribute("Time", "max")?.to_int() }
 
 fn ending_with_tuba(quiet: Timeline, home: Home, begins: Int) -> Int {
-  ends = quiet.with_tuba(Tuba { at: City(1).address(home), begins }, City(1)).ends
+  ends = quiet.with_tuba(Tuba { player: home, begins }, City(1)).ends
   expect ends != quiet.ends
   ends
 }

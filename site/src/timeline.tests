@@ -67,7 +67,7 @@ test "the race's tails are its last thirty seconds of retellings" {
 
 test "a tuba muddles those who are in earshot, and leaves the past alone" {
   (city, quiet) = (City(1), sample())
-  tuba = Tuba { at: city.address(quiet.tellings()[20_000].listener), begins: 100_000 }
+  tuba = Tuba { player: quiet.tellings()[20_000].listener, begins: 100_000 }
   noisy = quiet.with_tuba(tuba, city)
   expect noisy.tellings().filter(it => it.begins < 100_000)
     == quiet.tellings().filter(it => it.begins < 100_000)
@@ -79,7 +79,7 @@ test "a tuba muddles those who are in earshot, and leaves the past alone" {
 
 test "a tuba that has been put away doesn't muddle the subject's own telling" {
   city = City(1)
-  noisy = sample().with_tuba(Tuba { at: city.address(19_997), begins: 1000 }, city)
+  noisy = sample().with_tuba(Tuba { player: 19_997, begins: 1000 }, city)
   encore = noisy.tellings()[noisy.rumour.arrival + 1..]
   expect encore.count(it => it.story != noisy.tellings()[it.source].story) < encore.size / 10
 }
@@ -91,7 +91,7 @@ test "in every act, neighbours are muddled just while a tuba can be seen within 
   var timeline = Timeline(city, subject, Story {}, 0)
   begins = each(0, 30_000, timeline.rumour.race_begins + 60_000)
   for player in [subject - 3, 9000, 30_000] {
-    timeline = timeline.with_tuba(Tuba { at: city.address(player), begins }, city)
+    timeline = timeline.with_tuba(Tuba { player, begins }, city)
   }
 
   var outcomes = Map<(Act, Bool), List<Bool>>()
@@ -99,8 +99,9 @@ test "in every act, neighbours are muddled just while a tuba can be seen within 
     there = city.address(telling.listener)
     if city.address(telling.teller).block != there.block { continue }
 
-    is_noisy = timeline.sounding_tubas(telling.begins)
-      .any(tuba => tuba.at.squared_distance_to(there) <= luck.earshot * luck.earshot)
+    is_noisy = timeline.sounding_tubas(telling.begins).any(
+      tuba => city.address(tuba.player).squared_distance_to(there) <= luck.earshot * luck.earshot
+    )
     is_misheard = telling.story != timeline.tellings()[telling.source].story
     outcomes.get_or_insert((timeline.act_at(telling.begins), is_noisy), []).push(is_misheard)
   }
@@ -113,8 +114,8 @@ test "in every act, neighbours are muddled just while a tuba can be seen within 
 }
 
 fn versions_near(tuba: Tuba, timeline: Timeline, city: City) -> Size {
-  nearby =
-    timeline.tellings().filter(it => city.address(it.listener).squared_distance_to(tuba.at) < 100)
+  nearby = timeline.tellings()
+    .filter(it => city.address(it.listener).squared_distance_to(city.address(tuba.player)) < 100)
   Set.of(nearby.map(it => it.story)).size
 }
 
@@ -137,7 +138,9 @@ fn next_player(timeline: Timeline, now: Time, city: City) -> Home {
   sounding = timeline.tubas.filter(tuba => tuba.begins <= now)
   telling = timeline.tellings().first_where(
     it => it.begins > now + 5000
-      and sounding.all(tuba => tuba.at.squared_distance_to(city.address(it.listener)) > 100)
+      and sounding.all(
+        tuba => city.address(tuba.player).squared_distance_to(city.address(it.listener)) > 100
+      )
   )
   telling?.listener else panic("nobody is left")
 }
@@ -147,8 +150,7 @@ test "each of several tubas leaves the past alone, even after a rewind" {
   (city, subject) = (City(1), each(777, 20_000))
   var before = Timeline(city, subject, Story {}, 0)
   for now in [60_000, 150_000, 150_000, 90_000, 20_000, 200_000, 0, 40_000] {
-    since =
-      before.with_tuba(Tuba { at: city.address(next_player(before, now, city)), begins: now }, city)
+    since = before.with_tuba(Tuba { player: next_player(before, now, city), begins: now }, city)
     expect since.tellings() != before.tellings()
     expect since.tellings().filter(it => it.begins < now)
       == before.tellings().filter(it => it.begins < now)
@@ -187,7 +189,7 @@ fn digest(timeline: Timeline) -> Int {
 
 // People share cities by their addresses, so these should only change on purpose.
 test "rumours keep their conversations, words and times" {
-  noisy = sample().with_tuba(Tuba { at: City(1).address(9000), begins: 60_000 }, City(1))
+  noisy = sample().with_tuba(Tuba { player: 9000, begins: 60_000 }, City(1))
   elsewhere = Timeline(City(42), 777, Story { who: 5, thing: 11 }, 3)
   expect [sample(), noisy, elsewhere].map(digest) == [356_376_075, 616_545_582, 500_754_469]
 }

@@ -19,7 +19,7 @@ test "a click on a dark window starts a tuba, which changes the rest of the rumo
   bell = looking.color_at(tab, close, window_of(player) + vec2(0.18, -0.28))
   expect bell.r > 220 and hue_error(bell, 50) < 15
 
-  noisy = quiet.with_tuba(Tuba { at: city.address(player), begins: 1000 }, city)
+  noisy = quiet.with_tuba(Tuba { player, begins: 1000 }, city)
   seek(tab, noisy.ends)
   expect noisy.version_count(noisy.ends) != quiet.version_count(quiet.ends)
   expect tab.texts(css(".tally span"))
@@ -42,7 +42,7 @@ test "tubas leave what the page has said alone, even after a rewind" with test_t
       expected.tellings().first_where(it => it.begins > now)?.listener else panic("nobody is left")
     click_at(tab, whole_city(), window_of(player))
     expect commentary(tab) == said.get(now)
-    expected = expected.with_tuba(Tuba { at: city.address(player), begins: now }, city)
+    expected = expected.with_tuba(Tuba { player, begins: now }, city)
   }
 
   for now in [40_000, 100_000] {
