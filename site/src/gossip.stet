@@ -1,12 +1,18 @@
 // How a story spreads: whoever hears it tells each of their neighbours who hasn't, one at a time.
 import ./bottlenecks { has_no_bottleneck, has_run_its_course }
-import ./ledger { Ledger, Time }
+import ./ledger { Ledger, Time, after }
 import ./luck { Luck }
 
-// The listener of the telling at `source` is free to talk at this time.
-data Turn { time: Time, source: Size }
+// How long the town is silent before a tuba player who's in the story's way gives in.
+const awkward_silence = 5000
 
-fn is_sooner(one: Turn, other: Turn) -> Bool { one.time < other.time }
+// The listener of the telling at `source` is free to talk at this time. If they're playing the tuba
+// then, their turn is put off until nobody else has anybody to tell.
+data Turn { time: Time, source: Size, is_put_off: Bool = false }
+
+fn is_sooner(one: Turn, other: Turn) -> Bool {
+  (one.is_put_off, one.time) < (other.is_put_off, other.time)
+}
 
 // Spreads the telling at `first` until `most` more homes have heard it, or there's nobody left to
 // tell. It's never told to the subject.
@@ -86,17 +92,26 @@ pub fn spread(edit ledger: Ledger, first: Size, begins: Time, most: Size, edit l
       is_skipped[ledger.tellings[k].listener] and ledger.is_current(k)
     }
 
-    decreases (left, turns.size)
+    decreases (left, turns.size, turns.items().count(turn => not turn.is_put_off))
 
     turn = turns.pop(is_sooner) else break
     heard = ledger.tellings[turn.source]
     untold = ledger.network.ties[heard.listener].filter(home => not is_skipped[home])
     if untold.is_empty() { continue }
 
-    listener = luck.pick(untold)
-    duration = luck.duration(heard.listener, listener, heard.story.shared_with(ledger.secret))
-    mishearing = luck.mishearing(heard.listener, listener, turn.time, heard.story, ledger.secret)
-    told = ledger.retell(turn.source, listener, turn.time, duration, mishearing: mishearing)
+    (teller, listener) = (heard.listener, luck.pick(untold))
+    ready = if turn.is_put_off { after(ledger.last_word(), awkward_silence) } else { turn.time }
+    speaks_at = ledger.first_chance(teller, listener, ready)
+    if turn.is_put_off {
+      luck.put_tuba_away(teller, speaks_at)
+    } else if luck.is_playing(teller, speaks_at) {
+      turns.push(Turn { ..turn, is_put_off: true }, is_sooner)
+      continue
+    }
+
+    duration = luck.duration(teller, listener, heard.story.shared_with(ledger.secret))
+    mishearing = luck.mishearing(teller, listener, ready, heard.story, ledger.secret)
+    told = ledger.retell(turn.source, listener, ready, duration, mishearing: mishearing)
     is_skipped[listener] = true
     spec heard_at[listener] = told
     left -= 1

@@ -155,6 +155,13 @@ pub fn Ledger.last_word(self) -> Time {
   latest
 }
 
+// The first moment at which these two could begin a conversation.
+pub fn Ledger.first_chance(self, teller: Home, listener: Home, not_before: Time) -> Time {
+  require teller < @network.home_count() and listener < @network.home_count()
+
+  max(not_before, max(@free_at[teller], @free_at[listener]))
+}
+
 // Has the listener of the telling at `source` pass it on, as soon as they and their own listener
 // are free, and returns the new telling's position.
 pub fn Ledger.retell(
@@ -173,7 +180,7 @@ pub fn Ledger.retell(
   }
 
   heard = @tellings[source]
-  begins = max(not_before, max(@free_at[heard.listener], @free_at[listener]))
+  begins = @first_chance(heard.listener, listener, not_before)
   var telling = Telling {
     ..heard,
     source,

@@ -12,9 +12,12 @@ const slips: [Slip; _] = [-3, -2, -1, -1, 1, 1, 2, 3]
 // A tuba drowns out conversations up to this many windows away.
 pub const earshot = 11
 
-pub data Tuba { player: Home, begins: Time }
+// Nobody knows when a tuba `ends` until the rumour has been worked out, and it has been put away.
+pub data Tuba { player: Home, begins: Time, ends: Time = Int.max_value() }
 
-pub type Luck { pub readonly addresses: [Address], tubas: [Tuba], rng: Rng }
+pub fn Tuba.is_out(self, time: Time) -> Bool { @begins <= time < @ends }
+
+pub type Luck { pub readonly addresses: [Address], pub readonly tubas: List<Tuba>, rng: Rng }
   claim every tuba in @tubas { tuba.player < @addresses.size }
 
 pub fn Luck.new(addresses: [Address], seed: i128, tubas: [Tuba] = []) -> Luck {
@@ -23,7 +26,20 @@ pub fn Luck.new(addresses: [Address], seed: i128, tubas: [Tuba] = []) -> Luck {
   Luck { addresses, tubas, rng: random.new(seed) }
 }
 
-pub fn Luck.put_tubas_away(edit self) { @tubas = [] }
+pub fn Luck.is_playing(self, home: Home, time: Time) -> Bool {
+  @tubas.any(tuba => tuba.player == home and tuba.is_out(time))
+}
+
+// A rewind can give one player several tubas. Any that hasn't begun yet is left for later.
+pub fn Luck.put_tuba_away(edit self, player: Home, time: Time) {
+  for edit tuba in @tubas {
+    if tuba.player == player and tuba.is_out(time) { tuba.ends = time }
+  }
+}
+
+pub fn Luck.put_tubas_away(edit self, time: Time) {
+  for edit tuba in @tubas { tuba.ends = min(tuba.ends, time) }
+}
 
 pub fn Luck.pick(edit self, choices: [Size]) -> Size {
   require choices.size > 0
@@ -92,7 +108,7 @@ pub fn Luck.mishearing(
 
 fn Luck.is_drowned_out(self, listener: Home, time: Time) -> Bool {
   @tubas.any(
-    tuba => tuba.begins <= time
+    tuba => tuba.is_out(time)
       and @addresses[tuba.player].squared_distance_to(@addresses[listener]) <= earshot * earshot
   )
 }

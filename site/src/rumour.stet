@@ -18,11 +18,13 @@ const encore_size = 120
 // How long the subject is too scandalised to speak.
 const gasp_length = 2500
 
-// `arrival` is the position of the telling at which the subject hears the story.
+// `arrival` is the position of the telling at which the subject hears the story, and `tubas` says
+// when each was put away.
 pub type Rumour {
   pub readonly ledger: Ledger,
   pub readonly race_begins: Time,
   pub readonly arrival: Size,
+  pub readonly tubas: List<Tuba>,
 }
   claim @arrival < @ledger.tellings.size and @ledger.tellings[@arrival].listener == @ledger.subject
   // The subject hears only once, at the end of the race.
@@ -108,6 +110,8 @@ fn Rumour.about(subject: Home, secret: Story, network: Network, edit luck: Luck)
 
   var ledger = Ledger(network, subject, secret, witness)
   gossip.spread(edit ledger, 0, 0, network.home_count(), edit luck)
+  luck.put_tubas_away(ledger.last_word())
+  tubas = copy luck.tubas
 
   var starters = choose_starters(ledger, edit luck)
   if starters.is_empty() { starters = [talk_over(edit ledger, confidant)] }
@@ -115,7 +119,6 @@ fn Rumour.about(subject: Home, secret: Story, network: Network, edit luck: Luck)
   race_begins = ledger.last_word()
   spec before_race = ledger
   prove if has_no_bottleneck(network) { have_all_others_heard(before_race, race_begins) }
-  luck.put_tubas_away()
   arrival = race.run(edit ledger, starters, race_begins, edit luck)
   proof bottlenecks.knows_another(subject, ledger.tellings[arrival].teller, network)
   gossip.spread(
@@ -125,7 +128,7 @@ fn Rumour.about(subject: Home, secret: Story, network: Network, edit luck: Luck)
     encore_size,
     edit luck,
   )
-  Rumour { ledger, race_begins, arrival }
+  Rumour { ledger, race_begins, arrival, tubas }
 }
 
 // The secret is seen by the nearest neighbour who has somebody else to tell. Next door comes before

@@ -76,10 +76,14 @@ test "in a town of two there's nobody to gossip with" { expect rumour_in_terrace
 
 // A ring of thirty homes, in blocks of two. It's small enough that a tuba can decide whether the
 // truth wears away by itself.
-fn rumour_in_village(seed: Int, tubas: [Tuba]) -> Rumour {
+fn rumour_in_village(seed: Int, tubas: [Tuba], shortcuts: [(Villager, Villager)] = []) -> Rumour {
   var network = Network()
   for home in 1..30 { _ = network.add_home(home - 1) }
   network.tie(0, 29)
+  for (one, other) in shortcuts {
+    if one != other { network.tie(one, other) }
+  }
+
   addresses = List.filled_by(30, k => Address { column: u16(k), row: 0, block: u16(k / 2) })
   var luck = Luck(addresses, seed, tubas: tubas)
   Rumour.about(0, Story {}, network, edit luck) else panic("no rumour began")
@@ -109,4 +113,94 @@ test "any tubas, in any order, leave the past alone" (
 
 test "a tuba that wears the truth away doesn't undo two neighbours' talking it over" {
   expect_past_kept(each(0..20), [(15, 8)])
+}
+
+// Who can be seen with a tuba.
+fn players_at(now: Int, rumour: Rumour) -> List<Home> {
+  rumour.tubas.filter(tuba => tuba.begins <= now < tuba.ends).map(tuba => tuba.player)
+}
+
+// Checks the README's rules for tubas against the ledger, without knowing how it was worked out.
+pub fn expect_tuba_rules_kept(rumour: Rumour) {
+  (tellings, ties) = (rumour.ledger.tellings, rumour.ledger.network.ties)
+  var lit_at = List.filled(ties.size, Int.max_value())
+  for telling in tellings {
+    lit_at[telling.listener] = min(lit_at[telling.listener], telling.ends)
+  }
+
+  for telling in tellings[1..] {
+    expect not players_at(telling.begins, rumour).has(telling.teller)
+  }
+
+  lit_at[rumour.ledger.subject] = 0
+  all_lit_at = lit_at.max() else panic("somebody lives here")
+  expect all_lit_at <= rumour.race_begins
+
+  for tuba in rumour.tubas {
+    expect tuba.ends <= all_lit_at
+    if tuba.ends == all_lit_at { continue }
+
+    // It was put away early. So the town had fallen silent, only players had anybody left to tell,
+    // and this one then told somebody.
+    silent_from = tuba.ends - 5000
+    expect tellings.filter(it => it.begins < tuba.ends).map(it => it.ends).max() == silent_from
+    for home, neighbours in ties {
+      if home != rumour.ledger.subject
+          and lit_at[home] <= silent_from
+          and neighbours.any(other => lit_at[other] > silent_from) {
+        expect players_at(silent_from, rumour).has(home)
+      }
+    }
+
+    expect tellings.filter(it => it.begins == tuba.ends).map(it => it.teller) == [tuba.player]
+  }
+}
+
+type Nudge = Int where -1 <= it <= 1
+
+// Each tuba begins within a millisecond of when some conversation does, where slips are likeliest.
+test "wherever and whenever tubas begin, their players keep quiet and everybody hears" (
+  seed: Int,
+  shortcuts: List<(Villager, Villager)>,
+  practices: List<(Villager, u8, Nudge)>,
+) {
+  var tubas = List<Tuba>(), before = rumour_in_village(seed, [], shortcuts: shortcuts)
+  for (player, position, nudge) in practices {
+    tellings = before.ledger.tellings
+    begins = max(tellings[position % tellings.size].begins + nudge, 0)
+    tubas.push(Tuba { player, begins })
+    since = rumour_in_village(seed, tubas, shortcuts: shortcuts)
+    expect_tuba_rules_kept(since)
+
+    expect since.ledger.tellings.filter(it => it.begins < begins)
+      == tellings.filter(it => it.begins < begins)
+    for now in (before.tubas + since.tubas).flat_map(it => [it.ends - 1, it.ends]) {
+      if now < begins { expect players_at(now, since) == players_at(now, before) }
+    }
+
+    before = since
+  }
+}
+
+test "a witness with a tuba gives in after five seconds, and a second tuba stops them again" {
+  tubas = [Tuba { player: 1, begins: 1000 }, Tuba { player: 1, begins: 7000 }]
+  rumour = rumour_in_village(1, tubas, shortcuts: [(1, 15), (1, 20)])
+  expect_tuba_rules_kept(rumour)
+  expect rumour.tubas[0].ends == 6500 and rumour.tubas[1].ends > 7000
+  expect rumour.ledger.tellings
+      .filter(it => it.teller == 1 and it.begins < rumour.tubas[1].ends)
+      .map(it => it.begins)
+    == [6500]
+}
+
+test "of two players in the way, the one who has waited longer gives in, and the other plays on" {
+  // Home 3 knows 4 and 29, which are the only ways to the homes between them.
+  tubas = [Tuba { player: 4, begins: 0 }, Tuba { player: 29, begins: 0 }]
+  rumour = rumour_in_village(each(0..10), tubas, shortcuts: [(3, 29)])
+  expect_tuba_rules_kept(rumour)
+
+  [first, second] = rumour.ledger.tellings.filter(it => it.teller == 3)[..2].map(it => it.listener)
+    else panic("home 3 tells both")
+  gives_in = rumour.tubas.map(it => it.ends).min() else panic("there are two")
+  expect players_at(gives_in - 1, rumour).has(first) and players_at(gives_in, rumour) == [second]
 }

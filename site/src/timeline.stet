@@ -125,9 +125,8 @@ pub fn Timeline.act_at(self, now: Time) -> Act {
   if now >= glimpse_length { :spreading } else { :glimpse }
 }
 
-// The tubas are put away when the race begins.
 pub fn Timeline.sounding_tubas(self, now: Time) -> List<Tuba> {
-  @tubas.filter(tuba => tuba.begins <= now < @rumour.race_begins)
+  @rumour.tubas.filter(tuba => tuba.is_out(now))
 }
 
 // The position of the last telling that a home has heard, or none while its window is dark.

@@ -1,3 +1,4 @@
+import ./family { Census }
 import ./looking
 
 fn sample() -> Timeline { Timeline(City(1), 20_000, Story {}, 0) }
@@ -191,7 +192,7 @@ fn digest(timeline: Timeline) -> Int {
 test "rumours keep their conversations, words and times" {
   noisy = sample().with_tuba(Tuba { player: 9000, begins: 60_000 }, City(1))
   elsewhere = Timeline(City(42), 777, Story { who: 5, thing: 11 }, 3)
-  expect [sample(), noisy, elsewhere].map(digest) == [356_376_075, 616_545_582, 500_754_469]
+  expect [sample(), noisy, elsewhere].map(digest) == [356_376_075, 737_976_250, 500_754_469]
 }
 
 fn heard_by(home: Home, now: Time, timeline: Timeline) -> Telling? {
@@ -229,4 +230,75 @@ test "false versions light the city in every colour from green round to red" {
     homes = timeline.tellings().count(it => (it.hue - from).floor_mod(360) < 45)
     expect 1000 < homes < 20_000
   }
+}
+
+fn with_players(players: [Home], begins: Time) -> Timeline {
+  var (city, timeline) = (City(1), sample())
+  for player in players { timeline = timeline.with_tuba(Tuba { player, begins }, city) }
+  timeline
+}
+
+fn told_before_race(teller: Home, timeline: Timeline) -> List<Home> {
+  timeline.tellings()
+    .filter(it => it.teller == teller and it.begins < timeline.rumour.race_begins)
+    .map(it => it.listener)
+}
+
+test "without a tuba, homes 10494 and 34037 pass the story on" {
+  timeline = sample()
+  expect heard_by(10_494, 62_238, timeline)?.ends == 62_238
+  expect told_before_race(10_494, timeline) == [10_488, 10_495]
+  expect told_before_race(34_037, timeline) == [34_044, 34_038, 34_036]
+}
+
+test "a player hears the story out, and then tells nobody until the race" {
+  timeline = with_players([10_494], 60_000)
+  heard = heard_by(10_494, 62_238, timeline) else panic("they have heard")
+  expect (heard.teller, heard.begins, heard.ends, heard.hue) == (11_098, 57_192, 62_238, 40)
+  expect told_before_race(10_494, timeline) == []
+
+  race = timeline.rumour.race_begins
+  expect [59_999, 60_000, race - 1, race].map(now => timeline.sounding_tubas(now).size)
+    == [0, 1, 1, 0]
+}
+
+test "a player can be a birthplace, but no other window's thread passes through them" {
+  timeline = with_players([34_037], 35_473)
+  branch = genealogy.branch_of(34_037, 35_474, timeline)
+  expect timeline.birth_of(branch).listener == 34_037
+  expect genealogy.words_of(branch, timeline)
+    == "The baker on the thirteenth floor is hiding a second goldfish."
+
+  census = Census(timeline, 35_474)
+  expect [branch, genealogy.truth].map(it => (census.homes[it], census.families[it]))
+    == [(1, 1), (84, 94)]
+  expect told_before_race(34_037, timeline) == []
+  expect timeline.lit_count(timeline.rumour.race_begins) == 39_999
+}
+
+test "the story goes round two players, one of whom mishears it" {
+  timeline = with_players([10_494, 33_971], 60_000)
+  heard = heard_by(33_971, 61_225, timeline) else panic("they have heard")
+  expect heard.ends == 61_225
+  expect looking.sentence(heard.story, 13)
+    == "The baker on the thirteenth floor is juggling a second goldfish."
+  expect told_before_race(10_494, timeline) == [] and told_before_race(33_971, timeline) == []
+  expect timeline.sounding_tubas(59_999) == []
+}
+
+test "a telling that's under way when its teller's tuba begins is finished, and is their last" {
+  first = sample().tellings().first_where(it => it.teller == 10_494) else panic("they tell two")
+  timeline = with_players([10_494], first.begins + 1)
+  expect timeline.tellings().has(first) and told_before_race(10_494, timeline) == [10_488]
+  expect told_before_race(10_494, with_players([10_494], first.begins)) == []
+}
+
+test "tubas all round a home, or at the witness's, only hold the story up" {
+  set_time_limit(2m)
+  players = each([19_999], City(1).network.ties[9000], City(1).network.ties[19_999])
+  timeline = with_players(players + [30_000], 0)
+  rumour.expect_tuba_rules_kept(timeline.rumour)
+  race = timeline.rumour.race_begins
+  expect timeline.lit_count(race) == 39_999
+  expect timeline.sounding_tubas(race - 1).size == players.size
 }
