@@ -133,6 +133,7 @@ view Reading(timeline: Frozen<Timeline>, home: Home) {
     telling = timeline.tellings()[position]
     <Version story={telling.story} before={timeline.secret()} hue={telling.hue}/>
     <small>{provenance(position, timeline.value)}</small>
+    if playback.is_playing_tuba(home) { <small>"Too busy with the tuba to pass it on."</small> }
     <p class="hint">"{how_to(:open_branch(home))} to open its family tree."</p>
   } else if home == timeline.subject() {
     <small>"The {phrase(timeline.secret(), :who, 0)} suspects nothing."</small>
@@ -140,7 +141,7 @@ view Reading(timeline: Frozen<Timeline>, home: Home) {
     <span>"Hasn’t heard a thing."</span>
     if playback.effect_of_click(home) is not none {
       <small>
-        "{how_to(:start_tuba(home))} to start their tuba practice, and one in three nearby will mishear."
+        "{how_to(:start_tuba(home))} to start their tuba practice. They’ll be too busy to gossip, and one in three nearby will mishear."
       </small>
     }
   }

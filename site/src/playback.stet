@@ -89,13 +89,14 @@ pub fn whisper(secret: Story) {
   @edition += 1
 }
 
+pub fn is_playing_tuba(home: Home) -> Bool { @sounding_tubas.any(tuba => tuba.player == home) }
+
 // Only somebody who hasn't heard yet has time for the tuba.
 pub fn effect_of_click(home: Home) -> Effect? {
   playing = try @timeline
   if playing.latest_heard(home, @now) is not none { return :open_branch(home) }
 
-  is_free =
-    home != playing.subject() and @sounding_tubas.all(tuba => tuba.player != home)
+  is_free = home != playing.subject() and not is_playing_tuba(home)
   if is_free { :start_tuba(home) } else { none }
 }
 
