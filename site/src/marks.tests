@@ -1,4 +1,4 @@
-import shading { vec2 }
+import shading { Vec2, vec2 }
 import test_tabs { BrowserTab, TestColor, css, wait }
 import ./camera { Camera }
 import ./city { City }
@@ -80,7 +80,12 @@ test "a dimmed window keeps its hue, isn't dark, and shines again when the tree 
   usual = colors(tab, camera, homes)
   tab.click("Family tree")
   tab.click(row_showing("is hiding a second"))
-  wait(8s)
+
+  // In the race, the family should look as it does with the tree open just beforehand. Tenants sway
+  // in front of their lamps, so this goes back by just ten sways.
+  seek(tab, min(now, 595_280))
+  unhushed = if now > 595_280 { colors(tab, camera, homes) } else { usual }
+  seek(tab, now)
   chosen = colors(tab, camera, homes)
   tab.click("Close")
   wait(8s)
@@ -102,7 +107,7 @@ test "a dimmed window keeps its hue, isn't dark, and shines again when the tree 
       expect (hue_error(chosen[k], 40) < 20) == (hue == 40)
     } else {
       shining += 1
-      expect (brightness(chosen[k]) - brightness(usual[k])).abs() <= 8
+      expect (brightness(chosen[k]) - brightness(unhushed[k])).abs() <= 8
     }
   }
 
@@ -135,4 +140,40 @@ test "a marker shows the birthplace, once there has been a birth" {
   tab.click(row_showing("is hiding a second"))
   hue = timeline.birth_of(branch_of(34_037, 60_000, timeline)).hue
   expect is_marked(tab, 34_037, hue) and not is_marked(tab, 19_999, 40)
+}
+
+test "in the race, the chosen family is as bright as it was before, until the tree is closed" {
+  set_time_limit(16m)
+  (tab, city) = (open_city(), City(1))
+  timeline = start_rumour(tab)
+  outsiders = family.outsiders(branch_of(34_037, 60_000, timeline), timeline)
+  members = List
+    .filled_by(40_000, home => home)
+    .filter(home => timeline.branch_at(home, 700_000) is some(branch) and not outsiders[branch])
+  expect members.size == 661
+
+  seek(tab, 700_000)
+  tab.click("Family tree")
+  tab.click(row_showing("is hiding a second"))
+  tab.click("Show all")
+  expect tree.chosen_row(tab) == "… is hiding a second goldfish. 346 / 661"
+
+  some_members = members.chunks(12).map(it => window_center(city.address(it[0])))
+  seek(tab, 600_000)
+  before_race = median_brightness(tab, looking.city_in_clearing(looking.screen), some_members)
+  seek(tab, 700_000)
+  in_race = median_brightness(tab, looking.city_in_clearing(looking.screen), some_members)
+  expect (in_race - before_race).abs() <= 8
+
+  tab.click("Close")
+  tab.click("Show all")
+  wait(8s)
+  expect median_brightness(tab, whole_city(), some_members) < before_race - 40
+}
+
+// The median leaves out the few windows that are behind a spark, a thread or a marker.
+fn median_brightness(tab: BrowserTab, camera: Camera, windows: [Vec2]) -> Int {
+  tab.hover(css(".tally"))
+  look(tab)
+  windows.map(at => brightness(color_at(tab, camera, at))).sorted()[windows.size / 2]
 }

@@ -114,7 +114,7 @@ fn Scene.draw_land(self, edit pass: RenderPass, outsiders: gpu.Buffer<Bool>, dus
     edit pass,
     @panes,
     pane => pane.quad(dusk),
-    (at, pane) => pane.color_at(at, pane.is_dimmed(outsiders.items(), dusk.now), dusk),
+    (at, pane) => pane.color_at(at, outsiders.items(), dusk),
   )
   draw_all(
     edit pass,

@@ -123,12 +123,16 @@ pub fn Pane.is_dimmed(self, outsiders: [Bool], now: F32) -> Bool {
   now >= @lit_at and (outsiders.get(@branch) else false)
 }
 
-pub fn Pane.color_at(self, at: Vec2, is_dimmed: Bool, dusk: Dusk) -> Rgba {
+pub fn Pane.color_at(self, at: Vec2, outsiders: [Bool], dusk: Dusk) -> Rgba {
   (local, light) = (at - @center, dusk.light(at))
   reflection = ink + light * rgb(0.09, 0.13, 0.2) * (0.4 + @quirk * @quirk * 0.6 - local.y * 0.5)
 
   // The sky's reflection would tint a dimmed lamp.
-  (glass, lamp) = if is_dimmed { (black, @night_light(dusk)) } else { (reflection, @lamp(dusk)) }
+  (glass, lamp) = if @is_dimmed(outsiders, dusk.now) {
+    (black, @night_light(dusk))
+  } else {
+    (reflection, @lamp(not outsiders.is_empty(), dusk))
+  }
 
   // The lamps of a whole wall add up to an even wash, against which silhouettes can be seen.
   wash =
@@ -179,18 +183,19 @@ fn Pane.with_belongings(self, under: Rgba, local: Vec2, light: Rgb, dusk: Dusk) 
 }
 
 // A lamp flares as it's lit. When the city is hushed, only those of the race and its sequel stay
-// bright.
-fn Pane.lamp(self, dusk: Dusk) -> Rgb {
+// bright. The family that's chosen in the tree takes no notice of the race.
+fn Pane.lamp(self, is_chosen: Bool, dusk: Dusk) -> Rgb {
   if dusk.now < @lit_at { return black }
 
   flare = exp((@lit_at - dusk.now) * 1.8 / dusk.pace)
-  steady = if @stands_out { 1 + dusk.hush } else { @wattage * (1 - dusk.hush * 0.78) }
+  usual = if @stands_out { 1 + dusk.hush } else { @wattage * (1 - dusk.hush * 0.78) }
+  steady = if is_chosen { @wattage } else { usual }
   lamplight(@hue) * (steady + flare * 2) + white * (flare * 0.5)
 }
 
-// A dimmed lamp is fainter than any that shines, even in a hush, but still brighter than dark
-// glass.
-fn Pane.night_light(self, dusk: Dusk) -> Rgb { lamplight(@hue) * (0.16 - dusk.hush * 0.12) }
+// A dimmed lamp is fainter than any that shines. Even in a hush it's brighter than dark glass, and
+// keeps its hue in the glow of the chosen family.
+fn Pane.night_light(self, dusk: Dusk) -> Rgb { lamplight(@hue) * (0.16 - dusk.hush * 0.1) }
 
 // The hole in the wall, made larger by `extra` all round.
 fn Pane.opening(self, local: Vec2, extra: F32, pixel: F32) -> F32 {
