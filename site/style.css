@@ -44,6 +44,10 @@ p { margin: 0; }
   .zoom-corner { bottom: 7.2rem; }
   main:has(.composer) .zoom-corner { display: none; }
 }
+/* A touch screen's two lines of controls are taller. */
+@media (max-width: 66rem) and (orientation: portrait) and (pointer: coarse) {
+  .zoom-corner { bottom: 8rem; }
+}
 @media (max-width: 66rem) and (orientation: landscape) {
   main:has(.docked) .zoom-corner { bottom: 4.5rem; }
   main:has(.docked.on-right) .zoom-corner { right: calc(40vw + 0.5rem); }

@@ -1,5 +1,6 @@
-import test_tabs
-import ./looking { open_city, start_rumour }
+import test_tabs { css }
+import ./looking { grown, open_city, screens, seek, start_rumour }
+import ./measures { whole }
 
 with test_tabs
 
@@ -41,4 +42,28 @@ test "every arrow does so from any moment, even held down, and a drag is finer" 
   tab.point_at("Time", 60.5, 8.0)
   tab.pointer_up()
   expect tab.value("Time").to_int() is some(after) and 0 < after - before < 5000
+}
+
+test "on a touch screen, neither the controls nor the narration covers a zoom button" {
+  set_time_limit(16m)
+  (tab, size) = (open_city(has_touch_screen: true), screens[each(0..3)])
+  _ = start_rumour(tab)
+  tab.resize(whole(size.x), whole(size.y))
+  for is_following in [false, true] {
+    if is_following { tab.tap("Follow the story") }
+    expect tab.is_visible("Follow the story") == not is_following
+
+    for now in [60_000, 911_540] {
+      seek(tab, now)
+      for _ in 0..2 {
+        for button in ["Zoom in", "Zoom out", "Show all"] {
+          box = tab.bounding_box(button)
+          expect not tab.bounding_box(css(".controls")).overlaps(grown(box, 2))
+          expect not tab.bounding_box(css(".narration")).overlaps(box)
+        }
+
+        tab.tap(css("#tree-button"))
+      }
+    }
+  }
 }
