@@ -1,7 +1,8 @@
 // How a story spreads: whoever hears it tells each of their neighbours who hasn't, one at a time.
 import ./bottlenecks { has_no_bottleneck, has_run_its_course }
 import ./ledger { Ledger, Time, after }
-import ./luck { Luck }
+import ./luck { Luck, are_cut_short, are_heeded_from }
+import ./network { Home }
 
 // How long the town is silent before a tuba player who's in the story's way gives in.
 const awkward_silence = 5000
@@ -14,6 +15,10 @@ fn is_sooner(one: Turn, other: Turn) -> Bool {
   (one.is_put_off, one.time) < (other.is_put_off, other.time)
 }
 
+spec fn has_turn(source: Size, turns: [Turn]) -> Bool {
+  any turn in turns { turn.source == source }
+}
+
 // Spreads the telling at `first` until `most` more homes have heard it, or there's nobody left to
 // tell. It's never told to the subject.
 pub fn spread(edit ledger: Ledger, first: Size, begins: Time, most: Size, edit luck: Luck) {
@@ -21,6 +26,10 @@ pub fn spread(edit ledger: Ledger, first: Size, begins: Time, most: Size, edit l
   proved require first == ledger.tellings.size - 1
   claim ledger.continues(old ledger) and luck.addresses.size == old luck.addresses.size
   claim ledger.spares_subject_from(old ledger.tellings.size)
+
+  // Nobody begins a telling while their tuba is out.
+  claim are_cut_short(luck.tubas, old luck.tubas)
+  claim are_heeded_from(old ledger.tellings.size, luck.tubas, ledger.tellings)
 
   // It tells nobody twice.
   claim every k in first..ledger.tellings.size { ledger.is_current(k) }
@@ -55,6 +64,8 @@ pub fn spread(edit ledger: Ledger, first: Size, begins: Time, most: Size, edit l
   spec skipped_at_first = is_skipped
   while left > 0 {
     invariant ledger.continues(old ledger) and ledger.spares_subject_from(old ledger.tellings.size)
+    invariant are_cut_short(luck.tubas, old luck.tubas)
+    invariant are_heeded_from(old ledger.tellings.size, luck.tubas, ledger.tellings)
 
     // Nothing changes until the first listener has had their turn.
     invariant if not ledger.is_passed_on(first, old ledger.tellings.size) {
@@ -80,7 +91,7 @@ pub fn spread(edit ledger: Ledger, first: Size, begins: Time, most: Size, edit l
     invariant if first == 0 {
       every home in 0..is_skipped.size {
         if is_skipped[home] and home != ledger.subject {
-          (any turn in turns.items() { turn.source == heard_at[home] })
+          has_turn(heard_at[home], turns.items())
             or every other in ledger.network.ties[home] { is_skipped[other] }
         }
       }
@@ -94,24 +105,21 @@ pub fn spread(edit ledger: Ledger, first: Size, begins: Time, most: Size, edit l
 
     decreases (left, turns.size, turns.items().count(turn => not turn.is_put_off))
 
+    spec waiting = turns.items()
     turn = turns.pop(is_sooner) else break
     heard = ledger.tellings[turn.source]
     untold = ledger.network.ties[heard.listener].filter(home => not is_skipped[home])
     if untold.is_empty() { continue }
 
     (teller, listener) = (heard.listener, luck.pick(untold))
-    ready = if turn.is_put_off { after(ledger.last_word(), awkward_silence) } else { turn.time }
-    speaks_at = ledger.first_chance(teller, listener, ready)
-    if turn.is_put_off {
-      luck.put_tuba_away(teller, speaks_at)
-    } else if luck.is_playing(teller, speaks_at) {
+    ready = get_ready(turn, teller, listener, ledger, edit luck) else {
       turns.push(Turn { ..turn, is_put_off: true }, is_sooner)
+      prove every earlier in waiting { has_turn(earlier.source, turns.items()) }
+
       continue
     }
 
-    duration = luck.duration(teller, listener, heard.story.shared_with(ledger.secret))
-    mishearing = luck.mishearing(teller, listener, ready, heard.story, ledger.secret)
-    told = ledger.retell(turn.source, listener, ready, duration, mishearing: mishearing)
+    told = tell(edit ledger, turn.source, listener, ready, edit luck)
     is_skipped[listener] = true
     spec heard_at[listener] = told
     left -= 1
@@ -119,6 +127,8 @@ pub fn spread(edit ledger: Ledger, first: Size, begins: Time, most: Size, edit l
     time = ledger.tellings[told].ends
     turns.push(Turn { time, source: turn.source }, is_sooner)
     turns.push(Turn { time, source: told }, is_sooner)
+    prove every earlier in waiting { has_turn(earlier.source, turns.items()) }
+    prove has_turn(told, turns.items())
   }
 
   prove if first == 0 and most >= is_skipped.size and has_no_bottleneck(ledger.network) {
@@ -127,4 +137,44 @@ pub fn spread(edit ledger: Ledger, first: Size, begins: Time, most: Size, edit l
     prove has_run_its_course(is_skipped, ledger.subject, ledger.network)
     bottlenecks.reaches_all_or_none(is_skipped, ledger.subject, ledger.network)
   }
+}
+
+// When the teller is ready to take their turn, or none if they're too busy with the tuba. A turn
+// that was put off comes round only when the story has no other way, so then they put it away.
+fn get_ready(turn: Turn, teller: Home, listener: Home, ledger: Ledger, edit luck: Luck) -> Time? {
+  proved require ledger.network.are_tied(teller, listener)
+  claim are_cut_short(luck.tubas, old luck.tubas) and luck.addresses.size == old luck.addresses.size
+  claim if result is some(ready) {
+    not luck.is_playing(teller, ledger.first_chance(teller, listener, ready))
+  } else {
+    not turn.is_put_off
+  }
+
+  if turn.is_put_off {
+    ready = after(ledger.last_word(), awkward_silence)
+    luck.put_tuba_away(teller, ledger.first_chance(teller, listener, ready))
+    return ready
+  }
+
+  is_busy = luck.is_playing(teller, ledger.first_chance(teller, listener, turn.time))
+  if is_busy { none } else { turn.time }
+}
+
+// Passes on the telling at `source`, as luck has it, and returns the new telling's position.
+fn tell(edit ledger: Ledger, source: Size, listener: Home, ready: Time, edit luck: Luck) -> Size {
+  proved require luck.addresses.size == ledger.network.home_count() and listener != ledger.subject
+  proved require ledger.is_current(source)
+    and ledger.network.are_tied(ledger.tellings[source].listener, listener)
+  claim luck.addresses.size == old luck.addresses.size and luck.tubas == old luck.tubas
+  claim ledger.continues(old ledger)
+    and result == old ledger.tellings.size == ledger.tellings.size - 1
+  claim ledger.tellings[result].source == source and ledger.tellings[result].listener == listener
+  claim ledger.tellings[result].teller == ledger.tellings[source].listener
+  claim ledger.tellings[result].begins
+    == (old ledger).first_chance(ledger.tellings[source].listener, listener, ready)
+
+  heard = ledger.tellings[source]
+  duration = luck.duration(heard.listener, listener, heard.story.shared_with(ledger.secret))
+  mishearing = luck.mishearing(heard.listener, listener, ready, heard.story, ledger.secret)
+  ledger.retell(source, listener, ready, duration, mishearing: mishearing)
 }

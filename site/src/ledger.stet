@@ -149,9 +149,15 @@ pub fn Ledger.is_unrecognisable(self, source: Size) -> Bool {
 // When the last conversation ends.
 pub fn Ledger.last_word(self) -> Time {
   claim every telling in @tellings { telling.ends <= result }
+  claim any telling in @tellings { telling.ends == result }
 
-  var latest: Time = 0
-  for telling in @tellings { latest = max(latest, telling.ends) }
+  var latest: Time = @tellings[0].ends
+  for telling in @tellings {
+    invariant any it in @tellings { it.ends == latest }
+
+    latest = max(latest, telling.ends)
+  }
+
   latest
 }
 
@@ -266,6 +272,11 @@ pub spec fn Ledger.has_reached(self, home: Home) -> Bool {
 // Says that none of the tellings from this position on is to the subject.
 pub spec fn Ledger.spares_subject_from(self, first: Size) -> Bool {
   every k in first..@tellings.size { @tellings[k].listener != @subject }
+}
+
+// Says that none of the tellings from this position on begins before this time.
+pub spec fn Ledger.waits_from(self, first: Size, time: Time) -> Bool {
+  every k in first..@tellings.size { @tellings[k].begins >= time }
 }
 
 // Says that the telling at `later` passes on the one at `source`, and not just back to its teller.

@@ -2,7 +2,7 @@
 // misheard. The numbers here set the look of the city, and no rule depends on them.
 import random { Rng }
 import ./architecture { Address }
-import ./ledger { Mishearing, Time }
+import ./ledger { Mishearing, Telling, Time }
 import ./means { Means }
 import ./network { Home }
 import ./story { Detail, Slip, Story }
@@ -16,6 +16,24 @@ pub const earshot = 11
 pub data Tuba { player: Home, begins: Time, ends: Time = Int.max_value() }
 
 pub fn Tuba.is_out(self, time: Time) -> Bool { @begins <= time < @ends }
+
+// Says that these are the earlier tubas, though some may have been put away since.
+pub spec fn are_cut_short(tubas: [Tuba], earlier: [Tuba]) -> Bool {
+  tubas.size == earlier.size and every k in 0..tubas.size {
+    tubas[k].player == earlier[k].player
+      and tubas[k].begins == earlier[k].begins
+      and tubas[k].ends <= earlier[k].ends
+  }
+}
+
+// Says that none of the tellings from this position on begins while its teller's tuba is out.
+pub spec fn are_heeded_from(first: Size, tubas: [Tuba], tellings: [Telling]) -> Bool {
+  every k in first..tellings.size {
+    every tuba in tubas {
+      tuba.player != tellings[k].teller or not (tuba.begins <= tellings[k].begins < tuba.ends)
+    }
+  }
+}
 
 pub type Luck { pub readonly addresses: [Address], pub readonly tubas: List<Tuba>, rng: Rng }
   claim every tuba in @tubas { tuba.player < @addresses.size }
@@ -32,12 +50,18 @@ pub fn Luck.is_playing(self, home: Home, time: Time) -> Bool {
 
 // A rewind can give one player several tubas. Any that hasn't begun yet is left for later.
 pub fn Luck.put_tuba_away(edit self, player: Home, time: Time) {
+  claim are_cut_short(@tubas, old @tubas) and not @is_playing(player, time)
+  claim @addresses.size == old @addresses.size
+
   for edit tuba in @tubas {
     if tuba.player == player and tuba.is_out(time) { tuba.ends = time }
   }
 }
 
 pub fn Luck.put_tubas_away(edit self, time: Time) {
+  claim are_cut_short(@tubas, old @tubas) and every tuba in @tubas { tuba.ends <= time }
+  claim @addresses.size == old @addresses.size
+
   for edit tuba in @tubas { tuba.ends = min(tuba.ends, time) }
 }
 

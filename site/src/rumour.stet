@@ -5,7 +5,7 @@ import ./bottlenecks { has_no_bottleneck }
 import ./city { City }
 import ./gossip
 import ./ledger { Ledger, Mishearing, Time, after }
-import ./luck { Luck, Tuba }
+import ./luck { Luck, Tuba, are_cut_short, are_heeded_from }
 import ./network { Home, Network }
 import ./race
 import ./story { Detail, Story }
@@ -36,6 +36,10 @@ pub type Rumour {
   claim if has_no_bottleneck(@ledger.network) { have_all_others_heard(@ledger, @race_begins) }
   // The subject passes it on.
   claim if has_no_bottleneck(@ledger.network) { @ledger.is_passed_on(@arrival, @arrival + 1) }
+  // Nobody begins to tell the story while their tuba is out. The first entry is only a glimpse.
+  claim are_heeded_from(1, @tubas, @ledger.tellings)
+  // The tubas have all been put away by the time that the race begins.
+  claim every tuba in @tubas { tuba.ends <= @race_begins }
 
 pub spec fn have_all_others_heard(ledger: Ledger, time: Time) -> Bool {
   every home in 0..ledger.network.home_count() {
@@ -70,6 +74,7 @@ pub fn Rumour.across(
   claim is_nearest(result.ledger.tellings[0].listener, subject, city.network, city.plan.addresses)
   claim have_all_others_heard(result.ledger, result.race_begins)
   claim result.ledger.is_passed_on(result.arrival, result.arrival + 1)
+  claim are_cut_short(result.tubas, tubas)
   claim terminates
   claim never panics except [after]
 
@@ -100,6 +105,7 @@ fn Rumour.about(subject: Home, secret: Story, network: Network, edit luck: Luck)
       and rumour.ledger.secret == secret
       and rumour.ledger.network == network
       and rumour.ledger.tellings[0].listener == choose_witness(subject, network, old luck.addresses)
+      and are_cut_short(rumour.tubas, old luck.tubas)
   }
 
   claim terminates
@@ -111,7 +117,7 @@ fn Rumour.about(subject: Home, secret: Story, network: Network, edit luck: Luck)
   var ledger = Ledger(network, subject, secret, witness)
   gossip.spread(edit ledger, 0, 0, network.home_count(), edit luck)
   luck.put_tubas_away(ledger.last_word())
-  tubas = copy luck.tubas
+  spec (spread, curfew) = (ledger, ledger.last_word())
 
   var starters = choose_starters(ledger, edit luck)
   if starters.is_empty() { starters = [talk_over(edit ledger, confidant)] }
@@ -120,6 +126,8 @@ fn Rumour.about(subject: Home, secret: Story, network: Network, edit luck: Luck)
   spec before_race = ledger
   prove if has_no_bottleneck(network) { have_all_others_heard(before_race, race_begins) }
   arrival = race.run(edit ledger, starters, race_begins, edit luck)
+  prove race_begins >= curfew and ledger.waits_from(spread.tellings.size, curfew)
+  prove are_heeded_from(1, luck.tubas, ledger.tellings)
   proof bottlenecks.knows_another(subject, ledger.tellings[arrival].teller, network)
   gossip.spread(
     edit ledger,
@@ -128,7 +136,11 @@ fn Rumour.about(subject: Home, secret: Story, network: Network, edit luck: Luck)
     encore_size,
     edit luck,
   )
-  Rumour { ledger, race_begins, arrival, tubas }
+  prove every tuba in luck.tubas { tuba.ends <= race_begins }
+  prove are_heeded_from(1, luck.tubas, ledger.tellings)
+  prove if has_no_bottleneck(network) { have_all_others_heard(ledger, race_begins) }
+  prove if has_no_bottleneck(network) { ledger.is_passed_on(arrival, arrival + 1) }
+  Rumour { ledger, race_begins, arrival, tubas: luck.tubas }
 }
 
 // The secret is seen by the nearest neighbour who has somebody else to tell. Next door comes before
@@ -145,7 +157,7 @@ fn choose_witness(subject: Home, network: Network, addresses: [Address]) -> Home
 // Picks a few tellings that have no truth left in them, each of a different version.
 fn choose_starters(ledger: Ledger, edit luck: Luck) -> List<Size> {
   claim every source in result { ledger.is_unrecognisable(source) }
-  claim luck.addresses.size == old luck.addresses.size
+  claim luck.addresses.size == old luck.addresses.size and luck.tubas == old luck.tubas
 
   var candidates = List<Size>(), starters = List<Size>()
   for source in 0..ledger.tellings.size {

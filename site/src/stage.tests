@@ -35,8 +35,9 @@ test "a finger's first tap reads a dark window, and its second starts the tuba" 
     tap_at(tab, whole_city(), window_of(home))
     expect ending(tab) == 911_540
     expect tab.texts(css("#reading span")) == ["Hasn’t heard a thing."]
-    expect tab.texts(css("#reading small"))
-      == ["Tap again to start their tuba practice. They’ll be too busy to gossip, and one in three nearby will mishear."]
+    expect tab.texts(css("#reading small")) == [
+      "Tap again to start their tuba practice. They’ll be too busy to gossip, and one in three nearby will mishear.",
+    ]
   }
 
   tap_at(tab, whole_city(), window_of(one_home))

@@ -4,7 +4,7 @@ import ./genealogy { Genealogy }
 import ./hearings { count_lit, count_past, is_ascending, is_index_of }
 import ./highlights { Highlight }
 import ./ledger { Telling, Time, passes_on }
-import ./luck { Tuba }
+import ./luck { Tuba, are_cut_short }
 import ./network { Home }
 import ./rumour { Rumour, have_all_others_heard }
 import ./story { Story }
@@ -36,6 +36,7 @@ pub type Timeline {
 }
   claim @heard.size == @rumour.ledger.network.home_count()
     and is_index_of(@heard, @rumour.ledger.tellings)
+  claim are_cut_short(@rumour.tubas, @tubas)
   claim @genealogy.is_of(@rumour.ledger.tellings)
   claim is_ascending(@lighting_times)
   claim every now: Time {
@@ -82,6 +83,7 @@ fn indexed(
   take quotes: List<Highlight>,
 ) -> Timeline {
   proved require have_all_others_heard(rumour.ledger, rumour.race_begins)
+  proved require are_cut_short(rumour.tubas, tubas)
   claim identical(result.rumour, rumour) and result.attempt == attempt and result.tubas == tubas
 
   tellings = rumour.ledger.tellings
@@ -177,6 +179,18 @@ pub proof fn the_subject_lights_last(timeline: Timeline, other: Home, now: Time)
   }
 
   if other != timeline.subject() { is_lit_by_the_race(timeline, other, now) }
+}
+
+// Nobody begins to tell the story while the page shows their tuba.
+pub proof fn a_player_never_gossips(timeline: Timeline, position: Size) {
+  require 0 < position < timeline.tellings().size
+  claim every tuba in timeline.sounding_tubas(timeline.tellings()[position].begins) {
+    tuba.player != timeline.tellings()[position].teller
+  }
+}
+
+pub proof fn the_race_has_no_tubas(timeline: Timeline, now: Time) {
+  claim if now >= timeline.rumour.race_begins { timeline.sounding_tubas(now).is_empty() }
 }
 
 // A lit window is in just one branch: the one whose wordings are those along its thread.
