@@ -122,6 +122,8 @@ pub proof fn has_one_branch(position: Size, branch: Size, tree: Genealogy, telli
     == (tree.wordings(branch, tellings) == wordings_along(position, tellings))
 
   follows_its_thread(position, tree, tellings)
+
+  // No other branch has those wordings.
   differ_in_wordings(branch, tree.branch_of[position], tree, tellings)
 }
 

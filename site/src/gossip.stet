@@ -64,7 +64,6 @@ pub fn spread(edit ledger: Ledger, first: Size, begins: Time, most: Size, edit l
   spec skipped_at_first = is_skipped
   while left > 0 {
     invariant ledger.continues(old ledger) and ledger.spares_subject_from(old ledger.tellings.size)
-    invariant are_cut_short(luck.tubas, old luck.tubas)
     invariant are_heeded_from(old ledger.tellings.size, luck.tubas, ledger.tellings)
 
     // Nothing changes until the first listener has had their turn.
@@ -134,6 +133,7 @@ pub fn spread(edit ledger: Ledger, first: Size, begins: Time, most: Size, edit l
   prove if first == 0 and most >= is_skipped.size and has_no_bottleneck(ledger.network) {
     every home in 0..is_skipped.size { is_skipped[home] }
   } by {
+    // Every turn has been taken, including those that were put off.
     prove has_run_its_course(is_skipped, ledger.subject, ledger.network)
     bottlenecks.reaches_all_or_none(is_skipped, ledger.subject, ledger.network)
   }

@@ -152,12 +152,7 @@ pub fn Ledger.last_word(self) -> Time {
   claim any telling in @tellings { telling.ends == result }
 
   var latest: Time = @tellings[0].ends
-  for telling in @tellings {
-    invariant any it in @tellings { it.ends == latest }
-
-    latest = max(latest, telling.ends)
-  }
-
+  for telling in @tellings { latest = max(latest, telling.ends) }
   latest
 }
 

@@ -46,6 +46,11 @@ pub fn run(edit ledger: Ledger, starters: [Size], begins: Time, edit luck: Luck)
     invariant every runner in runners { is_on_course(runner, ledger) }
     decreases runners.sum(runner => runner.route.size - runner.step)
 
+    // Each turn takes a step, or drops a runner who still had some to take.
+    spec steps_left = runners.sum(runner => runner.route.size - runner.step)
+    prove every runner in runners { runner.route.size - runner.step > 0 }
+    prove steps_left >= 0
+
     lane = next_to_move(runners, ledger)
     (source, step) = (runners[lane].source, runners[lane].step)
     (teller, next) = (runners[lane].route[step], runners[lane].route[step + 1])
@@ -56,11 +61,14 @@ pub fn run(edit ledger: Ledger, starters: [Size], begins: Time, edit luck: Luck)
     // Whoever has another runner's news to pass on won't stop to listen, so this one drops out.
     if runners.any(rival => ledger.tellings[rival.source].listener == next) {
       _ = runners.remove(lane)
+      prove runners.sum(runner => runner.route.size - runner.step) < steps_left
       continue
     }
 
     runners[lane].source = ledger.retell(source, next, begins, luck.hurried_duration(teller, next))
+    prove runners.sum(runner => runner.route.size - runner.step) == steps_left
     runners[lane].step += 1
+    prove runners.sum(runner => runner.route.size - runner.step) == steps_left - 1
   }
 }
 

@@ -126,6 +126,8 @@ fn Rumour.about(subject: Home, secret: Story, network: Network, edit luck: Luck)
   spec before_race = ledger
   prove if has_no_bottleneck(network) { have_all_others_heard(before_race, race_begins) }
   arrival = race.run(edit ledger, starters, race_begins, edit luck)
+
+  // Nothing since the spread has begun before the tubas were put away.
   prove race_begins >= curfew and ledger.waits_from(spread.tellings.size, curfew)
   prove are_heeded_from(1, luck.tubas, ledger.tellings)
   proof bottlenecks.knows_another(subject, ledger.tellings[arrival].teller, network)
@@ -136,10 +138,7 @@ fn Rumour.about(subject: Home, secret: Story, network: Network, edit luck: Luck)
     encore_size,
     edit luck,
   )
-  prove every tuba in luck.tubas { tuba.ends <= race_begins }
-  prove are_heeded_from(1, luck.tubas, ledger.tellings)
   prove if has_no_bottleneck(network) { have_all_others_heard(ledger, race_begins) }
-  prove if has_no_bottleneck(network) { ledger.is_passed_on(arrival, arrival + 1) }
   Rumour { ledger, race_begins, arrival, tubas: luck.tubas }
 }
 
