@@ -102,6 +102,9 @@ Of the ledger, for every city, subject and secret, and any luck or tubas:
   until they have.
 - **Everybody hears, and the subject hears last,** and only once.
 - **The subject passes it on,** to somebody other than the one who told them.
+- **Nobody begins a telling while their tuba is out,** and every tuba has been put away when the race
+  begins. Each keeps the player and the start that it was given. That none is put away too soon is
+  only tested.
 
 Of what the page is given to show, at any moment:
 
@@ -110,6 +113,7 @@ Of what the page is given to show, at any moment:
 - **The subject has no version while any other home has none,** and by the end they all have one.
 - **Each lamp that's sent to the GPU is dark, or belongs to a conversation.** It's in the listener's
   window, has that hue, and is set to light as that ends. Every home's first conversation has one.
+- **No tuba is among those to draw** as its player begins a telling, or from the race on.
 - **The winning chain** is made of the ledger's entries, each passing on the one before, from the
   first glimpse to the subject. A mishearing that's quoted is an entry that has ended.
 
@@ -145,10 +149,13 @@ Of where bubbles and pins are put, given the sizes that the browser reports:
   no network that news can get round, which is tried on all those of six homes.
 - The first lamp is next door if there's a window there, and is always in the close-up.
 - A rumour has many versions, in many colours. The proofs would allow a town in which nobody
-  misheard. Three rumours are also pinned, down to each conversation's words and times.
+  misheard. Three rumours, two of them without tubas, are also pinned, down to each conversation's
+  words and times.
 - Different details read as different words. The proofs only know them as numbers.
 - Reading a window never changes the rumour. That's tried with a mouse and with fingers, but no pen.
 - A tuba muddles people just while it can be seen.
+- A player hears like anybody else, finishes a telling that's under way, and gives in only when the
+  story has no way round. That's tried with thousands of villages, and a few rings of tubas in a city.
 - A tuba changes nothing that happened, or was quoted, before it began. That's tried with several
   tubas and rewinds, in a village, in a city and on the page. All that's proved is that a tuba which
   hasn't begun makes no difference to any one chance of a mishearing.
@@ -158,11 +165,13 @@ Of where bubbles and pins are put, given the sizes that the browser reports:
   opens, closes and follows Time as this page says, and the focus stays with its branch.
 - As many windows shine as a family's count says. A dimmed lamp keeps its hue, so it's gold only for
   the truth, and is more vivid than a dark window. That's read from pixels, with windows eight pixels
-  wide. From across the harbour, a dimmed lamp blends with its wall.
+  wide. From across the harbour, a dimmed lamp blends with its wall. The chosen family is as bright
+  in the race as before it, from near and from far.
 - The tree and the reveal's list keep to their share of the screen, and the camera to the city's.
   Every row can be reached, and the Truth line stays in sight. Twenty pins find room, wherever their
   windows are, and each points to its own. That's tried on the same three screens as the bubbles.
-- Back, Forward, bad seeds, the keys and the tuba's hint do as this page says.
+- On those three screens, at a touch screen's sizes, the controls keep off the zoom buttons.
+- Back, Forward, bad seeds, the keys, the tuba's hint and its player's bubble do as this page says.
 - The page's words and pixels match what it's given, since no claim covers a view, a shader, or the
   page's state. The same goes for the count of versions, for turning addresses and times into the
   GPU's numbers, and for one lamp giving way to the next when a home is told again. Page tests read
@@ -189,7 +198,7 @@ It's all in site/src.
 | For | Read |
 |-|-|
 | The rules | story, network and ledger, and then rumour, with its gossip and race |
-| The odds and the words | luck, vocabulary |
+| The odds, the tubas and the words | luck, vocabulary |
 | The city | architecture, grid, means and draft, and then city, which checks for bottlenecks |
 | Playing a rumour back | timeline, hearings, highlights, director, camera |
 | The family tree | genealogy, family |

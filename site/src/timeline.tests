@@ -302,3 +302,13 @@ test "tubas all round a home, or at the witness's, only hold the story up" {
   expect timeline.lit_count(race) == 39_999
   expect timeline.sounding_tubas(race - 1).size == players.size
 }
+
+test "a tuba muddles nobody once its player has given in" {
+  (city, timeline) = (City(1), with_players([19_999], 0))
+  nearby = timeline.tellings().filter(
+    it => city.address(it.listener).squared_distance_to(city.address(19_999)) < 100
+      and city.address(it.listener).block == city.address(it.teller).block
+  )
+  expect nearby.size > 100
+  expect nearby.count(it => it.story != timeline.tellings()[it.source].story) < nearby.size / 10
+}
