@@ -74,72 +74,80 @@ tally still counts wordings, so there can be more branches than versions.
 
 ## Its rules
 
-A rumour is worked out in full as a ledger of conversations, which the page plays back.
+A rumour is worked out in full as a *ledger* of conversations, which the page plays back. Its
+*subject* is the tenant that it's about. A story has five *details*: who, where, did what, how many
+and of what.
 
 ### Proved
 
+The proofs cover what the page is given to show. Drawing it, wording it, and answering clicks, taps
+and keys are [only tested](#only-tested).
+
 Of every city that gets built:
 
-- **It has exactly 40,000 homes, and news can get round any one of them.**
+- **It has exactly 40,000 homes, and no one home's silence can keep news from the others.**
 - **Homes that talk are under 34 columns and 60 rows apart.**
 
 Those two are checked each time that a city is built, and it's the check that is proved. If a draft
 fails it, as that of city 9083 does, the seed draws another.
 
-Of the ledger, for every city, subject and secret, and any luck or tubas:
+Of every rumour, whatever its city, subject, secret and tubas:
 
-- **Everything traces back to the start.** The first entry is the subject's nearest acquaintance
-  seeing the truth. In every other, someone who has already heard tells someone that they know, and
-  following those back always ends at the first.
+- **Everything traces back to the start.** It begins when the subject's nearest acquaintance sees the
+  truth. After that, someone who has already heard tells someone that they know, and following those
+  tellings back always ends at that first glimpse.
 - **Nobody is in two conversations at once,** and a teller passes on the last version they heard.
-- **A retelling changes at most one of the five details,** and its hue changes just when one does,
-  by at least 20 degrees. A slight mishearing moves it by at most 30.
-- **The truth is gold, and nothing else is.** Every false version's hue is at least 20 degrees from
-  it, and none is a lime. Two false versions may share a hue, and one wording may have two.
+- **A retelling changes at most one detail.** The hue changes just when a detail does, by at least 20
+  degrees round the colour wheel. The slightest kind of mishearing moves it by at most 30.
+- **The truth is gold, and no other version is.** Every false version's hue is at least 20 degrees
+  from gold, and none is a lime. Two false versions may share a hue, and one wording may have two.
 - **The subject never hears a version that has any of the original details.**
 - **Some version always gets there.** Working the ledger out always ends, and can't panic unless its
-  64-bit clock overflows. If the town hasn't worn the truth away, two neighbours then talk it over
-  until they have.
+  clock overflows. If the town hasn't worn the truth away, two neighbours talk it over until they have.
 - **Everybody hears, and the subject hears last,** and only once.
 - **The subject passes it on,** to somebody other than the one who told them.
 - **Nobody begins a telling while their tuba is out,** and every tuba has been put away when the race
-  begins. Each keeps the player and the start that it was given. That none is put away too soon is
-  only tested.
+  begins. No tuba changes its player or its start. That none is put away too soon is only tested.
 
-Of what the page is given to show, at any moment:
+Of the city, at any moment of a rumour:
 
 - **A window's version is from the last conversation that it has finished hearing.** It has none
   until it has finished one, and the tally counts just the homes that have.
 - **The subject has no version while any other home has none,** and by the end they all have one.
-- **Each lamp that's sent to the GPU is dark, or belongs to a conversation.** It's in the listener's
-  window, has that hue, and is set to light as that ends. Every home's first conversation has one.
-- **No tuba is among those to draw** as its player begins a telling, or from the race on.
-- **The winning chain** is made of the ledger's entries, each passing on the one before, from the
-  first glimpse to the subject. A mishearing that's quoted is an entry that has ended.
+- **A lamp is lit only by a conversation.** It's in the listener's window, has the hue of what they
+  heard, and lights as the conversation ends. Every home's first conversation has a lamp. That a home
+  which is told again changes its lamp is only tested.
+- **Nobody is shown with a tuba as they begin a telling,** and no tuba is shown from the race on.
+- **The winning chain is made of real conversations,** each passing on the one before, from the first
+  glimpse to the subject.
+- **A mishearing is quoted only after it has really happened.**
 
-Of the family tree that the page is given, at any moment:
+Of the family tree, at any moment:
 
 - **Each lit window is in exactly one branch,** whose wordings are just those along its thread. A
-  branch is born at the first of its conversations to end.
-- **A branch's homes are the windows that are in it.** A family's count is its own homes plus its
-  children's families, and the truth's is the tally's homes.
-- **It lists the line from the truth to the chosen branch, and all its children that have been born,**
-  largest family first, with ties to the older. It lists no branch before it's born.
-- **The branch to fall back on after a rewind** is the nearest ancestor that has been born, or else
-  the truth.
-- **The branches to dim are just those outside the chosen family,** and each lamp that's sent to the
-  GPU has its conversation's branch.
+  branch is born when a home first finishes hearing it.
+- **The counts add up.** A branch counts just the windows that are in it. A family's count is its own
+  homes plus its children's families, and the truth's family has as many homes as the tally.
+- **It lists the line from the truth to the chosen branch, and then that branch's children,** largest
+  family first, with ties to the older. Every child that has been born is there, and no
+  branch is listed before its birth.
+- **A rewind past a branch's birth falls back on its nearest ancestor that has been born,** or else
+  on the truth.
+- **Just the branches outside the chosen family are dimmed,** and each lamp belongs to the branch of
+  the conversation that lit it.
 
-Of where bubbles and pins are put, given the sizes that the browser reports:
+Of where words are put, given the sizes that the browser reports. A window that's out of the picture
+gets no bubble at all, even for the subject's outburst, so the first two are about the others:
 
-- **The bubble being read always has a place, and a quote is never put over it.** Each is on the
-  screen and off the narration, if the screen has any room for it beside the narration.
+- **The bubble being read always has a place, and a quote is never put over it.** Both are on the
+  screen and off the narration, if there's room for them there. They may cover the controls.
 - **A quote is left out only if there's no room for it anywhere,** beside the narration and the
-  bubble being read. With nothing being read, the last telling and the outburst always have a place.
+  bubble being read. With nothing being read, the telling to the subject and their outburst always
+  have a place.
 - **A pin that's given a place is on the screen, and off the narration, the controls and every other
   such pin.** That there's a place for it is only tested. One that has none stays on its window.
-- **The share of the screen for the tree or the reveal's list never overlaps the city's share.** From
-  390 by 760 and 844 by 390 upward, each is at least 300 by 250.
+- **When the city moves over for the tree or the reveal's list, their shares of the screen don't
+  overlap.** On screens from 390 by 760 and 844 by 390 upward, each share is at least 300 by 250.
 
 ### Only tested
 
