@@ -14,11 +14,11 @@ import ./vocabulary { phrase }
 pub const screen = vec2(872, 560)
 
 // The software GPU is slow, so nothing is drawn until `look` is called.
-pub fn open_city(address: Str = "/", has_touch_screen: Bool = false) -> BrowserTab {
+pub fn open_city(address: Str = "/", has_touch_screen: Bool = false, size: Vec2 = screen) -> BrowserTab {
   tab = open_blank_tab()
   if has_touch_screen { tab.add_touch_screen() }
   tab.add_gpu()
-  tab.resize(872, 560)
+  tab.resize(whole(size.x), whole(size.y))
   tab.set_frame_rate(5)
   tab.set_gpu_drawing(false)
   tab.visit(address)
@@ -69,6 +69,18 @@ pub fn tap_at(tab: BrowserTab, camera: Camera, at: Vec2) {
   tab.finger_up()
 }
 
+// These take a point of the screen, whatever is there.
+pub fn move_to(tab: BrowserTab, point: Vec2) { tab.point_at(css("body"), F64(point.x), F64(point.y)) }
+
+pub fn click_on(tab: BrowserTab, point: Vec2) {
+  move_to(tab, point)
+  tab.pointer_down()
+  tab.pointer_up()
+}
+
+// When the page's rumour ends, which a tuba changes.
+pub fn ending(tab: BrowserTab) -> Int? { tab.attribute("Time", "max")?.to_int() }
+
 pub const baker: Home = 20_000
 
 pub fn bakers_floor() -> Size { City(1).floor_of(baker) }
@@ -81,6 +93,16 @@ pub fn start_rumour(tab: BrowserTab) -> Timeline {
   tab.click("Pause")
   tab.press_in(css("canvas"), "0")
   Timeline(City(1), baker, Story {}, 0)
+}
+
+// The baker's rumour on a laptop, paused at 60,000, with the camera following the story.
+pub fn goldfish_rumour() -> BrowserTab {
+  tab = open_city(size: screens[2])
+  click_on(tab, vec2(195, 482))
+  tab.click("Let it slip")
+  tab.click("Pause")
+  seek(tab, 60_000)
+  tab
 }
 
 // Drags the rumour to a moment, and lets the light and the camera settle.
@@ -129,6 +151,10 @@ pub fn grown(box: BoundingBox, by: F32) -> BoundingBox {
 
 pub fn speck(at: Vec2) -> BoundingBox {
   BoundingBox { x: F64(at.x), y: F64(at.y), width: 1.0, height: 1.0 }
+}
+
+pub fn center_of(box: BoundingBox) -> Vec2 {
+  vec2(F32(box.x + box.width / 2.0), F32(box.y + box.height / 2.0))
 }
 
 pub fn is_within(inner: BoundingBox, outer: BoundingBox) -> Bool {

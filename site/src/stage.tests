@@ -3,7 +3,7 @@ import test_tabs { BrowserTab, css, wait }
 import ./city { City }
 import ./director
 import ./genealogy
-import ./looking { click_at, open_city, seek, start_rumour, tap_at, whole_city, window_of }
+import ./looking { click_at, ending, open_city, seek, start_rumour, tap_at, whole_city, window_of }
 import ./luck { Tuba }
 import ./network { Home }
 import ./timeline { Timeline }
@@ -11,12 +11,9 @@ import ./tree { chosen_row, is_open, rows }
 
 with test_tabs
 
-// Two homes that are still dark at 60,000.
+// Two homes that are still dark at 60,000. A tuba at either changes when the rumour ends.
 const one_home: Home = 21_000
 const another_home: Home = 15_000
-
-// When the page's rumour ends, which a tuba at either of those homes changes.
-fn ending(tab: BrowserTab) -> Int? { tab.attribute("Time", "max")?.to_int() }
 
 fn ending_with_tuba(quiet: Timeline, home: Home, begins: Int) -> Int {
   ends = quiet.with_tuba(Tuba { player: home, begins }, City(1)).ends
