@@ -1,6 +1,9 @@
+import random { Rng }
 import shading { Vec2, vec2 }
-import test_tabs { BrowserTab, css, wait }
-import ./looking { center_of, click_on, ending, goldfish_rumour, move_to, open_city, screens, seek }
+import test_tabs { BrowserTab, css, role, wait }
+import ./looking {
+  center_of, click_on, ending, goldfish_rumour, grown, move_to, open_city, screens, seek, speck,
+}
 import ./tree { chosen_row }
 
 with test_tabs
@@ -63,4 +66,156 @@ test "a double click starts one tuba though the camera moves, and a click elsewh
   expect tab.has_text(css("#reading"), "Click to start")
   click_on(tab, vec2(1000, 450))
   expect tab.texts(css("#reading")) == ["Hasn’t heard a thing."] and ending(tab) != with_one
+}
+
+// All that a press could change, except for the camera.
+fn state_of(tab: BrowserTab) -> List<Text> {
+  var state = tab.texts(css(".narration, .controls, [aria-selected=true]"))
+  for selector in ["select:open", "select:focus", "input:focus", "button:focus", "canvas:focus"] {
+    if tab.count(css(selector)) > 0 { state.push(selector) }
+  }
+
+  if tab.is_visible("Time") {
+    state += [tab.value("Time"), "{ending(tab) else 0}", tab.name_of(css(".controls .icon"))]
+  }
+
+  state
+}
+
+// Most of these are on a button or a row, and the others are anywhere.
+fn any_point(tab: BrowserTab, size: Vec2, edit rng: Rng) -> Vec2 {
+  selector = if rng.below(3) == 0 { "canvas" } else { "button, [role=treeitem]" }
+  boxes = tab.bounding_boxes(css(selector))
+  box = boxes[rng.below(boxes.size)]
+  point = vec2(F32(box.x + box.width * rng.float()), F32(box.y + box.height * rng.float()))
+  point.max(vec2(1, 1)).min(size - 1)
+}
+
+fn counts_every_press(tab: BrowserTab, point: Vec2) -> Bool {
+  buttons = ["Zoom in", "Zoom out", "Another secret", "Another city", "Play", "Pause"]
+  (buttons.map(name => role(:button, name)) + [css("select, input")])
+    .filter(target => tab.is_visible(target))
+    .flat_map(target => tab.bounding_boxes(target))
+    .any(box => box.overlaps(grown(speck(point), 1)))
+}
+
+test "wherever a double click falls, its second click changes nothing" {
+  set_time_limit(16m)
+  seed = each(0..3)
+  (tab, size) = (open_city(size: screens[seed]), screens[seed])
+  var rng = random.new(seed), shown = Set<Str>()
+  for _ in 0..70 {
+    point = any_point(tab, size, edit rng)
+    if counts_every_press(tab, point) { continue }
+
+    click_on(tab, point)
+    wait([80ms, 300ms, 480ms][rng.below(3)])
+    before = state_of(tab)
+    click_on(tab, point)
+    expect state_of(tab) == before
+
+    for part in [".composer", ".lineage", ".family", "h1:not(.small)"] {
+      if tab.count(css(part)) > 0 { shown.add(part) }
+    }
+
+    if tab.is_visible("Time") and ending(tab) is some(ends) {
+      tab.type("Time", "{rng.below(ends)}")
+    }
+
+    wait(600ms)
+  }
+
+  // The walk has been through the form, a rumour, its tree and the first screen.
+  expect shown.size == 4
+}
+
+test "a double click on a row doesn't choose the row that takes its place" {
+  set_time_limit(16m)
+  (tab, _) = looking.follow_on(screens[0])
+  seek(tab, 609_061)
+  tab.click("Family tree")
+  for _ in 0..6 {
+    wait(1s)
+    click_on(tab, center_of(tab.bounding_box("Branches")) + vec2(0, 70))
+    wait(300ms)
+    chosen = chosen_row(tab)
+    click_again(tab, 80ms)
+    expect chosen_row(tab) == chosen
+  }
+
+  // The first clicks have led down to a grandchild of the truth.
+  expect tab.count(css("[role=treeitem]:not(.child)")) == 3
+}
+
+test "a double click on Family tree opens it, and one on Watch again plays" {
+  set_time_limit(16m)
+  tab = goldfish_rumour()
+  double_click_on(tab, center_of(tab.bounding_box("Family tree")) + vec2(30, 0), 150ms)
+  expect tree.is_open(tab)
+
+  seek(tab, 911_540)
+  double_click_on(tab, center_of(tab.bounding_box("Watch again")), 150ms)
+  expect tab.is_visible("Pause")
+}
+
+test "buttons that are pressed again and again count every press" {
+  set_time_limit(16m)
+  tab = open_city(size: screens[2])
+
+  // Seven presses take the camera from the whole city to its closest, and six don't.
+  for (presses, can_zoom_in) in [(6, true), (7, false)] {
+    for _ in 0..presses { tab.click("Zoom in") }
+    wait(8s)
+    expect tab.is_enabled("Zoom in") == can_zoom_in
+    tab.click("Show all")
+  }
+
+  for (button, next) in [("Another city", "Choose one for me"), ("Another secret", "Let it slip")] {
+    var offers = Set<Text>()
+    move_to(tab, center_of(tab.bounding_box(button)))
+    for _ in 0..3 {
+      click_again(tab, 80ms)
+      offers.add(tab.address() + tab.texts(css(".controls"))[0])
+    }
+
+    expect offers.size == 3
+    tab.click(next)
+  }
+
+  double_click_on(tab, center_of(tab.bounding_box("Pause")), 80ms)
+  expect tab.is_visible("Pause")
+}
+
+test "a click is a new one after half a second, or once the mouse has done more than tremble" {
+  set_time_limit(16m)
+  tab = open_city(size: screens[2])
+  cases: List<(List<F32>, Duration, Bool)> = [
+    ([], 490ms, false),
+    ([], 510ms, true),
+    ([2], 100ms, false),
+    ([6], 100ms, true),
+    ([20, 0], 100ms, true),
+  ]
+
+  for (moves, gap, is_new) in cases {
+    tab.press_in("Choose one for me", "enter")
+    point = center_of(tab.bounding_box("Another window"))
+    wait(8s)
+    click_on(tab, point)
+    for across in moves { move_to(tab, point + vec2(across, 0)) }
+    click_again(tab, gap)
+    expect (moves, gap, tab.count(css(".composer")) == 1) == (moves, gap, is_new)
+    if is_new { tab.press_in("Another window", "enter") }
+  }
+}
+
+test "a click acts on the window that it came down on, though the camera moves before it's let go" {
+  set_time_limit(16m)
+  tab = open_city(size: screens[2])
+  tab.click("Zoom in")
+  move_to(tab, vec2(195, 482))
+  tab.pointer_down()
+  wait(400ms)
+  tab.pointer_up()
+  expect tab.texts(css(".composer span")) == ["on the thirteenth floor"]
 }
