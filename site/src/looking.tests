@@ -78,6 +78,11 @@ pub fn click_on(tab: BrowserTab, point: Vec2) {
   tab.pointer_up()
 }
 
+pub fn tap_on(tab: BrowserTab, point: Vec2) {
+  tab.finger_down(css("body"), F64(point.x), F64(point.y))
+  tab.finger_up()
+}
+
 // When the page's rumour ends, which a tuba changes.
 pub fn ending(tab: BrowserTab) -> Int? { tab.attribute("Time", "max")?.to_int() }
 

@@ -3,6 +3,7 @@ import shading { Vec2, vec2 }
 import test_tabs { BrowserTab, css, role, wait }
 import ./looking {
   center_of, click_on, ending, goldfish_rumour, grown, move_to, open_city, screens, seek, speck,
+  tap_on,
 }
 import ./tree { chosen_row }
 
@@ -218,4 +219,18 @@ test "a click acts on the window that it came down on, though the camera moves b
   wait(400ms)
   tab.pointer_up()
   expect tab.texts(css(".composer span")) == ["on the thirteenth floor"]
+}
+
+test "the tap that chooses a window leaves the form waiting, and the next tap lets it slip" {
+  set_time_limit(16m)
+  (point, floor) =
+    each((vec2(600, 319), "second"), (vec2(250, 319), "second"), (vec2(192, 247), "thirteenth"))
+  tab = open_city(has_touch_screen: true, size: screens[0])
+  tap_on(tab, point)
+  expect tab.texts(css(".composer span")) == ["on the {floor} floor"]
+  expect tab.count(css("select:open, select:focus")) == 0
+
+  tab.tap("Let it slip")
+  expect tab.texts(css(".lineage q"))
+    == ["The baker on the {floor} floor has bought a second goldfish."]
 }
