@@ -230,7 +230,70 @@ test "the tap that chooses a window leaves the form waiting, and the next tap le
   expect tab.texts(css(".composer span")) == ["on the {floor} floor"]
   expect tab.count(css("select:open, select:focus")) == 0
 
-  tab.tap("Let it slip")
+  // The first of those points is on the button, and the finger needn't move.
+  button = tab.bounding_box("Let it slip")
+  tap_on(tab, if button.overlaps(speck(point)) { point } else { center_of(button) })
   expect tab.texts(css(".lineage q"))
     == ["The baker on the {floor} floor has bought a second goldfish."]
+}
+
+test "wherever the form will appear, a tap there does just what a click does" {
+  set_time_limit(16m)
+  size = screens[each(0..2)]
+  (clicked, tapped) =
+    (open_city(has_touch_screen: true, size: size), open_city(has_touch_screen: true, size: size))
+  buttons = tapped.bounding_box(css(".controls"))
+  tapped.tap("Choose one for me")
+  parts = tapped.bounding_boxes(css(".composer :is(select, button)"))
+  tapped.press_in("Another window", "enter")
+  wait(10s)
+
+  var count = 0
+  for part in parts {
+    for corner in [vec2(3, 3), vec2(F32(part.width) - 3, 3)] {
+      point = vec2(F32(part.x), F32(part.y)) + corner
+      if grown(buttons, 12).overlaps(speck(point)) { continue }
+
+      click_on(clicked, point)
+      tap_on(tapped, point)
+      expect tapped.texts(css(".narration, .composer span"))
+        == clicked.texts(css(".narration, .composer span"))
+      expect tapped.count(css("select:open, select:focus")) == 0
+      if tapped.count(css(".composer")) == 0 { continue }
+
+      expect tapped.value("Who") == tapped.value("Of what") == "0"
+      count += 1
+      for tab in [clicked, tapped] { tab.press_in("Another window", "enter") }
+    }
+  }
+
+  expect count >= 4
+}
+
+test "a tap never chooses a row that has moved under the finger" {
+  set_time_limit(16m)
+  tab = open_city(has_touch_screen: true)
+  _ = looking.start_rumour(tab)
+  seek(tab, 60_000)
+  tab.tap("Family tree")
+  tab.finger_down(tree.row_showing("is hiding a second"), 100.0, 12.0)
+  tab.type("Time", "609061")
+  expect tree.rows(tab)[1].starts_with("… has borrowed a second goldfish.")
+  tab.finger_up()
+  expect not chosen_row(tab).contains("has borrowed")
+}
+
+test "two taps on a dark window start its tuba, however quick or slow" {
+  set_time_limit(16m)
+  tab = open_city(has_touch_screen: true)
+  _ = looking.start_rumour(tab)
+  seek(tab, 60_000)
+  for k, gap in [0ms, 80ms, 300ms, 600ms, 5s] {
+    window = looking.window_of(21_000 + 1000 * k)
+    looking.tap_at(tab, looking.whole_city(), window)
+    expect tab.has_text(css("#reading"), "Tap again to start")
+    wait(gap)
+    looking.tap_at(tab, looking.whole_city(), window)
+    expect tab.texts(css("#reading")) == ["Hasn’t heard a thing."]
+  }
 }
