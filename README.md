@@ -19,6 +19,11 @@ about hears it and happily passes it on. It's written in Stet, and needs a brows
   tuba or opens its branch, however long after. Any other tap, even on the controls, or a drag or a
   pinch, makes the next tap a first one. So does the window lighting up or going dark in between. A
   pen counts as a finger.
+- **A click or a tap acts only on what was there when it came down,** whatever the camera or the
+  page's words have done since.
+- **A double click does just what one click does.** That's two clicks with at most half a second
+  between them, and with the mouse moved by less than four pixels. The zoom buttons, "Another secret",
+  "Another city", "Play" and "Pause" count every press, as do Time and the form's lists.
 - **Drag, scroll or pinch** to look round. Time slows as you come close. You can pause and rewind.
   With the picture focused, the arrow keys, `+`, `-` and `0` move the camera, and Enter then clicks
   the window in the middle, or in the middle of what a long list leaves. With Time focused, an arrow
@@ -69,8 +74,8 @@ tally still counts wordings, so there can be more branches than versions.
 - **The arrow keys, Home and End move through its rows,** and Enter or Space chooses one.
 - **A row's bar** is its family's share of all the homes that have heard.
 - **Only lamps are dimmed.** Sparks and threads, such as the winning chain, glow as usual.
-- **The window that opened it stays pointed at until the mouse moves,** so a double click can't start
-  a tuba in a window that the camera has brought under the pointer.
+- **The window that opened it stays pointed at until the mouse moves,** though the camera may move
+  over for the tree.
 
 ## Its rules
 
@@ -161,6 +166,8 @@ gets no bubble at all, even for the subject's outburst, so the first two are abo
   words and times.
 - Different details read as different words. The proofs only know them as numbers.
 - Reading a window never changes the rumour. That's tried with a mouse and with fingers, but no pen.
+- A double click or a tap acts once, on what it came down on. That's tried with random double clicks
+  on three screens, and with taps wherever the form will appear on a phone.
 - A tuba muddles people just while it can be seen.
 - A player hears like anybody else, finishes a telling that's under way, and gives in only when the
   story has no way round. That's tried with thousands of villages, and a few rings of tubas in a city.
@@ -211,7 +218,7 @@ It's all in site/src.
 | Playing a rumour back | timeline, hearings, highlights, director, camera |
 | The family tree | genealogy, family |
 | Finding room for words | layout for bubbles, pins, and room for a long list |
-| The page's state | playback, viewpoint, measures, marks |
+| The page's state | playback, viewpoint, presses, measures, marks |
 | Its views | app, stage, narration, tree, bubbles, composer, controls |
 | The shaders | paint/, starting with scene |
 
@@ -222,4 +229,5 @@ widgets/floating, which keeps a box inside the screen but not off other boxes. T
 those of extra/gestures and the tree, Enter, Escape and Time's arrows, so it doesn't use
 widgets/shortcuts. The tree isn't one of widgets/dialog's sheets, which would stop the city and Time
 from being used, or one of extra/panes, since it lies over the picture. It has no columns to sort or
-filter, so it isn't an extra/data_table.
+filter, so it isn't an extra/data_table. Double clicks aren't found by extra/gestures' `Taps`, which
+only knows once the second is over, by when a list has opened or the focus has moved.

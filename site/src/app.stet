@@ -1,13 +1,21 @@
 // The page: the city fills it, and the words lie on top.
+import browser
 import ./bubbles { Bubbles, Pins }
 import ./controls { Controls, ZoomButtons }
 import ./narration { Narration }
 import ./playback
+import ./presses
 import ./stage { Stage }
 import ./tree
 
 view Page() {
-  <main class="dark" on.keydown.escape={tree.close()}>
+  <main
+    class="dark"
+    on.mount={presses.watch(element)}
+    on.pointerdown={presses.press(event)}
+    on.pointerup={presses.lift(event)}
+    on.keydown.escape={tree.close()}
+  >
     <Stage/>
     if stage.has_gpu == false {
       <p class="apology">"This page needs WebGPU."</p>

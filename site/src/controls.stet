@@ -70,6 +70,7 @@ view PlayButton() {
 
   <button
     class="icon ghost"
+    class.once={playback.is_over}
     aria-label={label}
     on.click={if playback.is_over { playback.replay() } else { playback.toggle_pause() }}
   >

@@ -6,9 +6,11 @@ import shading { exp, mix, smoothstep, vec2 }
 import extra/gestures
 import ./marks
 import ./measures
+import ./network { Home }
 import ./paint/dusk { Dusk, seconds }
 import ./paint/scene { Scene }
 import ./playback
+import ./presses
 import ./viewpoint
 
 var screen: HTMLCanvasElement? = none
@@ -95,12 +97,11 @@ fn follow(event: PointerEvent) {
   }
 }
 
-fn click() {
-  home = viewpoint.pointed_home else return
+fn click(home: Home) {
   match playback.effect_of_click(home) {
     some(:start_tuba(_)) => playback.start_tuba(home)
     some(:open_branch(_)) => {
-      // The camera may move over for the tree, and a double click mustn't land on a dark window.
+      // The camera may move over for the tree.
       viewpoint.stay_on(home)
       playback.open_branch(home)
       viewpoint.uncover(home)
@@ -109,18 +110,21 @@ fn click() {
   }
 }
 
+// The window that the latest press came down on. The camera may move before it's let go.
+var pressed_home: Home? = none
+
 // A finger has to tap a window to read it, so its first tap only offers what a click would do.
 fn lift(event: PointerEvent, is_tap: Bool) {
   offered = playback.offered
   playback.withdraw_offer()
-  home = viewpoint.pointed_home else return
-  if not is_tap { return }
+  home = @pressed_home else return
+  if not is_tap or not presses.is_aimed_at(@screen) { return }
 
   if is_finger(event) { viewpoint.stay_on(home) }
   if is_finger(event) and playback.effect_of_click(home) is some(effect) and offered != effect {
     playback.offer(effect)
   } else {
-    click()
+    click(home)
   }
 }
 
@@ -135,7 +139,7 @@ task withdraw_offer_at_any_other_press {
 fn press(event: KeyEvent) {
   if event.key == "Enter" {
     event.prevent_default()
-    click()
+    if viewpoint.pointed_home is some(home) { click(home) }
   }
 
   if gestures.key(event, F64(viewpoint.screen.x), F64(viewpoint.screen.y)) is some(motion) {
@@ -148,6 +152,7 @@ pub view Stage() {
   var pointers = gestures.Pointers()
 
   <canvas
+    class="once"
     role="img"
     aria-label="A cliff of forty thousand windows at dusk. Each lights up as a rumour reaches it, in the colour of the version that it hears."
     on.mount={
@@ -158,6 +163,7 @@ pub view Stage() {
     on.keydown={press(event)}
     on.pointerdown={
       follow(event)
+      @pressed_home = viewpoint.pointed_home
       if event.button == 0 { @pointers.press(event) }
     }
     on.pointermove={
@@ -165,9 +171,6 @@ pub view Stage() {
       if @pointers.move(event) is some(motion) { viewpoint.drag(motion) }
     }
     on.pointerup={lift(event, @pointers.lift(event))}
-    // A tap is followed by a click, which would go to any row that had just opened under the
-    // finger.
-    on.touchend={if playback.chosen_branch is not none { event.prevent_default() }}
     on.pointerleave={if not is_finger(event) { viewpoint.point_at(none) }}
     on.pointercancel={
       @pointers.cancel(event)

@@ -23,7 +23,7 @@ pub view TreeButton() {
 
   <button
     id="tree-button"
-    class="small"
+    class="small once"
     on.click={if is_open { close() } else { playback.choose_branch(truth) }}
   >
     <Icon name={if is_open { icons.x } else { icons.network }}/>
@@ -89,7 +89,9 @@ view Rows(timeline: Frozen<Timeline>, chosen: Size, listed: Listing) {
       birth = timeline.birth_of(branch)
       (homes, in_family) = (listed.census.homes[branch], listed.census.families[branch])
 
+      // The key keeps a press on one branch's row from counting for another that takes its place.
       <tree_view.TreeRow
+        key={branch}
         tree={@tree}
         row={it}
         class.child={listed.children.has(branch)}

@@ -8,6 +8,7 @@ import ./layout { Box }
 import ./measures { box_between, whole }
 import ./network { Home }
 import ./playback
+import ./presses { tremble }
 import ./room { Room, middle_of, size_of }
 
 // The size of the canvas, in the page's pixels.
@@ -69,7 +70,7 @@ pub fn is_resting_at(point: Vec2) -> Bool {
   @tapped_home is not none
     and not @is_by_finger
     and @pointer is some(clicked)
-    and (point - clicked).length() < 4
+    and (point - clicked).length() < tremble
 }
 
 pub fn resize(size: Vec2) { @screen = size }
