@@ -268,3 +268,34 @@ test "the tap that opens the tree doesn't also choose the row that appears under
   expect chosen_row(tab)
     .starts_with(genealogy.words_of(genealogy.branch_of(home, 609_061, timeline), timeline))
 }
+
+test "a bubble doesn't offer Enter while a button has it, and does once the picture has" {
+  set_time_limit(16m)
+  tab = looking.goldfish_rumour()
+  tab.click("Family tree")
+  tab.click("Close")
+  wait(8s)
+  looking.move_to(tab, vec2(720, 380))
+  expect tab.texts(css("#reading q"))
+    == ["The baker on the thirteenth floor has bought seven goldfish."]
+  expect tab.texts(css("#reading .hint")) == ["Click to open its family tree."]
+
+  tab.focus(css("canvas"))
+  expect tab.texts(css("#reading .hint")) == ["Click or press Enter to open its family tree."]
+  tab.press("enter")
+  expect chosen_row(tab) == "… has bought seven goldfish. 51 / 51"
+}
+
+test "a bubble doesn't offer Enter when the rumour has just been started with the mouse" {
+  set_time_limit(16m)
+  tab = open_city()
+  click_at(tab, whole_city(), window_of(looking.baker))
+  tab.click("Let it slip")
+  wait(5s)
+  looking.point_at(
+    tab,
+    director.close_up(looking.baker, City(1), looking.screen),
+    window_of(19_999),
+  )
+  expect tab.texts(css("#reading .hint")) == ["Click to open its family tree."]
+}
