@@ -299,3 +299,52 @@ test "a bubble doesn't offer Enter when the rumour has just been started with th
   )
   expect tab.texts(css("#reading .hint")) == ["Click to open its family tree."]
 }
+
+// Expects that the bubble offers Enter just if Enter opens that window's branch.
+fn expect_honest_hint(tab: BrowserTab) {
+  (hint, words) = (tab.texts(css("#reading .hint")), tab.texts(css("#reading q")))
+  tab.press("enter")
+  expect hint
+    == if tab.texts(css("[aria-selected=true] q")) == words {
+      ["Click or press Enter to open its family tree."]
+    } else {
+      ["Click to open its family tree."]
+    }
+}
+
+test "wherever the focus is, a bubble offers Enter just if Enter opens its branch" {
+  set_time_limit(16m)
+  tab = open_city()
+  _ = start_rumour(tab)
+  seek(tab, 60_000)
+
+  targets: List<Text> = [
+    css("canvas"), "Close", "Go to its birth", "Branches", "Time", "Zoom in", "Play",
+  ]
+  for target in targets {
+    if not is_open(tab) { tab.press_in("Family tree", "enter") }
+    tab.press_in("Branches", "home")
+    tab.press("enter")
+    tab.press_in(css("canvas"), "0")
+    seek(tab, 60_000)
+    looking.point_at(tab, looking.city_in_clearing(looking.screen), window_of(hundred))
+    expect tab.has_text(css("#reading q"), "is hiding")
+
+    // The focus goes there by way of the picture, while the bubble is showing.
+    tab.focus(css("canvas"))
+    tab.focus(target)
+    expect_honest_hint(tab)
+  }
+
+  // The last of those was a button, and Enter worked it.
+  expect tab.is_visible("Pause")
+}
+
+test "a lit window that the arrow keys bring to the middle offers Enter, which opens its branch" {
+  set_time_limit(16m)
+  tab = looking.goldfish_rumour()
+  tab.press_in(css("canvas"), "right")
+  wait(8s)
+  expect tab.texts(css("#reading .hint")) == ["Click or press Enter to open its family tree."]
+  expect_honest_hint(tab)
+}
