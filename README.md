@@ -26,8 +26,8 @@ about hears it and happily passes it on. It's written in Stet, and needs a brows
   "Another city", "Play" and "Pause" count every press, as do Time and the form's lists.
 - **Drag, scroll or pinch** to look round. Time slows as you come close. You can pause and rewind.
   With the picture focused, the arrow keys, `+`, `-` and `0` move the camera, and Enter then clicks
-  the window in the middle, or in the middle of what a long list leaves. With Time focused, an arrow
-  key moves it by five seconds.
+  the window in the middle, or in the middle of what a long list leaves. Only then does a lit
+  window's bubble offer Enter. With Time focused, an arrow key moves it by five seconds.
 - **Ask for another city.** Its seed goes in the address, as in `/?city=42`. Back and Forward move
   through the cities that you've visited, and each arrives dark. A seed that isn't a whole number
   from 0 to 4294967295 gets city 1, and a notice that says so.
@@ -186,6 +186,7 @@ gets no bubble at all, even for the subject's outburst, so the first two are abo
   Every row can be reached, and the Truth line stays in sight. Twenty pins find room, wherever their
   windows are, and each points to its own. That's tried on the same three screens as the bubbles.
 - On those three screens, at a touch screen's sizes, the controls keep off the zoom buttons.
+- A bubble offers Enter just when Enter would open its window's branch.
 - Back, Forward, bad seeds, the keys, the tuba's hint and its player's bubble do as this page says.
 - The page's words and pixels match what it's given, since no claim covers a view, a shader, or the
   page's state. The same goes for the count of versions, for turning addresses and times into the

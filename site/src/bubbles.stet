@@ -11,6 +11,7 @@ import ./network { Home }
 import ./pins { Point }
 import ./playback { Effect }
 import ./room
+import ./stage
 import ./timeline { Timeline }
 import ./viewpoint
 import ./vocabulary { outburst, phrase }
@@ -152,7 +153,7 @@ fn how_to(effect: Effect) -> Str {
     return if playback.offered == effect { "Tap again" } else { "Tap twice" }
   }
 
-  if effect is :open_branch(_) { "Click or press Enter" } else { "Click" }
+  if effect is :open_branch(_) and stage.has_focus { "Click or press Enter" } else { "Click" }
 }
 
 fn provenance(position: Size, timeline: Timeline) -> Text {

@@ -16,6 +16,9 @@ import ./viewpoint
 var screen: HTMLCanvasElement? = none
 pub var has_gpu: Bool? = none
 
+// Enter only reaches the picture while this is true.
+pub var has_focus = false
+
 // A browser may take its GPU away, as after a long sleep, and then have none for a while.
 task find_gpu {
   loop {
@@ -160,6 +163,8 @@ pub view Stage() {
       measures.watch(element)
     }
     tabindex="0"
+    on.focus={@has_focus = true}
+    on.blur={@has_focus = false}
     on.keydown={press(event)}
     on.pointerdown={
       follow(event)

@@ -164,10 +164,12 @@ test "a click or Enter on a lit window opens its branch, as its bubble says" {
   seek(tab, 60_000)
   for is_by_key in [false, true] {
     looking.point_at(tab, whole_city(), window_of(hundred))
-    expect tab.texts(css("#reading .hint")) == ["Click or press Enter to open its family tree."]
     if is_by_key {
-      tab.press_in(css("canvas"), "enter")
+      tab.focus(css("canvas"))
+      expect tab.texts(css("#reading .hint")) == ["Click or press Enter to open its family tree."]
+      tab.press("enter")
     } else {
+      expect tab.texts(css("#reading .hint")) == ["Click to open its family tree."]
       click_at(tab, whole_city(), window_of(hundred))
     }
 

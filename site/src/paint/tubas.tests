@@ -89,7 +89,7 @@ test "a player's bubble says that they're too busy, from when they hear until th
     expect tab.texts(css("#reading q"))
       == ["The baker on the thirteenth floor has bought a second goldfish."]
     expect tab.texts(css("#reading small")).has(busy) == (now < noisy.rumour.race_begins)
-    expect tab.texts(css("#reading .hint")) == ["Click or press Enter to open its family tree."]
+    expect tab.texts(css("#reading .hint")) == ["Click to open its family tree."]
   }
 
   // Whoever told them has no tuba.
