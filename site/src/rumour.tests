@@ -1,3 +1,5 @@
+import ./ledger { Telling }
+
 fn rumour_in(city: City, subject: Home, secret: Story) -> Rumour {
   var luck = Luck(city.plan.addresses, subject)
   Rumour.about(subject, secret, city.network, edit luck) else panic("no rumour began")
@@ -203,4 +205,25 @@ test "of two players in the way, the one who has waited longer gives in, and the
     else panic("home 3 tells both")
   gives_in = rumour.tubas.map(it => it.ends).min() else panic("there are two")
   expect players_at(gives_in - 1, rumour).has(first) and players_at(gives_in, rumour) == [second]
+}
+
+fn first_goldfish_telling(attempt: Int, tubas: [Tuba], city: City) -> Telling {
+  Rumour.across(city, 20_000, Story {}, attempt, tubas).ledger.tellings[1]
+}
+
+test "a tuba that's out by the first telling muddles it one time in three" {
+  set_time_limit(10m)
+  (city, tuba) = (City(1), Tuba { player: 19_997, begins: each(0, 1, 1000, 1500) })
+  firsts = List.filled_by(60, attempt => first_goldfish_telling(attempt, [tuba], city))
+  expect firsts.all(it => (it.teller, it.listener, it.begins) == (19_999, 19_998, 1500))
+  expect firsts.count(it => it.story != Story {}) == 19
+}
+
+test "a tuba that's a moment too late for the first telling leaves it alone" {
+  set_time_limit(10m)
+  (city, tuba) = (City(1), Tuba { player: 19_997, begins: 1501 })
+  for attempt in 0..60 {
+    expect first_goldfish_telling(attempt, [tuba], city)
+      == first_goldfish_telling(attempt, [], city)
+  }
 }
