@@ -173,6 +173,9 @@ fn tell(edit ledger: Ledger, source: Size, listener: Home, ready: Time, edit luc
   claim ledger.tellings[result].begins
     == (old ledger).first_chance(ledger.tellings[source].listener, listener, ready)
 
+  // What's misheard goes by the tubas that are out as the telling begins.
+  claim every Luck.mishearing(_, _, _, time, _, _) returned _ { time == ledger.tellings[result].begins }
+
   heard = ledger.tellings[source]
   duration = luck.duration(heard.listener, listener, heard.story.shared_with(ledger.secret))
   mishearing = luck.mishearing(heard.listener, listener, ready, heard.story, ledger.secret)

@@ -227,3 +227,20 @@ test "a tuba that's a moment too late for the first telling leaves it alone" {
       == first_goldfish_telling(attempt, [], city)
   }
 }
+
+test "any telling that begins by a tuba is misheard one time in three, however new the tuba is" {
+  set_time_limit(10m)
+  (position, lead) = (each(1..29), each(0, 1, 1000))
+  var misheard = 0
+  for seed in 0..900 {
+    due = rumour_in_village(seed, []).ledger.tellings[position]
+    tuba = Tuba { player: due.listener, begins: due.begins - lead }
+    tellings = rumour_in_village(seed, [tuba]).ledger.tellings
+    told = tellings[position]
+    expect told.listener == tuba.player and told.begins >= tuba.begins
+    if told.story != tellings[told.source].story { misheard += 1 }
+  }
+
+  // The nearest odds without a tuba would give 225 or 450.
+  expect 250 < misheard < 350
+}
