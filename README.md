@@ -113,6 +113,8 @@ Of every rumour, whatever its city, subject, secret and tubas:
 - **The subject passes it on,** to somebody other than the one who told them.
 - **Nobody begins a telling while their tuba is out,** and every tuba has been put away when the race
   begins. No tuba changes its player or its start. That none is put away too soon is only tested.
+- **A chance of a mishearing is taken for the moment at which its telling begins.** That a tuba which
+  is out by then makes it one in three is only tested.
 
 Of the city, at any moment of a rumour:
 
@@ -168,7 +170,7 @@ gets no bubble at all, even for the subject's outburst, so the first two are abo
 - Reading a window never changes the rumour. That's tried with a mouse and with fingers, but no pen.
 - A double click or a tap acts once, on what it came down on. That's tried with random double clicks
   on three screens, and with taps wherever the form will appear on a phone.
-- A tuba muddles people just while it can be seen.
+- A tuba muddles people just while it can be seen, from the first telling on.
 - A player hears like anybody else, finishes a telling that's under way, and gives in only when the
   story has no way round. That's tried with thousands of villages, and a few rings of tubas in a city.
 - A tuba changes nothing that happened, or was quoted, before it began. That's tried with several

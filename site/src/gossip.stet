@@ -174,10 +174,13 @@ fn tell(edit ledger: Ledger, source: Size, listener: Home, ready: Time, edit luc
     == (old ledger).first_chance(ledger.tellings[source].listener, listener, ready)
 
   // What's misheard goes by the tubas that are out as the telling begins.
-  claim every Luck.mishearing(_, _, _, time, _, _) returned _ { time == ledger.tellings[result].begins }
+  claim every Luck.mishearing(_, _, _, time, _, _) returned _ {
+    time == ledger.tellings[result].begins
+  }
 
   heard = ledger.tellings[source]
+  begins = ledger.first_chance(heard.listener, listener, ready)
   duration = luck.duration(heard.listener, listener, heard.story.shared_with(ledger.secret))
-  mishearing = luck.mishearing(heard.listener, listener, ready, heard.story, ledger.secret)
+  mishearing = luck.mishearing(heard.listener, listener, begins, heard.story, ledger.secret)
   ledger.retell(source, listener, ready, duration, mishearing: mishearing)
 }
