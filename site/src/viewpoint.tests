@@ -1,10 +1,12 @@
-import test_tabs { BrowserTab, css, wait }
-import ./camera { window_center }
+import test_tabs { BoundingBox, BrowserTab, css, wait }
+import ./camera { nearest_home, window_center }
 import ./city { City }
 import ./looking {
   baker, brightness, color_at, hue_error, look, open_city, seek, start_rumour, whole_city,
   window_of, city_in_clearing, clearing_on, follow_on, grown, screens, speck,
 }
+import ./story { Story }
+import ./timeline { Timeline }
 import ./tree { chosen_row, row_showing }
 
 with test_tabs
@@ -170,4 +172,65 @@ test "a double click on a lit window starts no tuba, though the camera moves in 
 
   expect tree.is_open(tab) and tab.attribute("Time", "max") == "{timeline.ends}"
   expect tab.texts(css("#reading small")) == ["Saw it with their own eyes."]
+}
+
+// Reads a number out of a style such as "left: 12.5px; rotate: 3.1rad;".
+fn number_in(style: Str, name: Str) -> F32? {
+  entry = try style.split(';').list().first_where(it => it.trim().starts_with("{name}:"))
+  F32(try (try entry.cut(':').1).replace("px", "").replace("rad", "").trim().to_float())
+}
+
+// The tail of the subject's outburst ends at their window's frame. Time is put back before the
+// camera has had a frame in which to move.
+fn find_subject(tab: BrowserTab, timeline: Timeline, zoom: F32) -> Vec2? {
+  now = tab.value("Time")
+  tab.type("Time", "{timeline.arrival().ends}")
+  tail = try tab.attribute(css("#overheard + .tail"), "style")
+  tab.type("Time", now)
+
+  root = vec2(try number_in(tail, "left"), try number_in(tail, "top"))
+  (length, angle) = (try number_in(tail, "border-top-width"), try number_in(tail, "rotate"))
+  root + vec2(-angle.sin(), angle.cos()) * (length + 0.7 * zoom + 4)
+}
+
+fn words_on(tab: BrowserTab) -> List<BoundingBox> {
+  tab.bounding_boxes(css(".narration, .controls, .zoom-corner button"))
+}
+
+// Expects the subject's window to be on the screen and clear of the words, and says where it is.
+fn expect_in_sight(tab: BrowserTab, timeline: Timeline, size: Vec2, words: [BoundingBox]) -> Vec2 {
+  (city, now) = (City(1), tab.value("Time").to_int() else panic("Time is a number"))
+  share = if tab.count(css(".docked")) > 0 { size_of(clearing_on(size)) } else { size }
+  zoom = Camera.whole_city(city.height(), share)
+    .limit_zoom(director.shot(timeline, now, city, share).zoom)
+  point = find_subject(tab, timeline, zoom) else panic("the outburst has a tail")
+
+  // From afar, it's the ring round the window that has to be seen.
+  window = grown(speck(point), max(zoom / 2, 11))
+  expect looking.is_within(window, tab.bounding_box(css("canvas")))
+  expect words.filter(it => it.overlaps(window)) == []
+  point
+}
+
+test "on a short screen, a subject at the summit or on the quay stays in sight" {
+  set_time_limit(16m)
+  (point, has_touch_screen, now, ends) = each(
+    (vec2(435, 100), false, 520_000, 734_095),
+    (vec2(450, 100), false, 300_000, 726_415),
+    (vec2(600, 319), true, 500_000, 811_526),
+  )
+  (tab, city) = (open_city(has_touch_screen: has_touch_screen, size: screens[0]), City(1))
+  first = Camera.whole_city(city.height(), screens[0])
+  subject = nearest_home(city, first.to_city(point, screens[0]), first.reach())
+    else panic("a window is there")
+  if has_touch_screen { looking.tap_on(tab, point) } else { looking.click_on(tab, point) }
+  tab.click("Let it slip")
+  tab.click("Pause")
+  seek(tab, now)
+  expect looking.ending(tab) == ends
+  hover_at(
+    tab,
+    expect_in_sight(tab, Timeline(city, subject, Story {}, 0), screens[0], words_on(tab)),
+  )
+  expect tab.texts(css("#reading")) == ["The baker suspects nothing."]
 }
