@@ -5,6 +5,7 @@ import ./looking {
   baker, brightness, color_at, hue_error, look, open_city, seek, start_rumour, whole_city,
   window_of, city_in_clearing, clearing_on, follow_on, grown, screens, speck,
 }
+import ./network { Home }
 import ./story { Story }
 import ./timeline { Timeline }
 import ./tree { chosen_row, row_showing }
@@ -233,4 +234,74 @@ test "on a short screen, a subject at the summit or on the quay stays in sight" 
     expect_in_sight(tab, Timeline(city, subject, Story {}, 0), screens[0], words_on(tab)),
   )
   expect tab.texts(css("#reading")) == ["The baker suspects nothing."]
+}
+
+// The lowest or the highest home in a column of city 1.
+fn end_of_column(column: Int, is_top: Bool) -> Home {
+  city = City(1)
+  homes = List.filled_by(city.height(), row => row).filter_map(row => city.home_at(column, row))
+  (if is_top { homes.last() } else { homes.first() }) else panic("the column has homes")
+}
+
+test "whoever the subject is, the camera never settles with the words over their window" {
+  set_time_limit(16m)
+  (column, is_top, has_touch_screen, first_screen) = each(
+    (190, true, true, 0),
+    (230, true, false, 0),
+    (200, false, true, 1),
+    (0, false, false, 1),
+    (399, true, true, 0),
+  )
+  (tab, subject) = (open_city(has_touch_screen: has_touch_screen), end_of_column(column, is_top))
+  looking.click_at(tab, whole_city(), window_of(subject))
+
+  // The longest secret makes the form and the narration their largest.
+  secret = Story { who: 11, deed: 10, amount: 22, thing: 6 }
+  timeline = Timeline(City(1), subject, secret, 0)
+  tab.type("Who", "lighthouse keeper")
+  tab.type("Did what", "has invited round")
+  tab.type("How many", "a second-hand")
+  tab.type("Of what", "armadillo")
+  tab.resize(whole(screens[first_screen].x), whole(screens[first_screen].y))
+  wait(8s)
+  form = words_on(tab)
+  tab.click("Let it slip")
+  tab.click("Pause")
+  _ = expect_in_sight(tab, timeline, screens[first_screen], form)
+
+  for size in screens {
+    tab.resize(whole(size.x), whole(size.y))
+    for now in [200_000, timeline.arrival().ends, timeline.rumour.race_begins] {
+      seek(tab, now)
+      _ = expect_in_sight(tab, timeline, size, words_on(tab))
+    }
+
+    tab.press_in("Family tree", "enter")
+    wait(8s)
+    _ = expect_in_sight(tab, timeline, size, words_on(tab))
+    tab.press_in("Close", "enter")
+  }
+}
+
+test "the city doesn't jump when the viewer takes over, and then settles within its usual bounds" {
+  set_time_limit(16m)
+  (tab, city) = (open_city(size: screens[0]), City(1))
+  (subject, all) = (end_of_column(210, true), Camera.whole_city(city.height(), screens[0]))
+  (timeline, usual) =
+    (Timeline(city, subject, Story {}, 0), all.to_screen(window_of(subject), screens[0]))
+  looking.click_on(tab, usual)
+  tab.click("Let it slip")
+  tab.click("Pause")
+  seek(tab, timeline.rumour.race_begins - 1)
+  followed = expect_in_sight(tab, timeline, screens[0], words_on(tab))
+
+  hover_at(tab, vec2(700, 200))
+  tab.pointer_down()
+  hover_at(tab, vec2(720, 200))
+  tab.pointer_up()
+  expect tab.is_visible("Follow the story") and (followed - usual).length() > 30
+  expect find_subject(tab, timeline, all.zoom) is some(point) and (point - followed).length() < 1
+
+  wait(8s)
+  expect find_subject(tab, timeline, all.zoom) is some(point) and (point - usual).length() < 1
 }
