@@ -28,6 +28,9 @@ about hears it and happily passes it on. It's written in Stet, and needs a brows
   With the picture focused, the arrow keys, `+`, `-` and `0` move the camera, and Enter then clicks
   the window in the middle, or in the middle of what a long list leaves. Only then does a lit
   window's bubble offer Enter. With Time focused, an arrow key moves it by five seconds.
+- **The subject stays in sight** while the camera follows the story. If the narration, the form, the
+  controls or the zoom buttons would cover their window, the city slides just clear. If you then take
+  the camera, it eases back within its usual bounds.
 - **Ask for another city.** Its seed goes in the address, as in `/?city=42`. Back and Forward move
   through the cities that you've visited, and each arrives dark. A seed that isn't a whole number
   from 0 to 4294967295 gets city 1, and a notice that says so.
@@ -153,6 +156,9 @@ gets no bubble at all, even for the subject's outburst, so the first two are abo
   have a place.
 - **A pin that's given a place is on the screen, and off the narration, the controls and every other
   such pin.** That there's a place for it is only tested. One that has none stays on its window.
+- **The place that's found for the subject's window is on the screen, and off the narration, the
+  controls and the zoom buttons,** if there's room for it anywhere. A window that's already clear of
+  them isn't moved. That there's room, and that the camera takes it there, are only tested.
 - **When the city moves over for the tree or the reveal's list, their shares of the screen don't
   overlap.** On screens from 390 by 760 and 844 by 390 upward, each share is at least 300 by 250.
 
@@ -187,6 +193,8 @@ gets no bubble at all, even for the subject's outburst, so the first two are abo
 - The tree and the reveal's list keep to their share of the screen, and the camera to the city's.
   Every row can be reached, and the Truth line stays in sight. Twenty pins find room, wherever their
   windows are, and each points to its own. That's tried on the same three screens as the bubbles.
+- The subject's window is in sight once the camera has settled. That's tried on those three screens,
+  with the longest secret, for subjects at the summit, on the quay and at both ends of town.
 - On those three screens, at a touch screen's sizes, the controls keep off the zoom buttons.
 - A bubble offers Enter just when Enter would open its window's branch.
 - Back, Forward, bad seeds, the keys, the tuba's hint and its player's bubble do as this page says.
@@ -220,7 +228,7 @@ It's all in site/src.
 | The city | architecture, grid, means and draft, and then city, which checks for bottlenecks |
 | Playing a rumour back | timeline, hearings, highlights, director, camera |
 | The family tree | genealogy, family |
-| Finding room for words | layout for bubbles, pins, and room for a long list |
+| Finding room for words | layout for bubbles and the subject, pins, and room for a long list |
 | The page's state | playback, viewpoint, presses, measures, marks |
 | Its views | app, stage, narration, tree, bubbles, composer, controls |
 | The shaders | paint/, starting with scene |

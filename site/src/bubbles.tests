@@ -1,5 +1,5 @@
 import shading { Vec2, vec2 }
-import test_tabs { BrowserTab, TestColor, css }
+import test_tabs { BoundingBox, BrowserTab, TestColor, css }
 import ./camera { Camera, nearest_home }
 import ./city { City }
 import ./director
@@ -219,6 +219,16 @@ fn expect_pointing(tab: BrowserTab, id: Str, window: Vec2, camera: Camera, size:
   expect grown(tail, 1).overlaps(box) and grown(tail, 0.7 * camera.zoom + 8).overlaps(middle)
 }
 
+// On a short screen, the scandal's narration would reach the baker's window, which slides down to
+// leave six pixels between them.
+fn below_narration(shot: Camera, narration: BoundingBox, size: Vec2) -> Camera {
+  window = grown(speck(shot.to_screen(window_of(baker), size)), shot.zoom / 2)
+  if not grown(narration, 6).overlaps(window) { return shot }
+
+  down = (narration.y + narration.height).ceil() + 6.0 - window.y.floor()
+  Camera { ..shot, center: shot.center - vec2(0, F32(down)) / shot.zoom }
+}
+
 test "on any screen, wherever the pointer is, bubbles keep apart and point to their windows" {
   set_time_limit(16m)
   (size, city) = (each(vec2(844, 390), vec2(390, 760), vec2(1280, 760)), City(1))
@@ -246,8 +256,9 @@ test "on any screen, wherever the pointer is, bubbles keep apart and point to th
     } else if now == timeline.ends {
       looking.city_in_clearing(size)
     } else {
-      director.shot(timeline, now, city, size)
+      shot = director.shot(timeline, now, city, size)
         .kept_within(Camera.whole_city(city.height(), size), size)
+      below_narration(shot, tab.bounding_box(css(".narration")), size)
     }
 
     out_of_reach = tab.bounding_boxes(

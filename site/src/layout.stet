@@ -1,4 +1,5 @@
-// Finds room on the screen for the bubbles. Everything here is in whole pixels of the page.
+// Finds room on the screen for the bubbles, and for the subject's window. Everything here is in
+// whole pixels of the page.
 
 // The least space between a bubble and whatever it keeps clear of.
 const gap = 6
@@ -107,11 +108,43 @@ fn squeezed_in(bubble: Bubble, around: Surroundings) -> Box {
     else bubble.at(around.screen.left, around.screen.top)
 }
 
-// The best place that's clear of the `words`. It's worth trying only those where the bubble is in
-// line with its window, or up against something.
+// The nearest place for a window that's clear of all the words. With no room, it stays where it is.
+pub fn place_window(window: Box, around: Surroundings) -> Box {
+  spec everything = [around.narration] + around.sights
+  claim result.right - result.left == window.right - window.left
+    and result.bottom - result.top == window.bottom - window.top
+  claim if window.fits(around.screen, everything) { result == window }
+  claim if has_room(bubble_like(window), around.screen, everything) {
+    is_inside(result, around.screen) and every other in everything { are_apart(result, other) }
+  }
+
+  words = [around.narration] + around.sights
+  if window.fits(around.screen, words) { return window }
+
+  rooms(bubble_like(window), around.screen, words, [])
+      .min_by(box => (box.left - window.left).pow(2) + (box.top - window.top).pow(2))
+    else window
+}
+
+fn bubble_like(window: Box) -> Bubble {
+  Bubble { width: window.right - window.left, height: window.bottom - window.top, window }
+}
+
+// The best place that's clear of the `words`.
 fn nearest_room(bubble: Bubble, screen: Box, words: [Box], sights: [Box]) -> Box? {
   claim (result is not none) == has_room(bubble, screen, words)
   claim if result is some(box) {
+    has_size_of(box, bubble) and has_room_at(box.left, box.top, bubble, screen, words)
+  }
+
+  rooms(bubble, screen, words, sights).min_by(box => drawbacks(box, bubble.window, words, sights))
+}
+
+// Places that are clear of the `words`. It's worth trying only those where the bubble is in line
+// with its window, or up against something.
+fn rooms(bubble: Bubble, screen: Box, words: [Box], sights: [Box]) -> List<Box> {
+  claim (result.size > 0) == has_room(bubble, screen, words)
+  claim every box in result {
     has_size_of(box, bubble) and has_room_at(box.left, box.top, bubble, screen, words)
   }
 
@@ -144,7 +177,6 @@ fn nearest_room(bubble: Bubble, screen: Box, words: [Box], sights: [Box]) -> Box
   }
 
   rooms_among(lefts, tops, bubble, screen, words)
-    .min_by(box => drawbacks(box, window, words, sights))
 }
 
 fn rooms_among(lefts: [Int], tops: [Int], bubble: Bubble, screen: Box, words: [Box]) -> List<Box> {
@@ -158,15 +190,15 @@ fn rooms_among(lefts: [Int], tops: [Int], bubble: Bubble, screen: Box, words: [B
     }
   }
 
-  var rooms = List<Box>()
+  var found = List<Box>()
   for left in lefts {
     for top in tops {
       box = bubble.at(left, top)
-      if box.fits(screen, words) { rooms.push(box) }
+      if box.fits(screen, words) { found.push(box) }
     }
   }
 
-  rooms
+  found
 }
 
 // How far a bubble will stray from its window to leave one more thing in sight.

@@ -41,3 +41,14 @@ test "with no room, a passing quote is left out, and the climax gives way only t
   expect place_quote(bubble, tiny, none, true) == bubble.at(150, 24)
   expect place_quote(bubble, tiny, place_reading(bubble, tiny), true) is none
 }
+
+test "a window moves no further than it must to be clear of the words" {
+  ((x, y), (to_x, to_y)) = each(
+    ((650, 200), (650, 200)),  // Nothing is in the way.
+    ((300, 100), (300, 166)),  // It comes out below the narration.
+    ((480, 40), (516, 40)),    // The narration's side is nearer.
+    ((300, 350), (300, 324)),  // It's under the controls.
+    ((795, 200), (790, 200)),  // It's partly off the screen.
+  )
+  expect place_window(bubble_at(x, y).window, around) == bubble_at(to_x, to_y).window
+}

@@ -7,6 +7,7 @@ import ./director
 import ./layout { Box }
 import ./measures { box_between, whole }
 import ./network { Home }
+import ./paint/rings { beacon_radius }
 import ./playback
 import ./presses { tremble }
 import ./room { Room, middle_of, size_of }
@@ -79,7 +80,8 @@ fn framed(shot: Camera) -> Camera { shot.shifted_to(@middle, @screen) }
 
 pub fn step(elapsed: F32) {
   @is_beside_reveal = playback.act == :reveal and (@chosen is none or @is_beside_reveal)
-  goal = (chosen_camera() else directed()).kept_within(@widest, @screen)
+  goal = chosen_camera()?.kept_within(@widest, @screen)
+    else showing_subject(directed().kept_within(@widest, @screen))
   @camera = @camera.toward(goal, 1 - exp(elapsed * -2))
 }
 
@@ -104,10 +106,24 @@ fn directed() -> Camera {
   if playback.subject is some(home) { close_up(home) } else { @widest }
 }
 
-// A drag or a pinch has to stay under the fingers, so it isn't eased.
+// Slides a shot just enough to bring the subject's window out from under the words, even if that
+// takes it beyond the widest view.
+fn showing_subject(shot: Camera) -> Camera {
+  home = playback.subject else return shot
+  point = shot.to_screen(window_center(playback.city.address(home)), @screen)
+  reach = max(shot.zoom / 2, beacon_radius)
+  window = box_between(point - reach, point + reach)
+  way = middle_of(layout.place_window(window, measures.surroundings)) - middle_of(window)
+  Camera { ..shot, center: shot.center - way / shot.zoom }
+}
+
+// A drag or a pinch has to stay under the fingers, so it isn't eased. If the story had taken the
+// camera beyond the widest view, it eases back from there.
 pub fn drag(motion: Motion) {
-  @camera = moved(@camera, motion)
-  @chosen = :fixed(@camera)
+  within = @camera.kept_within(@widest, @screen)
+  goal = moved(within, motion)
+  @camera = Camera { ..goal, center: goal.center + (@camera.center - within.center) }
+  @chosen = :fixed(goal)
 }
 
 // Keys and buttons zoom about the middle of the clearing.

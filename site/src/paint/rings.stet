@@ -7,8 +7,11 @@ import ./shapes { over, stripe }
 // round theirs.
 pub data Ring { center: Vec2, is_beacon: Bool }
 
+// From afar, a beacon stays this many of the page's pixels in radius.
+pub const beacon_radius: F32 = 11
+
 fn Ring.radius(self, dusk: Dusk) -> F32 {
-  max(0.68, (if @is_beacon { 11 } else { 6 }) / dusk.zoom)
+  max(0.68, (if @is_beacon { beacon_radius } else { 6 }) / dusk.zoom)
 }
 
 pub fn Ring.quad(self, dusk: Dusk) -> Quad { Quad.square(@center, @radius(dusk) * 2.6) }
