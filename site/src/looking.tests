@@ -14,7 +14,11 @@ import ./vocabulary { phrase }
 pub const screen = vec2(872, 560)
 
 // The software GPU is slow, so nothing is drawn until `look` is called.
-pub fn open_city(address: Str = "/", has_touch_screen: Bool = false, size: Vec2 = screen) -> BrowserTab {
+pub fn open_city(
+  address: Str = "/",
+  has_touch_screen: Bool = false,
+  size: Vec2 = screen,
+) -> BrowserTab {
   tab = open_blank_tab()
   if has_touch_screen { tab.add_touch_screen() }
   tab.add_gpu()
@@ -70,7 +74,9 @@ pub fn tap_at(tab: BrowserTab, camera: Camera, at: Vec2) {
 }
 
 // These take a point of the screen, whatever is there.
-pub fn move_to(tab: BrowserTab, point: Vec2) { tab.point_at(css("body"), F64(point.x), F64(point.y)) }
+pub fn move_to(tab: BrowserTab, point: Vec2) {
+  tab.point_at(css("body"), F64(point.x), F64(point.y))
+}
 
 pub fn click_on(tab: BrowserTab, point: Vec2) {
   move_to(tab, point)

@@ -23,12 +23,13 @@ pub fn is_aimed_at(target: Element?) -> Bool { @aim?.contains(target) else false
 
 // These hear each event before the element that it's for does.
 pub fn watch(page: HTMLElement) {
-  page.on_pointermove(event => move(event), capture: true)
+  page.on_pointermove(event => follow(event.client_x, event.client_y), capture: true)
   page.on_mousedown(event => drop_if_stray(event), capture: true)
   page.on_click(event => drop_if_stray(event), capture: true)
 }
 
 pub fn press(event: PointerEvent) {
+  follow(event.client_x, event.client_y)
   is_click = not event.touch and not event.pen and event.button == 0
   if is_click and @streak is some(it) and event.time_stamp - it.last_time <= double_click_gap {
     @aim = it.again
@@ -51,8 +52,8 @@ pub fn lift(event: PointerEvent) {
   if edit @streak is some(it) { it.last_time = event.time_stamp }
 }
 
-fn move(event: MouseEvent) {
-  point = vec2(F32(event.client_x), F32(event.client_y))
+fn follow(x: F64, y: F64) {
+  point = vec2(F32(x), F32(y))
   if @streak is some(it) and (point - it.point).length() >= tremble { @streak = none }
 }
 
