@@ -1,5 +1,8 @@
 # Reviews
 
+All eight bugs in these two reviews have since been fixed. The owner has answered their four
+questions, and each of those things stays as it is.
+
 ## 2027-01-08, at 2af81d0
 
 Four bugs, all seen in the program as it's committed. None breaks a proved rule.
