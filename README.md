@@ -22,12 +22,12 @@ about hears it and happily passes it on. It's written in Stet, and needs a brows
 - **A click or a tap acts only on what was there when it came down,** whatever the camera or the
   page's words have done since.
 - **A double click does just what one click does.** That's two clicks with at most half a second
-  between them, and with the mouse moved by less than four pixels. The zoom buttons, "Another secret",
-  "Another city", "Play" and "Pause" count every press, as do Time and the form's lists.
+  between them, and with the mouse moved by less than four pixels. The zoom buttons, "Another city",
+  "Another secret", "Play" and "Pause" count every press, as do Time and the form's lists.
 - **Drag, scroll or pinch** to look round. Time slows as you come close. You can pause and rewind.
   With the picture focused, the arrow keys, `+`, `-` and `0` move the camera, and Enter then clicks
-  the window in the middle, or in the middle of what a long list leaves. Only then does a lit
-  window's bubble offer Enter. With Time focused, an arrow key moves it by five seconds.
+  the window in the middle, or in the middle of what a long list leaves. A bubble offers Enter only
+  while the picture is focused. With Time focused, an arrow key moves it by five seconds.
 - **The subject stays in sight** while the camera follows the story. If the narration, the form, the
   controls or the zoom buttons would cover their window, the city slides just clear. If you then take
   the camera, it eases back within its usual bounds.
@@ -157,8 +157,9 @@ gets no bubble at all, even for the subject's outburst, so the first two are abo
 - **A pin that's given a place is on the screen, and off the narration, the controls and every other
   such pin.** That there's a place for it is only tested. One that has none stays on its window.
 - **The place that's found for the subject's window is on the screen, and off the narration, the
-  controls and the zoom buttons,** if there's room for it anywhere. A window that's already clear of
-  them isn't moved. That there's room, and that the camera takes it there, are only tested.
+  controls and the zoom buttons,** if there's room for it anywhere. One that's already on the
+  screen and six pixels clear of them isn't moved. That there's room, that the place is the nearest,
+  and that the camera takes the window there, are only tested.
 - **When the city moves over for the tree or the reveal's list, their shares of the screen don't
   overlap.** On screens from 390 by 760 and 844 by 390 upward, each share is at least 300 by 250.
 
