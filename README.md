@@ -21,13 +21,16 @@ about hears it and happily passes it on. It's written in Stet, and needs a brows
   pen counts as a finger.
 - **A click or a tap acts only on what was there when it came down,** whatever the camera or the
   page's words have done since.
+- **With the tree closed, a click on the narration's title or caption reaches the window behind it.**
+- **"New secret" needs no confirming.** It throws the rumour and its tubas away at once.
 - **A double click does just what one click does.** That's two clicks with at most half a second
   between them, and with the mouse moved by less than four pixels. The zoom buttons, "Another city",
   "Another secret", "Play" and "Pause" count every press, as do Time and the form's lists.
 - **Drag, scroll or pinch** to look round. Time slows as you come close. You can pause and rewind.
   With the picture focused, the arrow keys, `+`, `-` and `0` move the camera, and Enter then clicks
   the window in the middle, or in the middle of what a long list leaves. A bubble offers Enter only
-  while the picture is focused. With Time focused, an arrow key moves it by five seconds.
+  while the picture is focused. With Time focused, an arrow key moves it by five seconds. Holding
+  Time's thumb doesn't pause.
 - **The subject stays in sight** while the camera follows the story. If the narration, the form, the
   controls or the zoom buttons would cover their window, the city slides just clear. If you then take
   the camera, it eases back within its usual bounds.
