@@ -1,7 +1,8 @@
 import test_tabs { BrowserTab, css, wait }
 import ./camera { Camera, window_center }
 import ./city { City }
-import ./looking { brightness, click_at, color_at, look, open_city, screen, seek }
+import ./looking { brightness, click_at, color_at, look, open_city, seek, whole_city }
+import ./samples { baker, default_screen, window_of }
 import ./vocabulary { floor_name }
 
 with test_tabs
@@ -18,7 +19,11 @@ fn expect_fresh_city(tab: BrowserTab, seed: u32) {
   wait(8s)
   city = City(seed)
   for home in [9000, 25_000, 39_000] {
-    click_at(tab, Camera.whole_city(city.height(), screen), window_center(city.address(home)))
+    click_at(
+      tab,
+      Camera.whole_city(city.height(), default_screen),
+      window_center(city.address(home)),
+    )
     expect tab.is_visible("on the {floor_name(city.floor_of(home))} floor")
     tab.click("Another window")
   }
@@ -28,7 +33,7 @@ fn expect_lights_out(tab: BrowserTab, seed: u32) {
   wait(8s)
   look(tab)
   city = City(seed)
-  camera = Camera.whole_city(city.height(), screen)
+  camera = Camera.whole_city(city.height(), default_screen)
   for home in 1000..20_000 by 1000 {
     expect brightness(color_at(tab, camera, window_center(city.address(home)))) < 110
   }
@@ -116,7 +121,7 @@ test "a bad seed shows city 1 and says so, until a window is chosen" {
   tab = open_city(address: each("/?city=banana", "/?city=-1", "/?city=", "/?city=4294967296"))
   expect has_notice(tab)
 
-  click_at(tab, looking.whole_city(), looking.window_of(looking.baker))
+  click_at(tab, whole_city(), window_of(baker))
   expect tab.is_visible("on the thirteenth floor") and not has_notice(tab)
   tab.click("Another window")
   expect not has_notice(tab)

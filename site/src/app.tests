@@ -2,12 +2,12 @@ import shading { vec2 }
 import test_tabs { css, open_tab, wait }
 import ./camera { Camera, window_center }
 import ./city { City }
-import ./paint/harbour
-import ./vocabulary
 import ./looking {
-  baker, brightness, click_at, color_at, hue_error, look, open_city, screen, seek, start_rumour,
-  whole_city, window_of,
+  brightness, click_at, color_at, hue_error, look, open_city, seek, start_rumour, whole_city,
 }
+import ./paint/harbour
+import ./samples { baker, default_screen, window_of }
+import ./vocabulary
 
 with test_tabs
 
@@ -97,7 +97,11 @@ test "another city is brought back by its address" {
 
   city = City(seed)
   for home in [9000, 39_000] {
-    click_at(tab, Camera.whole_city(city.height(), screen), window_center(city.address(home)))
+    click_at(
+      tab,
+      Camera.whole_city(city.height(), default_screen),
+      window_center(city.address(home)),
+    )
     expect tab.is_visible("on the {vocabulary.floor_name(city.floor_of(home))} floor")
     tab.click("Another window")
   }

@@ -4,11 +4,15 @@ import ./camera { Camera, nearest_home }
 import ./city { City }
 import ./director
 import ./looking {
-  baker, follow_on, grown, hue_error, open_city, point_at, seek, speck, start_rumour, whole_city,
-  window_of,
+  city_in_clearing, clearing_on, color_at, follow_on, grown, hue_error, look, open_city, point_at,
+  seek, speck, start_rumour, whole_city,
 }
 import ./luck { Luck, Tuba }
 import ./room
+import ./samples {
+  baker, bakers_floor, default_screen, laptop, sentence, sideways_phone, supported_screens,
+  window_of,
+}
 import ./story
 
 with test_tabs
@@ -21,8 +25,7 @@ test "pointing at a window reads its version" {
 
   for position in [0, 1, 9000, 20_000] {
     point_at(tab, whole_city(), window_of(tellings[position].listener))
-    expect tab.texts(css("#reading q"))
-      == [looking.sentence(tellings[position].story, looking.bakers_floor())]
+    expect tab.texts(css("#reading q")) == [sentence(tellings[position].story, bakers_floor())]
   }
 
   point_at(tab, whole_city(), window_of(tellings[0].listener))
@@ -40,7 +43,7 @@ test "pointing at a window reads its version" {
 
 test "a window in the top row of the close-up can be read" {
   set_time_limit(16m)
-  (tab, close) = (open_city(), director.close_up(baker, City(1), looking.screen))
+  (tab, close) = (open_city(), director.close_up(baker, City(1), default_screen))
   _ = start_rumour(tab)
   tab.click("Follow the story")
   seek(tab, 2000)
@@ -51,7 +54,7 @@ test "a window in the top row of the close-up can be read" {
 
 // Points all round the picture, just inside its edges.
 fn rim() -> List<Vec2> {
-  (across, down) = (looking.screen.x - 4, looking.screen.y - 4)
+  (across, down) = (default_screen.x - 4, default_screen.y - 4)
   List
     .filled_by(7, k => F32(k) / 6)
     .flat_map(way => [vec2(way, 0), vec2(way, 1), vec2(0, way), vec2(1, way)])
@@ -62,7 +65,7 @@ test "however little of a window is in sight, its version can be read, and doesn
   set_time_limit(16m)
   (tab, city) = (open_city(), City(1))
   timeline = start_rumour(tab)
-  (now, screen) = (timeline.arrival().ends, looking.screen)
+  (now, screen) = (timeline.arrival().ends, default_screen)
   var close = director.close_up(baker, city, screen)
   tab.click("Follow the story")
   seek(tab, now)
@@ -74,7 +77,7 @@ test "however little of a window is in sight, its version can be read, and doesn
       heard = timeline.latest_heard(home, now) else panic("everybody has heard")
       tab.point_at(css("canvas"), F64(point.x), F64(point.y))
       expect tab.texts(css("#reading q"))
-        == [looking.sentence(timeline.tellings()[heard].story, city.floor_of(baker))]
+        == [sentence(timeline.tellings()[heard].story, city.floor_of(baker))]
 
       (box, middle) = (
         tab.bounding_box(css("#reading")),
@@ -110,7 +113,7 @@ test "a window reads out a version only once it has heard it to the end" {
   expect tab.has_text(css("#reading"), "Hasn’t heard a thing.")
   for (now, telling) in [(first.ends, first), (again.ends - 1, previous), (again.ends, again)] {
     seek(tab, now)
-    expect tab.texts(css("#reading q")) == [looking.sentence(telling.story, looking.bakers_floor())]
+    expect tab.texts(css("#reading q")) == [sentence(telling.story, bakers_floor())]
   }
 }
 
@@ -119,10 +122,10 @@ test "the first whisper, the last telling and the subject's outburst are overhea
   tab = open_city()
   arrival = start_rumour(tab).arrival()
   seek(tab, 2000)
-  expect tab.texts(css("#overheard")) == [looking.sentence(story.Story {}, looking.bakers_floor())]
+  expect tab.texts(css("#overheard")) == [sentence(story.Story {}, bakers_floor())]
 
   seek(tab, arrival.ends - 1)
-  heard = looking.sentence(arrival.story, looking.bakers_floor())
+  heard = sentence(arrival.story, bakers_floor())
   expect tab.texts(css("#overheard > *")) == ["“Have you heard about upstairs?”", heard]
 
   seek(tab, arrival.ends)
@@ -130,7 +133,7 @@ test "the first whisper, the last telling and the subject's outburst are overhea
   expect tab.texts(css(".lineage q")).last() == heard
 
   (bubble, window) =
-    (tab.bounding_box(css("#overheard")), whole_city().to_screen(window_of(baker), looking.screen))
+    (tab.bounding_box(css("#overheard")), whole_city().to_screen(window_of(baker), default_screen))
   tail = tab.bounding_box(css("#overheard + .tail"))
   expect (tail.x + tail.width / 2.0 - F64(window.x)).abs() < 2.0
   expect bubble.x < tail.x < bubble.x + bubble.width
@@ -152,8 +155,8 @@ test "a false story is gold in neither its lamp nor its words" {
     // The pointer is kept in the sky, so that its thread doesn't cover the lamp.
     point_at(tab, whole_city(), vec2(380, -170))
     seek(tab, now)
-    looking.look(tab)
-    expect hue_error(looking.color_at(tab, whole_city(), window_of(home)), 40) >= 20
+    look(tab)
+    expect hue_error(color_at(tab, whole_city(), window_of(home)), 40) >= 20
 
     point_at(tab, whole_city(), window_of(home))
     style = tab.attribute(css("#reading q"), "style") else panic("a version has a style")
@@ -186,7 +189,7 @@ fn expect_no_overlap(tab: BrowserTab) {
 
 test "the first quote keeps clear of the baker's bubble" {
   set_time_limit(16m)
-  (tab, _) = follow_on(vec2(1280, 760))
+  (tab, _) = follow_on(laptop)
   seek(tab, 0)
   tab.point_at(css("canvas"), 640.0, 380.0)
   seek(tab, 2000)
@@ -197,7 +200,7 @@ test "the first quote keeps clear of the baker's bubble" {
 
 test "on a short screen, the quotes keep clear of the narration" {
   set_time_limit(16m)
-  (tab, timeline) = follow_on(vec2(844, 390))
+  (tab, timeline) = follow_on(sideways_phone)
   for (now, words) in [
     (2000, "a second goldfish"),
     (883_039, "“Have you heard about upstairs?”"),
@@ -231,7 +234,7 @@ fn below_narration(shot: Camera, narration: BoundingBox, size: Vec2) -> Camera {
 
 test "on any screen, wherever the pointer is, bubbles keep apart and point to their windows" {
   set_time_limit(16m)
-  (size, city) = (each(vec2(844, 390), vec2(390, 760), vec2(1280, 760)), City(1))
+  (size, city) = (each(supported_screens), City(1))
   ((tab, timeline), is_tree_open) = (follow_on(size), each(false, true))
   if is_tree_open { tab.click("Family tree") }
   arrival = timeline.arrival()
@@ -249,12 +252,12 @@ test "on any screen, wherever the pointer is, bubbles keep apart and point to th
     quoted = quoted_home.map(home => window_center(city.address(home)))
     seek(tab, now)
     camera = if is_tree_open {
-      clearing = looking.clearing_on(size)
+      clearing = clearing_on(size)
       director.shot(timeline, now, city, room.size_of(clearing))
         .shifted_to(room.middle_of(clearing), size)
-        .kept_within(looking.city_in_clearing(size), size)
+        .kept_within(city_in_clearing(size), size)
     } else if now == timeline.ends {
-      looking.city_in_clearing(size)
+      city_in_clearing(size)
     } else {
       shot = director.shot(timeline, now, city, size)
         .kept_within(Camera.whole_city(city.height(), size), size)

@@ -1,6 +1,6 @@
 import test_tabs { css }
-import ./looking { grown, open_city, screens, seek, start_rumour }
-import ./measures { whole }
+import ./looking { grown, open_city, resize_to, seek, start_rumour }
+import ./samples { supported_screens }
 
 with test_tabs
 
@@ -46,9 +46,9 @@ test "every arrow does so from any moment, even held down, and a drag is finer" 
 
 test "on a touch screen, neither the controls nor the narration covers a zoom button" {
   set_time_limit(16m)
-  (tab, size) = (open_city(has_touch_screen: true), screens[each(0..3)])
+  (tab, size) = (open_city(has_touch_screen: true), each(supported_screens))
   _ = start_rumour(tab)
-  tab.resize(whole(size.x), whole(size.y))
+  resize_to(tab, size)
   for is_following in [false, true] {
     if is_following { tab.tap("Follow the story") }
     expect tab.is_visible("Follow the story") == not is_following

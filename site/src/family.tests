@@ -1,9 +1,10 @@
-import ./genealogy { branch_of, noisy_sample, sample, wordings_of, wordings_to, words_of }
+import ./genealogy { branch_of, wordings_of, wordings_to, words_of }
+import ./samples { goldfish, noisy_goldfish, shortened }
 import ./story { Story }
 
-// A row as the ticket writes one.
+// A branch's words, and then how many homes have it now, and how many are in its family.
 fn row(branch: Size, listed: Listing, timeline: Timeline) -> Text {
-  words = words_of(branch, timeline).replace("The baker on the thirteenth floor", "…")
+  words = shortened(words_of(branch, timeline))
   "{words} {listed.census.homes[branch]} / {listed.census.families[branch]}"
 }
 
@@ -14,7 +15,7 @@ fn rows(chosen: Size, timeline: Timeline, now: Time) -> List<Text> {
 }
 
 test "the truth is born alone, and its children come largest first, with ties to the older" {
-  timeline = sample()
+  timeline = goldfish()
   expect rows(truth, timeline, 1499) == []
   expect rows(truth, timeline, 1500) == ["… has bought a second goldfish. 1 / 1"]
 
@@ -32,7 +33,7 @@ test "the truth is born alone, and its children come largest first, with ties to
 }
 
 test "two branches that have one wording are counted apart" {
-  timeline = sample()
+  timeline = goldfish()
   all = rows(truth, timeline, 609_061)
   expect all.size == 20
   expect all[..2] == [
@@ -46,14 +47,14 @@ test "two branches that have one wording are counted apart" {
 }
 
 test "a rewind finds the nearest ancestor that has been born, or else the truth" {
-  timeline = sample()
+  timeline = goldfish()
   branch = branch_of(11_915, 60_000, timeline)
   parent = timeline.genealogy.branches[branch].parent
   expect [58_286, 58_285, 35_474, 35_473, 0].map(now => nearest_born(branch, timeline, now))
     == [branch, parent, parent, truth, truth]
 }
 
-// A branch as the ticket's words describe it, worked out from the threads alone.
+// A branch as README.md describes it, worked out from the threads alone.
 data Model { wordings: List<Story>, born: Time, homes: Int = 0 }
 
 fn models_at(now: Time, timeline: Timeline) -> List<Model> {
@@ -86,7 +87,7 @@ fn family_size(head: Model, models: [Model]) -> Int {
 
 test "every branch's listing agrees with a plain reading of the threads" {
   set_time_limit(4m)
-  timeline = if each(false, true) { noisy_sample() } else { sample() }
+  timeline = if each(false, true) { noisy_goldfish() } else { goldfish() }
   now = each(1499, 60_000, timeline.arrival().ends - 20_000, timeline.ends)
   models = models_at(now, timeline)
   for chosen in 0..timeline.genealogy.branches.size {

@@ -1,25 +1,11 @@
 import ./city { City }
 import ./ledger { Time }
-import ./looking { baker, sentence }
 import ./luck { Tuba }
 import ./network { Home }
+import ./samples { goldfish, noisy_goldfish, sentence }
 import ./timeline { Timeline }
 
-pub fn sample() -> Timeline { Timeline(City(1), baker, Story {}, 0) }
-
-// A rumour with far more branches, in which the same mishearing is often made twice.
-pub fn noisy_sample() -> Timeline {
-  (city, quiet) = (City(1), sample())
-  var timeline = quiet
-  for position in [3, 900, 9000] {
-    player = quiet.tellings()[position].listener
-    timeline = timeline.with_tuba(Tuba { player, begins: 0 }, city)
-  }
-
-  timeline
-}
-
-// A branch as the ticket defines it: the wordings along a telling's thread.
+// A branch as README.md defines it: the wordings along a telling's thread.
 pub fn wordings_to(position: Size, timeline: Timeline) -> List<Story> {
   var wordings = List<Story>()
   for telling in timeline.rumour.ledger.chain_to(position) {
@@ -47,7 +33,7 @@ pub fn words_of(branch: Size, timeline: Timeline) -> Text {
 
 test "there's one branch for each run of wordings, born when a home first finishes hearing it" {
   set_time_limit(4m)
-  timeline = if each(false, true) { noisy_sample() } else { sample() }
+  timeline = if each(false, true) { noisy_goldfish() } else { goldfish() }
   var births = Map<List<Story>, Telling>()
   for position, telling in timeline.tellings() {
     wordings = wordings_to(position, timeline)
@@ -63,12 +49,12 @@ test "there's one branch for each run of wordings, born when a home first finish
 }
 
 test "the truth is born next door" {
-  birth = sample().birth_of(truth)
+  birth = goldfish().birth_of(truth)
   expect (birth.listener, birth.ends, birth.hue) == (19_999, 1500, 40)
 }
 
 test "the same mishearing of the same branch, made twice, is one branch" {
-  timeline = sample()
+  timeline = goldfish()
   branch = branch_of(34_037, 60_000, timeline)
   expect words_of(branch, timeline)
     == "The baker on the thirteenth floor is hiding a second goldfish."
@@ -82,7 +68,7 @@ test "the same mishearing of the same branch, made twice, is one branch" {
 }
 
 test "one wording reached through different wordings is two branches" {
-  timeline = sample()
+  timeline = goldfish()
   branches = timeline.genealogy.branches
   expect timeline.version_count(609_061) == 326
   expect branches.count(it => timeline.tellings()[it.birth].ends <= 609_061) == 356
@@ -98,7 +84,7 @@ test "one wording reached through different wordings is two branches" {
 test "a tuba renumbers no branch that has been born, even after a rewind" {
   set_time_limit(2m)
   city = City(1)
-  var before = sample()
+  var before = goldfish()
   for now in [60_000, 300_000, 150_000, 1500, 500_000] {
     player = before.tellings().first_where(it => it.begins > now)?.listener else panic("too late")
     since = before.with_tuba(Tuba { player, begins: now }, city)

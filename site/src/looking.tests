@@ -5,30 +5,28 @@ import ./camera { Camera, window_center }
 import ./city { City }
 import ./layout { Box }
 import ./measures { whole }
-import ./network { Home }
 import ./room { Room, middle_of, size_of }
-import ./story { Detail, Story }
+import ./samples { baker, default_screen, goldfish, laptop, window_of }
 import ./timeline { Timeline }
-import ./vocabulary { phrase }
-
-pub const screen = vec2(872, 560)
 
 // The software GPU is slow, so nothing is drawn until `look` is called.
 pub fn open_city(
   address: Str = "/",
   has_touch_screen: Bool = false,
-  size: Vec2 = screen,
+  size: Vec2 = default_screen,
 ) -> BrowserTab {
   tab = open_blank_tab()
   if has_touch_screen { tab.add_touch_screen() }
   tab.add_gpu()
-  tab.resize(whole(size.x), whole(size.y))
+  resize_to(tab, size)
   tab.set_frame_rate(5)
   tab.set_gpu_drawing(false)
   tab.visit(address)
   wait(600ms)
   tab
 }
+
+pub fn resize_to(tab: BrowserTab, size: Vec2) { tab.resize(whole(size.x), whole(size.y)) }
 
 // Draws a frame, for `color_at` to read.
 pub fn look(tab: BrowserTab) {
@@ -37,11 +35,11 @@ pub fn look(tab: BrowserTab) {
   tab.set_gpu_drawing(false)
 }
 
-pub fn whole_city() -> Camera { Camera.whole_city(City(1).height(), screen) }
+pub fn whole_city() -> Camera { Camera.whole_city(City(1).height(), default_screen) }
 
 // The colour of a point of the city, when it's seen through this camera.
 pub fn color_at(tab: BrowserTab, camera: Camera, at: Vec2) -> TestColor {
-  pixel = camera.to_screen(at, screen)
+  pixel = camera.to_screen(at, default_screen)
   tab.color_at(css("canvas"), F64(pixel.x), F64(pixel.y))
 }
 
@@ -54,10 +52,8 @@ pub fn hue_error(color: TestColor, hue: Int) -> Int {
   ((seen - hue + 180).floor_mod(360) - 180).abs()
 }
 
-pub fn window_of(home: Home) -> Vec2 { window_center(City(1).address(home)) }
-
 pub fn point_at(tab: BrowserTab, camera: Camera, at: Vec2) {
-  pixel = camera.to_screen(at, screen)
+  pixel = camera.to_screen(at, default_screen)
   tab.point_at(css("canvas"), F64(pixel.x), F64(pixel.y))
 }
 
@@ -68,7 +64,7 @@ pub fn click_at(tab: BrowserTab, camera: Camera, at: Vec2) {
 }
 
 pub fn tap_at(tab: BrowserTab, camera: Camera, at: Vec2) {
-  pixel = camera.to_screen(at, screen)
+  pixel = camera.to_screen(at, default_screen)
   tab.finger_down(css("canvas"), F64(pixel.x), F64(pixel.y))
   tab.finger_up()
 }
@@ -92,10 +88,6 @@ pub fn tap_on(tab: BrowserTab, point: Vec2) {
 // When the page's rumour ends, which a tuba changes.
 pub fn ending(tab: BrowserTab) -> Int? { tab.attribute("Time", "max")?.to_int() }
 
-pub const baker: Home = 20_000
-
-pub fn bakers_floor() -> Size { City(1).floor_of(baker) }
-
 // Gives the baker his secret, pauses with the whole city in view, and returns the rumour that the
 // page should then play.
 pub fn start_rumour(tab: BrowserTab) -> Timeline {
@@ -103,12 +95,12 @@ pub fn start_rumour(tab: BrowserTab) -> Timeline {
   tab.click("Let it slip")
   tab.click("Pause")
   tab.press_in(css("canvas"), "0")
-  Timeline(City(1), baker, Story {}, 0)
+  goldfish()
 }
 
 // The baker's rumour on a laptop, paused at 60,000, with the camera following the story.
 pub fn goldfish_rumour() -> BrowserTab {
-  tab = open_city(size: screens[2])
+  tab = open_city(size: laptop)
   click_on(tab, vec2(195, 482))
   tab.click("Let it slip")
   tab.click("Pause")
@@ -122,20 +114,12 @@ pub fn seek(tab: BrowserTab, time: Int) {
   wait(8s)
 }
 
-// How the page should word a story.
-pub fn sentence(story: Story, floor: Size) -> Text {
-  "The {Detail.all.map(detail => phrase(story, detail, floor)).join(" ")}."
-}
-
-// The ticket's screens: the two smallest that the page is meant for, and a laptop's.
-pub const screens = [vec2(844, 390), vec2(390, 760), vec2(1280, 760)]
-
 // Starts the baker's rumour, and follows it on a screen of this size, pointing at nothing.
 pub fn follow_on(size: Vec2) -> (BrowserTab, Timeline) {
   tab = open_city()
   timeline = start_rumour(tab)
   tab.click("Follow the story")
-  tab.resize(size.x.to_int_clamped(0, 9999), size.y.to_int_clamped(0, 9999))
+  resize_to(tab, size)
   tab.point_at(css("canvas"), 2.0, 2.0)
   tab.hover(css(".tally"))
   (tab, timeline)

@@ -4,10 +4,12 @@ import ./camera { Camera }
 import ./city { City }
 import ./genealogy { branch_of }
 import ./looking {
-  brightness, color_at, hue_error, look, open_city, seek, start_rumour, whole_city, window_of,
+  brightness, city_in_clearing, color_at, hue_error, look, open_city, seek, start_rumour,
+  whole_city,
 }
 import ./network { Home }
 import ./paint/fixtures
+import ./samples { baker, default_screen, window_of }
 import ./tree { row_showing }
 
 with test_tabs
@@ -19,7 +21,7 @@ fn zoom_in_on(tab: BrowserTab, home: Home) -> Camera {
   wait(8s)
   var camera = Camera { ..whole_city(), zoom: 8 }
   for _ in 0..4 {
-    way = (vec2(250, 250) - camera.to_screen(window_of(home), looking.screen)).max(vec2(-400, -200))
+    way = (vec2(250, 250) - camera.to_screen(window_of(home), default_screen)).max(vec2(-400, -200))
       .min(vec2(400, 200))
     if way.length() < 10 { break }
 
@@ -45,7 +47,7 @@ fn vividness(color: TestColor) -> Int { brightness(color) - min(color.r, min(col
 // Near the baker, a dark window, and one of each hue from inside the family and from outside it.
 // No ring, marker, spark or string of bunting is in front of them.
 fn specimens(timeline: Timeline, outsiders: [Bool], now: Int) -> List<Home> {
-  (city, bakers) = (City(1), window_of(looking.baker))
+  (city, bakers) = (City(1), window_of(baker))
   sparks = timeline.tellings()
     .filter(it => it.begins <= now < it.ends)
     .flat_map(it => [window_of(it.teller), window_of(it.listener)])
@@ -73,7 +75,7 @@ test "a dimmed window keeps its hue, isn't dark, and shines again when the tree 
   timeline = start_rumour(tab)
   now = each(60_000, 700_000)
   seek(tab, now)
-  camera = zoom_in_on(tab, looking.baker)
+  camera = zoom_in_on(tab, baker)
 
   outsiders = family.outsiders(branch_of(34_037, 60_000, timeline), timeline)
   homes = specimens(timeline, outsiders, now)
@@ -116,7 +118,7 @@ test "a dimmed window keeps its hue, isn't dark, and shines again when the tree 
 
 // Whether the marker's four sides are round this window, in this hue.
 fn is_marked(tab: BrowserTab, home: Home, hue: Int) -> Bool {
-  camera = looking.city_in_clearing(looking.screen)
+  camera = city_in_clearing(default_screen)
   tab.hover(css(".tally"))
   look(tab)
   [vec2(6.5, 6.5), vec2(6.5, -6.5), vec2(-6.5, 6.5), vec2(-6.5, -6.5)].all(offset => {
@@ -160,9 +162,9 @@ test "in the race, the chosen family is as bright as it was before, until the tr
 
   some_members = members.chunks(12).map(it => window_center(city.address(it[0])))
   seek(tab, 600_000)
-  before_race = median_brightness(tab, looking.city_in_clearing(looking.screen), some_members)
+  before_race = median_brightness(tab, city_in_clearing(default_screen), some_members)
   seek(tab, 700_000)
-  in_race = median_brightness(tab, looking.city_in_clearing(looking.screen), some_members)
+  in_race = median_brightness(tab, city_in_clearing(default_screen), some_members)
   expect (in_race - before_race).abs() <= 8
 
   tab.click("Close")

@@ -1,14 +1,16 @@
-import shading { vec2 }
 import test_tabs { css, wait }
 import ./camera { window_center }
 import ./city { City }
-import ./looking { city_in_clearing, follow_on, grown, is_within, screens, seek, speck }
+import ./looking {
+  city_in_clearing, follow_on, grown, is_within, open_city, seek, speck, start_rumour,
+}
+import ./samples { baker, laptop, sentence, supported_screens, window_of }
 
 with test_tabs
 
 test "the reveal keeps its Truth line in sight, and its list off the winning chain" {
   set_time_limit(16m)
-  (size, city) = (screens[each(0..3)], City(1))
+  (size, city) = (each(supported_screens), City(1))
   ((tab, timeline), camera) = (follow_on(size), city_in_clearing(size))
   seek(tab, 911_540)
 
@@ -28,14 +30,14 @@ test "the reveal keeps its Truth line in sight, and its list off the winning cha
   }
 
   // The page's camera is the one that was tried, since the baker is found where that one has him.
-  bakers = camera.to_screen(looking.window_of(looking.baker), size)
+  bakers = camera.to_screen(window_of(baker), size)
   tab.point_at(css("canvas"), F64(bakers.x), F64(bakers.y))
-  expect tab.texts(css("#reading q")) == [looking.sentence(timeline.arrival().story, 13)]
+  expect tab.texts(css("#reading q")) == [sentence(timeline.arrival().story, 13)]
 }
 
 test "the city stays put if it's dragged during the reveal" {
   set_time_limit(16m)
-  (tab, _) = follow_on(vec2(1280, 760))
+  (tab, _) = follow_on(laptop)
   seek(tab, 911_540)
   before = tab.bounding_boxes(css(".pin"))
   tab.point_at(css("canvas"), 300.0, 100.0)
@@ -52,7 +54,7 @@ test "the city stays put if it's dragged during the reveal" {
 
 test "every pin's number can be read, and each is on its window or has a line to it" {
   set_time_limit(16m)
-  (size, city) = (screens[each(0..3)], City(1))
+  (size, city) = (each(supported_screens), City(1))
   ((tab, timeline), camera) = (follow_on(size), city_in_clearing(size))
   seek(tab, 911_540)
   expect tab.texts(css(".pin")) == List.filled_by(11, k => "{k + 1}")
@@ -78,8 +80,8 @@ test "every pin's number can be read, and each is on its window or has a line to
 
 test "the list stays short if the viewer has kept the camera, and still shows the truth" {
   set_time_limit(16m)
-  tab = looking.open_city()
-  _ = looking.start_rumour(tab)
+  tab = open_city()
+  _ = start_rumour(tab)
   seek(tab, 911_540)
   list = tab.bounding_box(css(".lineage"))
   expect list.height <= 168.0 and tab.count(css(".mishearings dd")) == 11

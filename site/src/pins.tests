@@ -1,8 +1,8 @@
 import shading { Vec2, vec2 }
 import ./camera { Camera }
-import ./looking { screens }
 import ./measures { whole }
 import ./room { Room, middle_of, size_of }
+import ./samples { supported_screens }
 
 const open_screen = Box { right: 800, bottom: 400 }
 
@@ -41,7 +41,7 @@ fn expect_room(offsets: [(Int, Int)], corner: u8, size: Vec2, is_on_right: Bool)
 }
 
 test "twenty pins find room, even if they share one window in a corner of the city" {
-  expect_room(List.filled(20, (0, 0)), u8(each(0..4)), screens[each(0..3)], each(false, true))
+  expect_room(List.filled(20, (0, 0)), u8(each(0..4)), each(supported_screens), each(false, true))
 }
 
 test "twenty pins find room, however they're scattered" (
@@ -51,7 +51,7 @@ test "twenty pins find room, however they're scattered" (
   is_on_right: Bool,
 ) {
   reach = Int(spread) % 190 + 1
-  for size in screens {
+  for size in supported_screens {
     expect_room(
       scatter.map(((x, y)) => (Int(x) % reach, Int(y) % reach)),
       corner,

@@ -2,9 +2,10 @@ import random { Rng }
 import shading { Vec2, vec2 }
 import test_tabs { BrowserTab, css, role, wait }
 import ./looking {
-  center_of, click_on, ending, goldfish_rumour, grown, move_to, open_city, screens, seek, speck,
-  tap_on,
+  center_of, click_on, ending, follow_on, goldfish_rumour, grown, move_to, open_city, seek, speck,
+  start_rumour, tap_at, tap_on, whole_city,
 }
+import ./samples { laptop, sideways_phone, supported_screens, upright_phone, window_of }
 import ./tree { chosen_row }
 
 with test_tabs
@@ -38,7 +39,7 @@ test "a double click on a row chooses its branch, and starts no tuba behind it" 
 
 test "a double click chooses the window that it began on, and one on New secret chooses none" {
   set_time_limit(16m)
-  (tab, gap) = (open_city(size: screens[2]), each(80ms, 300ms))
+  (tab, gap) = (open_city(size: laptop), each(80ms, 300ms))
   double_click_on(tab, vec2(195, 482), gap)
   expect tab.texts(css(".composer span")) == ["on the thirteenth floor"]
 
@@ -103,7 +104,8 @@ fn counts_every_press(tab: BrowserTab, point: Vec2) -> Bool {
 test "wherever a double click falls, its second click changes nothing" {
   set_time_limit(16m)
   seed = each(0..3)
-  (tab, size) = (open_city(size: screens[seed]), screens[seed])
+  size = supported_screens[seed]
+  tab = open_city(size: size)
   var rng = random.new(seed), shown = Set<Str>()
   for _ in 0..70 {
     point = any_point(tab, size, edit rng)
@@ -132,7 +134,7 @@ test "wherever a double click falls, its second click changes nothing" {
 
 test "a double click on a row doesn't choose the row that takes its place" {
   set_time_limit(16m)
-  (tab, _) = looking.follow_on(screens[0])
+  (tab, _) = follow_on(sideways_phone)
   seek(tab, 609_061)
   tab.click("Family tree")
   for _ in 0..6 {
@@ -161,7 +163,7 @@ test "a double click on Family tree opens it, and one on Watch again plays" {
 
 test "buttons that are pressed again and again count every press" {
   set_time_limit(16m)
-  tab = open_city(size: screens[2])
+  tab = open_city(size: laptop)
 
   // Seven presses take the camera from the whole city to its closest, and six don't.
   for (presses, can_zoom_in) in [(6, true), (7, false)] {
@@ -189,7 +191,7 @@ test "buttons that are pressed again and again count every press" {
 
 test "a click is a new one after half a second, or once the mouse has done more than tremble" {
   set_time_limit(16m)
-  tab = open_city(size: screens[2])
+  tab = open_city(size: laptop)
   cases: List<(List<F32>, Duration, Bool)> = [
     ([], 490ms, false),
     ([], 510ms, true),
@@ -212,7 +214,7 @@ test "a click is a new one after half a second, or once the mouse has done more 
 
 test "a click acts on the window that it came down on, though the camera moves before it's let go" {
   set_time_limit(16m)
-  tab = open_city(size: screens[2])
+  tab = open_city(size: laptop)
   tab.click("Zoom in")
   move_to(tab, vec2(195, 482))
   tab.pointer_down()
@@ -225,7 +227,7 @@ test "the tap that chooses a window leaves the form waiting, and the next tap le
   set_time_limit(16m)
   (point, floor) =
     each((vec2(600, 319), "second"), (vec2(250, 319), "second"), (vec2(192, 247), "thirteenth"))
-  tab = open_city(has_touch_screen: true, size: screens[0])
+  tab = open_city(has_touch_screen: true, size: sideways_phone)
   tap_on(tab, point)
   expect tab.texts(css(".composer span")) == ["on the {floor} floor"]
   expect tab.count(css("select:open, select:focus")) == 0
@@ -239,7 +241,7 @@ test "the tap that chooses a window leaves the form waiting, and the next tap le
 
 test "wherever the form will appear, a tap there does just what a click does" {
   set_time_limit(16m)
-  size = screens[each(0..2)]
+  size = each(sideways_phone, upright_phone)
   (clicked, tapped) =
     (open_city(has_touch_screen: true, size: size), open_city(has_touch_screen: true, size: size))
   buttons = tapped.bounding_box(css(".controls"))
@@ -273,7 +275,7 @@ test "wherever the form will appear, a tap there does just what a click does" {
 test "a tap never chooses a row that has moved under the finger" {
   set_time_limit(16m)
   tab = open_city(has_touch_screen: true)
-  _ = looking.start_rumour(tab)
+  _ = start_rumour(tab)
   seek(tab, 60_000)
   tab.tap("Family tree")
   tab.finger_down(tree.row_showing("is hiding a second"), 100.0, 12.0)
@@ -286,14 +288,14 @@ test "a tap never chooses a row that has moved under the finger" {
 test "two taps on a dark window start its tuba, however quick or slow" {
   set_time_limit(16m)
   tab = open_city(has_touch_screen: true)
-  _ = looking.start_rumour(tab)
+  _ = start_rumour(tab)
   seek(tab, 60_000)
   for k, gap in [0ms, 80ms, 300ms, 600ms, 5s] {
-    window = looking.window_of(21_000 + 1000 * k)
-    looking.tap_at(tab, looking.whole_city(), window)
+    window = window_of(21_000 + 1000 * k)
+    tap_at(tab, whole_city(), window)
     expect tab.has_text(css("#reading"), "Tap again to start")
     wait(gap)
-    looking.tap_at(tab, looking.whole_city(), window)
+    tap_at(tab, whole_city(), window)
     expect tab.texts(css("#reading")) == ["Hasn’t heard a thing."]
   }
 }

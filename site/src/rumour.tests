@@ -1,4 +1,5 @@
 import ./ledger { Telling }
+import ./network { terrace }
 
 fn rumour_in(city: City, subject: Home, secret: Story) -> Rumour {
   var luck = Luck(city.plan.addresses, subject)
@@ -7,11 +8,9 @@ fn rumour_in(city: City, subject: Home, secret: Story) -> Rumour {
 
 // The rumour about the first of a few homes in a row.
 fn rumour_in_terrace(length: u16) -> Rumour? {
-  var network = Network()
-  for home in 1..length { _ = network.add_home(home - 1) }
   addresses = List.filled_by(length, k => Address { column: u16(k), row: 0, block: 0 })
   var luck = Luck(addresses, 1)
-  Rumour.about(0, Story {}, network, edit luck)
+  Rumour.about(0, Story {}, terrace(length), edit luck)
 }
 
 test "the subject is the last of forty thousand to hear, hears nothing true, and passes it on" {
@@ -79,8 +78,7 @@ test "in a town of two there's nobody to gossip with" { expect rumour_in_terrace
 // A ring of thirty homes, in blocks of two. It's small enough that a tuba can decide whether the
 // truth wears away by itself.
 fn rumour_in_village(seed: Int, tubas: [Tuba], shortcuts: [(Villager, Villager)] = []) -> Rumour {
-  var network = Network()
-  for home in 1..30 { _ = network.add_home(home - 1) }
+  var network = terrace(30)
   network.tie(0, 29)
   for (one, other) in shortcuts {
     if one != other { network.tie(one, other) }

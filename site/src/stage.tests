@@ -3,9 +3,13 @@ import test_tabs { BrowserTab, css, wait }
 import ./city { City }
 import ./director
 import ./genealogy
-import ./looking { click_at, ending, open_city, seek, start_rumour, tap_at, whole_city, window_of }
+import ./looking {
+  city_in_clearing, click_at, ending, goldfish_rumour, grown, is_within, move_to, open_city,
+  point_at, seek, speck, start_rumour, tap_at, whole_city,
+}
 import ./luck { Tuba }
 import ./network { Home }
+import ./samples { baker, default_screen, window_of }
 import ./timeline { Timeline }
 import ./tree { chosen_row, is_open, rows }
 
@@ -57,15 +61,15 @@ type Interruption =
 
 // None of these moves the camera, which is already as far back as it can go.
 fn interrupt(tab: BrowserTab, interruption: Interruption) {
-  (canvas, pixel) = (css("canvas"), whole_city().to_screen(window_of(one_home), looking.screen))
+  (canvas, pixel) = (css("canvas"), whole_city().to_screen(window_of(one_home), default_screen))
   (x, y) = (F64(pixel.x), F64(pixel.y))
   match interruption {
     :dark_window => tap_at(tab, whole_city(), window_of(another_home))
-    :lit_window => tap_at(tab, whole_city(), window_of(looking.baker + 1))
+    :lit_window => tap_at(tab, whole_city(), window_of(baker + 1))
     :sky => tap_at(tab, whole_city(), vec2(20, -170))
     :controls => tab.tap(css(".tally"))
     :narration => tab.tap(css(".lineage"))
-    :mouse_click => looking.click_at(tab, whole_city(), vec2(20, -170))
+    :mouse_click => click_at(tab, whole_city(), vec2(20, -170))
     :drag => {
       tab.finger_down(canvas, x, y)
       tab.finger_move(canvas, x + 40.0, y)
@@ -117,8 +121,8 @@ test "a second tap counts however long after, and wherever the camera has taken 
   wait(1m)
   expect tab.has_text(css("#reading"), "Tap again")
 
-  closer = director.shot(quiet, 60_000, city, looking.screen)
-  tap_at(tab, closer.kept_within(whole_city(), looking.screen), window_of(player))
+  closer = director.shot(quiet, 60_000, city, default_screen)
+  tap_at(tab, closer.kept_within(whole_city(), default_screen), window_of(player))
   expect ending(tab) == ending_with_tuba(quiet, player, 60_000)
 }
 
@@ -138,7 +142,7 @@ test "a tap on a lit window isn't the first of two, even if a rewind then darken
 test "one tap chooses the subject, and a click or Enter starts a tuba at once" {
   set_time_limit(16m)
   tab = open_city(has_touch_screen: true)
-  tap_at(tab, whole_city(), window_of(looking.baker))
+  tap_at(tab, whole_city(), window_of(baker))
   tab.tap("Let it slip")
   tab.tap("Pause")
   tab.press_in(css("canvas"), "0")
@@ -149,9 +153,9 @@ test "one tap chooses the subject, and a click or Enter starts a tuba at once" {
   tab.press_in(css("canvas"), "enter")
   expect tab.texts(css("#reading")) == ["Hasn’t heard a thing."]
 
-  looking.point_at(tab, whole_city(), window_of(one_home))
+  point_at(tab, whole_city(), window_of(one_home))
   expect tab.has_text(css("#reading"), "Click to start")
-  looking.click_at(tab, whole_city(), window_of(one_home))
+  click_at(tab, whole_city(), window_of(one_home))
   expect tab.texts(css("#reading")) == ["Hasn’t heard a thing."]
 }
 
@@ -163,7 +167,7 @@ test "a click or Enter on a lit window opens its branch, as its bubble says" {
   _ = start_rumour(tab)
   seek(tab, 60_000)
   for is_by_key in [false, true] {
-    looking.point_at(tab, whole_city(), window_of(hundred))
+    point_at(tab, whole_city(), window_of(hundred))
     if is_by_key {
       tab.focus(css("canvas"))
       expect tab.texts(css("#reading .hint")) == ["Click or press Enter to open its family tree."]
@@ -205,17 +209,17 @@ test "the subject's window opens nothing until they've heard" {
   tab = open_city()
   _ = start_rumour(tab)
   seek(tab, 883_039)
-  click_at(tab, whole_city(), window_of(looking.baker))
+  click_at(tab, whole_city(), window_of(baker))
   expect not is_open(tab) and ending(tab) == 911_540
 
   seek(tab, 883_040)
-  click_at(tab, whole_city(), window_of(looking.baker))
+  click_at(tab, whole_city(), window_of(baker))
   words = "The barber in the revolving door is juggling a haughty armchair."
   expect rows(tab).size == 12 and rows(tab)[11] == chosen_row(tab) == "{words} 209 / 209"
   wait(1s)
-  expect looking.is_within(
+  expect is_within(
     tab.bounding_box(css("[aria-selected=true]")),
-    looking.grown(tab.bounding_box("Branches"), 1),
+    grown(tab.bounding_box("Branches"), 1),
   )
 
   seek(tab, 911_540)
@@ -265,7 +269,7 @@ test "the tap that opens the tree doesn't also choose the row that appears under
   wait(3s)
   tap_at(tab, whole_city(), window_of(home))
 
-  finger = looking.speck(whole_city().to_screen(window_of(home), looking.screen))
+  finger = speck(whole_city().to_screen(window_of(home), default_screen))
   expect tab.bounding_boxes(css("[aria-selected=false]")).any(row => row.overlaps(finger))
   expect chosen_row(tab)
     .starts_with(genealogy.words_of(genealogy.branch_of(home, 609_061, timeline), timeline))
@@ -273,11 +277,11 @@ test "the tap that opens the tree doesn't also choose the row that appears under
 
 test "a bubble doesn't offer Enter while a button has it, and does once the picture has" {
   set_time_limit(16m)
-  tab = looking.goldfish_rumour()
+  tab = goldfish_rumour()
   tab.click("Family tree")
   tab.click("Close")
   wait(8s)
-  looking.move_to(tab, vec2(720, 380))
+  move_to(tab, vec2(720, 380))
   expect tab.texts(css("#reading q"))
     == ["The baker on the thirteenth floor has bought seven goldfish."]
   expect tab.texts(css("#reading .hint")) == ["Click to open its family tree."]
@@ -291,14 +295,10 @@ test "a bubble doesn't offer Enter while a button has it, and does once the pict
 test "a bubble doesn't offer Enter when the rumour has just been started with the mouse" {
   set_time_limit(16m)
   tab = open_city()
-  click_at(tab, whole_city(), window_of(looking.baker))
+  click_at(tab, whole_city(), window_of(baker))
   tab.click("Let it slip")
   wait(5s)
-  looking.point_at(
-    tab,
-    director.close_up(looking.baker, City(1), looking.screen),
-    window_of(19_999),
-  )
+  point_at(tab, director.close_up(baker, City(1), default_screen), window_of(19_999))
   expect tab.texts(css("#reading .hint")) == ["Click to open its family tree."]
 }
 
@@ -329,7 +329,7 @@ test "wherever the focus is, a bubble offers Enter just if Enter opens its branc
     tab.press("enter")
     tab.press_in(css("canvas"), "0")
     seek(tab, 60_000)
-    looking.point_at(tab, looking.city_in_clearing(looking.screen), window_of(hundred))
+    point_at(tab, city_in_clearing(default_screen), window_of(hundred))
     expect tab.has_text(css("#reading q"), "is hiding")
 
     // The focus goes there by way of the picture, while the bubble is showing.
@@ -344,7 +344,7 @@ test "wherever the focus is, a bubble offers Enter just if Enter opens its branc
 
 test "a lit window that the arrow keys bring to the middle offers Enter, which opens its branch" {
   set_time_limit(16m)
-  tab = looking.goldfish_rumour()
+  tab = goldfish_rumour()
   tab.press_in(css("canvas"), "right")
   wait(8s)
   expect tab.texts(css("#reading .hint")) == ["Click or press Enter to open its family tree."]

@@ -1,10 +1,8 @@
 import ./family { Census }
-import ./looking
-
-fn sample() -> Timeline { Timeline(City(1), 20_000, Story {}, 0) }
+import ./samples { goldfish, sentence }
 
 test "the counts agree with a plain search of the ledger" {
-  timeline = sample()
+  timeline = goldfish()
   for now in [0, 1499, 1500, 60_000, 300_000, timeline.arrival().ends - 1, timeline.ends] {
     past = timeline.tellings().filter(telling => telling.ends <= now)
     expect timeline.lit_count(now) == Set.of(past.map(telling => telling.listener)).size
@@ -13,7 +11,7 @@ test "the counts agree with a plain search of the ledger" {
 }
 
 test "the subject's window is the last to light" {
-  timeline = sample()
+  timeline = goldfish()
   arrives = timeline.arrival().ends
   expect timeline.latest_heard(20_000, arrives - 1) is none
     and timeline.lit_count(arrives - 1) == 39_999
@@ -22,7 +20,7 @@ test "the subject's window is the last to light" {
 }
 
 test "a home that's told again has the newer version" {
-  timeline = sample()
+  timeline = goldfish()
   arrival = timeline.arrival()
   expect timeline.latest_heard(arrival.teller, arrival.begins) == arrival.source
   expect timeline.latest_heard(arrival.teller, timeline.rumour.race_begins) is some(first)
@@ -45,7 +43,7 @@ test "all through any conversation, the teller's window has the version that the
 }
 
 test "the acts come in order, and end with the whole chain traced" {
-  timeline = sample()
+  timeline = goldfish()
   var acts: List<Act> = []
   for now in 0..=timeline.ends by 1000 {
     if acts.last() != timeline.act_at(now) { acts.push(timeline.act_at(now)) }
@@ -57,7 +55,7 @@ test "the acts come in order, and end with the whole chain traced" {
 }
 
 test "the race's tails are its last thirty seconds of retellings" {
-  timeline = sample()
+  timeline = goldfish()
   begins = timeline.rumour.race_begins
   expect timeline.race_tails(begins) == []
 
@@ -67,7 +65,7 @@ test "the race's tails are its last thirty seconds of retellings" {
 }
 
 test "a tuba muddles those who are in earshot, and leaves the past alone" {
-  (city, quiet) = (City(1), sample())
+  (city, quiet) = (City(1), goldfish())
   tuba = Tuba { player: quiet.tellings()[20_000].listener, begins: 100_000 }
   noisy = quiet.with_tuba(tuba, city)
   expect noisy.tellings().filter(it => it.begins < 100_000)
@@ -80,7 +78,7 @@ test "a tuba muddles those who are in earshot, and leaves the past alone" {
 
 test "a tuba that has been put away doesn't muddle the subject's own telling" {
   city = City(1)
-  noisy = sample().with_tuba(Tuba { player: 19_997, begins: 1000 }, city)
+  noisy = goldfish().with_tuba(Tuba { player: 19_997, begins: 1000 }, city)
   encore = noisy.tellings()[noisy.rumour.arrival + 1..]
   expect encore.count(it => it.story != noisy.tellings()[it.source].story) < encore.size / 10
 }
@@ -190,9 +188,9 @@ fn digest(timeline: Timeline) -> Int {
 
 // People share cities by their addresses, so these should only change on purpose.
 test "rumours keep their conversations, words and times" {
-  noisy = sample().with_tuba(Tuba { player: 9000, begins: 60_000 }, City(1))
+  noisy = goldfish().with_tuba(Tuba { player: 9000, begins: 60_000 }, City(1))
   elsewhere = Timeline(City(42), 777, Story { who: 5, thing: 11 }, 3)
-  expect [sample(), noisy, elsewhere].map(digest) == [356_376_075, 737_976_250, 500_754_469]
+  expect [goldfish(), noisy, elsewhere].map(digest) == [356_376_075, 737_976_250, 500_754_469]
 }
 
 fn heard_by(home: Home, now: Time, timeline: Timeline) -> Telling? {
@@ -204,15 +202,15 @@ test "two false stories that have wandered back toward gold stay clear of it" {
     (11_915, 58_286, "The baker on the thirteenth floor is hiding a hundred goldfish."),
     (18_936, 499_281, "The banker on the dance floor has buttered a hundred goldfinches."),
   )
-  heard = heard_by(home, now, sample()) else panic("they have heard")
-  expect looking.sentence(heard.story, 13) == words
+  heard = heard_by(home, now, goldfish()) else panic("they have heard")
+  expect sentence(heard.story, 13) == words
   expect heard.hue is not 21..=59
 }
 
 test "when the race begins, the gold windows are the 567 that have the truth" {
-  timeline = sample()
+  timeline = goldfish()
   expect timeline.rumour.race_begins == 609_061 and timeline.arrival().ends == 883_040
-  expect looking.sentence(timeline.arrival().story, 13)
+  expect sentence(timeline.arrival().story, 13)
     == "The barber in the revolving door is juggling a haughty armchair."
   expect timeline.version_count(timeline.ends) == 329
 
@@ -233,7 +231,7 @@ test "false versions light the city in every colour from green round to red" {
 }
 
 fn with_players(players: [Home], begins: Time) -> Timeline {
-  var (city, timeline) = (City(1), sample())
+  var (city, timeline) = (City(1), goldfish())
   for player in players { timeline = timeline.with_tuba(Tuba { player, begins }, city) }
   timeline
 }
@@ -245,7 +243,7 @@ fn told_before_race(teller: Home, timeline: Timeline) -> List<Home> {
 }
 
 test "without a tuba, homes 10494 and 34037 pass the story on" {
-  timeline = sample()
+  timeline = goldfish()
   expect heard_by(10_494, 62_238, timeline)?.ends == 62_238
   expect told_before_race(10_494, timeline) == [10_488, 10_495]
   expect told_before_race(34_037, timeline) == [34_044, 34_038, 34_036]
@@ -280,14 +278,14 @@ test "the story goes round two players, one of whom mishears it" {
   timeline = with_players([10_494, 33_971], 60_000)
   heard = heard_by(33_971, 61_225, timeline) else panic("they have heard")
   expect heard.ends == 61_225
-  expect looking.sentence(heard.story, 13)
+  expect sentence(heard.story, 13)
     == "The baker on the thirteenth floor is juggling a second goldfish."
   expect told_before_race(10_494, timeline) == [] and told_before_race(33_971, timeline) == []
   expect timeline.sounding_tubas(59_999) == []
 }
 
 test "a telling that's under way when its teller's tuba begins is finished, and is their last" {
-  first = sample().tellings().first_where(it => it.teller == 10_494) else panic("they tell two")
+  first = goldfish().tellings().first_where(it => it.teller == 10_494) else panic("they tell two")
   timeline = with_players([10_494], first.begins + 1)
   expect timeline.tellings().has(first) and told_before_race(10_494, timeline) == [10_488]
   expect told_before_race(10_494, with_players([10_494], first.begins)) == []

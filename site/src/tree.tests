@@ -1,10 +1,8 @@
 import test_tabs { BrowserTab, css, wait }
-import ./looking { follow_on, grown, is_within, open_city, screens, seek, start_rumour }
+import ./looking { follow_on, grown, is_within, open_city, resize_to, seek, start_rumour }
+import ./samples { shortened, sideways_phone, supported_screens, upright_phone }
 
 with test_tabs
-
-// Rows are written as in the ticket.
-fn shortened(row: Str) -> Text { row.replace("The baker on the thirteenth floor", "…") }
 
 pub fn rows(tab: BrowserTab) -> List<Text> { tab.texts(css("[role=treeitem]")).map(shortened) }
 
@@ -146,7 +144,7 @@ test "opening doesn't pause, and Close, Escape, a new secret or another city clo
 
 test "on any screen, the tree replaces the list and its pins, and every row can be reached" {
   set_time_limit(16m)
-  (tab, _) = follow_on(screens[each(0..3)])
+  (tab, _) = follow_on(each(supported_screens))
   seek(tab, 911_540)
   expect tab.count(css(".pin")) == 11
   tab.click("Family tree")
@@ -178,7 +176,7 @@ test "on any screen, the tree replaces the list and its pins, and every row can 
 
 test "the list stays where it has been scrolled while the rumour plays" {
   set_time_limit(16m)
-  (tab, _) = follow_on(screens[0])
+  (tab, _) = follow_on(sideways_phone)
   seek(tab, 60_000)
   tab.click("Family tree")
   tab.click("Play")
@@ -193,8 +191,8 @@ test "a touch screen's larger controls keep clear of the tree, and a finger can 
   _ = start_rumour(tab)
   seek(tab, 911_540)
   tab.tap("Family tree")
-  for (width, height) in [(844, 390), (390, 760)] {
-    tab.resize(width, height)
+  for size in [sideways_phone, upright_phone] {
+    resize_to(tab, size)
     wait(1s)
     for other in tab.bounding_boxes(css(".controls, .zoom-corner > *")) {
       expect not tab.bounding_box(css(".narration")).overlaps(other)

@@ -2,10 +2,14 @@ import test_tabs { BoundingBox, BrowserTab, css, wait }
 import ./camera { nearest_home, window_center }
 import ./city { City }
 import ./looking {
-  baker, brightness, color_at, hue_error, look, open_city, seek, start_rumour, whole_city,
-  window_of, city_in_clearing, clearing_on, follow_on, grown, screens, speck,
+  brightness, city_in_clearing, clearing_on, click_at, click_on, color_at, ending, follow_on, grown,
+  hue_error, is_within, look, open_city, resize_to, seek, speck, start_rumour, tap_on, whole_city,
 }
 import ./network { Home }
+import ./samples {
+  baker, default_screen, laptop, sentence, sideways_phone, supported_screens, upright_phone,
+  window_of,
+}
 import ./story { Story }
 import ./timeline { Timeline }
 import ./tree { chosen_row, row_showing }
@@ -14,7 +18,7 @@ with test_tabs
 
 test "the camera closes in on the subject, whose window is dark until the story arrives" {
   set_time_limit(16m)
-  (tab, close) = (open_city(), director.close_up(baker, City(1), looking.screen))
+  (tab, close) = (open_city(), director.close_up(baker, City(1), default_screen))
   timeline = start_rumour(tab)
   (arrival, lampshade) = (timeline.arrival(), vec2(0.2, -0.15))
   tab.click("Follow the story")
@@ -37,7 +41,7 @@ test "the camera closes in on the subject, whose window is dark until the story 
 test "the wheel zooms, and a drag moves the city without choosing a window" {
   set_time_limit(16m)
   tab = open_city()
-  moon = whole_city().to_screen(vec2(346.5, -181), looking.screen)
+  moon = whole_city().to_screen(vec2(346.5, -181), default_screen)
 
   // A test's wheel turns over the middle of the canvas, and this much zooms by 1.35.
   tab.scroll_by(css("canvas"), 0.0, -300.0)
@@ -81,11 +85,12 @@ fn expect_close_up(tab: BrowserTab, size: Vec2, words: Str) {
 
 test "on any screen, close-ups keep clear of the tree" {
   set_time_limit(16m)
-  (first, second) = each((0, 1), (1, 2), (2, 0))
-  (tab, _) = follow_on(screens[first])
+  (first, second) =
+    each((sideways_phone, upright_phone), (upright_phone, laptop), (laptop, sideways_phone))
+  (tab, _) = follow_on(first)
   tab.click("Family tree")
   seek(tab, 2000)
-  expect_close_up(tab, screens[first], "The baker suspects nothing.")
+  expect_close_up(tab, first, "The baker suspects nothing.")
 
   seek(tab, 60_000)
   tab.click(row_showing("is hiding a second"))
@@ -94,12 +99,12 @@ test "on any screen, close-ups keep clear of the tree" {
   wait(8s)
   expect tab.value("Time") == "35474" and tab.is_visible("Play")
   expect chosen_row(tab) == "… is hiding a second goldfish. 1 / 1" and tab.count(css(".child")) == 0
-  expect_close_up(tab, screens[first], "is hiding a second goldfish")
+  expect_close_up(tab, first, "is hiding a second goldfish")
 
   // The screen is turned round, and the keys then zoom in on the same window.
-  tab.resize(whole(screens[second].x), whole(screens[second].y))
+  resize_to(tab, second)
   wait(8s)
-  expect_close_up(tab, screens[second], "is hiding a second goldfish")
+  expect_close_up(tab, second, "is hiding a second goldfish")
   tab.press_in(css("canvas"), "+")
   wait(8s)
   expect tab.has_text(css("#reading"), "is hiding a second goldfish")
@@ -108,7 +113,7 @@ test "on any screen, close-ups keep clear of the tree" {
 
 test "on any screen, Show all fits the whole city clear of the tree" {
   set_time_limit(16m)
-  (size, city) = (screens[each(0..3)], City(1))
+  (size, city) = (each(supported_screens), City(1))
   ((tab, timeline), all) = (follow_on(size), city_in_clearing(size))
   for now in [911_540, 883_040] {
     seek(tab, now)
@@ -121,14 +126,13 @@ test "on any screen, Show all fits the whole city clear of the tree" {
     windows = city.plan.addresses.map(it => all.to_screen(window_center(it), size))
     expect windows
       .map(it => grown(speck(it), 4))
-      .all(it => looking.is_within(it, canvas) and not it.overlaps(panel))
+      .all(it => is_within(it, canvas) and not it.overlaps(panel))
 
     // The page's camera is that one, since it has the windows at either end in the same places.
     for home in [0, baker, city.home_at(399, 0) else panic("the waterfront is full")] {
       hover_at(tab, windows[home])
       position = timeline.latest_heard(home, now) else panic("everybody has heard")
-      expect tab.texts(css("#reading q"))
-        == [looking.sentence(timeline.tellings()[position].story, 13)]
+      expect tab.texts(css("#reading q")) == [sentence(timeline.tellings()[position].story, 13)]
       expect tab.has_text(
         css("#reading small"),
         " {timeline.rumour.ledger.chain_to(position).size - 1} retellings",
@@ -161,10 +165,10 @@ test "a window that's tapped where the tree opens slides out from under it" {
 
 test "a double click on a lit window starts no tuba, though the camera moves in between" {
   set_time_limit(16m)
-  (tab, timeline) = follow_on(screens[2])
+  (tab, timeline) = follow_on(laptop)
   seek(tab, 2000)
-  close = director.close_up(baker, City(1), screens[2])
-  hover_at(tab, close.to_screen(window_of(19_999), screens[2]))
+  close = director.close_up(baker, City(1), laptop)
+  hover_at(tab, close.to_screen(window_of(19_999), laptop))
   for _ in 0..3 {
     tab.pointer_down()
     tab.pointer_up()
@@ -208,7 +212,7 @@ fn expect_in_sight(tab: BrowserTab, timeline: Timeline, size: Vec2, words: [Boun
 
   // From afar, it's the ring round the window that has to be seen.
   window = grown(speck(point), max(zoom / 2, 11))
-  expect looking.is_within(window, tab.bounding_box(css("canvas")))
+  expect is_within(window, tab.bounding_box(css("canvas")))
   expect words.filter(it => it.overlaps(window)) == []
   point
 }
@@ -220,18 +224,18 @@ test "on a short screen, a subject at the summit or on the quay stays in sight" 
     (vec2(450, 100), false, 300_000, 726_415),
     (vec2(600, 319), true, 500_000, 811_526),
   )
-  (tab, city) = (open_city(has_touch_screen: has_touch_screen, size: screens[0]), City(1))
-  first = Camera.whole_city(city.height(), screens[0])
-  subject = nearest_home(city, first.to_city(point, screens[0]), first.reach())
+  (tab, city) = (open_city(has_touch_screen: has_touch_screen, size: sideways_phone), City(1))
+  first = Camera.whole_city(city.height(), sideways_phone)
+  subject = nearest_home(city, first.to_city(point, sideways_phone), first.reach())
     else panic("a window is there")
-  if has_touch_screen { looking.tap_on(tab, point) } else { looking.click_on(tab, point) }
+  if has_touch_screen { tap_on(tab, point) } else { click_on(tab, point) }
   tab.click("Let it slip")
   tab.click("Pause")
   seek(tab, now)
-  expect looking.ending(tab) == ends
+  expect ending(tab) == ends
   hover_at(
     tab,
-    expect_in_sight(tab, Timeline(city, subject, Story {}, 0), screens[0], words_on(tab)),
+    expect_in_sight(tab, Timeline(city, subject, Story {}, 0), sideways_phone, words_on(tab)),
   )
   expect tab.texts(css("#reading")) == ["The baker suspects nothing."]
 }
@@ -246,14 +250,14 @@ fn end_of_column(column: Int, is_top: Bool) -> Home {
 test "whoever the subject is, the camera never settles with the words over their window" {
   set_time_limit(16m)
   (column, is_top, has_touch_screen, first_screen) = each(
-    (190, true, true, 0),
-    (230, true, false, 0),
-    (200, false, true, 1),
-    (0, false, false, 1),
-    (399, true, true, 0),
+    (190, true, true, sideways_phone),
+    (230, true, false, sideways_phone),
+    (200, false, true, upright_phone),
+    (0, false, false, upright_phone),
+    (399, true, true, sideways_phone),
   )
   (tab, subject) = (open_city(has_touch_screen: has_touch_screen), end_of_column(column, is_top))
-  looking.click_at(tab, whole_city(), window_of(subject))
+  click_at(tab, whole_city(), window_of(subject))
 
   // The longest secret makes the form and the narration their largest.
   secret = Story { who: 11, deed: 10, amount: 22, thing: 6 }
@@ -262,15 +266,15 @@ test "whoever the subject is, the camera never settles with the words over their
   tab.type("Did what", "has invited round")
   tab.type("How many", "a second-hand")
   tab.type("Of what", "armadillo")
-  tab.resize(whole(screens[first_screen].x), whole(screens[first_screen].y))
+  resize_to(tab, first_screen)
   wait(8s)
   form = words_on(tab)
   tab.click("Let it slip")
   tab.click("Pause")
-  _ = expect_in_sight(tab, timeline, screens[first_screen], form)
+  _ = expect_in_sight(tab, timeline, first_screen, form)
 
-  for size in screens {
-    tab.resize(whole(size.x), whole(size.y))
+  for size in supported_screens {
+    resize_to(tab, size)
     for now in [200_000, timeline.arrival().ends, timeline.rumour.race_begins] {
       seek(tab, now)
       _ = expect_in_sight(tab, timeline, size, words_on(tab))
@@ -285,15 +289,15 @@ test "whoever the subject is, the camera never settles with the words over their
 
 test "the city doesn't jump when the viewer takes over, and then settles within its usual bounds" {
   set_time_limit(16m)
-  (tab, city) = (open_city(size: screens[0]), City(1))
-  (subject, all) = (end_of_column(210, true), Camera.whole_city(city.height(), screens[0]))
+  (tab, city) = (open_city(size: sideways_phone), City(1))
+  (subject, all) = (end_of_column(210, true), Camera.whole_city(city.height(), sideways_phone))
   (timeline, usual) =
-    (Timeline(city, subject, Story {}, 0), all.to_screen(window_of(subject), screens[0]))
-  looking.click_on(tab, usual)
+    (Timeline(city, subject, Story {}, 0), all.to_screen(window_of(subject), sideways_phone))
+  click_on(tab, usual)
   tab.click("Let it slip")
   tab.click("Pause")
   seek(tab, timeline.rumour.race_begins - 1)
-  followed = expect_in_sight(tab, timeline, screens[0], words_on(tab))
+  followed = expect_in_sight(tab, timeline, sideways_phone, words_on(tab))
 
   hover_at(tab, vec2(700, 200))
   tab.pointer_down()

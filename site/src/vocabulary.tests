@@ -1,4 +1,4 @@
-import ./looking { sentence }
+import ./samples { sentence }
 
 test "a story reads as a sentence, whose thing agrees with its amount" {
   expect sentence(Story {}, 9) == "The baker on the ninth floor has bought a second goldfish."

@@ -1,7 +1,8 @@
 import test_tabs { BrowserTab, wait }
 import ../camera { Camera, nearest_home }
 import ../director
-import ../looking { brightness, click_at, color_at, look, open_city, screen, whole_city }
+import ../looking { brightness, click_at, color_at, look, open_city, whole_city }
+import ../samples { default_screen }
 
 with test_tabs
 
@@ -10,7 +11,7 @@ fn look_closely(tab: BrowserTab, window: Vec2, city: City) -> Camera {
   click_at(tab, whole_city(), window)
   wait(8s)
   look(tab)
-  director.close_up(nearest_home(city, window, 0.1) else panic("no window"), city, screen)
+  director.close_up(nearest_home(city, window, 0.1) else panic("no window"), city, default_screen)
 }
 
 fn one_of(means: Means, city: City) -> Fixture {

@@ -1,8 +1,8 @@
 import test_tabs
 import ../camera { Camera }
 import ../director
-import ../looking { baker, brightness, color_at, look, open_city, screen, seek, start_rumour }
-import ../story { Story }
+import ../looking { brightness, color_at, look, open_city, seek, start_rumour }
+import ../samples { baker, default_screen, goldfish }
 
 test "a teller runs the length of the walkway, and comes home" {
   fixture = Fixture { from: vec2(10, 0), to: vec2(6, 0), means: :walkway }
@@ -13,7 +13,7 @@ test "a teller runs the length of the walkway, and comes home" {
 
 test "once everybody has heard, each home has exactly one figure" {
   city = City(1)
-  timeline = Timeline(city, baker, Story {}, 0)
+  timeline = goldfish()
   now = seconds(each(timeline.rumour.race_begins, timeline.ends))
   expect of(timeline, city).count(part => part.begins <= now < part.until) == 40_000
 }
@@ -21,7 +21,7 @@ test "once everybody has heard, each home has exactly one figure" {
 test "a close-up shows silhouettes and a spark" with test_tabs {
   set_time_limit(16m)
   (tab, city) = (open_city(), City(1))
-  (timeline, close) = (start_rumour(tab), director.close_up(baker, city, screen))
+  (timeline, close) = (start_rumour(tab), director.close_up(baker, city, default_screen))
   tab.click("Follow the story")
   arrival = timeline.arrival()
   seek(tab, (arrival.begins + arrival.ends) / 2)

@@ -1,9 +1,9 @@
 import test_tabs { BrowserTab, css }
 import ../camera { window_center }
 import ../looking {
-  bakers_floor, brightness, color_at, look, open_city, point_at, seek, start_rumour, whole_city,
-  window_of,
+  brightness, color_at, look, open_city, point_at, seek, start_rumour, whole_city,
 }
+import ../samples { bakers_floor, sentence, window_of }
 
 with test_tabs
 
@@ -24,7 +24,7 @@ test "the winning chain glows at the end, and its versions are listed" {
 
   var versions = List<Text>()
   for telling in timeline.winning_chain {
-    words = looking.sentence(telling.story, bakers_floor())
+    words = sentence(telling.story, bakers_floor())
     if versions.last() != words { versions.push(words) }
   }
 

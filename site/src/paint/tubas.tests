@@ -2,17 +2,17 @@ import test_tabs { BrowserTab, css }
 import ../city { City }
 import ../director
 import ../looking {
-  baker, click_at, point_at, tap_at, hue_error, look, open_city, screen, seek, start_rumour,
-  whole_city, window_of,
+  click_at, hue_error, look, open_city, point_at, seek, start_rumour, tap_at, whole_city,
 }
 import ../luck { Tuba }
 import ../network { Home }
+import ../samples { baker, default_screen, window_of }
 import ../tree { chosen_row, rows }
 
 test "a click on a dark window starts a tuba, which changes the rest of the rumour" with test_tabs {
   set_time_limit(16m)
   (tab, city, player) = (open_city(), City(1), baker - 3)
-  close = director.close_up(baker, city, screen)
+  close = director.close_up(baker, city, default_screen)
   quiet = start_rumour(tab)
   tab.click("Follow the story")
   seek(tab, 1000)
@@ -130,7 +130,7 @@ test "two taps each start two tubas, and a rewind takes both away" with test_tab
 test "a player who gives in loses their tuba and that line together" with test_tabs {
   set_time_limit(16m)
   (tab, witness) = (open_city(), baker - 1)
-  close = director.close_up(baker, City(1), screen)
+  close = director.close_up(baker, City(1), default_screen)
   _ = start_rumour(tab)
   tab.click("Follow the story")
   seek(tab, 1000)

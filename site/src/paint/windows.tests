@@ -1,10 +1,10 @@
 import ../family { Census }
-import ../genealogy { branch_of, sample }
-import ../story { Story }
+import ../genealogy { branch_of }
+import ../samples { goldfish }
 
 test "each window shows one pane, which is lit just as the ledger says" {
   city = City(1)
-  timeline = Timeline(city, 20_000, Story {}, 0)
+  timeline = goldfish()
   now = each(0, 200_000, timeline.arrival().ends - 1, timeline.ends)
   shown = lit_by(timeline, city).filter(pane => pane.from <= seconds(now) < pane.until)
   expect shown.size == 40_000
@@ -18,7 +18,7 @@ test "each window shows one pane, which is lit just as the ledger says" {
 
 test "a window that's told again changes its hue just as that conversation ends" {
   city = City(1)
-  timeline = Timeline(city, 20_000, Story {}, 0)
+  timeline = goldfish()
   (panes, tellings) = (lit_by(timeline, city), timeline.tellings())
   for again in tellings[timeline.rumour.arrival - 20..timeline.rumour.arrival + 20] {
     center = window_center(city.address(again.listener))
@@ -42,7 +42,7 @@ fn count_windows(panes: [Pane], outsiders: [Bool], now: Int) -> (Int, Int, Int) 
 }
 
 test "the chosen family's windows shine, and the other lit ones are dimmed" {
-  timeline = sample()
+  timeline = goldfish()
   panes = lit_by(timeline, City(1))
   hiding = family.outsiders(branch_of(34_037, 60_000, timeline), timeline)
   expect count_windows(panes, hiding, 60_000) == (150, 588, 39_262)
@@ -54,7 +54,7 @@ test "the chosen family's windows shine, and the other lit ones are dimmed" {
 
 test "as many windows shine as the tree counts in the family" {
   set_time_limit(2m)
-  (timeline, now) = (sample(), each(200_000, 911_540))
+  (timeline, now) = (goldfish(), each(200_000, 911_540))
   panes = lit_by(timeline, City(1))
   for branch, size in Census(timeline, now).families {
     expect count_windows(panes, family.outsiders(branch, timeline), now).0 == size
