@@ -3,7 +3,8 @@ import test_tabs { css, open_tab, wait }
 import ./camera { Camera, window_center }
 import ./city { City }
 import ./looking {
-  brightness, click_at, color_at, hue_error, look, open_city, seek, start_rumour, whole_city,
+  brightness, click_at, color_at, hue_error, look, open_city, seek, start_goldfish_from_afar,
+  whole_city,
 }
 import ./paint/harbour
 import ./samples { baker, default_screen, window_of }
@@ -38,7 +39,7 @@ test "a browser with no GPU is told so" {
 test "a window is dark until it has heard, and is then the colour of its version" {
   set_time_limit(16m)
   (tab, camera) = (open_city(), whole_city())
-  tellings = start_rumour(tab).rumour.ledger.tellings
+  tellings = start_goldfish_from_afar(tab).rumour.ledger.tellings
   seek(tab, 250_000)
   look(tab)
 
@@ -60,7 +61,7 @@ test "the page narrates the rumour, and counts those who've heard" {
   tab = open_city()
   expect tab.is_visible("Choose a window, and give its tenant a small secret.")
 
-  timeline = start_rumour(tab)
+  timeline = start_goldfish_from_afar(tab)
   seek(tab, 1500)
   expect tab.is_visible("Next door has noticed.")
   expect tab.texts(css(".tally span")) == ["1 of 40,000 homes", "1 version"]
@@ -77,7 +78,7 @@ test "the page narrates the rumour, and counts those who've heard" {
 test "a new secret puts the lights out" {
   set_time_limit(16m)
   tab = open_city()
-  seek(tab, start_rumour(tab).rumour.race_begins - 1)
+  seek(tab, start_goldfish_from_afar(tab).rumour.race_begins - 1)
   tab.click("New secret")
   wait(8s)
   look(tab)
@@ -110,7 +111,7 @@ test "another city is brought back by its address" {
 test "the rumour carries on after the GPU has been lost" {
   set_time_limit(16m)
   tab = open_city()
-  tellings = start_rumour(tab).rumour.ledger.tellings
+  tellings = start_goldfish_from_afar(tab).rumour.ledger.tellings
   seek(tab, 250_000)
   tab.lose_gpu()
   wait(10s)
@@ -121,7 +122,7 @@ test "the rumour carries on after the GPU has been lost" {
 test "left alone, the rumour plays to its end, and can be watched again" {
   set_time_limit(16m)
   tab = open_city()
-  _ = start_rumour(tab)
+  _ = start_goldfish_from_afar(tab)
   tab.click("Follow the story")
   tab.click("Play")
   wait(30s)
@@ -136,7 +137,7 @@ test "left alone, the rumour plays to its end, and can be watched again" {
 test "during the race, the runners have tails and the subject has a ring" {
   set_time_limit(16m)
   (tab, camera) = (open_city(), whole_city())
-  timeline = start_rumour(tab)
+  timeline = start_goldfish_from_afar(tab)
   now = timeline.rumour.race_begins + 40_000
   seek(tab, now)
   look(tab)

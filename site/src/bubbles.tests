@@ -4,8 +4,8 @@ import ./camera { Camera, nearest_home }
 import ./city { City }
 import ./director
 import ./looking {
-  city_in_clearing, clearing_on, color_at, follow_on, grown, hue_error, look, open_city, point_at,
-  seek, speck, start_rumour, whole_city,
+  city_in_clearing, clearing_on, color_at, follow_goldfish_resized_to, grown, hue_error, look,
+  open_city, point_at, seek, speck, start_goldfish_from_afar, whole_city,
 }
 import ./luck { Luck, Tuba }
 import ./room
@@ -20,7 +20,7 @@ with test_tabs
 test "pointing at a window reads its version" {
   set_time_limit(16m)
   tab = open_city()
-  tellings = start_rumour(tab).rumour.ledger.tellings
+  tellings = start_goldfish_from_afar(tab).rumour.ledger.tellings
   seek(tab, tellings[20_000].ends + 10_000)
 
   for position in [0, 1, 9000, 20_000] {
@@ -44,7 +44,7 @@ test "pointing at a window reads its version" {
 test "a window in the top row of the close-up can be read" {
   set_time_limit(16m)
   (tab, close) = (open_city(), director.close_up(baker, City(1), default_screen))
-  _ = start_rumour(tab)
+  _ = start_goldfish_from_afar(tab)
   tab.click("Follow the story")
   seek(tab, 2000)
 
@@ -64,7 +64,7 @@ fn rim() -> List<Vec2> {
 test "however little of a window is in sight, its version can be read, and doesn't hide it" {
   set_time_limit(16m)
   (tab, city) = (open_city(), City(1))
-  timeline = start_rumour(tab)
+  timeline = start_goldfish_from_afar(tab)
   (now, screen) = (timeline.arrival().ends, default_screen)
   var close = director.close_up(baker, city, screen)
   tab.click("Follow the story")
@@ -99,7 +99,7 @@ test "however little of a window is in sight, its version can be read, and doesn
 test "a window reads out a version only once it has heard it to the end" {
   set_time_limit(16m)
   tab = open_city()
-  rumour = start_rumour(tab).rumour
+  rumour = start_goldfish_from_afar(tab).rumour
   tellings = rumour.ledger.tellings
   again = tellings[rumour.arrival + 1]
   own = tellings
@@ -120,7 +120,7 @@ test "a window reads out a version only once it has heard it to the end" {
 test "the first whisper, the last telling and the subject's outburst are overheard" {
   set_time_limit(16m)
   tab = open_city()
-  arrival = start_rumour(tab).arrival()
+  arrival = start_goldfish_from_afar(tab).arrival()
   seek(tab, 2000)
   expect tab.texts(css("#overheard")) == [sentence(story.Story {}, bakers_floor())]
 
@@ -150,7 +150,7 @@ fn color_in(style: Str) -> TestColor? {
 test "a false story is gold in neither its lamp nor its words" {
   set_time_limit(16m)
   tab = open_city()
-  _ = start_rumour(tab)
+  _ = start_goldfish_from_afar(tab)
   for (home, now) in [(11_915, 58_286), (18_936, 499_281)] {
     // The pointer is kept in the sky, so that its thread doesn't cover the lamp.
     point_at(tab, whole_city(), vec2(380, -170))
@@ -175,7 +175,7 @@ test "the tuba's hint gives the odds that people near one really have" {
 
   odds = ["one", "two", "three", "four", "five"][(tries + misheard / 2) / misheard - 1]
   tab = open_city()
-  _ = start_rumour(tab)
+  _ = start_goldfish_from_afar(tab)
   point_at(tab, whole_city(), window_of(9000))
   expect tab.has_text(css("#reading small"), "one in {odds} nearby will mishear")
 }
@@ -189,7 +189,7 @@ fn expect_no_overlap(tab: BrowserTab) {
 
 test "the first quote keeps clear of the baker's bubble" {
   set_time_limit(16m)
-  (tab, _) = follow_on(laptop)
+  (tab, _) = follow_goldfish_resized_to(laptop)
   seek(tab, 0)
   tab.point_at(css("canvas"), 640.0, 380.0)
   seek(tab, 2000)
@@ -200,7 +200,7 @@ test "the first quote keeps clear of the baker's bubble" {
 
 test "on a short screen, the quotes keep clear of the narration" {
   set_time_limit(16m)
-  (tab, timeline) = follow_on(sideways_phone)
+  (tab, timeline) = follow_goldfish_resized_to(sideways_phone)
   for (now, words) in [
     (2000, "a second goldfish"),
     (883_039, "“Have you heard about upstairs?”"),
@@ -235,7 +235,7 @@ fn below_narration(shot: Camera, narration: BoundingBox, size: Vec2) -> Camera {
 test "on any screen, wherever the pointer is, bubbles keep apart and point to their windows" {
   set_time_limit(16m)
   (size, city) = (each(supported_screens), City(1))
-  ((tab, timeline), is_tree_open) = (follow_on(size), each(false, true))
+  ((tab, timeline), is_tree_open) = (follow_goldfish_resized_to(size), each(false, true))
   if is_tree_open { tab.click("Family tree") }
   arrival = timeline.arrival()
   spreading = timeline.highlight_at(60_000) else panic("nothing is quoted")

@@ -1,5 +1,5 @@
 import test_tabs { css }
-import ./looking { grown, open_city, resize_to, seek, start_rumour }
+import ./looking { grown, open_city, resize_to, seek, start_goldfish_from_afar }
 import ./samples { supported_screens }
 
 with test_tabs
@@ -7,7 +7,7 @@ with test_tabs
 test "an arrow key moves Time by five seconds, and stops at either end" {
   set_time_limit(16m)
   tab = open_city()
-  _ = start_rumour(tab)
+  _ = start_goldfish_from_afar(tab)
   for (from, key, to) in [
     ("100000", "right", "105000"),
     ("105000", "left", "100000"),
@@ -23,7 +23,7 @@ test "an arrow key moves Time by five seconds, and stops at either end" {
 test "every arrow does so from any moment, even held down, and a drag is finer" {
   set_time_limit(16m)
   tab = open_city()
-  ends = start_rumour(tab).ends
+  ends = start_goldfish_from_afar(tab).ends
   for (key, way) in [("right", 1), ("up", 1), ("left", -1), ("down", -1)] {
     for from in [1, 7777, 456_789, ends - 5001] {
       tab.type("Time", "{from}")
@@ -47,7 +47,7 @@ test "every arrow does so from any moment, even held down, and a drag is finer" 
 test "on a touch screen, neither the controls nor the narration covers a zoom button" {
   set_time_limit(16m)
   (tab, size) = (open_city(has_touch_screen: true), each(supported_screens))
-  _ = start_rumour(tab)
+  _ = start_goldfish_from_afar(tab)
   resize_to(tab, size)
   for is_following in [false, true] {
     if is_following { tab.tap("Follow the story") }

@@ -1,4 +1,9 @@
-// Helpers for tests that look at the page.
+// Helpers for tests that open the page and look at it.
+//
+// Each such test begins with `set_time_limit(16m)`. The usual limit is too short for a page that
+// works out a rumour and has its GPU drawn in software. Most take under a minute, and the rest of
+// the limit is for a slow or busy machine. Stet only takes that call as a line of the test itself,
+// with a literal, so no helper or constant can stand in for it.
 import shading { Vec2, vec2 }
 import test_tabs { BoundingBox, BrowserTab, TestColor, css, open_blank_tab, wait }
 import ./camera { Camera, window_center }
@@ -88,41 +93,45 @@ pub fn tap_on(tab: BrowserTab, point: Vec2) {
 // When the page's rumour ends, which a tuba changes.
 pub fn ending(tab: BrowserTab) -> Int? { tab.attribute("Time", "max")?.to_int() }
 
-// Gives the baker his secret, pauses with the whole city in view, and returns the rumour that the
-// page should then play.
-pub fn start_rumour(tab: BrowserTab) -> Timeline {
-  click_at(tab, whole_city(), window_of(baker))
+// Gives the baker his secret on a fresh page of this size, and pauses at once. The camera follows
+// the story.
+fn start_goldfish(tab: BrowserTab, size: Vec2) {
+  click_on(tab, Camera.whole_city(City(1).height(), size).to_screen(window_of(baker), size))
   tab.click("Let it slip")
   tab.click("Pause")
+}
+
+// Starts it with the camera held on the whole city, and returns what the page should then play.
+pub fn start_goldfish_from_afar(tab: BrowserTab) -> Timeline {
+  start_goldfish(tab, default_screen)
   tab.press_in(css("canvas"), "0")
   goldfish()
 }
 
-// The baker's rumour on a laptop, paused at 60,000, with the camera following the story.
-pub fn goldfish_rumour() -> BrowserTab {
+// Opens it on a laptop, with the camera following the story.
+pub fn follow_goldfish_on_laptop(paused_at: Int) -> BrowserTab {
   tab = open_city(size: laptop)
-  click_on(tab, vec2(195, 482))
-  tab.click("Let it slip")
-  tab.click("Pause")
-  seek(tab, 60_000)
+  start_goldfish(tab, laptop)
+  seek(tab, paused_at)
   tab
+}
+
+// Opens it at its start, with the camera following the story, and then changes the screen's size.
+// The mouse is left pointing at no window.
+pub fn follow_goldfish_resized_to(size: Vec2) -> (BrowserTab, Timeline) {
+  tab = open_city()
+  timeline = start_goldfish_from_afar(tab)
+  tab.click("Follow the story")
+  resize_to(tab, size)
+  tab.point_at(css("canvas"), 2.0, 2.0)
+  tab.hover(css(".tally"))
+  (tab, timeline)
 }
 
 // Drags the rumour to a moment, and lets the light and the camera settle.
 pub fn seek(tab: BrowserTab, time: Int) {
   tab.type("Time", "{time}")
   wait(8s)
-}
-
-// Starts the baker's rumour, and follows it on a screen of this size, pointing at nothing.
-pub fn follow_on(size: Vec2) -> (BrowserTab, Timeline) {
-  tab = open_city()
-  timeline = start_rumour(tab)
-  tab.click("Follow the story")
-  resize_to(tab, size)
-  tab.point_at(css("canvas"), 2.0, 2.0)
-  tab.hover(css(".tally"))
-  (tab, timeline)
 }
 
 // The part of a screen that's left for the city beside a long list about the baker.

@@ -4,8 +4,8 @@ import ./camera { Camera }
 import ./city { City }
 import ./genealogy { branch_of }
 import ./looking {
-  brightness, city_in_clearing, color_at, hue_error, look, open_city, seek, start_rumour,
-  whole_city,
+  brightness, city_in_clearing, color_at, hue_error, look, open_city, seek,
+  start_goldfish_from_afar, whole_city,
 }
 import ./network { Home }
 import ./paint/fixtures
@@ -72,7 +72,7 @@ fn specimens(timeline: Timeline, outsiders: [Bool], now: Int) -> List<Home> {
 test "a dimmed window keeps its hue, isn't dark, and shines again when the tree is closed" {
   set_time_limit(16m)
   tab = open_city()
-  timeline = start_rumour(tab)
+  timeline = start_goldfish_from_afar(tab)
   now = each(60_000, 700_000)
   seek(tab, now)
   camera = zoom_in_on(tab, baker)
@@ -130,7 +130,7 @@ fn is_marked(tab: BrowserTab, home: Home, hue: Int) -> Bool {
 test "a marker shows the birthplace, once there has been a birth" {
   set_time_limit(16m)
   tab = open_city()
-  timeline = start_rumour(tab)
+  timeline = start_goldfish_from_afar(tab)
   tab.click("Family tree")
   tab.click("Show all")
   seek(tab, 1499)
@@ -147,7 +147,7 @@ test "a marker shows the birthplace, once there has been a birth" {
 test "in the race, the chosen family is as bright as it was before, until the tree is closed" {
   set_time_limit(16m)
   (tab, city) = (open_city(), City(1))
-  timeline = start_rumour(tab)
+  timeline = start_goldfish_from_afar(tab)
   outsiders = family.outsiders(branch_of(34_037, 60_000, timeline), timeline)
   members = List
     .filled_by(40_000, home => home)

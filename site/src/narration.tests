@@ -2,7 +2,8 @@ import test_tabs { css, wait }
 import ./camera { window_center }
 import ./city { City }
 import ./looking {
-  city_in_clearing, follow_on, grown, is_within, open_city, seek, speck, start_rumour,
+  city_in_clearing, follow_goldfish_resized_to, grown, is_within, open_city, seek, speck,
+  start_goldfish_from_afar,
 }
 import ./samples { baker, laptop, sentence, supported_screens, window_of }
 
@@ -11,7 +12,7 @@ with test_tabs
 test "the reveal keeps its Truth line in sight, and its list off the winning chain" {
   set_time_limit(16m)
   (size, city) = (each(supported_screens), City(1))
-  ((tab, timeline), camera) = (follow_on(size), city_in_clearing(size))
+  ((tab, timeline), camera) = (follow_goldfish_resized_to(size), city_in_clearing(size))
   seek(tab, 911_540)
 
   narration = tab.bounding_box(css(".narration"))
@@ -37,7 +38,7 @@ test "the reveal keeps its Truth line in sight, and its list off the winning cha
 
 test "the city stays put if it's dragged during the reveal" {
   set_time_limit(16m)
-  (tab, _) = follow_on(laptop)
+  (tab, _) = follow_goldfish_resized_to(laptop)
   seek(tab, 911_540)
   before = tab.bounding_boxes(css(".pin"))
   tab.point_at(css("canvas"), 300.0, 100.0)
@@ -55,7 +56,7 @@ test "the city stays put if it's dragged during the reveal" {
 test "every pin's number can be read, and each is on its window or has a line to it" {
   set_time_limit(16m)
   (size, city) = (each(supported_screens), City(1))
-  ((tab, timeline), camera) = (follow_on(size), city_in_clearing(size))
+  ((tab, timeline), camera) = (follow_goldfish_resized_to(size), city_in_clearing(size))
   seek(tab, 911_540)
   expect tab.texts(css(".pin")) == List.filled_by(11, k => "{k + 1}")
 
@@ -81,7 +82,7 @@ test "every pin's number can be read, and each is on its window or has a line to
 test "the list stays short if the viewer has kept the camera, and still shows the truth" {
   set_time_limit(16m)
   tab = open_city()
-  _ = start_rumour(tab)
+  _ = start_goldfish_from_afar(tab)
   seek(tab, 911_540)
   list = tab.bounding_box(css(".lineage"))
   expect list.height <= 168.0 and tab.count(css(".mishearings dd")) == 11

@@ -2,8 +2,8 @@ import random { Rng }
 import shading { Vec2, vec2 }
 import test_tabs { BrowserTab, css, role, wait }
 import ./looking {
-  center_of, click_on, ending, follow_on, goldfish_rumour, grown, move_to, open_city, seek, speck,
-  start_rumour, tap_at, tap_on, whole_city,
+  center_of, click_on, ending, follow_goldfish_on_laptop, follow_goldfish_resized_to, grown,
+  move_to, open_city, seek, speck, start_goldfish_from_afar, tap_at, tap_on, whole_city,
 }
 import ./samples { laptop, sideways_phone, supported_screens, upright_phone, window_of }
 import ./tree { chosen_row }
@@ -26,7 +26,7 @@ fn double_click_on(tab: BrowserTab, point: Vec2, gap: Duration) {
 
 test "a double click on a row chooses its branch, and starts no tuba behind it" {
   set_time_limit(16m)
-  tab = goldfish_rumour()
+  tab = follow_goldfish_on_laptop(60_000)
   tab.click("Family tree")
   wait(8s)
   double_click_on(tab, vec2(952, 424), each(80ms, 300ms))
@@ -52,7 +52,7 @@ test "a double click chooses the window that it began on, and one on New secret 
 
 test "a double click starts one tuba though the camera moves, and a click elsewhere starts another" {
   set_time_limit(16m)
-  tab = goldfish_rumour()
+  tab = follow_goldfish_on_laptop(60_000)
   tab.click("Play")
   wait(2s)
   move_to(tab, vec2(1000, 500))
@@ -134,7 +134,7 @@ test "wherever a double click falls, its second click changes nothing" {
 
 test "a double click on a row doesn't choose the row that takes its place" {
   set_time_limit(16m)
-  (tab, _) = follow_on(sideways_phone)
+  (tab, _) = follow_goldfish_resized_to(sideways_phone)
   seek(tab, 609_061)
   tab.click("Family tree")
   for _ in 0..6 {
@@ -152,7 +152,7 @@ test "a double click on a row doesn't choose the row that takes its place" {
 
 test "a double click on Family tree opens it, and one on Watch again plays" {
   set_time_limit(16m)
-  tab = goldfish_rumour()
+  tab = follow_goldfish_on_laptop(60_000)
   double_click_on(tab, center_of(tab.bounding_box("Family tree")) + vec2(30, 0), 150ms)
   expect tree.is_open(tab)
 
@@ -275,7 +275,7 @@ test "wherever the form will appear, a tap there does just what a click does" {
 test "a tap never chooses a row that has moved under the finger" {
   set_time_limit(16m)
   tab = open_city(has_touch_screen: true)
-  _ = start_rumour(tab)
+  _ = start_goldfish_from_afar(tab)
   seek(tab, 60_000)
   tab.tap("Family tree")
   tab.finger_down(tree.row_showing("is hiding a second"), 100.0, 12.0)
@@ -288,7 +288,7 @@ test "a tap never chooses a row that has moved under the finger" {
 test "two taps on a dark window start its tuba, however quick or slow" {
   set_time_limit(16m)
   tab = open_city(has_touch_screen: true)
-  _ = start_rumour(tab)
+  _ = start_goldfish_from_afar(tab)
   seek(tab, 60_000)
   for k, gap in [0ms, 80ms, 300ms, 600ms, 5s] {
     window = window_of(21_000 + 1000 * k)

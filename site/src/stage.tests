@@ -4,8 +4,8 @@ import ./city { City }
 import ./director
 import ./genealogy
 import ./looking {
-  city_in_clearing, click_at, ending, goldfish_rumour, grown, is_within, move_to, open_city,
-  point_at, seek, speck, start_rumour, tap_at, whole_city,
+  city_in_clearing, click_at, ending, follow_goldfish_on_laptop, grown, is_within, move_to,
+  open_city, point_at, seek, speck, start_goldfish_from_afar, tap_at, whole_city,
 }
 import ./luck { Tuba }
 import ./network { Home }
@@ -28,7 +28,7 @@ fn ending_with_tuba(quiet: Timeline, home: Home, begins: Int) -> Int {
 test "a finger's first tap reads a dark window, and its second starts the tuba" {
   set_time_limit(16m)
   tab = open_city(has_touch_screen: true)
-  quiet = start_rumour(tab)
+  quiet = start_goldfish_from_afar(tab)
   seek(tab, 60_000)
   expect ending_with_tuba(quiet, another_home, 60_000) != 911_540
 
@@ -93,7 +93,7 @@ fn interrupt(tab: BrowserTab, interruption: Interruption) {
 test "whatever comes between two taps, the later one only reads" {
   set_time_limit(16m)
   tab = open_city(has_touch_screen: true)
-  quiet = start_rumour(tab)
+  quiet = start_goldfish_from_afar(tab)
   seek(tab, 60_000)
   tap_at(tab, whole_city(), window_of(one_home))
 
@@ -111,7 +111,7 @@ test "whatever comes between two taps, the later one only reads" {
 test "a second tap counts however long after, and wherever the camera has taken the window" {
   set_time_limit(16m)
   (tab, city) = (open_city(has_touch_screen: true), City(1))
-  quiet = start_rumour(tab)
+  quiet = start_goldfish_from_afar(tab)
   player =
     quiet.tellings().first_where(it => it.begins > 65_000)?.listener else panic("nobody is left")
   seek(tab, 60_000)
@@ -129,7 +129,7 @@ test "a second tap counts however long after, and wherever the camera has taken 
 test "a tap on a lit window isn't the first of two, even if a rewind then darkens it" {
   set_time_limit(16m)
   tab = open_city(has_touch_screen: true)
-  quiet = start_rumour(tab)
+  quiet = start_goldfish_from_afar(tab)
   seek(tab, quiet.rumour.race_begins)
   tap_at(tab, whole_city(), window_of(one_home))
 
@@ -164,7 +164,7 @@ const hundred: Home = 11_915
 test "a click or Enter on a lit window opens its branch, as its bubble says" {
   set_time_limit(16m)
   tab = open_city()
-  _ = start_rumour(tab)
+  _ = start_goldfish_from_afar(tab)
   seek(tab, 60_000)
   for is_by_key in [false, true] {
     point_at(tab, whole_city(), window_of(hundred))
@@ -193,7 +193,7 @@ test "a click or Enter on a lit window opens its branch, as its bubble says" {
 test "a branch that no home has any longer stays chosen" {
   set_time_limit(16m)
   tab = open_city()
-  _ = start_rumour(tab)
+  _ = start_goldfish_from_afar(tab)
   seek(tab, 609_061)
   click_at(tab, whole_city(), window_of(13_667))
   words = "The banker in the revolving door is serenading two goldfinches."
@@ -207,7 +207,7 @@ test "a branch that no home has any longer stays chosen" {
 test "the subject's window opens nothing until they've heard" {
   set_time_limit(16m)
   tab = open_city()
-  _ = start_rumour(tab)
+  _ = start_goldfish_from_afar(tab)
   seek(tab, 883_039)
   click_at(tab, whole_city(), window_of(baker))
   expect not is_open(tab) and ending(tab) == 911_540
@@ -230,7 +230,7 @@ test "the subject's window opens nothing until they've heard" {
 test "a finger opens a branch with its second tap, and a tuba leaves the tree there" {
   set_time_limit(16m)
   tab = open_city(has_touch_screen: true)
-  _ = start_rumour(tab)
+  _ = start_goldfish_from_afar(tab)
   seek(tab, 60_000)
   tap_at(tab, whole_city(), window_of(hundred))
   expect not is_open(tab)
@@ -250,7 +250,7 @@ test "a finger opens a branch with its second tap, and a tuba leaves the tree th
 test "a tap on a dark window isn't the first of two, once the window has lit" {
   set_time_limit(16m)
   tab = open_city(has_touch_screen: true)
-  _ = start_rumour(tab)
+  _ = start_goldfish_from_afar(tab)
   seek(tab, 58_000)
   tap_at(tab, whole_city(), window_of(hundred))
   tab.press_in("Time", "right")
@@ -262,7 +262,7 @@ test "a tap on a dark window isn't the first of two, once the window has lit" {
 test "the tap that opens the tree doesn't also choose the row that appears under it" {
   set_time_limit(16m)
   tab = open_city(has_touch_screen: true)
-  timeline = start_rumour(tab)
+  timeline = start_goldfish_from_afar(tab)
   seek(tab, 609_061)
   home = City(1).home_at(290, 110) else panic("no window is there")
   tap_at(tab, whole_city(), window_of(home))
@@ -277,7 +277,7 @@ test "the tap that opens the tree doesn't also choose the row that appears under
 
 test "a bubble doesn't offer Enter while a button has it, and does once the picture has" {
   set_time_limit(16m)
-  tab = goldfish_rumour()
+  tab = follow_goldfish_on_laptop(60_000)
   tab.click("Family tree")
   tab.click("Close")
   wait(8s)
@@ -317,7 +317,7 @@ fn expect_honest_hint(tab: BrowserTab) {
 test "wherever the focus is, a bubble offers Enter just if Enter opens its branch" {
   set_time_limit(16m)
   tab = open_city()
-  _ = start_rumour(tab)
+  _ = start_goldfish_from_afar(tab)
   seek(tab, 60_000)
 
   targets: List<Text> = [
@@ -344,7 +344,7 @@ test "wherever the focus is, a bubble offers Enter just if Enter opens its branc
 
 test "a lit window that the arrow keys bring to the middle offers Enter, which opens its branch" {
   set_time_limit(16m)
-  tab = goldfish_rumour()
+  tab = follow_goldfish_on_laptop(60_000)
   tab.press_in(css("canvas"), "right")
   wait(8s)
   expect tab.texts(css("#reading .hint")) == ["Click or press Enter to open its family tree."]

@@ -1,5 +1,8 @@
 import test_tabs { BrowserTab, css, wait }
-import ./looking { follow_on, grown, is_within, open_city, resize_to, seek, start_rumour }
+import ./looking {
+  follow_goldfish_resized_to, grown, is_within, open_city, resize_to, seek,
+  start_goldfish_from_afar,
+}
 import ./samples { shortened, sideways_phone, supported_screens, upright_phone }
 
 with test_tabs
@@ -25,7 +28,7 @@ test "the tree opens at the truth, and follows Time" {
   set_time_limit(16m)
   tab = open_city()
   expect not tab.is_visible("Family tree")
-  _ = start_rumour(tab)
+  _ = start_goldfish_from_afar(tab)
   seek(tab, 1499)
   tab.click("Family tree")
   expect tab.is_visible("Nobody has heard yet.") and rows(tab) == []
@@ -57,7 +60,7 @@ test "the tree opens at the truth, and follows Time" {
 test "a rewind past a branch's birth chooses an ancestor, for good" {
   set_time_limit(16m)
   tab = open_city()
-  _ = start_rumour(tab)
+  _ = start_goldfish_from_afar(tab)
   seek(tab, 60_000)
   tab.click("Family tree")
   tab.click(row_showing("is hiding a second"))
@@ -84,7 +87,7 @@ test "a rewind past a branch's birth chooses an ancestor, for good" {
 test "the keys choose any row, and stay with their branch as the rows change order" {
   set_time_limit(16m)
   tab = open_city()
-  _ = start_rumour(tab)
+  _ = start_goldfish_from_afar(tab)
   seek(tab, 60_000)
   tab.press_in("Family tree", "enter")
   tab.press_in("Play", "enter")
@@ -144,7 +147,7 @@ test "opening doesn't pause, and Close, Escape, a new secret or another city clo
 
 test "on any screen, the tree replaces the list and its pins, and every row can be reached" {
   set_time_limit(16m)
-  (tab, _) = follow_on(each(supported_screens))
+  (tab, _) = follow_goldfish_resized_to(each(supported_screens))
   seek(tab, 911_540)
   expect tab.count(css(".pin")) == 11
   tab.click("Family tree")
@@ -176,7 +179,7 @@ test "on any screen, the tree replaces the list and its pins, and every row can 
 
 test "the list stays where it has been scrolled while the rumour plays" {
   set_time_limit(16m)
-  (tab, _) = follow_on(sideways_phone)
+  (tab, _) = follow_goldfish_resized_to(sideways_phone)
   seek(tab, 60_000)
   tab.click("Family tree")
   tab.click("Play")
@@ -188,7 +191,7 @@ test "the list stays where it has been scrolled while the rumour plays" {
 test "a touch screen's larger controls keep clear of the tree, and a finger can choose a row" {
   set_time_limit(16m)
   tab = open_city(has_touch_screen: true)
-  _ = start_rumour(tab)
+  _ = start_goldfish_from_afar(tab)
   seek(tab, 911_540)
   tab.tap("Family tree")
   for size in [sideways_phone, upright_phone] {

@@ -2,8 +2,9 @@ import test_tabs { BoundingBox, BrowserTab, css, wait }
 import ./camera { nearest_home, window_center }
 import ./city { City }
 import ./looking {
-  brightness, city_in_clearing, clearing_on, click_at, click_on, color_at, ending, follow_on, grown,
-  hue_error, is_within, look, open_city, resize_to, seek, speck, start_rumour, tap_on, whole_city,
+  brightness, city_in_clearing, clearing_on, click_at, click_on, color_at, ending,
+  follow_goldfish_resized_to, grown, hue_error, is_within, look, open_city, resize_to, seek, speck,
+  start_goldfish_from_afar, tap_on, whole_city,
 }
 import ./network { Home }
 import ./samples {
@@ -19,7 +20,7 @@ with test_tabs
 test "the camera closes in on the subject, whose window is dark until the story arrives" {
   set_time_limit(16m)
   (tab, close) = (open_city(), director.close_up(baker, City(1), default_screen))
-  timeline = start_rumour(tab)
+  timeline = start_goldfish_from_afar(tab)
   (arrival, lampshade) = (timeline.arrival(), vec2(0.2, -0.15))
   tab.click("Follow the story")
 
@@ -87,7 +88,7 @@ test "on any screen, close-ups keep clear of the tree" {
   set_time_limit(16m)
   (first, second) =
     each((sideways_phone, upright_phone), (upright_phone, laptop), (laptop, sideways_phone))
-  (tab, _) = follow_on(first)
+  (tab, _) = follow_goldfish_resized_to(first)
   tab.click("Family tree")
   seek(tab, 2000)
   expect_close_up(tab, first, "The baker suspects nothing.")
@@ -108,13 +109,13 @@ test "on any screen, close-ups keep clear of the tree" {
   tab.press_in(css("canvas"), "+")
   wait(8s)
   expect tab.has_text(css("#reading"), "is hiding a second goldfish")
-  expect tab.attribute("Time", "max") == "911540"
+  expect ending(tab) == 911_540
 }
 
 test "on any screen, Show all fits the whole city clear of the tree" {
   set_time_limit(16m)
   (size, city) = (each(supported_screens), City(1))
-  ((tab, timeline), all) = (follow_on(size), city_in_clearing(size))
+  ((tab, timeline), all) = (follow_goldfish_resized_to(size), city_in_clearing(size))
   for now in [911_540, 883_040] {
     seek(tab, now)
     tab.click("Family tree")
@@ -147,7 +148,7 @@ test "on any screen, Show all fits the whole city clear of the tree" {
 test "a window that's tapped where the tree opens slides out from under it" {
   set_time_limit(16m)
   tab = open_city(has_touch_screen: true)
-  _ = start_rumour(tab)
+  _ = start_goldfish_from_afar(tab)
   seek(tab, 609_061)
   for _ in 0..5 { tab.click("Zoom in") }
   wait(8s)
@@ -165,7 +166,7 @@ test "a window that's tapped where the tree opens slides out from under it" {
 
 test "a double click on a lit window starts no tuba, though the camera moves in between" {
   set_time_limit(16m)
-  (tab, timeline) = follow_on(laptop)
+  (tab, timeline) = follow_goldfish_resized_to(laptop)
   seek(tab, 2000)
   close = director.close_up(baker, City(1), laptop)
   hover_at(tab, close.to_screen(window_of(19_999), laptop))
@@ -175,7 +176,7 @@ test "a double click on a lit window starts no tuba, though the camera moves in 
     wait(400ms)
   }
 
-  expect tree.is_open(tab) and tab.attribute("Time", "max") == "{timeline.ends}"
+  expect tree.is_open(tab) and ending(tab) == timeline.ends
   expect tab.texts(css("#reading small")) == ["Saw it with their own eyes."]
 }
 

@@ -1,7 +1,7 @@
 import test_tabs
 import ../camera { Camera }
 import ../director
-import ../looking { brightness, color_at, look, open_city, seek, start_rumour }
+import ../looking { brightness, color_at, look, open_city, seek, start_goldfish_from_afar }
 import ../samples { baker, default_screen, goldfish }
 
 test "a teller runs the length of the walkway, and comes home" {
@@ -21,7 +21,8 @@ test "once everybody has heard, each home has exactly one figure" {
 test "a close-up shows silhouettes and a spark" with test_tabs {
   set_time_limit(16m)
   (tab, city) = (open_city(), City(1))
-  (timeline, close) = (start_rumour(tab), director.close_up(baker, city, default_screen))
+  (timeline, close) =
+    (start_goldfish_from_afar(tab), director.close_up(baker, city, default_screen))
   tab.click("Follow the story")
   arrival = timeline.arrival()
   seek(tab, (arrival.begins + arrival.ends) / 2)

@@ -1,7 +1,7 @@
 import test_tabs { BrowserTab, css }
 import ../camera { window_center }
 import ../looking {
-  brightness, color_at, look, open_city, point_at, seek, start_rumour, whole_city,
+  brightness, color_at, look, open_city, point_at, seek, start_goldfish_from_afar, whole_city,
 }
 import ../samples { bakers_floor, sentence, window_of }
 
@@ -17,7 +17,7 @@ fn samples(tab: BrowserTab, chain: [Telling]) -> List<Int> {
 test "the winning chain glows at the end, and its versions are listed" {
   set_time_limit(16m)
   tab = open_city()
-  timeline = start_rumour(tab)
+  timeline = start_goldfish_from_afar(tab)
   seek(tab, timeline.ends)
   look(tab)
   for level in samples(tab, timeline.winning_chain) { expect level > 235 }
@@ -35,7 +35,7 @@ test "the winning chain glows at the end, and its versions are listed" {
 test "a thread leads from the window under the pointer back to the start" {
   set_time_limit(16m)
   tab = open_city()
-  rumour = start_rumour(tab).rumour
+  rumour = start_goldfish_from_afar(tab).rumour
   seek(tab, rumour.race_begins)
   point_at(tab, whole_city(), window_of(rumour.ledger.tellings[30_000].listener))
   look(tab)

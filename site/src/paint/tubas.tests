@@ -2,7 +2,8 @@ import test_tabs { BrowserTab, css }
 import ../city { City }
 import ../director
 import ../looking {
-  click_at, hue_error, look, open_city, point_at, seek, start_rumour, tap_at, whole_city,
+  click_at, hue_error, look, open_city, point_at, seek, start_goldfish_from_afar, tap_at,
+  whole_city,
 }
 import ../luck { Tuba }
 import ../network { Home }
@@ -13,7 +14,7 @@ test "a click on a dark window starts a tuba, which changes the rest of the rumo
   set_time_limit(16m)
   (tab, city, player) = (open_city(), City(1), baker - 3)
   close = director.close_up(baker, city, default_screen)
-  quiet = start_rumour(tab)
+  quiet = start_goldfish_from_afar(tab)
   tab.click("Follow the story")
   seek(tab, 1000)
   click_at(tab, close, window_of(player))
@@ -37,7 +38,7 @@ fn commentary(tab: BrowserTab) -> List<Text> {
 test "tubas leave what the page has said alone, even after a rewind" with test_tabs {
   set_time_limit(16m)
   (tab, city) = (open_city(), City(1))
-  var expected = start_rumour(tab), said = Map<Int, List<Text>>()
+  var expected = start_goldfish_from_afar(tab), said = Map<Int, List<Text>>()
   for now in [40_000, 200_000, 100_000] {
     seek(tab, now)
     said[now] = commentary(tab)
@@ -70,7 +71,7 @@ test "a player's bubble says that they're too busy, from when they hear until th
     with test_tabs {
   set_time_limit(16m)
   (tab, player) = (open_city(), 10_494)
-  noisy = start_rumour(tab).with_tuba(Tuba { player, begins: 60_000 }, City(1))
+  noisy = start_goldfish_from_afar(tab).with_tuba(Tuba { player, begins: 60_000 }, City(1))
   seek(tab, 60_000)
   point_at(tab, whole_city(), window_of(player))
   expect tab.texts(css("#reading small")) == [
@@ -103,7 +104,7 @@ test "two taps each start two tubas, and a rewind takes both away" with test_tab
   set_time_limit(16m)
   tab = open_city(has_touch_screen: true)
   players: List<Home> = [10_494, 33_971]
-  _ = start_rumour(tab)
+  _ = start_goldfish_from_afar(tab)
   seek(tab, 60_000)
   for player in players {
     for _ in 0..2 { tap_at(tab, whole_city(), window_of(player)) }
@@ -131,7 +132,7 @@ test "a player who gives in loses their tuba and that line together" with test_t
   set_time_limit(16m)
   (tab, witness) = (open_city(), baker - 1)
   close = director.close_up(baker, City(1), default_screen)
-  _ = start_rumour(tab)
+  _ = start_goldfish_from_afar(tab)
   tab.click("Follow the story")
   seek(tab, 1000)
   click_at(tab, close, window_of(witness))
