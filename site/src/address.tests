@@ -1,8 +1,9 @@
 import test_tabs { BrowserTab, css, wait }
 import ./camera { Camera, window_center }
 import ./city { City }
-import ./looking { brightness, click_at, color_at, look, open_city, seek, whole_city }
-import ./samples { baker, default_screen, window_of }
+import ./looking { brightness, color_at, look, open_city, seek }
+import ./pointing { city_point, click_at, home_window }
+import ./samples { baker, default_screen }
 import ./vocabulary { floor_name }
 
 with test_tabs
@@ -18,12 +19,9 @@ fn expect_fresh_city(tab: BrowserTab, seed: u32) {
 
   wait(8s)
   city = City(seed)
+  camera = Camera.whole_city(city.height(), default_screen)
   for home in [9000, 25_000, 39_000] {
-    click_at(
-      tab,
-      Camera.whole_city(city.height(), default_screen),
-      window_center(city.address(home)),
-    )
+    click_at(tab, city_point(window_center(city.address(home)), camera: camera))
     expect tab.is_visible("on the {floor_name(city.floor_of(home))} floor")
     tab.click("Another window")
   }
@@ -121,7 +119,7 @@ test "a bad seed shows city 1 and says so, until a window is chosen" {
   tab = open_city(address: each("/?city=banana", "/?city=-1", "/?city=", "/?city=4294967296"))
   expect has_notice(tab)
 
-  click_at(tab, whole_city(), window_of(baker))
+  click_at(tab, home_window(baker))
   expect tab.is_visible("on the thirteenth floor") and not has_notice(tab)
   tab.click("Another window")
   expect not has_notice(tab)

@@ -3,11 +3,11 @@ import test_tabs { css, open_tab, wait }
 import ./camera { Camera, window_center }
 import ./city { City }
 import ./looking {
-  brightness, click_at, color_at, hue_error, look, open_city, seek, start_goldfish_from_afar,
-  whole_city,
+  brightness, color_at, hue_error, look, open_city, seek, start_goldfish_from_afar,
 }
 import ./paint/harbour
-import ./samples { baker, default_screen, window_of }
+import ./pointing { city_point, click_at }
+import ./samples { baker, default_screen, whole_city, window_of }
 import ./vocabulary
 
 with test_tabs
@@ -97,12 +97,9 @@ test "another city is brought back by its address" {
   wait(1s)
 
   city = City(seed)
+  camera = Camera.whole_city(city.height(), default_screen)
   for home in [9000, 39_000] {
-    click_at(
-      tab,
-      Camera.whole_city(city.height(), default_screen),
-      window_center(city.address(home)),
-    )
+    click_at(tab, city_point(window_center(city.address(home)), camera: camera))
     expect tab.is_visible("on the {vocabulary.floor_name(city.floor_of(home))} floor")
     tab.click("Another window")
   }

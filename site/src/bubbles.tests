@@ -5,13 +5,14 @@ import ./city { City }
 import ./director
 import ./looking {
   city_in_clearing, clearing_on, color_at, follow_goldfish_resized_to, grown, hue_error, look,
-  open_city, point_at, seek, speck, start_goldfish_from_afar, whole_city,
+  open_city, seek, speck, start_goldfish_from_afar,
 }
 import ./luck { Luck, Tuba }
+import ./pointing { canvas_pixel, city_point, drag_canvas, home_window, hover_at }
 import ./room
 import ./samples {
   baker, bakers_floor, default_screen, laptop, sentence, sideways_phone, supported_screens,
-  window_of,
+  whole_city, window_of,
 }
 import ./story
 
@@ -24,20 +25,20 @@ test "pointing at a window reads its version" {
   seek(tab, tellings[20_000].ends + 10_000)
 
   for position in [0, 1, 9000, 20_000] {
-    point_at(tab, whole_city(), window_of(tellings[position].listener))
+    hover_at(tab, home_window(tellings[position].listener))
     expect tab.texts(css("#reading q")) == [sentence(tellings[position].story, bakers_floor())]
   }
 
-  point_at(tab, whole_city(), window_of(tellings[0].listener))
+  hover_at(tab, home_window(tellings[0].listener))
   expect tab.texts(css("#reading small")) == ["Saw it with their own eyes."]
-  point_at(tab, whole_city(), window_of(tellings[1].listener))
+  hover_at(tab, home_window(tellings[1].listener))
   expect tab.texts(css("#reading small"))
     == ["Heard over the balcony, 1 retelling from the start. True details: 5 of 5."]
-  point_at(tab, whole_city(), window_of(tellings[39_000].listener))
+  hover_at(tab, home_window(tellings[39_000].listener))
   expect tab.has_text(css("#reading"), "Hasn’t heard a thing.")
-  point_at(tab, whole_city(), window_of(baker))
+  hover_at(tab, home_window(baker))
   expect tab.texts(css("#reading")) == ["The baker suspects nothing."]
-  point_at(tab, whole_city(), vec2(380, -170))
+  hover_at(tab, city_point(vec2(380, -170)))
   expect tab.count(css("#reading")) == 0
 }
 
@@ -48,7 +49,7 @@ test "a window in the top row of the close-up can be read" {
   tab.click("Follow the story")
   seek(tab, 2000)
 
-  point_at(tab, close, window_of(baker) + vec2(-2, -3))
+  hover_at(tab, city_point(window_of(baker) + vec2(-2, -3), camera: close))
   expect tab.texts(css("#reading span")) == ["Hasn’t heard a thing."]
 }
 
@@ -75,7 +76,7 @@ test "however little of a window is in sight, its version can be read, and doesn
     for point in rim() {
       home = nearest_home(city, close.to_city(point, screen), 0.6) else continue
       heard = timeline.latest_heard(home, now) else panic("everybody has heard")
-      tab.point_at(css("canvas"), F64(point.x), F64(point.y))
+      hover_at(tab, canvas_pixel(point))
       expect tab.texts(css("#reading q"))
         == [sentence(timeline.tellings()[heard].story, city.floor_of(baker))]
 
@@ -88,10 +89,7 @@ test "however little of a window is in sight, its version can be read, and doesn
       expect not box.overlaps(speck(middle))
     }
 
-    tab.point_at(css("canvas"), 400.0, 300.0)
-    tab.pointer_down()
-    tab.point_at(css("canvas"), 426.0, 326.0)
-    tab.pointer_up()
+    drag_canvas(tab, vec2(400, 300), [vec2(26, 26)])
     close.center -= vec2(26, 26) / close.zoom
   }
 }
@@ -108,7 +106,7 @@ test "a window reads out a version only once it has heard it to the end" {
   (first, previous) = (own[0], own[own.size - 1])
   expect previous.story != again.story
 
-  point_at(tab, whole_city(), window_of(again.listener))
+  hover_at(tab, home_window(again.listener))
   seek(tab, first.ends - 1)
   expect tab.has_text(css("#reading"), "Hasn’t heard a thing.")
   for (now, telling) in [(first.ends, first), (again.ends - 1, previous), (again.ends, again)] {
@@ -153,12 +151,12 @@ test "a false story is gold in neither its lamp nor its words" {
   _ = start_goldfish_from_afar(tab)
   for (home, now) in [(11_915, 58_286), (18_936, 499_281)] {
     // The pointer is kept in the sky, so that its thread doesn't cover the lamp.
-    point_at(tab, whole_city(), vec2(380, -170))
+    hover_at(tab, city_point(vec2(380, -170)))
     seek(tab, now)
     look(tab)
     expect hue_error(color_at(tab, whole_city(), window_of(home)), 40) >= 20
 
-    point_at(tab, whole_city(), window_of(home))
+    hover_at(tab, home_window(home))
     style = tab.attribute(css("#reading q"), "style") else panic("a version has a style")
     expect color_in(style) is some(color) and hue_error(color, 40) >= 20
   }
@@ -176,7 +174,7 @@ test "the tuba's hint gives the odds that people near one really have" {
   odds = ["one", "two", "three", "four", "five"][(tries + misheard / 2) / misheard - 1]
   tab = open_city()
   _ = start_goldfish_from_afar(tab)
-  point_at(tab, whole_city(), window_of(9000))
+  hover_at(tab, home_window(9000))
   expect tab.has_text(css("#reading small"), "one in {odds} nearby will mishear")
 }
 
@@ -191,7 +189,7 @@ test "the first quote keeps clear of the baker's bubble" {
   set_time_limit(16m)
   (tab, _) = follow_goldfish_resized_to(laptop)
   seek(tab, 0)
-  tab.point_at(css("canvas"), 640.0, 380.0)
+  hover_at(tab, canvas_pixel(vec2(640, 380)))
   seek(tab, 2000)
   expect tab.texts(css("#reading")) == ["The baker suspects nothing."]
   expect tab.is_visible(css("#overheard"))
@@ -273,7 +271,7 @@ test "on any screen, wherever the pointer is, bubbles keep apart and point to th
       if out_of_reach.any(box => box.overlaps(grown(speck(point), 2))) { continue }
       home = nearest_home(city, camera.to_city(point, size), 0.45) else continue
 
-      tab.point_at(css("canvas"), F64(point.x), F64(point.y))
+      hover_at(tab, canvas_pixel(point))
       expect_no_overlap(tab)
       expect_pointing(tab, "reading", window_center(city.address(home)), camera, size)
       if quoted is some(window) and camera.has_in_sight(window, size) {

@@ -10,6 +10,7 @@ import ./camera { Camera, window_center }
 import ./city { City }
 import ./layout { Box }
 import ./measures { whole }
+import ./pointing { canvas_pixel, click_at, hover_at }
 import ./room { Room, middle_of, size_of }
 import ./samples { baker, default_screen, goldfish, laptop, window_of }
 import ./timeline { Timeline }
@@ -40,8 +41,6 @@ pub fn look(tab: BrowserTab) {
   tab.set_gpu_drawing(false)
 }
 
-pub fn whole_city() -> Camera { Camera.whole_city(City(1).height(), default_screen) }
-
 // The colour of a point of the city, when it's seen through this camera.
 pub fn color_at(tab: BrowserTab, camera: Camera, at: Vec2) -> TestColor {
   pixel = camera.to_screen(at, default_screen)
@@ -57,46 +56,14 @@ pub fn hue_error(color: TestColor, hue: Int) -> Int {
   ((seen - hue + 180).floor_mod(360) - 180).abs()
 }
 
-pub fn point_at(tab: BrowserTab, camera: Camera, at: Vec2) {
-  pixel = camera.to_screen(at, default_screen)
-  tab.point_at(css("canvas"), F64(pixel.x), F64(pixel.y))
-}
-
-pub fn click_at(tab: BrowserTab, camera: Camera, at: Vec2) {
-  point_at(tab, camera, at)
-  tab.pointer_down()
-  tab.pointer_up()
-}
-
-pub fn tap_at(tab: BrowserTab, camera: Camera, at: Vec2) {
-  pixel = camera.to_screen(at, default_screen)
-  tab.finger_down(css("canvas"), F64(pixel.x), F64(pixel.y))
-  tab.finger_up()
-}
-
-// These take a point of the screen, whatever is there.
-pub fn move_to(tab: BrowserTab, point: Vec2) {
-  tab.point_at(css("body"), F64(point.x), F64(point.y))
-}
-
-pub fn click_on(tab: BrowserTab, point: Vec2) {
-  move_to(tab, point)
-  tab.pointer_down()
-  tab.pointer_up()
-}
-
-pub fn tap_on(tab: BrowserTab, point: Vec2) {
-  tab.finger_down(css("body"), F64(point.x), F64(point.y))
-  tab.finger_up()
-}
-
 // When the page's rumour ends, which a tuba changes.
 pub fn ending(tab: BrowserTab) -> Int? { tab.attribute("Time", "max")?.to_int() }
 
 // Gives the baker his secret on a fresh page of this size, and pauses at once. The camera follows
 // the story.
 fn start_goldfish(tab: BrowserTab, size: Vec2) {
-  click_on(tab, Camera.whole_city(City(1).height(), size).to_screen(window_of(baker), size))
+  camera = Camera.whole_city(City(1).height(), size)
+  click_at(tab, canvas_pixel(camera.to_screen(window_of(baker), size)))
   tab.click("Let it slip")
   tab.click("Pause")
 }
@@ -123,7 +90,7 @@ pub fn follow_goldfish_resized_to(size: Vec2) -> (BrowserTab, Timeline) {
   timeline = start_goldfish_from_afar(tab)
   tab.click("Follow the story")
   resize_to(tab, size)
-  tab.point_at(css("canvas"), 2.0, 2.0)
+  hover_at(tab, canvas_pixel(vec2(2, 2)))
   tab.hover(css(".tally"))
   (tab, timeline)
 }

@@ -5,11 +5,12 @@ import ./city { City }
 import ./genealogy { branch_of }
 import ./looking {
   brightness, city_in_clearing, color_at, hue_error, look, open_city, seek,
-  start_goldfish_from_afar, whole_city,
+  start_goldfish_from_afar,
 }
 import ./network { Home }
 import ./paint/fixtures
-import ./samples { baker, default_screen, window_of }
+import ./pointing { drag_canvas }
+import ./samples { baker, default_screen, whole_city, window_of }
 import ./tree { row_showing }
 
 with test_tabs
@@ -25,10 +26,7 @@ fn zoom_in_on(tab: BrowserTab, home: Home) -> Camera {
       .min(vec2(400, 200))
     if way.length() < 10 { break }
 
-    tab.point_at(css("canvas"), 436.0, 280.0)
-    tab.pointer_down()
-    tab.point_at(css("canvas"), 436.0 + F64(way.x), 280.0 + F64(way.y))
-    tab.pointer_up()
+    drag_canvas(tab, default_screen / 2, [way])
     camera.center -= way / 8
   }
 

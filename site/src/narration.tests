@@ -1,3 +1,4 @@
+import shading { vec2 }
 import test_tabs { css, wait }
 import ./camera { window_center }
 import ./city { City }
@@ -5,6 +6,7 @@ import ./looking {
   city_in_clearing, follow_goldfish_resized_to, grown, is_within, open_city, seek, speck,
   start_goldfish_from_afar,
 }
+import ./pointing { canvas_pixel, drag_canvas, hover_at }
 import ./samples { baker, laptop, sentence, supported_screens, window_of }
 
 with test_tabs
@@ -32,7 +34,7 @@ test "the reveal keeps its Truth line in sight, and its list off the winning cha
 
   // The page's camera is the one that was tried, since the baker is found where that one has him.
   bakers = camera.to_screen(window_of(baker), size)
-  tab.point_at(css("canvas"), F64(bakers.x), F64(bakers.y))
+  hover_at(tab, canvas_pixel(bakers))
   expect tab.texts(css("#reading q")) == [sentence(timeline.arrival().story, 13)]
 }
 
@@ -41,14 +43,7 @@ test "the city stays put if it's dragged during the reveal" {
   (tab, _) = follow_goldfish_resized_to(laptop)
   seek(tab, 911_540)
   before = tab.bounding_boxes(css(".pin"))
-  tab.point_at(css("canvas"), 300.0, 100.0)
-  tab.pointer_down()
-  for x in [320.0, 340.0] {
-    tab.point_at(css("canvas"), x, 100.0)
-    wait(2s)
-  }
-
-  tab.pointer_up()
+  drag_canvas(tab, vec2(300, 100), [vec2(20, 0), vec2(20, 0)], pause: 2s)
   expect tab.is_visible("Follow the story") and before.size == 11
   for k, pin in tab.bounding_boxes(css(".pin")) { expect is_within(pin, grown(before[k], 1)) }
 }

@@ -2,10 +2,11 @@ import random { Rng }
 import shading { Vec2, vec2 }
 import test_tabs { BrowserTab, css, role, wait }
 import ./looking {
-  center_of, click_on, ending, follow_goldfish_on_laptop, follow_goldfish_resized_to, grown,
-  move_to, open_city, seek, speck, start_goldfish_from_afar, tap_at, tap_on, whole_city,
+  center_of, ending, follow_goldfish_on_laptop, follow_goldfish_resized_to, grown, open_city, seek,
+  speck, start_goldfish_from_afar,
 }
-import ./samples { laptop, sideways_phone, supported_screens, upright_phone, window_of }
+import ./pointing { click_at, home_window, hover_at, screen_pixel, tap_at }
+import ./samples { laptop, sideways_phone, supported_screens, upright_phone }
 import ./tree { chosen_row }
 
 with test_tabs
@@ -19,8 +20,8 @@ fn click_again(tab: BrowserTab, gap: Duration) {
   tab.set_frame_rate(5)
 }
 
-fn double_click_on(tab: BrowserTab, point: Vec2, gap: Duration) {
-  click_on(tab, point)
+fn double_click(tab: BrowserTab, point: Vec2, gap: Duration) {
+  click_at(tab, screen_pixel(point))
   click_again(tab, gap)
 }
 
@@ -29,7 +30,7 @@ test "a double click on a row chooses its branch, and starts no tuba behind it" 
   tab = follow_goldfish_on_laptop(60_000)
   tab.click("Family tree")
   wait(8s)
-  double_click_on(tab, vec2(952, 424), each(80ms, 300ms))
+  double_click(tab, vec2(952, 424), each(80ms, 300ms))
   expect chosen_row(tab) == "… has borrowed a second goldfish. 37 / 37"
   expect ending(tab) == 911_540 and tab.is_focused("Branches")
 
@@ -40,12 +41,12 @@ test "a double click on a row chooses its branch, and starts no tuba behind it" 
 test "a double click chooses the window that it began on, and one on New secret chooses none" {
   set_time_limit(16m)
   (tab, gap) = (open_city(size: laptop), each(80ms, 300ms))
-  double_click_on(tab, vec2(195, 482), gap)
+  double_click(tab, vec2(195, 482), gap)
   expect tab.texts(css(".composer span")) == ["on the thirteenth floor"]
 
   tab.click("Let it slip")
   wait(2s)
-  double_click_on(tab, center_of(tab.bounding_box("New secret")), gap)
+  double_click(tab, center_of(tab.bounding_box("New secret")), gap)
   expect tab.is_visible("Choose a window, and give its tenant a small secret.")
   expect tab.count(css(".composer")) == 0
 }
@@ -55,18 +56,18 @@ test "a double click starts one tuba though the camera moves, and a click elsewh
   tab = follow_goldfish_on_laptop(60_000)
   tab.click("Play")
   wait(2s)
-  move_to(tab, vec2(1000, 500))
+  hover_at(tab, screen_pixel(vec2(1000, 500)))
   expect tab.has_text(css("#reading"), "Click to start")
-  click_on(tab, vec2(1000, 500))
+  click_at(tab, screen_pixel(vec2(1000, 500)))
   with_one = ending(tab)
   expect tab.texts(css("#reading")) == ["Hasn’t heard a thing."] and with_one != 911_540
 
   click_again(tab, each(80ms, 300ms))
   expect ending(tab) == with_one
 
-  move_to(tab, vec2(1000, 450))
+  hover_at(tab, screen_pixel(vec2(1000, 450)))
   expect tab.has_text(css("#reading"), "Click to start")
-  click_on(tab, vec2(1000, 450))
+  click_at(tab, screen_pixel(vec2(1000, 450)))
   expect tab.texts(css("#reading")) == ["Hasn’t heard a thing."] and ending(tab) != with_one
 }
 
@@ -111,10 +112,10 @@ test "wherever a double click falls, its second click changes nothing" {
     point = any_point(tab, size, edit rng)
     if counts_every_press(tab, point) { continue }
 
-    click_on(tab, point)
+    click_at(tab, screen_pixel(point))
     wait([80ms, 300ms, 480ms][rng.below(3)])
     before = state_of(tab)
-    click_on(tab, point)
+    click_at(tab, screen_pixel(point))
     expect state_of(tab) == before
 
     for part in [".composer", ".lineage", ".family", "h1:not(.small)"] {
@@ -139,7 +140,7 @@ test "a double click on a row doesn't choose the row that takes its place" {
   tab.click("Family tree")
   for _ in 0..6 {
     wait(1s)
-    click_on(tab, center_of(tab.bounding_box("Branches")) + vec2(0, 70))
+    click_at(tab, screen_pixel(center_of(tab.bounding_box("Branches")) + vec2(0, 70)))
     wait(300ms)
     chosen = chosen_row(tab)
     click_again(tab, 80ms)
@@ -153,11 +154,11 @@ test "a double click on a row doesn't choose the row that takes its place" {
 test "a double click on Family tree opens it, and one on Watch again plays" {
   set_time_limit(16m)
   tab = follow_goldfish_on_laptop(60_000)
-  double_click_on(tab, center_of(tab.bounding_box("Family tree")) + vec2(30, 0), 150ms)
+  double_click(tab, center_of(tab.bounding_box("Family tree")) + vec2(30, 0), 150ms)
   expect tree.is_open(tab)
 
   seek(tab, 911_540)
-  double_click_on(tab, center_of(tab.bounding_box("Watch again")), 150ms)
+  double_click(tab, center_of(tab.bounding_box("Watch again")), 150ms)
   expect tab.is_visible("Pause")
 }
 
@@ -175,7 +176,7 @@ test "buttons that are pressed again and again count every press" {
 
   for (button, next) in [("Another city", "Choose one for me"), ("Another secret", "Let it slip")] {
     var offers = Set<Text>()
-    move_to(tab, center_of(tab.bounding_box(button)))
+    hover_at(tab, screen_pixel(center_of(tab.bounding_box(button))))
     for _ in 0..3 {
       click_again(tab, 80ms)
       offers.add(tab.address() + tab.texts(css(".controls"))[0])
@@ -185,7 +186,7 @@ test "buttons that are pressed again and again count every press" {
     tab.click(next)
   }
 
-  double_click_on(tab, center_of(tab.bounding_box("Pause")), 80ms)
+  double_click(tab, center_of(tab.bounding_box("Pause")), 80ms)
   expect tab.is_visible("Pause")
 }
 
@@ -204,8 +205,8 @@ test "a click is a new one after half a second, or once the mouse has done more 
     tab.press_in("Choose one for me", "enter")
     point = center_of(tab.bounding_box("Another window"))
     wait(8s)
-    click_on(tab, point)
-    for across in moves { move_to(tab, point + vec2(across, 0)) }
+    click_at(tab, screen_pixel(point))
+    for across in moves { hover_at(tab, screen_pixel(point + vec2(across, 0))) }
     click_again(tab, gap)
     expect (moves, gap, tab.count(css(".composer")) == 1) == (moves, gap, is_new)
     if is_new { tab.press_in("Another window", "enter") }
@@ -216,7 +217,7 @@ test "a click acts on the window that it came down on, though the camera moves b
   set_time_limit(16m)
   tab = open_city(size: laptop)
   tab.click("Zoom in")
-  move_to(tab, vec2(195, 482))
+  hover_at(tab, screen_pixel(vec2(195, 482)))
   tab.pointer_down()
   wait(400ms)
   tab.pointer_up()
@@ -228,13 +229,13 @@ test "the tap that chooses a window leaves the form waiting, and the next tap le
   (point, floor) =
     each((vec2(600, 319), "second"), (vec2(250, 319), "second"), (vec2(192, 247), "thirteenth"))
   tab = open_city(has_touch_screen: true, size: sideways_phone)
-  tap_on(tab, point)
+  tap_at(tab, screen_pixel(point))
   expect tab.texts(css(".composer span")) == ["on the {floor} floor"]
   expect tab.count(css("select:open, select:focus")) == 0
 
   // The first of those points is on the button, and the finger needn't move.
   button = tab.bounding_box("Let it slip")
-  tap_on(tab, if button.overlaps(speck(point)) { point } else { center_of(button) })
+  tap_at(tab, screen_pixel(if button.overlaps(speck(point)) { point } else { center_of(button) }))
   expect tab.texts(css(".lineage q"))
     == ["The baker on the {floor} floor has bought a second goldfish."]
 }
@@ -256,8 +257,8 @@ test "wherever the form will appear, a tap there does just what a click does" {
       point = vec2(F32(part.x), F32(part.y)) + corner
       if grown(buttons, 12).overlaps(speck(point)) { continue }
 
-      click_on(clicked, point)
-      tap_on(tapped, point)
+      click_at(clicked, screen_pixel(point))
+      tap_at(tapped, screen_pixel(point))
       expect tapped.texts(css(".narration, .composer span"))
         == clicked.texts(css(".narration, .composer span"))
       expect tapped.count(css("select:open, select:focus")) == 0
@@ -291,11 +292,11 @@ test "two taps on a dark window start its tuba, however quick or slow" {
   _ = start_goldfish_from_afar(tab)
   seek(tab, 60_000)
   for k, gap in [0ms, 80ms, 300ms, 600ms, 5s] {
-    window = window_of(21_000 + 1000 * k)
-    tap_at(tab, whole_city(), window)
+    window = home_window(21_000 + 1000 * k)
+    tap_at(tab, window)
     expect tab.has_text(css("#reading"), "Tap again to start")
     wait(gap)
-    tap_at(tab, whole_city(), window)
+    tap_at(tab, window)
     expect tab.texts(css("#reading")) == ["Hasn’t heard a thing."]
   }
 }

@@ -1,6 +1,6 @@
 // The rumour and the screens that most tests use.
 import shading { Vec2, vec2 }
-import ./camera { window_center }
+import ./camera { Camera, window_center }
 import ./city { City }
 import ./luck { Tuba }
 import ./network { Home }
@@ -24,6 +24,9 @@ pub fn bakers_floor() -> Size { City(1).floor_of(baker) }
 
 // The middle of a home's window, as a point of city 1.
 pub fn window_of(home: Home) -> Vec2 { window_center(City(1).address(home)) }
+
+// The camera of a fresh page, on the default screen.
+pub fn whole_city() -> Camera { Camera.whole_city(City(1).height(), default_screen) }
 
 // "The baker on the thirteenth floor has bought a second goldfish." It's what a fresh page plays if
 // it's given the baker's window and the first secret that it offers.

@@ -4,12 +4,13 @@ import ./city { City }
 import ./director
 import ./genealogy
 import ./looking {
-  city_in_clearing, click_at, ending, follow_goldfish_on_laptop, grown, is_within, move_to,
-  open_city, point_at, seek, speck, start_goldfish_from_afar, tap_at, whole_city,
+  city_in_clearing, ending, follow_goldfish_on_laptop, grown, is_within, open_city, seek, speck,
+  start_goldfish_from_afar,
 }
 import ./luck { Tuba }
 import ./network { Home }
-import ./samples { baker, default_screen, window_of }
+import ./pointing { city_point, click_at, home_window, hover_at, screen_pixel, tap_at }
+import ./samples { baker, default_screen, whole_city }
 import ./timeline { Timeline }
 import ./tree { chosen_row, is_open, rows }
 
@@ -33,7 +34,7 @@ test "a finger's first tap reads a dark window, and its second starts the tuba" 
   expect ending_with_tuba(quiet, another_home, 60_000) != 911_540
 
   for home in [one_home, another_home, one_home] {
-    tap_at(tab, whole_city(), window_of(home))
+    tap_at(tab, home_window(home))
     expect ending(tab) == 911_540
     expect tab.texts(css("#reading span")) == ["Hasn’t heard a thing."]
     expect tab.texts(css("#reading small")) == [
@@ -41,7 +42,7 @@ test "a finger's first tap reads a dark window, and its second starts the tuba" 
     ]
   }
 
-  tap_at(tab, whole_city(), window_of(one_home))
+  tap_at(tab, home_window(one_home))
   expect ending(tab) == ending_with_tuba(quiet, one_home, 60_000)
   expect tab.texts(css("#reading")) == ["Hasn’t heard a thing."]
 }
@@ -61,15 +62,15 @@ type Interruption =
 
 // None of these moves the camera, which is already as far back as it can go.
 fn interrupt(tab: BrowserTab, interruption: Interruption) {
-  (canvas, pixel) = (css("canvas"), whole_city().to_screen(window_of(one_home), default_screen))
+  (canvas, pixel) = (css("canvas"), home_window(one_home).pixel)
   (x, y) = (F64(pixel.x), F64(pixel.y))
   match interruption {
-    :dark_window => tap_at(tab, whole_city(), window_of(another_home))
-    :lit_window => tap_at(tab, whole_city(), window_of(baker + 1))
-    :sky => tap_at(tab, whole_city(), vec2(20, -170))
+    :dark_window => tap_at(tab, home_window(another_home))
+    :lit_window => tap_at(tab, home_window(baker + 1))
+    :sky => tap_at(tab, city_point(vec2(20, -170)))
     :controls => tab.tap(css(".tally"))
     :narration => tab.tap(css(".lineage"))
-    :mouse_click => click_at(tab, whole_city(), vec2(20, -170))
+    :mouse_click => click_at(tab, city_point(vec2(20, -170)))
     :drag => {
       tab.finger_down(canvas, x, y)
       tab.finger_move(canvas, x + 40.0, y)
@@ -95,14 +96,14 @@ test "whatever comes between two taps, the later one only reads" {
   tab = open_city(has_touch_screen: true)
   quiet = start_goldfish_from_afar(tab)
   seek(tab, 60_000)
-  tap_at(tab, whole_city(), window_of(one_home))
+  tap_at(tab, home_window(one_home))
 
   for interruption in Interruption.all {
     interrupt(tab, interruption)
     offers_again = tab.has_text(css("main"), "Tap again to start")
     expect (interruption, offers_again) == (interruption, interruption == :dark_window)
 
-    tap_at(tab, whole_city(), window_of(one_home))
+    tap_at(tab, home_window(one_home))
     expect (interruption, ending(tab)) == (interruption, some(quiet.ends))
     expect tab.has_text(css("#reading"), "Tap again")
   }
@@ -115,14 +116,14 @@ test "a second tap counts however long after, and wherever the camera has taken 
   player =
     quiet.tellings().first_where(it => it.begins > 65_000)?.listener else panic("nobody is left")
   seek(tab, 60_000)
-  tap_at(tab, whole_city(), window_of(player))
+  tap_at(tab, home_window(player))
 
   tab.press_in("Follow the story", "enter")
   wait(1m)
   expect tab.has_text(css("#reading"), "Tap again")
 
   closer = director.shot(quiet, 60_000, city, default_screen)
-  tap_at(tab, closer.kept_within(whole_city(), default_screen), window_of(player))
+  tap_at(tab, home_window(player, camera: closer.kept_within(whole_city(), default_screen)))
   expect ending(tab) == ending_with_tuba(quiet, player, 60_000)
 }
 
@@ -131,18 +132,18 @@ test "a tap on a lit window isn't the first of two, even if a rewind then darken
   tab = open_city(has_touch_screen: true)
   quiet = start_goldfish_from_afar(tab)
   seek(tab, quiet.rumour.race_begins)
-  tap_at(tab, whole_city(), window_of(one_home))
+  tap_at(tab, home_window(one_home))
 
   seek(tab, 60_000)
   expect tab.has_text(css("#reading"), "Tap twice")
-  tap_at(tab, whole_city(), window_of(one_home))
+  tap_at(tab, home_window(one_home))
   expect ending(tab) == quiet.ends
 }
 
 test "one tap chooses the subject, and a click or Enter starts a tuba at once" {
   set_time_limit(16m)
   tab = open_city(has_touch_screen: true)
-  tap_at(tab, whole_city(), window_of(baker))
+  tap_at(tab, home_window(baker))
   tab.tap("Let it slip")
   tab.tap("Pause")
   tab.press_in(css("canvas"), "0")
@@ -153,9 +154,9 @@ test "one tap chooses the subject, and a click or Enter starts a tuba at once" {
   tab.press_in(css("canvas"), "enter")
   expect tab.texts(css("#reading")) == ["Hasn’t heard a thing."]
 
-  point_at(tab, whole_city(), window_of(one_home))
+  hover_at(tab, home_window(one_home))
   expect tab.has_text(css("#reading"), "Click to start")
-  click_at(tab, whole_city(), window_of(one_home))
+  click_at(tab, home_window(one_home))
   expect tab.texts(css("#reading")) == ["Hasn’t heard a thing."]
 }
 
@@ -167,14 +168,14 @@ test "a click or Enter on a lit window opens its branch, as its bubble says" {
   _ = start_goldfish_from_afar(tab)
   seek(tab, 60_000)
   for is_by_key in [false, true] {
-    point_at(tab, whole_city(), window_of(hundred))
+    hover_at(tab, home_window(hundred))
     if is_by_key {
       tab.focus(css("canvas"))
       expect tab.texts(css("#reading .hint")) == ["Click or press Enter to open its family tree."]
       tab.press("enter")
     } else {
       expect tab.texts(css("#reading .hint")) == ["Click to open its family tree."]
-      click_at(tab, whole_city(), window_of(hundred))
+      click_at(tab, home_window(hundred))
     }
 
     expect rows(tab) == [
@@ -195,7 +196,7 @@ test "a branch that no home has any longer stays chosen" {
   tab = open_city()
   _ = start_goldfish_from_afar(tab)
   seek(tab, 609_061)
-  click_at(tab, whole_city(), window_of(13_667))
+  click_at(tab, home_window(13_667))
   words = "The banker in the revolving door is serenading two goldfinches."
   expect chosen_row(tab) == "{words} 1 / 1"
 
@@ -209,11 +210,11 @@ test "the subject's window opens nothing until they've heard" {
   tab = open_city()
   _ = start_goldfish_from_afar(tab)
   seek(tab, 883_039)
-  click_at(tab, whole_city(), window_of(baker))
+  click_at(tab, home_window(baker))
   expect not is_open(tab) and ending(tab) == 911_540
 
   seek(tab, 883_040)
-  click_at(tab, whole_city(), window_of(baker))
+  click_at(tab, home_window(baker))
   words = "The barber in the revolving door is juggling a haughty armchair."
   expect rows(tab).size == 12 and rows(tab)[11] == chosen_row(tab) == "{words} 209 / 209"
   wait(1s)
@@ -232,13 +233,13 @@ test "a finger opens a branch with its second tap, and a tuba leaves the tree th
   tab = open_city(has_touch_screen: true)
   _ = start_goldfish_from_afar(tab)
   seek(tab, 60_000)
-  tap_at(tab, whole_city(), window_of(hundred))
+  tap_at(tab, home_window(hundred))
   expect not is_open(tab)
   expect tab.texts(css("#reading .hint")) == ["Tap again to open its family tree."]
-  tap_at(tab, whole_city(), window_of(hundred))
+  tap_at(tab, home_window(hundred))
   expect chosen_row(tab) == "… is hiding a hundred goldfish. 1 / 1"
 
-  for _ in 0..2 { tap_at(tab, whole_city(), window_of(18_936)) }
+  for _ in 0..2 { tap_at(tab, home_window(18_936)) }
   expect tab.texts(css("#reading")) == ["Hasn’t heard a thing."]
   expect chosen_row(tab) == "… is hiding a hundred goldfish. 1 / 1"
   expect rows(tab)[0] == "… has bought a second goldfish. 262 / 738"
@@ -252,10 +253,10 @@ test "a tap on a dark window isn't the first of two, once the window has lit" {
   tab = open_city(has_touch_screen: true)
   _ = start_goldfish_from_afar(tab)
   seek(tab, 58_000)
-  tap_at(tab, whole_city(), window_of(hundred))
+  tap_at(tab, home_window(hundred))
   tab.press_in("Time", "right")
   expect tab.has_text(css("#reading"), "Tap twice to open")
-  tap_at(tab, whole_city(), window_of(hundred))
+  tap_at(tab, home_window(hundred))
   expect not is_open(tab)
 }
 
@@ -265,11 +266,11 @@ test "the tap that opens the tree doesn't also choose the row that appears under
   timeline = start_goldfish_from_afar(tab)
   seek(tab, 609_061)
   home = City(1).home_at(290, 110) else panic("no window is there")
-  tap_at(tab, whole_city(), window_of(home))
+  tap_at(tab, home_window(home))
   wait(3s)
-  tap_at(tab, whole_city(), window_of(home))
+  tap_at(tab, home_window(home))
 
-  finger = speck(whole_city().to_screen(window_of(home), default_screen))
+  finger = speck(home_window(home).pixel)
   expect tab.bounding_boxes(css("[aria-selected=false]")).any(row => row.overlaps(finger))
   expect chosen_row(tab)
     .starts_with(genealogy.words_of(genealogy.branch_of(home, 609_061, timeline), timeline))
@@ -281,7 +282,7 @@ test "a bubble doesn't offer Enter while a button has it, and does once the pict
   tab.click("Family tree")
   tab.click("Close")
   wait(8s)
-  move_to(tab, vec2(720, 380))
+  hover_at(tab, screen_pixel(vec2(720, 380)))
   expect tab.texts(css("#reading q"))
     == ["The baker on the thirteenth floor has bought seven goldfish."]
   expect tab.texts(css("#reading .hint")) == ["Click to open its family tree."]
@@ -295,10 +296,10 @@ test "a bubble doesn't offer Enter while a button has it, and does once the pict
 test "a bubble doesn't offer Enter when the rumour has just been started with the mouse" {
   set_time_limit(16m)
   tab = open_city()
-  click_at(tab, whole_city(), window_of(baker))
+  click_at(tab, home_window(baker))
   tab.click("Let it slip")
   wait(5s)
-  point_at(tab, director.close_up(baker, City(1), default_screen), window_of(19_999))
+  hover_at(tab, home_window(19_999, camera: director.close_up(baker, City(1), default_screen)))
   expect tab.texts(css("#reading .hint")) == ["Click to open its family tree."]
 }
 
@@ -329,7 +330,7 @@ test "wherever the focus is, a bubble offers Enter just if Enter opens its branc
     tab.press("enter")
     tab.press_in(css("canvas"), "0")
     seek(tab, 60_000)
-    point_at(tab, city_in_clearing(default_screen), window_of(hundred))
+    hover_at(tab, home_window(hundred, camera: city_in_clearing(default_screen)))
     expect tab.has_text(css("#reading q"), "is hiding")
 
     // The focus goes there by way of the picture, while the bubble is showing.

@@ -2,14 +2,16 @@ import test_tabs { BoundingBox, BrowserTab, css, wait }
 import ./camera { nearest_home, window_center }
 import ./city { City }
 import ./looking {
-  brightness, city_in_clearing, clearing_on, click_at, click_on, color_at, ending,
-  follow_goldfish_resized_to, grown, hue_error, is_within, look, open_city, resize_to, seek, speck,
-  start_goldfish_from_afar, tap_on, whole_city,
+  brightness, city_in_clearing, clearing_on, color_at, ending, follow_goldfish_resized_to, grown,
+  hue_error, is_within, look, open_city, resize_to, seek, speck, start_goldfish_from_afar,
 }
 import ./network { Home }
+import ./pointing {
+  canvas_pixel, click_at, drag_canvas, home_window, hover_at, screen_pixel, tap_at,
+}
 import ./samples {
   baker, default_screen, laptop, sentence, sideways_phone, supported_screens, upright_phone,
-  window_of,
+  whole_city, window_of,
 }
 import ./story { Story }
 import ./timeline { Timeline }
@@ -50,24 +52,14 @@ test "the wheel zooms, and a drag moves the city without choosing a window" {
   look(tab)
   expect tab.color_at(css("canvas"), x, y).g > 220
 
-  tab.point_at(css("canvas"), x, y)
-  tab.pointer_down()
-  tab.point_at(css("canvas"), x - 40.0, y + 30.0)
-  tab.pointer_up()
+  drag_canvas(tab, vec2(F32(x), F32(y)), [vec2(-40, 30)])
   look(tab)
   expect tab.color_at(css("canvas"), x - 40.0, y + 30.0).g
     > 220
     > tab.color_at(css("canvas"), x, y).g
 
-  tab.point_at(css("canvas"), 400.0, 400.0)
-  tab.pointer_down()
-  tab.point_at(css("canvas"), 430.0, 400.0)
-  tab.pointer_up()
+  drag_canvas(tab, vec2(400, 400), [vec2(30, 0)])
   expect tab.is_visible("Choose a window, and give its tenant a small secret.")
-}
-
-fn hover_at(tab: BrowserTab, point: Vec2) {
-  tab.point_at(css("canvas"), F64(point.x), F64(point.y))
 }
 
 // Expects the window in the middle of the clearing to read so, and to be large and clear of the
@@ -75,7 +67,7 @@ fn hover_at(tab: BrowserTab, point: Vec2) {
 fn expect_close_up(tab: BrowserTab, size: Vec2, words: Str) {
   window = middle_of(clearing_on(size))
   for corner in [vec2(-18, -18), vec2(18, 18)] {
-    hover_at(tab, window + corner)
+    hover_at(tab, canvas_pixel(window + corner))
     expect tab.has_text(css("#reading"), words)
   }
 
@@ -131,7 +123,7 @@ test "on any screen, Show all fits the whole city clear of the tree" {
 
     // The page's camera is that one, since it has the windows at either end in the same places.
     for home in [0, baker, city.home_at(399, 0) else panic("the waterfront is full")] {
-      hover_at(tab, windows[home])
+      hover_at(tab, canvas_pixel(windows[home]))
       position = timeline.latest_heard(home, now) else panic("everybody has heard")
       expect tab.texts(css("#reading q")) == [sentence(timeline.tellings()[position].story, 13)]
       expect tab.has_text(
@@ -152,11 +144,7 @@ test "a window that's tapped where the tree opens slides out from under it" {
   seek(tab, 609_061)
   for _ in 0..5 { tab.click("Zoom in") }
   wait(8s)
-  for _ in 0..2 {
-    tab.finger_down(css("canvas"), 760.0, 300.0)
-    tab.finger_up()
-  }
-
+  for _ in 0..2 { tap_at(tab, canvas_pixel(vec2(760, 300))) }
   wait(8s)
 
   // Its bubble is straight above it.
@@ -169,7 +157,7 @@ test "a double click on a lit window starts no tuba, though the camera moves in 
   (tab, timeline) = follow_goldfish_resized_to(laptop)
   seek(tab, 2000)
   close = director.close_up(baker, City(1), laptop)
-  hover_at(tab, close.to_screen(window_of(19_999), laptop))
+  hover_at(tab, canvas_pixel(close.to_screen(window_of(19_999), laptop)))
   for _ in 0..3 {
     tab.pointer_down()
     tab.pointer_up()
@@ -229,15 +217,14 @@ test "on a short screen, a subject at the summit or on the quay stays in sight" 
   first = Camera.whole_city(city.height(), sideways_phone)
   subject = nearest_home(city, first.to_city(point, sideways_phone), first.reach())
     else panic("a window is there")
-  if has_touch_screen { tap_on(tab, point) } else { click_on(tab, point) }
+  spot = screen_pixel(point)
+  if has_touch_screen { tap_at(tab, spot) } else { click_at(tab, spot) }
   tab.click("Let it slip")
   tab.click("Pause")
   seek(tab, now)
   expect ending(tab) == ends
-  hover_at(
-    tab,
-    expect_in_sight(tab, Timeline(city, subject, Story {}, 0), sideways_phone, words_on(tab)),
-  )
+  timeline = Timeline(city, subject, Story {}, 0)
+  hover_at(tab, canvas_pixel(expect_in_sight(tab, timeline, sideways_phone, words_on(tab))))
   expect tab.texts(css("#reading")) == ["The baker suspects nothing."]
 }
 
@@ -258,7 +245,7 @@ test "whoever the subject is, the camera never settles with the words over their
     (399, true, true, sideways_phone),
   )
   (tab, subject) = (open_city(has_touch_screen: has_touch_screen), end_of_column(column, is_top))
-  click_at(tab, whole_city(), window_of(subject))
+  click_at(tab, home_window(subject))
 
   // The longest secret makes the form and the narration their largest.
   secret = Story { who: 11, deed: 10, amount: 22, thing: 6 }
@@ -294,16 +281,13 @@ test "the city doesn't jump when the viewer takes over, and then settles within 
   (subject, all) = (end_of_column(210, true), Camera.whole_city(city.height(), sideways_phone))
   (timeline, usual) =
     (Timeline(city, subject, Story {}, 0), all.to_screen(window_of(subject), sideways_phone))
-  click_on(tab, usual)
+  click_at(tab, screen_pixel(usual))
   tab.click("Let it slip")
   tab.click("Pause")
   seek(tab, timeline.rumour.race_begins - 1)
   followed = expect_in_sight(tab, timeline, sideways_phone, words_on(tab))
 
-  hover_at(tab, vec2(700, 200))
-  tab.pointer_down()
-  hover_at(tab, vec2(720, 200))
-  tab.pointer_up()
+  drag_canvas(tab, vec2(700, 200), [vec2(20, 0)])
   expect tab.is_visible("Follow the story") and (followed - usual).length() > 30
   expect find_subject(tab, timeline, all.zoom) is some(point) and (point - followed).length() < 1
 

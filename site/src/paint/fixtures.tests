@@ -1,14 +1,15 @@
 import test_tabs { BrowserTab, wait }
 import ../camera { Camera, nearest_home }
 import ../director
-import ../looking { brightness, click_at, color_at, look, open_city, whole_city }
+import ../looking { brightness, color_at, look, open_city }
+import ../pointing { city_point, click_at }
 import ../samples { default_screen }
 
 with test_tabs
 
 // Chooses a window, which brings the camera close to it.
 fn look_closely(tab: BrowserTab, window: Vec2, city: City) -> Camera {
-  click_at(tab, whole_city(), window)
+  click_at(tab, city_point(window))
   wait(8s)
   look(tab)
   director.close_up(nearest_home(city, window, 0.1) else panic("no window"), city, default_screen)

@@ -1,9 +1,8 @@
 import test_tabs { BrowserTab, css }
 import ../camera { window_center }
-import ../looking {
-  brightness, color_at, look, open_city, point_at, seek, start_goldfish_from_afar, whole_city,
-}
-import ../samples { bakers_floor, sentence, window_of }
+import ../looking { brightness, color_at, look, open_city, seek, start_goldfish_from_afar }
+import ../pointing { home_window, hover_at }
+import ../samples { bakers_floor, sentence, whole_city }
 
 with test_tabs
 
@@ -37,7 +36,7 @@ test "a thread leads from the window under the pointer back to the start" {
   tab = open_city()
   rumour = start_goldfish_from_afar(tab).rumour
   seek(tab, rumour.race_begins)
-  point_at(tab, whole_city(), window_of(rumour.ledger.tellings[30_000].listener))
+  hover_at(tab, home_window(rumour.ledger.tellings[30_000].listener))
   look(tab)
   for level in samples(tab, rumour.ledger.chain_to(30_000)) { expect level > 210 }
 }

@@ -1,12 +1,10 @@
 import test_tabs { BrowserTab, css }
 import ../city { City }
 import ../director
-import ../looking {
-  click_at, hue_error, look, open_city, point_at, seek, start_goldfish_from_afar, tap_at,
-  whole_city,
-}
+import ../looking { hue_error, look, open_city, seek, start_goldfish_from_afar }
 import ../luck { Tuba }
 import ../network { Home }
+import ../pointing { click_at, home_window, hover_at, tap_at }
 import ../samples { baker, default_screen, window_of }
 import ../tree { chosen_row, rows }
 
@@ -17,7 +15,7 @@ test "a click on a dark window starts a tuba, which changes the rest of the rumo
   quiet = start_goldfish_from_afar(tab)
   tab.click("Follow the story")
   seek(tab, 1000)
-  click_at(tab, close, window_of(player))
+  click_at(tab, home_window(player, camera: close))
   seek(tab, 1000)
   look(tab)
   bell = looking.color_at(tab, close, window_of(player) + vec2(0.18, -0.28))
@@ -44,7 +42,7 @@ test "tubas leave what the page has said alone, even after a rewind" with test_t
     said[now] = commentary(tab)
     player =
       expected.tellings().first_where(it => it.begins > now)?.listener else panic("nobody is left")
-    click_at(tab, whole_city(), window_of(player))
+    click_at(tab, home_window(player))
     expect commentary(tab) == said.get(now)
     expected = expected.with_tuba(Tuba { player, begins: now }, city)
   }
@@ -55,10 +53,10 @@ test "tubas leave what the page has said alone, even after a rewind" with test_t
   }
 
   // Neither a lit window nor the subject's starts one.
-  click_at(tab, whole_city(), window_of(baker))
+  click_at(tab, home_window(baker))
   lit = expected.tellings().last_where(it => it.ends <= 100_000)?.listener
     else panic("nobody has heard")
-  click_at(tab, whole_city(), window_of(lit))
+  click_at(tab, home_window(lit))
 
   seek(tab, expected.ends)
   expect tab.texts(css(".tally span"))
@@ -73,16 +71,16 @@ test "a player's bubble says that they're too busy, from when they hear until th
   (tab, player) = (open_city(), 10_494)
   noisy = start_goldfish_from_afar(tab).with_tuba(Tuba { player, begins: 60_000 }, City(1))
   seek(tab, 60_000)
-  point_at(tab, whole_city(), window_of(player))
+  hover_at(tab, home_window(player))
   expect tab.texts(css("#reading small")) == [
     "Click to start their tuba practice. They’ll be too busy to gossip, and one in three nearby will mishear.",
   ]
-  click_at(tab, whole_city(), window_of(player))
+  click_at(tab, home_window(player))
   tab.click("Family tree")
   expect rows(tab)[0] == "… has bought a second goldfish. 262 / 738"
   tab.click("Close")
 
-  point_at(tab, whole_city(), window_of(player))
+  hover_at(tab, home_window(player))
   seek(tab, 62_237)
   expect tab.texts(css("#reading")) == ["Hasn’t heard a thing."]
   for now in [noisy.rumour.race_begins - 1, noisy.rumour.race_begins, 62_238] {
@@ -94,9 +92,9 @@ test "a player's bubble says that they're too busy, from when they hear until th
   }
 
   // Whoever told them has no tuba.
-  point_at(tab, whole_city(), window_of(11_098))
+  hover_at(tab, home_window(11_098))
   expect tab.count(css("#reading q")) == 1 and not tab.has_text(css("#reading"), busy)
-  click_at(tab, whole_city(), window_of(player))
+  click_at(tab, home_window(player))
   expect chosen_row(tab).starts_with("… has bought a second goldfish.")
 }
 
@@ -107,7 +105,7 @@ test "two taps each start two tubas, and a rewind takes both away" with test_tab
   _ = start_goldfish_from_afar(tab)
   seek(tab, 60_000)
   for player in players {
-    for _ in 0..2 { tap_at(tab, whole_city(), window_of(player)) }
+    for _ in 0..2 { tap_at(tab, home_window(player)) }
     expect tab.texts(css("#reading")) == ["Hasn’t heard a thing."]
   }
 
@@ -121,7 +119,7 @@ test "two taps each start two tubas, and a rewind takes both away" with test_tab
     css("#reading"),
     "Tap twice to start their tuba practice. They’ll be too busy",
   )
-  tap_at(tab, whole_city(), window_of(players[0]))
+  tap_at(tab, home_window(players[0]))
   expect tab.has_text(
     css("#reading"),
     "Tap again to start their tuba practice. They’ll be too busy",
@@ -135,7 +133,7 @@ test "a player who gives in loses their tuba and that line together" with test_t
   _ = start_goldfish_from_afar(tab)
   tab.click("Follow the story")
   seek(tab, 1000)
-  click_at(tab, close, window_of(witness))
+  click_at(tab, home_window(witness, camera: close))
   for now in [6499, 6500] {
     seek(tab, now)
     look(tab)
