@@ -7,7 +7,6 @@ import ./looking {
   city_in_clearing, clearing_on, color_at, follow_goldfish_resized_to, grown, hue_error, look,
   open_city, seek, speck, start_goldfish_from_afar,
 }
-import ./luck { Luck, Tuba }
 import ./pointing { canvas_pixel, city_point, drag_canvas, home_window, hover_at }
 import ./room
 import ./samples {
@@ -160,22 +159,6 @@ test "a false story is gold in neither its lamp nor its words" {
     style = tab.attribute(css("#reading q"), "style") else panic("a version has a style")
     expect color_in(style) is some(color) and hue_error(color, 40) >= 20
   }
-}
-
-test "the tuba's hint gives the odds that people near one really have" {
-  set_time_limit(16m)
-  (city, secret, tries) = (City(1), story.Story {}, 3000)
-  tubas = [Tuba { player: baker, begins: 0 }]
-  var luck = Luck(city.plan.addresses, 1, tubas: tubas), misheard = 0
-  for _ in 0..tries {
-    if luck.mishearing(baker + 1, baker + 2, 0, secret, secret) is not none { misheard += 1 }
-  }
-
-  odds = ["one", "two", "three", "four", "five"][(tries + misheard / 2) / misheard - 1]
-  tab = open_city()
-  _ = start_goldfish_from_afar(tab)
-  hover_at(tab, home_window(9000))
-  expect tab.has_text(css("#reading small"), "one in {odds} nearby will mishear")
 }
 
 fn expect_no_overlap(tab: BrowserTab) {

@@ -3,6 +3,7 @@ import ./looking {
   follow_goldfish_resized_to, grown, is_within, open_city, resize_to, seek,
   start_goldfish_from_afar,
 }
+import ./pointing { click_at, home_window }
 import ./samples { shortened, sideways_phone, supported_screens, upright_phone }
 
 with test_tabs
@@ -206,4 +207,18 @@ test "a touch screen's larger controls keep clear of the tree, and a finger can 
   wait(1s)
   tab.tap(css(".last"))
   expect chosen_row(tab).starts_with("… has bought a hundred goldfish.")
+}
+
+test "a branch that no home has any longer stays chosen" {
+  set_time_limit(16m)
+  tab = open_city()
+  _ = start_goldfish_from_afar(tab)
+  seek(tab, 609_061)
+  click_at(tab, home_window(13_667))
+  words = "The banker in the revolving door is serenading two goldfinches."
+  expect chosen_row(tab) == "{words} 1 / 1"
+
+  seek(tab, 911_540)
+  expect chosen_row(tab) == "{words} 0 / 0"
+  expect rows(tab)[0] == "… has bought a second goldfish. 473 / 40,000"
 }

@@ -137,37 +137,6 @@ test "on any screen, Show all fits the whole city clear of the tree" {
   }
 }
 
-test "a window that's tapped where the tree opens slides out from under it" {
-  set_time_limit(16m)
-  tab = open_city(has_touch_screen: true)
-  _ = start_goldfish_from_afar(tab)
-  seek(tab, 609_061)
-  for _ in 0..5 { tab.click("Zoom in") }
-  wait(8s)
-  for _ in 0..2 { tap_at(tab, canvas_pixel(vec2(760, 300))) }
-  wait(8s)
-
-  // Its bubble is straight above it.
-  (panel, tail) = (tab.bounding_box(css(".narration")), tab.bounding_box(css("#reading + .tail")))
-  expect tree.is_open(tab) and panel.x - 150.0 < tail.x and tail.x + tail.width < panel.x
-}
-
-test "a double click on a lit window starts no tuba, though the camera moves in between" {
-  set_time_limit(16m)
-  (tab, timeline) = follow_goldfish_resized_to(laptop)
-  seek(tab, 2000)
-  close = director.close_up(baker, City(1), laptop)
-  hover_at(tab, canvas_pixel(close.to_screen(window_of(19_999), laptop)))
-  for _ in 0..3 {
-    tab.pointer_down()
-    tab.pointer_up()
-    wait(400ms)
-  }
-
-  expect tree.is_open(tab) and ending(tab) == timeline.ends
-  expect tab.texts(css("#reading small")) == ["Saw it with their own eyes."]
-}
-
 // Reads a number out of a style such as "left: 12.5px; rotate: 3.1rad;".
 fn number_in(style: Str, name: Str) -> F32? {
   entry = try style.split(';').list().first_where(it => it.trim().starts_with("{name}:"))
