@@ -4,10 +4,11 @@ import ./camera { Camera, nearest_home }
 import ./city { City }
 import ./director
 import ./looking {
-  city_in_clearing, clearing_on, color_at, follow_goldfish_resized_to, grown, hue_error, look,
-  open_city, seek, speck, start_goldfish_from_afar,
+  city_in_clearing, clearing_on, color_at, follow_goldfish_on_laptop, follow_goldfish_resized_to,
+  grown, hue_error, look, open_city, seek, show_whole_city, speck, start_goldfish_from_afar,
+  style_of,
 }
-import ./pointing { canvas_pixel, city_point, drag_canvas, home_window, hover_at }
+import ./pointing { canvas_pixel, city_point, drag_canvas, home_window, hover_at, window_from_afar }
 import ./room
 import ./samples {
   baker, bakers_floor, default_screen, laptop, sentence, sideways_phone, supported_screens,
@@ -39,6 +40,23 @@ test "pointing at a window reads its version" {
   expect tab.texts(css("#reading")) == ["The baker suspects nothing."]
   hover_at(tab, city_point(vec2(380, -170)))
   expect tab.count(css("#reading")) == 0
+}
+
+test "a bubble says how its home heard, after how many retellings, and how much is true" {
+  set_time_limit(16m)
+  tab = follow_goldfish_on_laptop(60_000)
+  show_whole_city(tab)
+  for (home, words) in [
+    (20_020, "Heard by a banging on the pipes, 6 retellings from the start. True details: 5 of 5."),
+    (
+      20_014,
+      "Heard from someone on the walkway, 6 retellings from the start. True details: 5 of 5.",
+    ),
+    (25_830, "Heard down a tin-can telephone, 10 retellings from the start. True details: 4 of 5."),
+  ] {
+    hover_at(tab, window_from_afar(home, laptop))
+    expect tab.texts(css("#reading small")) == [words]
+  }
 }
 
 test "a window in the top row of the close-up can be read" {
@@ -137,9 +155,9 @@ test "the first whisper, the last telling and the subject's outburst are overhea
   expect 0.0 < F64(window.y) - bubble.y - bubble.height < 20.0
 }
 
-// Reads the colour out of a style such as "color: rgb(136, 252, 221);".
-fn color_in(style: Str) -> TestColor? {
-  levels = try style.strip_prefix("color: rgb(")?.strip_suffix(");")
+// Reads a colour such as "rgb(136, 252, 221)".
+fn color_in(text: Str) -> TestColor? {
+  levels = try text.strip_prefix("rgb(")?.strip_suffix(")")
   [r, g, b] = levels.split(',').list().filter_map(it => it.trim().to_int()) else return none
   TestColor { r, g, b }
 }
@@ -156,8 +174,8 @@ test "a false story is gold in neither its lamp nor its words" {
     expect hue_error(color_at(tab, whole_city(), window_of(home)), 40) >= 20
 
     hover_at(tab, home_window(home))
-    style = tab.attribute(css("#reading q"), "style") else panic("a version has a style")
-    expect color_in(style) is some(color) and hue_error(color, 40) >= 20
+    expect color_in(style_of(tab, css("#reading q"), "color")) is some(color)
+      and hue_error(color, 40) >= 20
   }
 }
 

@@ -1,5 +1,7 @@
-import test_tabs { css }
-import ./looking { open_city }
+import test_tabs { css, wait }
+import ./looking { ending, open_city, seek }
+import ./pointing { click_at, window_from_afar }
+import ./samples { baker, laptop }
 
 with test_tabs
 
@@ -32,4 +34,20 @@ test "a window can be chosen with the keys" {
   tab.press_in(css("canvas"), "left")
   tab.press("enter")
   expect tab.is_visible("Who lives here, and what are they keeping quiet?")
+}
+
+test "the same window and secret play out differently the second time" {
+  set_time_limit(16m)
+  tab = open_city(size: laptop)
+  click_at(tab, window_from_afar(baker, laptop))
+  tab.click("Another window")
+  wait(8s)
+  click_at(tab, window_from_afar(baker, laptop))
+  tab.click("Let it slip")
+  expect ending(tab) == 898_421
+
+  seek(tab, 898_421)
+  expect tab.texts(css(".tally span")) == ["40,000 of 40,000 homes", "343 versions"]
+  expect tab.texts(css(".mishearings q")).last()
+    == "The admiral from the seashore has buttered a secret swordfish."
 }

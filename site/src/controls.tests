@@ -1,5 +1,7 @@
-import test_tabs { css }
-import ./looking { grown, open_city, resize_to, seek, start_goldfish_from_afar }
+import test_tabs { css, wait }
+import ./looking {
+  follow_goldfish_on_laptop, grown, open_city, resize_to, seek, start_goldfish_from_afar,
+}
 import ./samples { supported_screens }
 
 with test_tabs
@@ -42,6 +44,18 @@ test "every arrow does so from any moment, even held down, and a drag is finer" 
   tab.point_at("Time", 60.5, 8.0)
   tab.pointer_up()
   expect tab.value("Time").to_int() is some(after) and 0 < after - before < 5000
+}
+
+test "holding Time's thumb doesn't pause" {
+  set_time_limit(16m)
+  tab = follow_goldfish_on_laptop(60_000)
+  tab.click("Play")
+  tab.point_at("Time", 30.0, 8.0)
+  tab.pointer_down()
+  held = tab.texts(css(".tally span"))
+  wait(2s)
+  expect tab.is_visible("Pause") and tab.texts(css(".tally span")) != held
+  tab.pointer_up()
 }
 
 test "on a touch screen, neither the controls nor the narration covers a zoom button" {

@@ -7,7 +7,7 @@ import ./director
 import ./genealogy
 import ./looking {
   center_of, city_in_clearing, ending, follow_goldfish_on_laptop, follow_goldfish_resized_to, grown,
-  is_within, open_city, seek, speck, start_goldfish_from_afar,
+  is_within, open_city, seek, show_whole_city, speck, start_goldfish_from_afar,
 }
 import ./luck { Tuba }
 import ./network { Home }
@@ -119,6 +119,39 @@ test "a click acts on the window that it came down on, though the camera moves b
   wait(400ms)
   tab.pointer_up()
   expect tab.texts(css(".composer span")) == ["on the thirteenth floor"]
+}
+
+test "a right click on a dark window starts no tuba, and a left click does" {
+  set_time_limit(16m)
+  tab = follow_goldfish_on_laptop(60_000)
+  show_whole_city(tab)
+  hover_at(tab, canvas_pixel(vec2(640, 380)))
+  tab.right_click(css("canvas"))
+  expect ending(tab) == 911_540
+
+  click_at(tab, canvas_pixel(vec2(640, 380)))
+  expect ending(tab) == 915_215
+}
+
+test "the window that opened the tree stays pointed at until the mouse has moved four pixels" {
+  set_time_limit(16m)
+  tab = follow_goldfish_on_laptop(60_000)
+  click_at(tab, canvas_pixel(vec2(720, 380)))
+  wait(8s)
+  hover_at(tab, canvas_pixel(vec2(723, 380)))
+  expect tab.texts(css("#reading q"))
+    == ["The baker on the thirteenth floor has bought seven goldfish."]
+
+  hover_at(tab, canvas_pixel(vec2(724, 380)))
+  expect tab.texts(css("#reading span")) == ["Hasn’t heard a thing."]
+}
+
+test "with the tree closed, a click on the title or the caption reaches the window behind it" {
+  set_time_limit(16m)
+  tab = follow_goldfish_on_laptop(60_000)
+  words = tab.bounding_box(css(each(".narration h1", ".narration [role=status]")))
+  click_at(tab, screen_pixel(center_of(words)))
+  expect tab.texts(css("#reading")) == ["Hasn’t heard a thing."] and ending(tab) != 911_540
 }
 
 // Enter
@@ -317,6 +350,40 @@ test "whatever comes between two taps, the later one only reads" {
     expect (interruption, ending(tab)) == (interruption, some(quiet.ends))
     expect tab.has_text(css("#reading"), "Tap again")
   }
+}
+
+test "a turn of the wheel makes the next tap a first one, even if it moves nothing" {
+  set_time_limit(16m)
+  tab = follow_goldfish_on_laptop(60_000, has_touch_screen: true)
+  show_whole_city(tab)
+  window = canvas_pixel(vec2(900, 500))
+  tap_at(tab, window)
+  expect tab.has_text(css("#reading"), "Tap again")
+
+  tab.scroll_by(css("canvas"), 0.0, 300.0)
+  expect tab.has_text(css("#reading"), "Tap twice")
+  tap_at(tab, window)
+  expect tab.has_text(css("#reading"), "Tap again") and ending(tab) == 911_540
+  tap_at(tab, window)
+  expect ending(tab) == 907_508
+}
+
+test "a first tap doesn't carry over to the next rumour, even if only keys are used in between" {
+  set_time_limit(16m)
+  tab = open_city(has_touch_screen: true)
+  _ = start_goldfish_from_afar(tab)
+  seek(tab, 0)
+  tap_at(tab, home_window(one_home))
+  expect tab.has_text(css("#reading"), "Tap again to start")
+
+  for button in ["New secret", "Choose one for me", "Let it slip", "Pause"] {
+    tab.press_in(button, "enter")
+  }
+
+  tab.press_in(css("canvas"), "0")
+  seek(tab, 0)
+  tap_at(tab, home_window(one_home))
+  expect tab.has_text(css("#reading"), "Tap again to start")
 }
 
 test "a second tap counts however long after, and wherever the camera has taken the window" {

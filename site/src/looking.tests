@@ -10,9 +10,9 @@ import ./camera { Camera, window_center }
 import ./city { City }
 import ./layout { Box }
 import ./measures { whole }
-import ./pointing { canvas_pixel, click_at, hover_at }
+import ./pointing { canvas_pixel, click_at, hover_at, window_from_afar }
 import ./room { Room, middle_of, size_of }
-import ./samples { baker, default_screen, goldfish, laptop, window_of }
+import ./samples { baker, default_screen, goldfish, laptop }
 import ./timeline { Timeline }
 
 // The software GPU is slow, so nothing is drawn until `look` is called.
@@ -62,8 +62,7 @@ pub fn ending(tab: BrowserTab) -> Int? { tab.attribute("Time", "max")?.to_int() 
 // Gives the baker his secret on a fresh page of this size, and pauses at once. The camera follows
 // the story.
 fn start_goldfish(tab: BrowserTab, size: Vec2) {
-  camera = Camera.whole_city(City(1).height(), size)
-  click_at(tab, canvas_pixel(camera.to_screen(window_of(baker), size)))
+  click_at(tab, window_from_afar(baker, size))
   tab.click("Let it slip")
   tab.click("Pause")
 }
@@ -76,8 +75,8 @@ pub fn start_goldfish_from_afar(tab: BrowserTab) -> Timeline {
 }
 
 // Opens it on a laptop, with the camera following the story.
-pub fn follow_goldfish_on_laptop(paused_at: Int) -> BrowserTab {
-  tab = open_city(size: laptop)
+pub fn follow_goldfish_on_laptop(paused_at: Int, has_touch_screen: Bool = false) -> BrowserTab {
+  tab = open_city(has_touch_screen: has_touch_screen, size: laptop)
   start_goldfish(tab, laptop)
   seek(tab, paused_at)
   tab
@@ -95,6 +94,11 @@ pub fn follow_goldfish_resized_to(size: Vec2) -> (BrowserTab, Timeline) {
   (tab, timeline)
 }
 
+pub fn show_whole_city(tab: BrowserTab) {
+  tab.click("Show all")
+  wait(8s)
+}
+
 // Drags the rumour to a moment, and lets the light and the camera settle.
 pub fn seek(tab: BrowserTab, time: Int) {
   tab.type("Time", "{time}")
@@ -108,6 +112,13 @@ pub fn clearing_on(size: Vec2) -> Box { Room(whole(size.x), whole(size.y), true)
 pub fn city_in_clearing(size: Vec2) -> Camera {
   Camera.whole_city(City(1).height(), size_of(clearing_on(size)))
     .shifted_to(middle_of(clearing_on(size)), size)
+}
+
+// Reads one value out of an element's style, such as "left: 12.5px; rotate: 3.1rad;".
+pub fn style_of(tab: BrowserTab, target: Str, name: Str) -> Text {
+  style = tab.attribute(target, "style") else panic("it has no style")
+  values = style.split(';').list().filter_map(entry => entry.trim().strip_prefix("{name}: "))
+  values.first() else panic("its style has no {name}")
 }
 
 pub fn grown(box: BoundingBox, by: F32) -> BoundingBox {

@@ -1,15 +1,45 @@
 import shading { vec2 }
 import test_tabs { css, wait }
-import ./camera { window_center }
+import ./camera { Camera, nearest_home, window_center }
 import ./city { City }
 import ./looking {
-  city_in_clearing, follow_goldfish_resized_to, grown, is_within, open_city, seek, speck,
-  start_goldfish_from_afar,
+  center_of, city_in_clearing, follow_goldfish_on_laptop, follow_goldfish_resized_to, grown,
+  is_within, open_city, seek, speck, start_goldfish_from_afar, style_of,
 }
-import ./pointing { canvas_pixel, drag_canvas, hover_at }
+import ./pointing { canvas_pixel, click_at, drag_canvas, hover_at }
 import ./samples { baker, laptop, sentence, supported_screens, window_of }
 
 with test_tabs
+
+test "the caption changes at just the moment that each of the last acts begins" {
+  set_time_limit(16m)
+  tab = follow_goldfish_on_laptop(0)
+  for (now, caption) in [
+    (874_039, "Only one window is still dark. Somebody really ought to tell the baker."),
+    (874_040, "Here comes someone now."),
+    (883_039, "Here comes someone now."),
+    (895_039, "The baker is scandalised, and simply has to tell the neighbours."),
+    (895_040, "And this is how it got there."),
+  ] {
+    seek(tab, now)
+    expect tab.texts(css(".narration [role=status]")) == [caption]
+  }
+}
+
+test "the narration keeps to the other half of town from the subject" {
+  set_time_limit(16m)
+  (pixel, home, column, is_on_right) =
+    each((vec2(640, 380), 20_110, 199, true), (vec2(640, 450), 16_688, 200, false))
+  (tab, city) = (open_city(size: laptop), City(1))
+  first = Camera.whole_city(city.height(), laptop)
+  expect nearest_home(city, first.to_city(pixel, laptop), first.reach()) == home
+  expect city.address(home).column == column
+
+  click_at(tab, canvas_pixel(pixel))
+  box = tab.bounding_box(css(".narration"))
+  expect box.y == 16.0
+  expect if is_on_right { box.x + box.width == 1264.0 } else { box.x == 16.0 }
+}
 
 test "the reveal keeps its Truth line in sight, and its list off the winning chain" {
   set_time_limit(16m)
@@ -72,6 +102,20 @@ test "every pin's number can be read, and each is on its window or has a line to
   }
 
   expect leaders.is_empty()
+}
+
+test "pins keep their places, and each is the colour of the mishearing that has its number" {
+  set_time_limit(16m)
+  tab = follow_goldfish_on_laptop(911_540)
+  middles = tab.bounding_boxes(css(".pin")).map(center_of)
+  expect [1, 5, 11].map(number => middles[number - 1])
+    == [vec2(135, 435), vec2(310, 314), vec2(540, 205)]
+
+  expect style_of(tab, css(".pin", text: "1"), "background-color") == "rgb(252, 163, 136)"
+  for number in 1..=11 {
+    color = style_of(tab, css(".pin", text: "{number}"), "background-color")
+    expect color == style_of(tab, css(".mishearings dd:nth-of-type({number}) q"), "color")
+  }
 }
 
 test "the list stays short if the viewer has kept the camera, and still shows the truth" {

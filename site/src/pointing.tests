@@ -2,6 +2,7 @@
 import shading { Vec2 }
 import test_tabs { BrowserTab, css, wait }
 import ./camera { Camera }
+import ./city { City }
 import ./network { Home }
 import ./samples { default_screen, whole_city, window_of }
 
@@ -21,6 +22,11 @@ pub fn city_point(at: Vec2, camera: Camera = whole_city()) -> Spot {
 
 pub fn home_window(home: Home, camera: Camera = whole_city()) -> Spot {
   city_point(window_of(home), camera: camera)
+}
+
+// A home's window, on a screen of any size that shows the whole city.
+pub fn window_from_afar(home: Home, size: Vec2) -> Spot {
+  canvas_pixel(Camera.whole_city(City(1).height(), size).to_screen(window_of(home), size))
 }
 
 pub fn hover_at(tab: BrowserTab, spot: Spot) {

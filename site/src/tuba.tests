@@ -3,11 +3,14 @@ import shading { vec2 }
 import test_tabs { BrowserTab, css }
 import ./city { City }
 import ./director
-import ./looking { color_at, look, open_city, seek, start_goldfish_from_afar }
+import ./looking {
+  color_at, ending, follow_goldfish_on_laptop, look, open_city, seek, show_whole_city,
+  start_goldfish_from_afar,
+}
 import ./luck { Luck, Tuba }
 import ./network { Home }
-import ./pointing { click_at, home_window, hover_at, tap_at }
-import ./samples { baker, default_screen, window_of }
+import ./pointing { click_at, home_window, hover_at, tap_at, window_from_afar }
+import ./samples { baker, default_screen, laptop, window_of }
 import ./story { Story }
 import ./tree { chosen_row, rows }
 
@@ -96,6 +99,28 @@ test "a player's bubble says that they're too busy, from when they hear until th
   expect tab.count(css("#reading q")) == 1 and not tab.has_text(css("#reading"), busy)
   click_at(tab, home_window(player))
   expect chosen_row(tab).starts_with("… has bought a second goldfish.")
+}
+
+test "a tuba still begins at its own time when another is started after a rewind" {
+  set_time_limit(16m)
+  tab = follow_goldfish_on_laptop(60_000)
+  show_whole_city(tab)
+  click_at(tab, window_from_afar(10_494, laptop))
+  expect ending(tab) == 892_947
+
+  seek(tab, 30_000)
+  click_at(tab, window_from_afar(34_037, laptop))
+  expect ending(tab) == 882_976
+  seek(tab, 882_976)
+  expect tab.texts(css(".tally span")) == ["40,000 of 40,000 homes", "511 versions"]
+
+  for now in [59_999, 60_000] {
+    seek(tab, now)
+    hover_at(tab, window_from_afar(10_494, laptop))
+    expect tab.texts(css("#reading q"))
+      == ["The duchess on the thirteenth floor has bought a second goldfish."]
+    expect tab.texts(css("#reading small")).has(busy) == (now == 60_000)
+  }
 }
 
 test "two taps each start two tubas, and a rewind takes both away" {

@@ -3,7 +3,7 @@ import ./camera { nearest_home, window_center }
 import ./city { City }
 import ./looking {
   brightness, city_in_clearing, clearing_on, color_at, ending, follow_goldfish_resized_to, grown,
-  hue_error, is_within, look, open_city, resize_to, seek, speck, start_goldfish_from_afar,
+  hue_error, is_within, look, open_city, resize_to, seek, speck, start_goldfish_from_afar, style_of,
 }
 import ./network { Home }
 import ./pointing {
@@ -137,10 +137,10 @@ test "on any screen, Show all fits the whole city clear of the tree" {
   }
 }
 
-// Reads a number out of a style such as "left: 12.5px; rotate: 3.1rad;".
-fn number_in(style: Str, name: Str) -> F32? {
-  entry = try style.split(';').list().first_where(it => it.trim().starts_with("{name}:"))
-  F32(try (try entry.cut(':').1).replace("px", "").replace("rad", "").trim().to_float())
+// One of the numbers that place the quote's tail, in pixels or radians.
+fn tail_number(tab: BrowserTab, name: Str) -> F32? {
+  value = style_of(tab, css("#overheard + .tail"), name)
+  F32(try value.replace("px", "").replace("rad", "").to_float())
 }
 
 // The tail of the subject's outburst ends at their window's frame. Time is put back before the
@@ -148,11 +148,10 @@ fn number_in(style: Str, name: Str) -> F32? {
 fn find_subject(tab: BrowserTab, timeline: Timeline, zoom: F32) -> Vec2? {
   now = tab.value("Time")
   tab.type("Time", "{timeline.arrival().ends}")
-  tail = try tab.attribute(css("#overheard + .tail"), "style")
+  root = vec2(try tail_number(tab, "left"), try tail_number(tab, "top"))
+  (length, angle) = (try tail_number(tab, "border-top-width"), try tail_number(tab, "rotate"))
   tab.type("Time", now)
 
-  root = vec2(try number_in(tail, "left"), try number_in(tail, "top"))
-  (length, angle) = (try number_in(tail, "border-top-width"), try number_in(tail, "rotate"))
   root + vec2(-angle.sin(), angle.cos()) * (length + 0.7 * zoom + 4)
 }
 
