@@ -2,18 +2,18 @@
 import browser
 import ./bubbles { Bubbles, Pins }
 import ./controls { Controls, ZoomButtons }
+import ./input
 import ./narration { Narration }
 import ./playback
-import ./presses
 import ./stage { Stage }
 import ./tree
 
 view Page() {
   <main
     class="dark"
-    on.mount={presses.watch(element)}
-    on.pointerdown={presses.press(event)}
-    on.pointerup={presses.lift(event)}
+    on.mount={input.watch_for_stray_presses(element)}
+    on.pointerdown={input.aim_press(event)}
+    on.pointerup={input.time_release(event)}
     on.keydown.escape={tree.close()}
   >
     <Stage/>

@@ -2,6 +2,7 @@
 import browser
 import shading { Vec2, vec2 }
 import ./camera { window_center }
+import ./input { Effect }
 import ./layout { Box, Bubble, Surroundings }
 import ./ledger { Hue, Telling, Time }
 import ./means { Means }
@@ -9,9 +10,8 @@ import ./measures { whole }
 import ./narration { Version }
 import ./network { Home }
 import ./pins { Point }
-import ./playback { Effect }
+import ./playback
 import ./room
-import ./stage
 import ./timeline { Timeline }
 import ./viewpoint
 import ./vocabulary { outburst, phrase }
@@ -81,13 +81,13 @@ fn speaker(timeline: Timeline, now: Time) -> Home? {
 }
 
 fn reading_place(around: Surroundings) -> Box? {
-  layout.place_reading(try bubble_for(try viewpoint.pointed_home, measures.reading_size), around)
+  layout.place_reading(try bubble_for(try input.pointed_home, measures.reading_size), around)
 }
 
 pub view Bubbles(timeline: Frozen<Timeline>) {
   quoted_home = speaker(timeline.value, playback.now)
   windows =
-    [playback.subject, quoted_home, viewpoint.pointed_home].filter_map(home => window_box(try home))
+    [playback.subject, quoted_home, input.pointed_home].filter_map(home => window_box(try home))
   around = Surroundings { ..measures.surroundings, sights: measures.surroundings.sights + windows }
   reading = reading_place(around)
 
@@ -101,7 +101,7 @@ pub view Bubbles(timeline: Frozen<Timeline>) {
       <Overheard timeline={timeline}/>
     </Balloon>
   }
-  if viewpoint.pointed_home is some(home) and reading is not none {
+  if input.pointed_home is some(home) and reading is not none {
     <Balloon id="reading" home={home} place={reading}>
       <Reading timeline={timeline} home={home}/>
     </Balloon>
@@ -140,7 +140,7 @@ view Reading(timeline: Frozen<Timeline>, home: Home) {
     <small>"The {phrase(timeline.secret(), :who, 0)} suspects nothing."</small>
   } else {
     <span>"Hasn’t heard a thing."</span>
-    if playback.effect_of_click(home) is not none {
+    if input.effect_of_click(home) is not none {
       <small>
         "{how_to(:start_tuba(home))} to start their tuba practice. They’ll be too busy to gossip, and one in three nearby will mishear."
       </small>
@@ -149,11 +149,11 @@ view Reading(timeline: Frozen<Timeline>, home: Home) {
 }
 
 fn how_to(effect: Effect) -> Str {
-  if viewpoint.is_by_finger {
-    return if playback.offered == effect { "Tap again" } else { "Tap twice" }
+  if input.is_by_finger {
+    return if input.offered == effect { "Tap again" } else { "Tap twice" }
   }
 
-  if effect is :open_branch(_) and stage.has_focus { "Click or press Enter" } else { "Click" }
+  if effect is :open_branch(_) and input.has_focus { "Click or press Enter" } else { "Click" }
 }
 
 fn provenance(position: Size, timeline: Timeline) -> Text {

@@ -70,7 +70,7 @@ view PlayButton() {
 
   <button
     class="icon ghost"
-    class.once={playback.is_over}
+    data-double-click={if playback.is_over { "acts-once" } else { none }}
     aria-label={label}
     on.click={if playback.is_over { playback.replay() } else { playback.toggle_pause() }}
   >

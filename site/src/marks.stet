@@ -1,6 +1,7 @@
 // What's drawn over the city on this frame.
 import ./camera { window_center }
 import ./family
+import ./input
 import ./ledger { Telling }
 import ./paint/birthplace { Birthplace }
 import ./paint/rings { Ring }
@@ -8,7 +9,6 @@ import ./paint/scene { Marks }
 import ./paint/threads { Stitch }
 import ./playback
 import ./timeline { Timeline }
-import ./viewpoint
 
 pub fn current() -> Marks {
   Marks {
@@ -34,7 +34,7 @@ fn outsiders() -> List<Bool>? {
 
 fn rings() -> List<Ring> {
   is_unaware = playback.act is not some(:scandal | :reveal)
-  [(playback.subject, is_unaware), (viewpoint.pointed_home, false)].filter_map(
+  [(playback.subject, is_unaware), (input.pointed_home, false)].filter_map(
     ((home, is_beacon)) => Ring {
       center: window_center(playback.city.address(try home)),
       is_beacon,
@@ -50,7 +50,7 @@ fn stitches() -> List<Stitch> {
 }
 
 fn pointed_chain(timeline: Timeline) -> List<Telling> {
-  home = viewpoint.pointed_home else return []
+  home = input.pointed_home else return []
   position = timeline.latest_heard(home, playback.now) else return []
   timeline.rumour.ledger.chain_to(position)
 }

@@ -25,12 +25,6 @@ pub var is_paused = false
 // The branch at which the family tree is open, or none while it's closed.
 pub var chosen_branch: Size? = none
 
-// What a click on a window does during a rumour.
-pub type Effect = start_tuba(Home) | open_branch(Home)
-
-// What one more tap would do.
-pub var offered: Effect? = none
-
 // This changes whenever the GPU needs a new copy of the city or the rumour.
 pub var edition = 0
 
@@ -91,19 +85,6 @@ pub fn whisper(secret: Story) {
 
 pub fn is_playing_tuba(home: Home) -> Bool { @sounding_tubas.any(tuba => tuba.player == home) }
 
-// Only somebody who hasn't heard yet has time for the tuba.
-pub fn effect_of_click(home: Home) -> Effect? {
-  playing = try @timeline
-  if playing.latest_heard(home, @now) is not none { return :open_branch(home) }
-
-  is_free = home != playing.subject() and not is_playing_tuba(home)
-  if is_free { :start_tuba(home) } else { none }
-}
-
-pub fn offer(effect: Effect) { @offered = effect }
-
-pub fn withdraw_offer() { @offered = none }
-
 // The rumour is worked out again, and goes differently from now on.
 pub fn start_tuba(home: Home) {
   playing = @timeline else return
@@ -123,7 +104,7 @@ pub fn close_tree() { @chosen_branch = none }
 
 // Puts all the lights out, ready for another secret.
 pub fn forget() {
-  (@subject, @timeline, @offered, @now) = (none, none, none, 0)
+  (@subject, @timeline, @now) = (none, none, 0)
   close_tree()
   @attempt += 1
   @edition += 1

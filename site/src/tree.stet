@@ -23,7 +23,8 @@ pub view TreeButton() {
 
   <button
     id="tree-button"
-    class="small once"
+    class="small"
+    data-double-click="acts-once"
     on.click={if is_open { close() } else { playback.choose_branch(truth) }}
   >
     <Icon name={if is_open { icons.x } else { icons.network }}/>

@@ -1,15 +1,14 @@
-// Where the camera is, who's in charge of it, and what the pointer is over.
+// Where the camera is, and who's in charge of it.
 import shading { Vec2, exp, vec2 }
 import extra/gestures { Motion }
 import ./architecture
-import ./camera { Camera, nearest_home, window_center }
+import ./camera { Camera, window_center }
 import ./director
 import ./layout { Box }
 import ./measures { box_between, whole }
 import ./network { Home }
 import ./paint/rings { beacon_radius }
 import ./playback
-import ./presses { tremble }
 import ./room { Room, middle_of, size_of }
 
 // The size of the canvas, in the page's pixels.
@@ -44,35 +43,6 @@ live clearing = if @is_screen_shared {
 pub live middle = middle_of(@clearing)
 pub live widest = framed(Camera.whole_city(playback.city.height(), size_of(@clearing)))
 pub live pace = playback.act.map(act => director.pace(act, @camera.zoom)) else 1
-
-var pointer: Vec2? = none
-
-// A finger can only point by tapping, and then leaves the screen. So the window that it tapped
-// stays pointed at, wherever the camera takes it. So does one that was clicked to open the tree,
-// until the mouse moves.
-pub var is_by_finger = false
-var tapped_home: Home? = none
-
-// The window that's under the pointer, or failing that, within a fingertip of it.
-pub live pointed_home = if @tapped_home is none and @pointer is some(point) {
-  nearest_home(playback.city.value, @camera.to_city(point, @screen), @camera.reach())
-} else {
-  @tapped_home
-}
-
-pub fn point_at(point: Vec2?, is_by_finger: Bool = false) {
-  (@pointer, @is_by_finger, @tapped_home) = (point, is_by_finger, none)
-}
-
-pub fn stay_on(home: Home) { @tapped_home = home }
-
-// Whether the mouse is still where it clicked, give or take a tremble.
-pub fn is_resting_at(point: Vec2) -> Bool {
-  @tapped_home is not none
-    and not @is_by_finger
-    and @pointer is some(clicked)
-    and (point - clicked).length() < tremble
-}
 
 pub fn resize(size: Vec2) { @screen = size }
 
@@ -155,7 +125,6 @@ task follow_each_new_subject {
   restart on playback.subject
 
   @chosen = none
-  point_at(none)
 }
 
 fn moved(from: Camera, motion: Motion) -> Camera {
