@@ -2,16 +2,16 @@
 import browser
 import shading { Vec2, vec2 }
 import ./camera { window_center }
+import ./geometry { Box, Point }
 import ./input { Effect }
-import ./layout { Box, Bubble, Surroundings }
+import ./layout { Bubble, Surroundings }
 import ./ledger { Hue, Telling, Time }
 import ./means { Means }
-import ./measures { whole }
+import ./measures
 import ./narration { Version }
 import ./network { Home }
-import ./pins { Point }
+import ./pins
 import ./playback
-import ./room
 import ./timeline { Timeline }
 import ./viewpoint
 import ./vocabulary { outburst, phrase }
@@ -28,7 +28,7 @@ view Balloon(id: HtmlName, home: Home, place: Box?, children: view()) {
   >
     children()
   </div>
-  if place is some(box) { <Tail box={box} window={on_screen(home)}/> }
+  if place is some(box) { <Tail box={box} window={viewpoint.on_screen(home)}/> }
 }
 
 // It starts from under the nearest part of the bubble, and stops at the window's frame.
@@ -46,17 +46,10 @@ view Tail(box: Box, window: Vec2) {
   ></span>
 }
 
-fn on_screen(home: Home) -> Vec2 {
-  viewpoint.camera.to_screen(window_center(playback.city.address(home)), viewpoint.screen)
-}
-
 fn half_window() -> F32 { 0.7 * viewpoint.camera.zoom }
 
 // This leaves room round the window for a tail.
-fn window_box(home: Home) -> Box {
-  (middle, reach) = (on_screen(home), half_window() + 8)
-  measures.box_between(middle - reach, middle + reach)
-}
+fn window_box(home: Home) -> Box { Box.around(viewpoint.on_screen(home), half_window() + 8) }
 
 // A home has a bubble only while its window is in sight.
 fn bubble_for(home: Home, size: (Int, Int)) -> Bubble? {
@@ -170,9 +163,9 @@ fn provenance(position: Size, timeline: Timeline) -> Text {
 pub view Pins(timeline: Frozen<Timeline>) {
   // They're all placed from the start, so that none has to move when the next appears.
   live mishearings = timeline.turning_points(timeline.winning_chain.size).map(((_, it)) => it)
-  live windows = @mishearings.map(telling => on_screen(telling.listener))
+  live windows = @mishearings.map(telling => viewpoint.on_screen(telling.listener))
   live places = pins.place(
-    @windows.map(it => Point { x: whole(it.x.round()), y: whole(it.y.round()) }),
+    @windows.map(Point.nearest),
     measures.surroundings.screen,
     [measures.surroundings.narration] + measures.surroundings.sights,
   )
@@ -182,7 +175,7 @@ pub view Pins(timeline: Frozen<Timeline>) {
       number={k + 1}
       hue={@mishearings[k].hue}
       window={@windows[k]}
-      middle={@places[k].map(room.middle_of) else @windows[k]}
+      middle={@places[k].map(place => place.middle()) else @windows[k]}
     />
   }
 }

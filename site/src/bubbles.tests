@@ -9,7 +9,6 @@ import ./looking {
   style_of,
 }
 import ./pointing { canvas_pixel, city_point, drag_canvas, home_window, hover_at, window_from_afar }
-import ./room
 import ./samples {
   baker, bakers_floor, default_screen, laptop, sentence, sideways_phone, supported_screens,
   whole_city, window_of,
@@ -252,8 +251,8 @@ test "on any screen, wherever the pointer is, bubbles keep apart and point to th
     seek(tab, now)
     camera = if is_tree_open {
       clearing = clearing_on(size)
-      director.shot(timeline, now, city, room.size_of(clearing))
-        .shifted_to(room.middle_of(clearing), size)
+      director.shot(timeline, now, city, clearing.frame())
+        .shifted_to(clearing.middle(), size)
         .kept_within(city_in_clearing(size), size)
     } else if now == timeline.ends {
       city_in_clearing(size)

@@ -1,32 +1,12 @@
 // Finds room on the screen for the bubbles, and for the subject's window. Everything here is in
 // whole pixels of the page.
-
-// The least space between a bubble and whatever it keeps clear of.
-const gap = 6
-
-pub data Box { left: Int = 0, top: Int = 0, right: Int = 0, bottom: Int = 0 }
+import ./geometry { Box, are_apart, gap, is_inside }
 
 // A bubble that's yet to be placed, and the window that it points to.
 pub data Bubble { width: Int, height: Int, window: Box }
 
 // Bubbles have to keep off the narration, and keep off the other `sights` if they can.
 pub data Surroundings { screen: Box, narration: Box, sights: List<Box> }
-
-pub fn Box.is_clear_of(self, other: Box) -> Bool {
-  @right + gap <= other.left
-    or other.right + gap <= @left
-    or @bottom + gap <= other.top
-    or other.bottom + gap <= @top
-}
-
-// Whether it's wholly on the screen, and clear of all these other words.
-pub fn Box.fits(self, screen: Box, words: [Box]) -> Bool {
-  screen.left <= @left
-    and @right <= screen.right
-    and screen.top <= @top
-    and @bottom <= screen.bottom
-    and words.all(other => @is_clear_of(other))
-}
 
 fn Bubble.at(self, left: Int, top: Int) -> Box {
   Box { left, top, right: left + @width, bottom: top + @height }
@@ -47,19 +27,6 @@ spec fn has_room_at(left: Int, top: Int, bubble: Bubble, screen: Box, words: [Bo
         or top + bubble.height + gap <= other.top
         or other.bottom + gap <= top
     }
-}
-
-pub spec fn is_inside(box: Box, screen: Box) -> Bool {
-  screen.left <= box.left
-    and box.right <= screen.right
-    and screen.top <= box.top
-    and box.bottom <= screen.bottom
-}
-
-// Says that no point is inside both.
-pub spec fn are_apart(one: Box, other: Box) -> Bool {
-  min(one.right, other.right) <= max(one.left, other.left)
-    or min(one.bottom, other.bottom) <= max(one.top, other.top)
 }
 
 spec fn has_size_of(box: Box, bubble: Bubble) -> Bool {

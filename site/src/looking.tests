@@ -8,11 +8,10 @@ import shading { Vec2, vec2 }
 import test_tabs { BoundingBox, BrowserTab, TestColor, css, open_blank_tab, wait }
 import ./camera { Camera, window_center }
 import ./city { City }
-import ./layout { Box }
-import ./measures { whole }
+import ./geometry { Box, whole }
 import ./pointing { canvas_pixel, click_at, hover_at, window_from_afar }
-import ./room { Room, middle_of, size_of }
 import ./samples { baker, default_screen, goldfish, laptop }
+import ./sharing { Shares }
 import ./timeline { Timeline }
 
 // The software GPU is slow, so nothing is drawn until `look` is called.
@@ -106,12 +105,12 @@ pub fn seek(tab: BrowserTab, time: Int) {
 }
 
 // The part of a screen that's left for the city beside a long list about the baker.
-pub fn clearing_on(size: Vec2) -> Box { Room(whole(size.x), whole(size.y), true).clearing }
+pub fn clearing_on(size: Vec2) -> Box { Shares(whole(size.x), whole(size.y), true).clearing }
 
 // The whole city, in that clearing.
 pub fn city_in_clearing(size: Vec2) -> Camera {
-  Camera.whole_city(City(1).height(), size_of(clearing_on(size)))
-    .shifted_to(middle_of(clearing_on(size)), size)
+  Camera.whole_city(City(1).height(), clearing_on(size).frame())
+    .shifted_to(clearing_on(size).middle(), size)
 }
 
 // Reads one value out of an element's style, such as "left: 12.5px; rotate: 3.1rad;".

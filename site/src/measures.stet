@@ -1,8 +1,9 @@
-// How much room the page's words take up, which only the browser knows.
+// How much of the screen the page's words take up, which only the browser knows.
 import browser
 import page
-import shading { Vec2, vec2 }
-import ./layout { Box, Surroundings }
+import shading { vec2 }
+import ./geometry { Box }
+import ./layout { Surroundings }
 
 // Bubbles stay this far inside the screen.
 const margin = 5
@@ -28,31 +29,13 @@ fn measure() {
     sights: [".controls", ".zoom-corner > *"].filter_map(selector => box_of(selector)),
   }
 
-  if box_of("#reading") is some(box) {
-    @reading_size = (box.right - box.left, box.bottom - box.top)
-  }
+  if box_of("#reading") is some(box) { @reading_size = (box.width(), box.height()) }
 
-  if box_of("#overheard") is some(box) {
-    @quote_size = (box.right - box.left, box.bottom - box.top)
-  }
+  if box_of("#overheard") is some(box) { @quote_size = (box.width(), box.height()) }
 }
 
 fn box_of(selector: Str) -> Box? {
   rect = try page.rect(selector)
   corner = vec2(F32(rect.x), F32(rect.y))
-  box_between(corner, corner + vec2(F32(rect.width), F32(rect.height)))
-}
-
-// Rounds outward, to whole pixels.
-pub fn box_between(top_left: Vec2, bottom_right: Vec2) -> Box {
-  Box {
-    left: whole(top_left.x.floor()),
-    top: whole(top_left.y.floor()),
-    right: whole(bottom_right.x.ceil()),
-    bottom: whole(bottom_right.y.ceil()),
-  }
-}
-
-pub fn whole(pixels: F32) -> Int {
-  pixels.to_int() else panic("a place on the screen is a number")
+  Box.between(corner, corner + vec2(F32(rect.width), F32(rect.height)))
 }

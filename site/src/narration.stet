@@ -40,8 +40,8 @@ pub view Narration() {
     class="narration"
     class.on-right={viewpoint.are_words_on_right}
     class.docked={viewpoint.is_screen_shared}
-    style.--panel-width="{panel.right - panel.left}px"
-    style.--panel-height="{panel.bottom - panel.top}px"
+    style.--panel-width="{panel.width()}px"
+    style.--panel-height="{panel.height()}px"
     on.mount={measures.watch(element)}
   >
     <h1 class.small={playback.subject is not none}>

@@ -1,19 +1,12 @@
 // Finds a place for each of the reveal's numbered pins, in whole pixels of the page.
-import ./layout { Box, are_apart, is_inside }
+import ./geometry { Box, Point, are_apart, is_inside }
 
 pub const pin_size = 20
-
-pub data Point { x: Int, y: Int }
 
 // The ways in which a pin may move aside: nearest first, and upward if there's a choice.
 const steps: List<Point> = List
   .filled_by(41 * 41, k => Point { x: (k % 41 - 20) * 8, y: (k / 41 - 20) * 8 })
   .sorted_by(step => (step.x * step.x + step.y * step.y, step.y))
-
-// The box that reaches this far to each side of a point.
-fn Point.grown(self, reach: Int) -> Box {
-  Box { left: @x - reach, top: @y - reach, right: @x + reach, bottom: @y + reach }
-}
 
 spec fn is_readable(pin: Box, screen: Box, others: [Box]) -> Bool {
   pin.right - pin.left == pin_size

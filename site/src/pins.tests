@@ -1,8 +1,8 @@
 import shading { Vec2, vec2 }
 import ./camera { Camera }
-import ./measures { whole }
-import ./room { Room, middle_of, size_of }
+import ./geometry { whole }
 import ./samples { supported_screens }
+import ./sharing { Shares }
 
 const open_screen = Box { right: 800, bottom: 400 }
 
@@ -25,13 +25,12 @@ test "a pin comes out from under words, but isn't pulled in from off the screen"
 // with a list that's as long as it can be.
 fn expect_room(offsets: [(Int, Int)], corner: u8, size: Vec2, is_on_right: Bool) {
   (width, height) = (whole(size.x), whole(size.y))
-  Room { panel, clearing } = Room(width, height, is_on_right)
-  camera = Camera.whole_city(190, size_of(clearing)).shifted_to(middle_of(clearing), size)
+  Shares { panel, clearing } = Shares(width, height, is_on_right)
+  camera = Camera.whole_city(190, clearing.frame()).shifted_to(clearing.middle(), size)
   windows = offsets.map(((across, up)) => {
     column = if corner % 2 == 0 { across } else { 400 - across }
     row = if corner / 2 % 2 == 0 { up } else { 190 - up }
-    point = camera.to_screen(vec2(F32(column), -F32(row)), size)
-    Point { x: whole(point.x.round()), y: whole(point.y.round()) }
+    Point.nearest(camera.to_screen(vec2(F32(column), -F32(row)), size))
   })
 
   // This is more than the controls and the zoom buttons take.

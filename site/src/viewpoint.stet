@@ -4,12 +4,13 @@ import extra/gestures { Motion }
 import ./architecture
 import ./camera { Camera, window_center }
 import ./director
-import ./layout { Box }
-import ./measures { box_between, whole }
+import ./geometry { Box, whole }
+import ./layout
+import ./measures
 import ./network { Home }
 import ./paint/rings { beacon_radius }
 import ./playback
-import ./room { Room, middle_of, size_of }
+import ./sharing { Shares }
 
 // The size of the canvas, in the page's pixels.
 pub var screen = vec2(F32(max(Window.size().0, 1)), F32(max(Window.size().1, 1)))
@@ -25,7 +26,7 @@ pub var chosen: Choice? = none
 pub live are_words_on_right =
   playback.subject is some(home) and playback.city.address(home).column < architecture.columns / 2
 
-pub live shares = Room(whole(@screen.x), whole(@screen.y), @are_words_on_right)
+pub live shares = Shares(whole(@screen.x), whole(@screen.y), @are_words_on_right)
 
 // The story moves the city clear of the reveal's list. That lasts if the viewer then takes over, so
 // that the city doesn't jump under their finger.
@@ -40,9 +41,16 @@ live clearing = if @is_screen_shared {
   Box { right: whole(@screen.x), bottom: whole(@screen.y) }
 }
 
-pub live middle = middle_of(@clearing)
-pub live widest = framed(Camera.whole_city(playback.city.height(), size_of(@clearing)))
+pub live middle = @clearing.middle()
+pub live widest = framed(Camera.whole_city(playback.city.height(), @clearing.frame()))
 pub live pace = playback.act.map(act => director.pace(act, @camera.zoom)) else 1
+
+// Where the middle of a home's window is on the screen.
+pub fn on_screen(home: Home) -> Vec2 { on_screen_in(@camera, home) }
+
+fn on_screen_in(shot: Camera, home: Home) -> Vec2 {
+  shot.to_screen(window_center(playback.city.address(home)), @screen)
+}
 
 pub fn resize(size: Vec2) { @screen = size }
 
@@ -56,7 +64,7 @@ pub fn step(elapsed: F32) {
 }
 
 fn close_up(home: Home) -> Camera {
-  framed(director.close_up(home, playback.city.value, size_of(@clearing)))
+  framed(director.close_up(home, playback.city.value, @clearing.frame()))
 }
 
 fn chosen_camera() -> Camera? {
@@ -69,7 +77,7 @@ fn chosen_camera() -> Camera? {
 fn directed() -> Camera {
   if playback.timeline is some(timeline) {
     return framed(
-      director.shot(timeline.value, playback.now, playback.city.value, size_of(@clearing))
+      director.shot(timeline.value, playback.now, playback.city.value, @clearing.frame())
     )
   }
 
@@ -80,10 +88,8 @@ fn directed() -> Camera {
 // takes it beyond the widest view.
 fn showing_subject(shot: Camera) -> Camera {
   home = playback.subject else return shot
-  point = shot.to_screen(window_center(playback.city.address(home)), @screen)
-  reach = max(shot.zoom / 2, beacon_radius)
-  window = box_between(point - reach, point + reach)
-  way = middle_of(layout.place_window(window, measures.surroundings)) - middle_of(window)
+  window = Box.around(on_screen_in(shot, home), max(shot.zoom / 2, beacon_radius))
+  way = layout.place_window(window, measures.surroundings).middle() - window.middle()
   Camera { ..shot, center: shot.center - way / shot.zoom }
 }
 
@@ -110,11 +116,10 @@ pub fn close_in_on(home: Home) { @chosen = :close_up(home) }
 pub fn uncover(home: Home) {
   if @chosen is not some(:fixed(_)) { return }
 
-  point = @camera.to_screen(window_center(playback.city.address(home)), @screen)
-  reach = @camera.zoom + 16
-  if box_between(point - reach, point + reach).is_clear_of(@shares.panel) { return }
+  (point, reach) = (on_screen(home), @camera.zoom + 16)
+  if Box.around(point, reach).is_clear_of(@shares.panel) { return }
 
-  slack = (size_of(@clearing) / 2 - reach).max(Vec2.zero())
+  slack = (@clearing.frame() / 2 - reach).max(Vec2.zero())
   way = point.max(@middle - slack).min(@middle + slack) - point
   @chosen = :fixed(Camera { ..@camera, center: @camera.center - way / @camera.zoom })
 }

@@ -65,7 +65,7 @@ test "the wheel zooms, and a drag moves the city without choosing a window" {
 // Expects the window in the middle of the clearing to read so, and to be large and clear of the
 // tree.
 fn expect_close_up(tab: BrowserTab, size: Vec2, words: Str) {
-  window = middle_of(clearing_on(size))
+  window = clearing_on(size).middle()
   for corner in [vec2(-18, -18), vec2(18, 18)] {
     hover_at(tab, canvas_pixel(window + corner))
     expect tab.has_text(css("#reading"), words)
@@ -162,7 +162,7 @@ fn words_on(tab: BrowserTab) -> List<BoundingBox> {
 // Expects the subject's window to be on the screen and clear of the words, and says where it is.
 fn expect_in_sight(tab: BrowserTab, timeline: Timeline, size: Vec2, words: [BoundingBox]) -> Vec2 {
   (city, now) = (City(1), tab.value("Time").to_int() else panic("Time is a number"))
-  share = if tab.count(css(".docked")) > 0 { size_of(clearing_on(size)) } else { size }
+  share = if tab.count(css(".docked")) > 0 { clearing_on(size).frame() } else { size }
   zoom = Camera.whole_city(city.height(), share)
     .limit_zoom(director.shot(timeline, now, city, share).zoom)
   point = find_subject(tab, timeline, zoom) else panic("the outburst has a tail")
