@@ -2,7 +2,7 @@
 import browser
 import shading { Vec2, vec2 }
 import ./camera { window_center }
-import ./geometry { Box, Point }
+import ./geometry { Box, Extent, Point }
 import ./input { Effect }
 import ./layout { Bubble, Surroundings }
 import ./ledger { Hue, Telling, Time }
@@ -52,11 +52,11 @@ fn half_window() -> F32 { 0.7 * viewpoint.camera.zoom }
 fn window_box(home: Home) -> Box { Box.around(viewpoint.on_screen(home), half_window() + 8) }
 
 // A home has a bubble only while its window is in sight.
-fn bubble_for(home: Home, size: (Int, Int)) -> Bubble? {
+fn bubble_for(home: Home, extent: Extent) -> Bubble? {
   window = window_center(playback.city.address(home))
   if not viewpoint.camera.has_in_sight(window, viewpoint.screen) { return none }
 
-  Bubble { width: size.0, height: size.1, window: window_box(home) }
+  Bubble { extent, window: window_box(home) }
 }
 
 // The home that's most worth overhearing just now.
@@ -74,7 +74,7 @@ fn speaker(timeline: Timeline, now: Time) -> Home? {
 }
 
 fn reading_place(around: Surroundings) -> Box? {
-  layout.place_reading(try bubble_for(try input.pointed_home, measures.reading_size), around)
+  layout.place_reading(try bubble_for(try input.pointed_home, measures.reading_extent), around)
 }
 
 pub view Bubbles(timeline: Frozen<Timeline>) {
@@ -84,7 +84,7 @@ pub view Bubbles(timeline: Frozen<Timeline>) {
   around = Surroundings { ..measures.surroundings, sights: measures.surroundings.sights + windows }
   reading = reading_place(around)
 
-  if quoted_home is some(home) and bubble_for(home, measures.quote_size) is some(bubble) {
+  if quoted_home is some(home) and bubble_for(home, measures.quote_extent) is some(bubble) {
     is_climax = playback.act is some(:doorstep | :scandal)
     <Balloon
       id="overheard"

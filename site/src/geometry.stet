@@ -19,6 +19,13 @@ pub fn Point.grown(self, reach: Int) -> Box {
   Box { left: @x - reach, top: @y - reach, right: @x + reach, bottom: @y + reach }
 }
 
+// The size of something that may not have a place yet.
+pub data Extent { width: Int = 0, height: Int = 0 }
+
+pub fn Extent.at(self, left: Int, top: Int) -> Box {
+  Box { left, top, right: left + @width, bottom: top + @height }
+}
+
 pub data Box { left: Int = 0, top: Int = 0, right: Int = 0, bottom: Int = 0 }
 
 // Rounds outward, to whole pixels.
@@ -35,6 +42,7 @@ pub fn Box.around(middle: Vec2, reach: F32) -> Box { Box.between(middle - reach,
 
 pub fn Box.width(self) -> Int { @right - @left }
 pub fn Box.height(self) -> Int { @bottom - @top }
+pub fn Box.extent(self) -> Extent { Extent { width: @width(), height: @height() } }
 pub fn Box.middle(self) -> Vec2 { vec2(F32(@left + @right), F32(@top + @bottom)) / 2 }
 
 // Its size as a camera's frame, which needs a pixel even on a screen that the controls fill.

@@ -7,7 +7,7 @@ const around = Surroundings {
 // A bubble of 200 by 60, for a window that's 20 wide and has its middle here.
 fn bubble_at(x: Int, y: Int) -> Bubble {
   window = Box { left: x - 10, top: y - 10, right: x + 10, bottom: y + 10 }
-  Bubble { width: 200, height: 60, window }
+  Bubble { extent: Extent { width: 200, height: 60 }, window }
 }
 
 test "a bubble goes above its window, and otherwise as near as it can" {
@@ -18,12 +18,13 @@ test "a bubble goes above its window, and otherwise as near as it can" {
     ((300, 60), (200, 156)),   // The window is under the narration.
     ((300, 390), (200, 274)),  // The window is under the controls.
   )
-  expect place_reading(bubble_at(x, y), around) == bubble_at(x, y).at(left, top)
+  expect place_reading(bubble_at(x, y), around) == bubble_at(x, y).extent.at(left, top)
 }
 
 test "a quote goes below a window whose reading is above it" {
   bubble = bubble_at(650, 200)
-  expect place_quote(bubble, around, place_reading(bubble, around), false) == bubble.at(550, 216)
+  expect place_quote(bubble, around, place_reading(bubble, around), false)
+    == bubble.extent.at(550, 216)
 }
 
 test "a quote doesn't reach across the reading to its window" {
@@ -36,9 +37,9 @@ test "a quote doesn't reach across the reading to its window" {
 test "with no room, a passing quote is left out, and the climax gives way only to a reading" {
   (tiny, bubble) =
     (Surroundings { ..around, screen: Box { right: 500, bottom: 200 } }, bubble_at(250, 100))
-  expect place_reading(bubble, tiny) == bubble.at(150, 24)
+  expect place_reading(bubble, tiny) == bubble.extent.at(150, 24)
   expect place_quote(bubble, tiny, none, false) is none
-  expect place_quote(bubble, tiny, none, true) == bubble.at(150, 24)
+  expect place_quote(bubble, tiny, none, true) == bubble.extent.at(150, 24)
   expect place_quote(bubble, tiny, place_reading(bubble, tiny), true) is none
 }
 

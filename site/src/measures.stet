@@ -2,15 +2,15 @@
 import browser
 import page
 import shading { vec2 }
-import ./geometry { Box }
+import ./geometry { Box, Extent }
 import ./layout { Surroundings }
 
 // Bubbles stay this far inside the screen.
 const margin = 5
 
 pub var surroundings = Surroundings { screen: Box {}, narration: Box {}, sights: [] }
-pub var reading_size = (0, 0)
-pub var quote_size = (0, 0)
+pub var reading_extent = Extent {}
+pub var quote_extent = Extent {}
 
 // Measures everything again whenever this element changes size. The browser reports that before it
 // paints, so a bubble is never seen in a place that was meant for other words.
@@ -29,9 +29,9 @@ fn measure() {
     sights: [".controls", ".zoom-corner > *"].filter_map(selector => box_of(selector)),
   }
 
-  if box_of("#reading") is some(box) { @reading_size = (box.width(), box.height()) }
+  if box_of("#reading") is some(box) { @reading_extent = box.extent() }
 
-  if box_of("#overheard") is some(box) { @quote_size = (box.width(), box.height()) }
+  if box_of("#overheard") is some(box) { @quote_extent = box.extent() }
 }
 
 fn box_of(selector: Str) -> Box? {
