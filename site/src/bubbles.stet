@@ -127,7 +127,7 @@ view Reading(timeline: Frozen<Timeline>, home: Home) {
     telling = timeline.tellings()[position]
     <Version story={telling.story} before={timeline.secret()} hue={telling.hue}/>
     <small>{provenance(position, timeline.value)}</small>
-    if playback.is_playing_tuba(home) { <small>"Too busy with the tuba to pass it on."</small> }
+    if playback.has_tuba_out(home) { <small>"Too busy with the tuba to pass it on."</small> }
     <p class="hint">"{how_to(:open_branch(home))} to open its family tree."</p>
   } else if home == timeline.subject() {
     <small>"The {phrase(timeline.secret(), :who, 0)} suspects nothing."</small>

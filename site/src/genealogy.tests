@@ -1,9 +1,9 @@
 import ./city { City }
 import ./ledger { Time }
-import ./luck { Tuba }
 import ./network { Home }
 import ./samples { goldfish, noisy_goldfish, sentence }
 import ./timeline { Timeline }
+import ./tuba { Tuba }
 
 // A branch as README.md defines it: the wordings along a telling's thread.
 pub fn wordings_to(position: Size, timeline: Timeline) -> List<Story> {

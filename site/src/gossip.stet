@@ -1,13 +1,15 @@
 // How a story spreads: whoever hears it tells each of their neighbours who hasn't, one at a time.
 import ./bottlenecks { has_no_bottleneck, has_run_its_course }
-import ./ledger { Ledger, Time, after }
-import ./luck { Luck, are_cut_short, are_heeded_from }
+import ./ledger { Ledger, Mishearing, Time, after }
+import ./luck { Luck, odds_against_mishearing }
 import ./network { Home }
+import ./story { Story }
+import ./tuba { Tuba, are_cut_short, are_heeded_from, are_in_town, has_tuba_out }
 
 // How long the town is silent before a tuba player who's in the story's way gives in.
 const awkward_silence = 5000
 
-// The listener of the telling at `source` is free to talk at this time. If they're playing the tuba
+// The listener of the telling at `source` is free to talk at this time. If their tuba is out
 // then, their turn is put off until nobody else has anybody to tell.
 data Turn { time: Time, source: Size, is_put_off: Bool = false }
 
@@ -21,15 +23,22 @@ spec fn has_turn(source: Size, turns: [Turn]) -> Bool {
 
 // Spreads the telling at `first` until `most` more homes have heard it, or there's nobody left to
 // tell. It's never told to the subject.
-pub fn spread(edit ledger: Ledger, first: Size, begins: Time, most: Size, edit luck: Luck) {
+pub fn spread(
+  edit ledger: Ledger,
+  first: Size,
+  begins: Time,
+  most: Size,
+  edit tubas: List<Tuba>,
+  edit luck: Luck,
+) {
   require first < ledger.tellings.size and luck.addresses.size == ledger.network.home_count()
-  proved require first == ledger.tellings.size - 1
+  proved require first == ledger.tellings.size - 1 and are_in_town(tubas, luck.addresses.size)
   claim ledger.continues(old ledger) and luck.addresses.size == old luck.addresses.size
   claim ledger.spares_subject_from(old ledger.tellings.size)
 
   // Nobody begins a telling while their tuba is out.
-  claim are_cut_short(luck.tubas, old luck.tubas)
-  claim are_heeded_from(old ledger.tellings.size, luck.tubas, ledger.tellings)
+  claim are_cut_short(tubas, old tubas)
+  claim are_heeded_from(old ledger.tellings.size, tubas, ledger.tellings)
 
   // It tells nobody twice.
   claim every k in first..ledger.tellings.size { ledger.is_current(k) }
@@ -64,7 +73,7 @@ pub fn spread(edit ledger: Ledger, first: Size, begins: Time, most: Size, edit l
   spec skipped_at_first = is_skipped
   while left > 0 {
     invariant ledger.continues(old ledger) and ledger.spares_subject_from(old ledger.tellings.size)
-    invariant are_heeded_from(old ledger.tellings.size, luck.tubas, ledger.tellings)
+    invariant are_heeded_from(old ledger.tellings.size, tubas, ledger.tellings)
 
     // Nothing changes until the first listener has had their turn.
     invariant if not ledger.is_passed_on(first, old ledger.tellings.size) {
@@ -111,14 +120,14 @@ pub fn spread(edit ledger: Ledger, first: Size, begins: Time, most: Size, edit l
     if untold.is_empty() { continue }
 
     (teller, listener) = (heard.listener, luck.pick(untold))
-    ready = get_ready(turn, teller, listener, ledger, edit luck) else {
+    ready = get_ready(turn, teller, listener, ledger, edit tubas) else {
       turns.push(Turn { ..turn, is_put_off: true }, is_sooner)
       prove every earlier in waiting { has_turn(earlier.source, turns.items()) }
 
       continue
     }
 
-    told = tell(edit ledger, turn.source, listener, ready, edit luck)
+    told = tell(edit ledger, turn.source, listener, ready, tubas, edit luck)
     is_skipped[listener] = true
     spec heard_at[listener] = told
     left -= 1
@@ -141,31 +150,45 @@ pub fn spread(edit ledger: Ledger, first: Size, begins: Time, most: Size, edit l
 
 // When the teller is ready to take their turn, or none if they're too busy with the tuba. A turn
 // that was put off comes round only when the story has no other way, so then they put it away.
-fn get_ready(turn: Turn, teller: Home, listener: Home, ledger: Ledger, edit luck: Luck) -> Time? {
+fn get_ready(
+  turn: Turn,
+  teller: Home,
+  listener: Home,
+  ledger: Ledger,
+  edit tubas: List<Tuba>,
+) -> Time? {
   proved require ledger.network.are_tied(teller, listener)
-  claim are_cut_short(luck.tubas, old luck.tubas) and luck.addresses.size == old luck.addresses.size
+  claim are_cut_short(tubas, old tubas)
   claim if result is some(ready) {
-    not luck.is_playing(teller, ledger.first_chance(teller, listener, ready))
+    not has_tuba_out(teller, ledger.first_chance(teller, listener, ready), tubas)
   } else {
     not turn.is_put_off
   }
 
   if turn.is_put_off {
     ready = after(ledger.last_word(), awkward_silence)
-    luck.put_tuba_away(teller, ledger.first_chance(teller, listener, ready))
+    tuba.put_away(edit tubas, teller, ledger.first_chance(teller, listener, ready))
     return ready
   }
 
-  is_busy = luck.is_playing(teller, ledger.first_chance(teller, listener, turn.time))
+  is_busy = has_tuba_out(teller, ledger.first_chance(teller, listener, turn.time), tubas)
   if is_busy { none } else { turn.time }
 }
 
 // Passes on the telling at `source`, as luck has it, and returns the new telling's position.
-fn tell(edit ledger: Ledger, source: Size, listener: Home, ready: Time, edit luck: Luck) -> Size {
+fn tell(
+  edit ledger: Ledger,
+  source: Size,
+  listener: Home,
+  ready: Time,
+  tubas: [Tuba],
+  edit luck: Luck,
+) -> Size {
   proved require luck.addresses.size == ledger.network.home_count() and listener != ledger.subject
+  proved require are_in_town(tubas, luck.addresses.size)
   proved require ledger.is_current(source)
     and ledger.network.are_tied(ledger.tellings[source].listener, listener)
-  claim luck.addresses.size == old luck.addresses.size and luck.tubas == old luck.tubas
+  claim luck.addresses.size == old luck.addresses.size
   claim ledger.continues(old ledger)
     and result == old ledger.tellings.size == ledger.tellings.size - 1
   claim ledger.tellings[result].source == source and ledger.tellings[result].listener == listener
@@ -173,14 +196,80 @@ fn tell(edit ledger: Ledger, source: Size, listener: Home, ready: Time, edit luc
   claim ledger.tellings[result].begins
     == (old ledger).first_chance(ledger.tellings[source].listener, listener, ready)
 
-  // What's misheard goes by the tubas that are out as the telling begins.
-  claim every Luck.mishearing(_, _, _, time, _, _) returned _ {
-    time == ledger.tellings[result].begins
+  // What's misheard goes by the tubas that are out as the telling begins, and by no other draw.
+  claim draw_mishearing.calls.size == 1 and Luck.mishearing.calls.size == 1
+  claim every draw_mishearing(_, _, time, _, _, its_tubas, _) returned _ {
+    time == ledger.tellings[result].begins and its_tubas == tubas
   }
 
   heard = ledger.tellings[source]
   begins = ledger.first_chance(heard.listener, listener, ready)
   duration = luck.duration(heard.listener, listener, heard.story.shared_with(ledger.secret))
-  mishearing = luck.mishearing(heard.listener, listener, begins, heard.story, ledger.secret)
+  mishearing =
+    draw_mishearing(heard.listener, listener, begins, heard.story, ledger.secret, tubas, edit luck)
   ledger.retell(source, listener, ready, duration, mishearing: mishearing)
+}
+
+// What's misheard in a telling that begins at this time.
+pub fn draw_mishearing(
+  teller: Home,
+  listener: Home,
+  time: Time,
+  story: Story,
+  secret: Story,
+  tubas: [Tuba],
+  edit luck: Luck,
+) -> Mishearing? {
+  require teller < luck.addresses.size and listener < luck.addresses.size
+  proved require are_in_town(tubas, luck.addresses.size)
+
+  are_strangers = luck.addresses[teller].block != luck.addresses[listener].block
+  odds = if tuba.is_drowned_out(listener, time, tubas, luck.addresses) {
+    tuba.odds_in_earshot
+  } else {
+    odds_against_mishearing(are_strangers, story == secret)
+  }
+
+  luck.mishearing(odds, story, secret)
+}
+
+// Until it begins, one more tuba changes neither what's misheard nor the luck that's still to come.
+pub proof fn a_tuba_is_silent_until_it_begins(
+  quiet: [Tuba],
+  noisy: [Tuba],
+  extra: Tuba,
+  teller: Home,
+  listener: Home,
+  time: Time,
+  story: Story,
+  secret: Story,
+  luck: Luck,
+) {
+  require noisy == quiet + [extra] and time < extra.begins
+  require teller < luck.addresses.size and listener < luck.addresses.size
+  require are_in_town(noisy, luck.addresses.size)
+  claim identical(
+    outcome(teller, listener, time, story, secret, noisy, luck),
+    outcome(teller, listener, time, story, secret, quiet, luck),
+  )
+}
+
+// A claim can't make a call that edits, so this makes it on a copy.
+fn outcome(
+  teller: Home,
+  listener: Home,
+  time: Time,
+  story: Story,
+  secret: Story,
+  tubas: [Tuba],
+  before: Luck,
+) -> (Mishearing?, Luck) {
+  require teller < before.addresses.size and listener < before.addresses.size
+  proved require are_in_town(tubas, before.addresses.size)
+  claim never panics
+  claim terminates
+
+  var luck = copy before
+  mishearing = draw_mishearing(teller, listener, time, story, secret, tubas, edit luck)
+  (mishearing, luck)
 }

@@ -3,8 +3,8 @@ import ./story { Story }
 
 fn spread_through(city: City, subject: Size, most: Size) -> Ledger {
   var ledger = Ledger(city.network, subject, Story {}, city.network.ties[subject][0])
-  var luck = Luck(city.plan.addresses, 1)
-  spread(edit ledger, 0, 0, most, edit luck)
+  var luck = Luck(city.plan.addresses, 1), tubas = List<Tuba>()
+  spread(edit ledger, 0, 0, most, edit tubas, edit luck)
   ledger
 }
 

@@ -62,7 +62,7 @@ pub fn effect_of_click(home: Home) -> Effect? {
   timeline = try playback.timeline
   if timeline.latest_heard(home, playback.now) is not none { return :open_branch(home) }
 
-  is_free = home != timeline.subject() and not playback.is_playing_tuba(home)
+  is_free = home != timeline.subject() and not playback.has_tuba_out(home)
   if is_free { :start_tuba(home) } else { none }
 }
 

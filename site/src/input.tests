@@ -9,7 +9,6 @@ import ./looking {
   center_of, city_in_clearing, ending, follow_goldfish_on_laptop, follow_goldfish_resized_to, grown,
   is_within, open_city, seek, show_whole_city, speck, start_goldfish_from_afar,
 }
-import ./luck { Tuba }
 import ./network { Home }
 import ./pointing {
   canvas_pixel, city_point, click_at, home_window, hover_at, screen_pixel, tap_at,
@@ -20,6 +19,7 @@ import ./samples {
 }
 import ./timeline { Timeline }
 import ./tree { chosen_row, is_open, row_showing, rows }
+import ./tuba { Tuba }
 
 with test_tabs
 

@@ -14,7 +14,7 @@ pub fn current() -> Marks {
   Marks {
     rings: rings(),
     stitches: stitches(),
-    tubas: playback.sounding_tubas.map(tuba => window_center(playback.city.address(tuba.player))),
+    tubas: playback.tubas_out.map(tuba => window_center(playback.city.address(tuba.player))),
     birthplaces: if birthplace() is some(marker) { [marker] } else { [] },
     outsiders: outsiders() else [],
   }

@@ -4,10 +4,10 @@ import router
 import ./city { City }
 import ./family
 import ./ledger { Time }
-import ./luck { Tuba }
 import ./network { Home }
 import ./story { Story }
 import ./timeline { Timeline }
+import ./tuba { Tuba }
 
 pub var city = Frozen.of(City(seed_in_address() else 1))
 
@@ -35,7 +35,7 @@ pub live act = @timeline.map(playing => playing.act_at(@now))
 pub live is_over = @now == @timeline?.ends
 pub live traced_count = @timeline.map(playing => playing.traced_count(@now)) else 0
 pub live turning_points = @timeline.map(playing => playing.turning_points(@traced_count)) else []
-pub live sounding_tubas = @timeline.map(playing => playing.sounding_tubas(@now)) else []
+pub live tubas_out = @timeline.map(playing => playing.tubas_out(@now)) else []
 pub live subject_floor = @subject.map(home => @city.floor_of(home)) else 0
 
 fn seed_in_address() -> u32? { u32.of(try (try router.query("city")).to_int()) }
@@ -83,7 +83,7 @@ pub fn whisper(secret: Story) {
   @edition += 1
 }
 
-pub fn is_playing_tuba(home: Home) -> Bool { @sounding_tubas.any(tuba => tuba.player == home) }
+pub fn has_tuba_out(home: Home) -> Bool { @tubas_out.any(tuba => tuba.player == home) }
 
 // The rumour is worked out again, and goes differently from now on.
 pub fn start_tuba(home: Home) {

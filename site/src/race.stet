@@ -26,7 +26,7 @@ pub fn run(edit ledger: Ledger, starters: [Size], begins: Time, edit luck: Luck)
   claim result == ledger.tellings.size - 1
   claim every k in 0..result { ledger.tellings[k].listener != ledger.subject }
   claim begins <= ledger.tellings[result].begins < ledger.tellings[result].ends
-  claim ledger.waits_from(old ledger.tellings.size, begins) and luck.tubas == old luck.tubas
+  claim ledger.waits_from(old ledger.tellings.size, begins)
   claim terminates
   claim never panics except [after]
 
@@ -39,7 +39,7 @@ pub fn run(edit ledger: Ledger, starters: [Size], begins: Time, edit luck: Luck)
 
   loop {
     invariant ledger.continues(old ledger) and luck.addresses.size == ledger.network.home_count()
-    invariant ledger.waits_from(old ledger.tellings.size, begins) and luck.tubas == old luck.tubas
+    invariant ledger.waits_from(old ledger.tellings.size, begins)
     invariant runners.size > 0 and ledger.spares_subject_from(0)
     invariant every runner in runners { ledger.is_unrecognisable(runner.source) }
     invariant every runner in runners { ledger.is_current(runner.source) }

@@ -5,10 +5,11 @@ import ./bottlenecks { has_no_bottleneck }
 import ./city { City }
 import ./gossip
 import ./ledger { Ledger, Mishearing, Time, after }
-import ./luck { Luck, Tuba, are_cut_short, are_heeded_from }
+import ./luck { Luck }
 import ./network { Home, Network }
 import ./race
 import ./story { Detail, Story }
+import ./tuba { Tuba, are_cut_short, are_heeded_from, are_in_town, put_all_away }
 
 const most_runners = 7
 
@@ -18,13 +19,12 @@ const encore_size = 120
 // How long the subject is too scandalised to speak.
 const gasp_length = 2500
 
-// `arrival` is the position of the telling at which the subject hears the story, and `tubas` says
-// when each was put away.
+// `arrival` is the position of the telling at which the subject hears the story.
 pub type Rumour {
   pub readonly ledger: Ledger,
   pub readonly race_begins: Time,
   pub readonly arrival: Size,
-  pub readonly tubas: List<Tuba>,
+  pub readonly tubas_as_put_away: List<Tuba>,
 }
   claim @arrival < @ledger.tellings.size and @ledger.tellings[@arrival].listener == @ledger.subject
   // The subject hears only once, at the end of the race.
@@ -37,9 +37,9 @@ pub type Rumour {
   // The subject passes it on.
   claim if has_no_bottleneck(@ledger.network) { @ledger.is_passed_on(@arrival, @arrival + 1) }
   // Nobody begins to tell the story while their tuba is out. The first entry is only a glimpse.
-  claim are_heeded_from(1, @tubas, @ledger.tellings)
+  claim are_heeded_from(1, @tubas_as_put_away, @ledger.tellings)
   // The tubas have all been put away by the time that the race begins.
-  claim every tuba in @tubas { tuba.ends <= @race_begins }
+  claim every tuba in @tubas_as_put_away { tuba.ends <= @race_begins }
 
 pub spec fn have_all_others_heard(ledger: Ledger, time: Time) -> Bool {
   every home in 0..ledger.network.home_count() {
@@ -74,7 +74,7 @@ pub fn Rumour.across(
   claim is_nearest(result.ledger.tellings[0].listener, subject, city.network, city.plan.addresses)
   claim have_all_others_heard(result.ledger, result.race_begins)
   claim result.ledger.is_passed_on(result.arrival, result.arrival + 1)
-  claim are_cut_short(result.tubas, tubas)
+  claim are_cut_short(result.tubas_as_put_away, tubas)
   claim terminates
   claim never panics except [after]
 
@@ -87,13 +87,20 @@ pub fn Rumour.across(
   }
 
   seed = i128(attempt) * city.network.home_count() + subject
-  var luck = Luck(city.plan.addresses, seed, tubas: tubas)
-  Rumour.about(subject, secret, city.network, edit luck)
+  var luck = Luck(city.plan.addresses, seed)
+  Rumour.about(subject, secret, city.network, tubas, edit luck)
     else panic("everybody in a city knows two people")
 }
 
-fn Rumour.about(subject: Home, secret: Story, network: Network, edit luck: Luck) -> Rumour? {
+fn Rumour.about(
+  subject: Home,
+  secret: Story,
+  network: Network,
+  tubas_as_started: [Tuba],
+  edit luck: Luck,
+) -> Rumour? {
   require subject < network.home_count() == luck.addresses.size
+  require tubas_as_started.all(tuba => tuba.player < network.home_count())
 
   // A rumour only needs a neighbour who knows somebody else, and then it always comes back.
   claim (result is none) == (every neighbour in network.ties[subject] {
@@ -105,7 +112,7 @@ fn Rumour.about(subject: Home, secret: Story, network: Network, edit luck: Luck)
       and rumour.ledger.secret == secret
       and rumour.ledger.network == network
       and rumour.ledger.tellings[0].listener == choose_witness(subject, network, old luck.addresses)
-      and are_cut_short(rumour.tubas, old luck.tubas)
+      and are_cut_short(rumour.tubas_as_put_away, tubas_as_started)
   }
 
   claim terminates
@@ -114,9 +121,9 @@ fn Rumour.about(subject: Home, secret: Story, network: Network, edit luck: Luck)
   witness = try choose_witness(subject, network, luck.addresses)
   confidant = try network.ties[witness].first_where(other => other != subject)
 
-  var ledger = Ledger(network, subject, secret, witness)
-  gossip.spread(edit ledger, 0, 0, network.home_count(), edit luck)
-  luck.put_tubas_away(ledger.last_word())
+  var ledger = Ledger(network, subject, secret, witness), tubas: List<Tuba> = tubas_as_started
+  gossip.spread(edit ledger, 0, 0, network.home_count(), edit tubas, edit luck)
+  put_all_away(edit tubas, ledger.last_word())
   spec (spread, curfew) = (ledger, ledger.last_word())
 
   var starters = choose_starters(ledger, edit luck)
@@ -129,17 +136,18 @@ fn Rumour.about(subject: Home, secret: Story, network: Network, edit luck: Luck)
 
   // Nothing since the spread has begun before the tubas were put away.
   prove race_begins >= curfew and ledger.waits_from(spread.tellings.size, curfew)
-  prove are_heeded_from(1, luck.tubas, ledger.tellings)
+  prove are_heeded_from(1, tubas, ledger.tellings)
   proof bottlenecks.knows_another(subject, ledger.tellings[arrival].teller, network)
   gossip.spread(
     edit ledger,
     arrival,
     after(ledger.tellings[arrival].ends, gasp_length),
     encore_size,
+    edit tubas,
     edit luck,
   )
   prove if has_no_bottleneck(network) { have_all_others_heard(ledger, race_begins) }
-  Rumour { ledger, race_begins, arrival, tubas: luck.tubas }
+  Rumour { ledger, race_begins, arrival, tubas_as_put_away: tubas }
 }
 
 // The secret is seen by the nearest neighbour who has somebody else to tell. Next door comes before
@@ -156,7 +164,7 @@ fn choose_witness(subject: Home, network: Network, addresses: [Address]) -> Home
 // Picks a few tellings that have no truth left in them, each of a different version.
 fn choose_starters(ledger: Ledger, edit luck: Luck) -> List<Size> {
   claim every source in result { ledger.is_unrecognisable(source) }
-  claim luck.addresses.size == old luck.addresses.size and luck.tubas == old luck.tubas
+  claim luck.addresses.size == old luck.addresses.size
 
   var candidates = List<Size>(), starters = List<Size>()
   for source in 0..ledger.tellings.size {

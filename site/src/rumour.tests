@@ -3,14 +3,14 @@ import ./network { terrace }
 
 fn rumour_in(city: City, subject: Home, secret: Story) -> Rumour {
   var luck = Luck(city.plan.addresses, subject)
-  Rumour.about(subject, secret, city.network, edit luck) else panic("no rumour began")
+  Rumour.about(subject, secret, city.network, [], edit luck) else panic("no rumour began")
 }
 
 // The rumour about the first of a few homes in a row.
 fn rumour_in_terrace(length: u16) -> Rumour? {
   addresses = List.filled_by(length, k => Address { column: u16(k), row: 0, block: 0 })
   var luck = Luck(addresses, 1)
-  Rumour.about(0, Story {}, terrace(length), edit luck)
+  Rumour.about(0, Story {}, terrace(length), [], edit luck)
 }
 
 test "the subject is the last of forty thousand to hear, hears nothing true, and passes it on" {
@@ -85,8 +85,8 @@ fn rumour_in_village(seed: Int, tubas: [Tuba], shortcuts: [(Villager, Villager)]
   }
 
   addresses = List.filled_by(30, k => Address { column: u16(k), row: 0, block: u16(k / 2) })
-  var luck = Luck(addresses, seed, tubas: tubas)
-  Rumour.about(0, Story {}, network, edit luck) else panic("no rumour began")
+  var luck = Luck(addresses, seed)
+  Rumour.about(0, Story {}, network, tubas, edit luck) else panic("no rumour began")
 }
 
 type Villager = u16 where it < 30
@@ -115,9 +115,9 @@ test "a tuba that wears the truth away doesn't undo two neighbours' talking it o
   expect_past_kept(each(0..20), [(15, 8)])
 }
 
-// Who can be seen with a tuba.
+// Whose tubas are out.
 fn players_at(now: Int, rumour: Rumour) -> List<Home> {
-  rumour.tubas.filter(tuba => tuba.begins <= now < tuba.ends).map(tuba => tuba.player)
+  rumour.tubas_as_put_away.filter(tuba => tuba.begins <= now < tuba.ends).map(tuba => tuba.player)
 }
 
 // Checks the README's rules for tubas against the ledger, without knowing how it was worked out.
@@ -136,7 +136,7 @@ pub fn expect_tuba_rules_kept(rumour: Rumour) {
   all_lit_at = lit_at.max() else panic("somebody lives here")
   expect all_lit_at <= rumour.race_begins
 
-  for tuba in rumour.tubas {
+  for tuba in rumour.tubas_as_put_away {
     expect tuba.ends <= all_lit_at
     if tuba.ends == all_lit_at { continue }
 
@@ -174,7 +174,10 @@ test "wherever and whenever tubas begin, their players keep quiet and everybody 
 
     expect since.ledger.tellings.filter(it => it.begins < begins)
       == tellings.filter(it => it.begins < begins)
-    for now in (before.tubas + since.tubas).flat_map(it => [it.ends - 1, it.ends]) {
+    for now in (before.tubas_as_put_away + since.tubas_as_put_away).flat_map(it => [
+      it.ends - 1,
+      it.ends,
+    ]) {
       if now < begins { expect players_at(now, since) == players_at(now, before) }
     }
 
@@ -186,9 +189,9 @@ test "a witness with a tuba gives in after five seconds, and a second tuba stops
   tubas = [Tuba { player: 1, begins: 1000 }, Tuba { player: 1, begins: 7000 }]
   rumour = rumour_in_village(1, tubas, shortcuts: [(1, 15), (1, 20)])
   expect_tuba_rules_kept(rumour)
-  expect rumour.tubas[0].ends == 6500 and rumour.tubas[1].ends > 7000
+  expect rumour.tubas_as_put_away[0].ends == 6500 and rumour.tubas_as_put_away[1].ends > 7000
   expect rumour.ledger.tellings
-      .filter(it => it.teller == 1 and it.begins < rumour.tubas[1].ends)
+      .filter(it => it.teller == 1 and it.begins < rumour.tubas_as_put_away[1].ends)
       .map(it => it.begins)
     == [6500]
 }
@@ -201,7 +204,7 @@ test "of two players in the way, the one who has waited longer gives in, and the
 
   [first, second] = rumour.ledger.tellings.filter(it => it.teller == 3)[..2].map(it => it.listener)
     else panic("home 3 tells both")
-  gives_in = rumour.tubas.map(it => it.ends).min() else panic("there are two")
+  gives_in = rumour.tubas_as_put_away.map(it => it.ends).min() else panic("there are two")
   expect players_at(gives_in - 1, rumour).has(first) and players_at(gives_in, rumour) == [second]
 }
 

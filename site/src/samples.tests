@@ -2,10 +2,10 @@
 import shading { Vec2, vec2 }
 import ./camera { Camera, window_center }
 import ./city { City }
-import ./luck { Tuba }
 import ./network { Home }
 import ./story { Detail, Story }
 import ./timeline { Timeline }
+import ./tuba { Tuba }
 import ./vocabulary { phrase }
 
 // The two smallest screens that the page is meant for, and a large one.

@@ -4,10 +4,10 @@ import ./genealogy { Genealogy }
 import ./hearings { count_lit, count_past, is_ascending, is_index_of }
 import ./highlights { Highlight }
 import ./ledger { Telling, Time, passes_on }
-import ./luck { Tuba, are_cut_short }
 import ./network { Home }
 import ./rumour { Rumour, have_all_others_heard }
 import ./story { Story }
+import ./tuba { Tuba, are_cut_short }
 
 pub type Act = glimpse | spreading | race | doorstep | scandal | reveal
 
@@ -28,7 +28,7 @@ pub type Timeline {
   pub readonly genealogy: Genealogy,
   pub readonly winning_chain: List<Telling>,
   pub readonly ends: Time,
-  pub readonly tubas: List<Tuba>,
+  pub readonly tubas_as_started: List<Tuba>,
   attempt: Int,
   highlights: List<Highlight>,
   lighting_times: List<Time>,
@@ -36,7 +36,7 @@ pub type Timeline {
 }
   claim @heard.size == @rumour.ledger.network.home_count()
     and is_index_of(@heard, @rumour.ledger.tellings)
-  claim are_cut_short(@rumour.tubas, @tubas)
+  claim are_cut_short(@rumour.tubas_as_put_away, @tubas_as_started)
   claim @genealogy.is_of(@rumour.ledger.tellings)
   claim is_ascending(@lighting_times)
   claim every now: Time {
@@ -67,9 +67,9 @@ pub fn Timeline.new(city: City, subject: Home, secret: Story, attempt: Int) -> T
 pub fn Timeline.with_tuba(self, tuba: Tuba, city: City) -> Timeline {
   claim result.subject() == @subject() and result.secret() == @secret()
   claim result.rumour.ledger.network == city.network
-  claim result.attempt == @attempt and result.tubas == @tubas + [tuba]
+  claim result.attempt == @attempt and result.tubas_as_started == @tubas_as_started + [tuba]
 
-  tubas = @tubas + [tuba]
+  tubas = @tubas_as_started + [tuba]
   rumour = Rumour.across(city, @subject(), @secret(), @attempt, tubas)
   quoted = @highlights.filter(it => @tellings()[it.position].ends <= tuba.begins)
   quotes = highlights.of(rumour.ledger.tellings, quoted: quoted, now: tuba.begins)
@@ -83,8 +83,10 @@ fn indexed(
   take quotes: List<Highlight>,
 ) -> Timeline {
   proved require have_all_others_heard(rumour.ledger, rumour.race_begins)
-  proved require are_cut_short(rumour.tubas, tubas)
-  claim identical(result.rumour, rumour) and result.attempt == attempt and result.tubas == tubas
+  proved require are_cut_short(rumour.tubas_as_put_away, tubas)
+  claim identical(result.rumour, rumour)
+    and result.attempt == attempt
+    and result.tubas_as_started == tubas
 
   tellings = rumour.ledger.tellings
   heard = hearings.index(rumour.ledger)
@@ -106,7 +108,7 @@ fn indexed(
     version_times: first_heard.values().sorted(),
     heard,
     attempt,
-    tubas,
+    tubas_as_started: tubas,
     rumour,
   }
 }
@@ -127,8 +129,8 @@ pub fn Timeline.act_at(self, now: Time) -> Act {
   if now >= glimpse_length { :spreading } else { :glimpse }
 }
 
-pub fn Timeline.sounding_tubas(self, now: Time) -> List<Tuba> {
-  @rumour.tubas.filter(tuba => tuba.is_out(now))
+pub fn Timeline.tubas_out(self, now: Time) -> List<Tuba> {
+  @rumour.tubas_as_put_away.filter(tuba => tuba.is_out(now))
 }
 
 // The position of the last telling that a home has heard, or none while its window is dark.
@@ -184,13 +186,13 @@ pub proof fn the_subject_lights_last(timeline: Timeline, other: Home, now: Time)
 // Nobody begins to tell the story while the page shows their tuba.
 pub proof fn a_player_never_gossips(timeline: Timeline, position: Size) {
   require 0 < position < timeline.tellings().size
-  claim every tuba in timeline.sounding_tubas(timeline.tellings()[position].begins) {
+  claim every tuba in timeline.tubas_out(timeline.tellings()[position].begins) {
     tuba.player != timeline.tellings()[position].teller
   }
 }
 
 pub proof fn the_race_has_no_tubas(timeline: Timeline, now: Time) {
-  claim if now >= timeline.rumour.race_begins { timeline.sounding_tubas(now).is_empty() }
+  claim if now >= timeline.rumour.race_begins { timeline.tubas_out(now).is_empty() }
 }
 
 // A lit window is in just one branch: the one whose wordings are those along its thread.

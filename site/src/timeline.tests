@@ -1,5 +1,6 @@
 import ./family { Census }
 import ./samples { goldfish, sentence }
+import ./tuba { earshot }
 
 test "the counts agree with a plain search of the ledger" {
   timeline = goldfish()
@@ -98,9 +99,8 @@ test "in every act, neighbours are muddled just while a tuba can be seen within 
     there = city.address(telling.listener)
     if city.address(telling.teller).block != there.block { continue }
 
-    is_noisy = timeline.sounding_tubas(telling.begins).any(
-      tuba => city.address(tuba.player).squared_distance_to(there) <= luck.earshot * luck.earshot
-    )
+    is_noisy = timeline.tubas_out(telling.begins)
+      .any(tuba => city.address(tuba.player).squared_distance_to(there) <= earshot * earshot)
     is_misheard = telling.story != timeline.tellings()[telling.source].story
     outcomes.get_or_insert((timeline.act_at(telling.begins), is_noisy), []).push(is_misheard)
   }
@@ -134,10 +134,10 @@ fn commentary(timeline: Timeline, end: Time) -> List<(Act, Size, Size, Telling?)
 // Somebody who's about to be told, and can't hear a tuba yet, so that theirs will make a
 // difference.
 fn next_player(timeline: Timeline, now: Time, city: City) -> Home {
-  sounding = timeline.tubas.filter(tuba => tuba.begins <= now)
+  begun = timeline.tubas_as_started.filter(tuba => tuba.begins <= now)
   telling = timeline.tellings().first_where(
     it => it.begins > now + 5000
-      and sounding.all(
+      and begun.all(
         tuba => city.address(tuba.player).squared_distance_to(city.address(it.listener)) > 100
       )
   )
@@ -256,8 +256,7 @@ test "a player hears the story out, and then tells nobody until the race" {
   expect told_before_race(10_494, timeline) == []
 
   race = timeline.rumour.race_begins
-  expect [59_999, 60_000, race - 1, race].map(now => timeline.sounding_tubas(now).size)
-    == [0, 1, 1, 0]
+  expect [59_999, 60_000, race - 1, race].map(now => timeline.tubas_out(now).size) == [0, 1, 1, 0]
 }
 
 test "a player can be a birthplace, but no other window's thread passes through them" {
@@ -281,7 +280,7 @@ test "the story goes round two players, one of whom mishears it" {
   expect sentence(heard.story, 13)
     == "The baker on the thirteenth floor is juggling a second goldfish."
   expect told_before_race(10_494, timeline) == [] and told_before_race(33_971, timeline) == []
-  expect timeline.sounding_tubas(59_999) == []
+  expect timeline.tubas_out(59_999) == []
 }
 
 test "a telling that's under way when its teller's tuba begins is finished, and is their last" {
@@ -298,7 +297,7 @@ test "tubas all round a home, or at the witness's, only hold the story up" {
   rumour.expect_tuba_rules_kept(timeline.rumour)
   race = timeline.rumour.race_begins
   expect timeline.lit_count(race) == 39_999
-  expect timeline.sounding_tubas(race - 1).size == players.size
+  expect timeline.tubas_out(race - 1).size == players.size
 }
 
 test "a tuba muddles nobody once its player has given in" {

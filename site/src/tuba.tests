@@ -3,12 +3,12 @@ import shading { vec2 }
 import test_tabs { BrowserTab, css }
 import ./city { City }
 import ./director
+import ./gossip { draw_mishearing }
 import ./looking {
   color_at, ending, follow_goldfish_on_laptop, look, open_city, seek, show_whole_city,
   start_goldfish_from_afar,
 }
-import ./luck { Luck, Tuba }
-import ./network { Home }
+import ./luck { Luck }
 import ./pointing { click_at, home_window, hover_at, tap_at, window_from_afar }
 import ./samples { baker, default_screen, laptop, window_of }
 import ./story { Story }
@@ -20,9 +20,10 @@ test "the tuba's hint gives the odds that people near one really have" {
   set_time_limit(16m)
   (city, secret, tries) = (City(1), Story {}, 3000)
   tubas = [Tuba { player: baker, begins: 0 }]
-  var luck = Luck(city.plan.addresses, 1, tubas: tubas), misheard = 0
+  var luck = Luck(city.plan.addresses, 1), misheard = 0
   for _ in 0..tries {
-    if luck.mishearing(baker + 1, baker + 2, 0, secret, secret) is not none { misheard += 1 }
+    mishearing = draw_mishearing(baker + 1, baker + 2, 0, secret, secret, tubas, edit luck)
+    if mishearing is not none { misheard += 1 }
   }
 
   odds = ["one", "two", "three", "four", "five"][(tries + misheard / 2) / misheard - 1]

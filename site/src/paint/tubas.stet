@@ -1,6 +1,6 @@
 // A tuba pokes out of its window, and its din rolls out as far as it muddles people.
 import shading { Quad, Rgba, Vec2, fract, rgb, sin, transparent, vec2 }
-import ../luck { earshot }
+import ../tuba { earshot }
 import ./dusk { Dusk }
 import ./shapes { box, over, stripe }
 

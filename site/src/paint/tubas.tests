@@ -2,9 +2,9 @@ import test_tabs { BrowserTab, css }
 import ../city { City }
 import ../director
 import ../looking { hue_error, look, open_city, seek, start_goldfish_from_afar }
-import ../luck { Tuba }
 import ../pointing { click_at, home_window }
 import ../samples { baker, default_screen, window_of }
+import ../tuba { Tuba }
 
 test "a click on a dark window starts a tuba, which changes the rest of the rumour" with test_tabs {
   set_time_limit(16m)
