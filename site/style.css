@@ -39,17 +39,23 @@ p { margin: 0; }
 .controls input { width: clamp(7rem, 22vw, 20rem); }
 .tally { display: grid; width: 10rem; font-size: 0.75rem; line-height: 1.3; font-variant-numeric: tabular-nums; }
 
-.zoom-corner { position: fixed; right: 0.5rem; bottom: 0.5rem; }
+/* On a narrow screen the zoom buttons stand above the controls, and beside a docked narration.
+   src/sharing.stet has the controls' heights and the narration's width too, so change both files together. */
+.zoom-corner {
+  --above-one-line-of-controls: 4.5rem;
+  --above-two-lines-of-controls: 7.2rem;
+  position: fixed; right: 0.5rem; bottom: 0.5rem;
+}
 @media (max-width: 66rem) {
-  .zoom-corner { bottom: 7.2rem; }
+  .zoom-corner { bottom: var(--above-two-lines-of-controls); }
   main:has(.composer) .zoom-corner { display: none; }
 }
 /* A touch screen's two lines of controls are taller. */
 @media (max-width: 66rem) and (orientation: portrait) and (pointer: coarse) {
-  .zoom-corner { bottom: 8rem; }
+  .zoom-corner { --above-two-lines-of-controls: 8rem; }
 }
 @media (max-width: 66rem) and (orientation: landscape) {
-  main:has(.docked) .zoom-corner { bottom: 4.5rem; }
+  main:has(.docked) .zoom-corner { bottom: var(--above-one-line-of-controls); }
   main:has(.docked.on-right) .zoom-corner { right: calc(40vw + 0.5rem); }
 }
 
@@ -153,4 +159,4 @@ p { margin: 0; }
 .composer { display: grid; gap: 0.7rem; max-width: none; margin: 0; padding: 0.4rem; }
 .composer p, .composer footer { display: flex; flex-wrap: wrap; gap: 0.4rem; align-items: center; justify-content: center; margin: 0; }
 .composer p, .composer select { font: 1.15rem var(--font-story); }
-.composer select { width: auto; field-sizing: content; color: hsl(40 95% 76%); }
+.composer select { width: auto; field-sizing: content; }

@@ -8,11 +8,11 @@ import ./layout { Bubble, Surroundings }
 import ./ledger { Hue, Telling, Time }
 import ./means { Means }
 import ./measures
-import ./narration { Version }
 import ./network { Home }
 import ./pins
 import ./playback
 import ./timeline { Timeline }
+import ./version { Version, version_tone }
 import ./viewpoint
 import ./vocabulary { outburst, phrase }
 
@@ -190,7 +190,7 @@ view Pin(number: Int, hue: Hue, window: Vec2, middle: Vec2) {
     style.left="{middle.x}px"
     style.top="{middle.y}px"
     style.width="{pins.pin_size}px"
-    style.background-color="hsl({hue} 95% 76%)"
+    style.background-color="hsl({hue} {version_tone})"
   >
     "{number}"
   </span>
@@ -201,7 +201,7 @@ view Pin(number: Int, hue: Hue, window: Vec2, middle: Vec2) {
       style.top="{window.y}px"
       style.width="{way.length()}px"
       style.rotate="{way.y.atan2(way.x)}rad"
-      style.color="hsl({hue} 95% 76%)"
+      style.color="hsl({hue} {version_tone})"
     ></span>
   }
 }

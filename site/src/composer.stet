@@ -1,7 +1,9 @@
 // The form in which the viewer words the secret.
 import icons { Icon }
+import ./ledger { true_hue }
 import ./playback
 import ./story { Detail, Story, Word, ring_size }
+import ./version { version_tone }
 import ./viewpoint
 import ./vocabulary { phrase }
 
@@ -33,6 +35,7 @@ fn let_slip() {
 view Choice(detail: Detail) {
   <select
     aria-label={label(detail)}
+    style.color="hsl({true_hue} {version_tone})"
     value={@secret.word(detail)}
     on.change={@secret = @secret.with_word(detail, value)}
   >

@@ -1,26 +1,13 @@
 // What the page says about the rumour as it goes.
 import browser
-import ./ledger { Hue }
+import ./ledger { true_hue }
 import ./measures
 import ./playback
-import ./story { Detail, Story }
 import ./timeline { Act, Timeline }
 import ./tree { Tree, TreeButton }
+import ./version { Version }
 import ./viewpoint
 import ./vocabulary { phrase }
-
-// A version of the story in its own colour, with the words that differ from `before` picked out.
-pub view Version(story: Story, before: Story, hue: Hue) {
-  <q class="version" style.color="hsl({hue} 95% 76%)">
-    "The"
-    for detail in Detail.all {
-      words = phrase(story, detail, playback.subject_floor)
-      " "
-      if story.word(detail) == before.word(detail) { {words} } else { <mark>{words}</mark> }
-    }
-    "."
-  </q>
-}
 
 fn caption(act: Act, who: Str) -> Text {
   match act {
@@ -73,7 +60,7 @@ view Lineage(timeline: Frozen<Timeline>) {
   <div class="lineage">
     <dl>
       <dt>"Truth"</dt>
-      <dd><Version story={secret} before={secret} hue={ledger.true_hue}/></dd>
+      <dd><Version story={secret} before={secret} hue={true_hue}/></dd>
       if playback.act == :scandal {
         heard = timeline.arrival()
         <dt>"Heard"</dt>

@@ -4,7 +4,8 @@ import ./geometry { Box, are_apart, is_inside }
 const margin = 16
 
 // How much of the screen's foot the controls take, at a touch screen's size. They wrap onto a
-// second line on a phone.
+// second line on a phone. style.css lifts the zoom buttons above them, by the rems in
+// `.zoom-corner`, so change both files together.
 const one_line_of_controls = 76
 const two_lines_of_controls = 128
 
@@ -23,6 +24,7 @@ pub fn Shares.new(width: Int, height: Int, is_on_right: Bool) -> Shares {
     }
   }
 
+  // style.css leaves the same two fifths for the panel, when it moves the zoom buttons aside.
   is_wide = width > height
   across = if is_wide { min(width * 2 / 5, 440) } else { min(width - 2 * margin, 496) }
   left = if is_on_right { width - margin - across } else { margin }

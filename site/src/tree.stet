@@ -6,9 +6,9 @@ import extra/viewers/trees
 import ./family { Listing }
 import ./genealogy { truth }
 import ./ledger { Telling }
-import ./narration { Version }
 import ./playback
 import ./timeline { Timeline }
+import ./version { Version, version_tone }
 import ./viewpoint
 
 // The focus goes back to the button if it was in the tree, and otherwise stays where it is.
@@ -98,7 +98,7 @@ view Rows(timeline: Frozen<Timeline>, chosen: Size, listed: Listing) {
         class.child={listed.children.has(branch)}
         class.last={@branches.last() == branch}
         class.forgotten={homes == 0}
-        style.color="hsl({birth.hue} 95% 76%)"
+        style.color="hsl({birth.hue} {version_tone})"
         style.--share="{100 * in_family / listed.census.families[truth]}%"
       >
         <Version
