@@ -1,9 +1,10 @@
 // The page: the city fills it, and the words lie on top.
 import browser
-import ./bubbles { Bubbles, Pins }
+import ./bubbles { Bubbles }
 import ./controls { Controls, ZoomButtons }
 import ./input
 import ./narration { Narration }
+import ./pinboard { Pins }
 import ./playback
 import ./stage { Stage }
 import ./tree
