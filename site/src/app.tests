@@ -1,5 +1,5 @@
 import shading { vec2 }
-import test_tabs { css, open_tab, wait }
+import test_tabs { becomes_true, css, open_tab, wait }
 import ./camera { Camera, window_center }
 import ./city { City }
 import ./looking {
@@ -7,7 +7,7 @@ import ./looking {
 }
 import ./paint/harbour
 import ./pointing { city_point, click_at }
-import ./samples { baker, default_screen, whole_city, window_of }
+import ./samples { baker, default_screen, laptop, whole_city, window_of }
 import ./vocabulary
 
 with test_tabs
@@ -28,6 +28,27 @@ test "the first screen has a sunset, a moon, a dark city and their reflections" 
 
   boat = harbour.drifters(0.8)[5]
   expect color_at(tab, camera, boat.center - vec2(-1.8, 4)).r > under_city.r + 60
+}
+
+test "README.md's first rumour goes as it says" {
+  set_time_limit(16m)
+  tab = open_city(size: laptop)
+  tab.click("Choose one for me")
+  tab.click("Let it slip")
+  expect tab.texts(css(".lineage q"))
+    == ["The baker on the ninth floor has bought a second goldfish."]
+  expect tab.is_visible("Next door has noticed.")
+
+  for words in [
+    "39,999 of 40,000 homes",
+    "The baker is scandalised, and simply has to tell the neighbours.",
+    "And this is how it got there.",
+  ] {
+    expect becomes_true(3m, () => tab.is_visible(words))
+  }
+
+  wait(20s)
+  expect tab.count(css(".mishearings dd")) >= 5
 }
 
 test "a browser with no GPU is told so" {
