@@ -54,8 +54,9 @@ pub table odds_against_mishearing(are_strangers: Bool, is_true: Bool) -> Int {
   false | false => 600
 }
 
-// What's misheard in a telling of this story, which goes wrong one time in `odds`.
-pub fn Luck.mishearing(edit self, odds: Int, story: Story, secret: Story) -> Mishearing? {
+// What's misheard in a telling of this story, which goes wrong one time in `odds`. It's inline
+// because it's asked of every telling, while the page waits.
+pub inline fn Luck.mishearing(edit self, odds: Int, story: Story, secret: Story) -> Mishearing? {
   require odds > 0
 
   if @rng.below(odds) > 0 { return none }
