@@ -251,9 +251,9 @@ proved. Roofs, gulls, cats and other ornaments have only been looked at.
 These times are for four cores. The tests are slow because Chromium draws the GPU's work in software.
 
     stet test site/src/tree.tests       # one file's tests: from seconds to several minutes
-    stet prove --thorough               # a few minutes at first, and then seconds
-    stet test --thorough --scripts      # about twenty minutes
-    stet build slow/every_city.stet && tmp/every_city    # over half an hour
+    stet prove --thorough               # about a minute at first, and then seconds
+    stet test --thorough --scripts      # ten to twenty minutes
+    stet build slow/every_city.stet && tmp/every_city    # about a quarter of an hour
 
 The page stops for up to half a second to work out a rumour, at the start and at each tuba. The open
 tree counts every home on each frame, which takes about 3 ms. The page has only been run on a

@@ -1,9 +1,9 @@
 // Helpers for tests that open the page and look at it.
 //
-// Each such test begins with `set_time_limit(16m)`. The usual limit is too short for a page that
-// works out a rumour and has its GPU drawn in software. Most take under a minute, and the rest of
-// the limit is for a slow or busy machine. Stet only takes that call as a line of the test itself,
-// with a literal, so no helper or constant can stand in for it.
+// Each such test begins with `set_time_limit(16m)`. The page works out whole rumours and its GPU is
+// drawn in software, so many take about the usual limit of 30 seconds, and a few take minutes. The
+// rest is for a slow or busy machine. Stet only takes that call as a line of the test itself, with
+// a literal, so no helper or constant can stand in for it.
 import shading { Vec2, vec2 }
 import test_tabs { BoundingBox, BrowserTab, TestColor, css, open_blank_tab, wait }
 import ./camera { Camera, window_center }
